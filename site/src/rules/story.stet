@@ -1,0 +1,40 @@
+// A submission, as the editor enters it.
+
+// The upper limits are far beyond any workshop's, and are there to catch a slip of the finger.
+pub type Words = Int where 1 <= it <= 50_000, "Enter from 1 to 50,000 words."
+pub type Votes = Int where 0 <= it <= 9_999, "Enter from 0 to 9,999 votes."
+
+// `weight` runs from the lightest mood to the heaviest.
+pub table Mood | label: Str | weight: Int {
+  comic        | "Comic"    | 0
+  tender       | "Tender"   | 1
+  wistful      | "Wistful"  | 2
+  uncanny      | "Uncanny"  | 3
+  tense        | "Tense"    | 4
+  bleak        | "Bleak"    | 5
+}
+
+pub table Narrator | label: Str {
+  first            | "First person"
+  second           | "Second person"
+  third            | "Third person"
+  chorus           | "Chorus"
+}
+
+// What the editor has decided about a story. Each story has just one pin, so no two can contradict
+// each other. Stories that share the opening, the closing or a sequence are printed together.
+pub type Pin = free | kept | opening | sequence(Int) | closing | left_out
+
+pub data Story {
+  key id: Int,
+  title: Text,
+  author: Text,
+  words: Words,
+  votes: Votes,
+  narrator: Narrator,
+  mood: Mood,
+  pin: Pin = :free,
+}
+
+// Whether the editor has asked for this story to be in the book.
+pub fn Story.is_pinned(self) -> Bool { @pin is not (:free | :left_out) }
