@@ -1,0 +1,129 @@
+// Lays stories out on numbered pages. Only this file can make a Book, so every Book keeps the rules
+// that are claimed here.
+import ./format { Format }
+import ./grid { Grid }
+import ./story { Story }
+
+// A story's `entry` is its position in the contents, and its first page is `part` 0.
+pub type Page =
+  | half_title
+  | title
+  | credits
+  | contents(part: Size)
+  | foreword(part: Size)
+  | story(entry: Size, part: Size)
+  | blank
+
+pub fn Page.is_front_matter(self) -> Bool {
+  self is :half_title | :title | :credits | :contents(_) | :foreword(_)
+}
+
+// A line of the table of contents. Pages are numbered from 1, starting with the half title.
+pub data Entry { story: Story, first_page: Size, length: Size }
+
+pub fn Entry.last_page(self) -> Int { @first_page + @length - 1 }
+
+// `used_pages` leaves out the blanks at the end, which are only there to complete a signature.
+pub type Book {
+  pub readonly format: Format,
+  pub readonly pages: List<Page>,
+  pub readonly contents: List<Entry>,
+  pub readonly used_pages: Size,
+}
+  // The book is made of whole signatures, and has none that it could do without.
+  claim @pages.size % @format.signature.pages == 0
+  claim @used_pages <= @pages.size < @used_pages + @format.signature.pages
+  // The contents match the pages, and the pages match the contents.
+  claim is_printed_as_listed(@contents, @pages)
+  claim is_listed_as_printed(@contents, @pages)
+  // No story is cut to fit.
+  claim every entry in @contents {
+    entry.length == Grid.of(@format).pages_for(entry.story.words)
+  }
+
+// Each story runs unbroken from the page that the contents give for it.
+spec fn is_printed_as_listed(contents: [Entry], pages: [Page]) -> Bool {
+  every at, entry in contents {
+    entry.first_page >= 1
+      and entry.first_page - 1 + entry.length <= pages.size
+      and every part in 0..entry.length { pages[entry.first_page - 1 + part] == :story(at, part) }
+  }
+}
+
+// No page of a story is anywhere else.
+spec fn is_listed_as_printed(contents: [Entry], pages: [Page]) -> Bool {
+  every index, page in pages {
+    if page is :story(at, part) {
+      at < contents.size
+        and part < contents[at].length
+        and contents[at].first_page + part == index + 1
+    }
+  }
+}
+
+pub fn Book.new(stories: [Story], format: Format) -> Book {
+  claim result.stories() == stories
+  claim result.format == format
+  claim if format.starts_on_right {
+    every entry in result.contents { entry.first_page % 2 == 1 }
+  }
+
+  grid = Grid.of(format)
+  var pages = front_matter(stories.size, format), contents = List<Entry>()
+  for at, story in stories {
+    if format.starts_on_right { pad(edit pages, 2) }
+    length = grid.pages_for(story.words)
+    contents.push(Entry { story, first_page: pages.size + 1, length })
+    pages.append(List.filled_by(length, part => Page.story(at, part)))
+  }
+
+  used_pages = pages.size
+  pad(edit pages, format.signature.pages)
+  Book { format, pages, contents, used_pages }
+}
+
+// The pages before the first story. The contents, the foreword and that story each start on the
+// right, whatever the other stories do.
+pub fn front_matter(story_count: Size, format: Format) -> List<Page> {
+  claim every page in result { page is not :story(_, _) }
+
+  contents_pages = max(1, story_count.ceil_div(Grid.of(format).entries_per_page()))
+  var pages: List<Page> = [:half_title, :blank, :title, :credits]
+  pages.append(List.filled_by(contents_pages, part => Page.contents(part)))
+  pad(edit pages, 2)
+  pages.append(List.filled_by(format.foreword_pages, part => Page.foreword(part)))
+  pad(edit pages, 2)
+  pages
+}
+
+fn pad(edit pages: List<Page>, multiple: Int) {
+  require 1 <= multiple <= 32
+
+  pages.grow_by((multiple - pages.size % multiple) % multiple, :blank)
+}
+
+// The pages that a story takes from the budget wherever it goes, with any blank that follows it.
+pub fn room_for(story: Story, format: Format) -> Int {
+  length = Grid.of(format).pages_for(story.words)
+  if format.starts_on_right { length + length % 2 } else { length }
+}
+
+pub fn Book.stories(self) -> List<Story> { @contents.map(entry => entry.story) }
+
+pub fn Book.signatures(self) -> Int { @pages.size / @format.signature.pages }
+
+pub fn Book.votes(self) -> Int { @contents.sum(entry => Int(entry.story.votes)) }
+
+pub data Tally { front_matter: Size, stories: Size, blanks: Size }
+
+// Counts the pages of each kind.
+pub fn Book.tally(self) -> Tally {
+  claim result.front_matter + result.stories + result.blanks
+    == @signatures() * @format.signature.pages
+
+  Tally {
+    front_matter: @pages.count(page => page.is_front_matter()),
+    stories: @pages.count(page => page is :story(_, _)),
+    blanks: @pages.count(page => page is :blank),
+  }
+}
