@@ -22,3 +22,29 @@ pub fn story(
 }
 
 pub fn ids(stories: [Story]) -> List<Int> { stories.map(it => it.id) }
+
+type Few = Int where 0 <= it <= 3
+type Length = Int where 1 <= it <= 9
+
+// A generated story. There are few authors and sequences, so that stories often share them.
+pub data Sketch { author: Few, pages: Length, votes: Few, mood: Mood, pin: Pin?, sequence: Few }
+
+pub fn stories_from(sketches: [Sketch]) -> List<Story> {
+  List.filled_by(sketches.size, id => {
+    sketch = sketches[id]
+    pin: Pin = if sketch.pin is some(:sequence(_)) {
+      :sequence(sketch.sequence)
+    } else {
+      sketch.pin else :free
+    }
+
+    story(
+      id,
+      "Member {sketch.author}",
+      sketch.pages,
+      votes: sketch.votes,
+      mood: sketch.mood,
+      pin: pin,
+    )
+  })
+}

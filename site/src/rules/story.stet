@@ -38,3 +38,13 @@ pub data Story {
 
 // Whether the editor has asked for this story to be in the book.
 pub fn Story.is_pinned(self) -> Bool { @pin is not (:free | :left_out) }
+
+// The workshop's members are the people who have submitted something.
+pub fn members(stories: [Story]) -> List<Text> {
+  var names = List<Text>()
+  for story in stories {
+    if not names.has(story.author) { names.push(story.author) }
+  }
+
+  names
+}

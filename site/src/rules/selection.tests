@@ -1,0 +1,90 @@
+import ./book { Book }
+import ./helpers { Sketch, ids, stories_from, story }
+
+// After the front matter, this has ten pages for stories.
+const slim = Format { signatures: 1 }
+
+test "a member with no votes gets a place ahead of another's second story" {
+  stories = [story(1, "Ana", 4, votes: 9), story(2, "Ana", 4, votes: 8), story(3, "Beto", 4)]
+  expect ids(select(stories, slim, :votes)) == [1, 3]
+}
+
+test "each aim picks its own stories" {
+  stories = [
+    story(1, "Ana", 7, votes: 9),
+    story(2, "Ana", 10, votes: 1),
+    story(3, "Ana", 3, votes: 2),
+    story(4, "Ana", 4, votes: 2),
+  ]
+  expect ids(select(stories, slim, :votes)) == [1]
+  expect ids(select(stories, slim, :full_pages)) == [2]
+  expect ids(select(stories, slim, :stories)) == [3, 4]
+}
+
+test "a story that's left out is printed only if its author has no other" {
+  stories = [
+    story(1, "Ana", 2, votes: 9, pin: :left_out),
+    story(2, "Ana", 2),
+    story(3, "Beto", 2, pin: :left_out),
+    story(4, "Beto", 4, pin: :left_out),
+  ]
+  expect ids(select(stories, slim, :votes)) == [2, 3]
+}
+
+test "a story isn't added if its line would spill the contents over the budget" {
+  // A 27th story would take the last two of the 60 pages, and leave none for a third of contents.
+  stories = List.filled_by(30, id => story(id, "Ana", 2, votes: 1))
+  expect select(stories, Format { signature: :of_4, signatures: 15 }, :votes).size == 26
+  expect select(stories, Format { signature: :of_4, signatures: 16 }, :votes).size == 28
+}
+
+type Budget = Int where 2 <= it <= 12
+
+test "no selection is better than the one that's made" (
+  sketches: List<Sketch>,
+  signatures: Budget,
+  starts_on_right: Bool,
+  aim: Aim,
+) {
+  stories = stories_from(sketches[..min(sketches.size, 8)])
+  format = Format { signature: :of_4, signatures, starts_on_right }
+  chosen = select(stories, format, aim)
+  expect is_allowed(chosen, stories, format)
+
+  made = Book(chosen, format)
+  books = subsets(stories).filter(it => is_allowed(it, stories, format)).map(it => Book(it, format))
+  affordable = books.filter(it => it.signatures() <= signatures)
+  if affordable.is_empty() {
+    expect made.signatures() == books.map(it => it.signatures()).min()
+  } else {
+    expect made.signatures() <= signatures
+    expect merit(made, aim) == affordable.map(it => merit(it, aim)).max()
+  }
+}
+
+fn subsets(stories: [Story]) -> List<List<Story>> {
+  var found: List<List<Story>> = [[]]
+  for next in stories { found.append(found.map(subset => subset + [next])) }
+  found
+}
+
+fn is_allowed(chosen: [Story], stories: [Story], format: Format) -> Bool {
+  stories.all(it => {
+    written = stories.filter(other => other.author == it.author)
+    is_last_resort = written.all(other => other.pin == :left_out)
+      and written.sorted_by(other => (room_for(other, format), -other.votes))[0] == it
+    written.any(other => chosen.has(other)) and match it.pin {
+      :free => true
+      :left_out => chosen.has(it) == is_last_resort
+      else => chosen.has(it)
+    }
+  })
+}
+
+fn merit(made: Book, aim: Aim) -> (Int, Int) {
+  match aim {
+    :votes => (made.votes(), made.tally().stories)
+    :stories => (made.contents.size, made.votes())
+    :full_pages => (made.tally().stories, made.votes())
+  }
+}
