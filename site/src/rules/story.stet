@@ -22,8 +22,11 @@ pub table Narrator | label: Str {
 }
 
 // What the editor has decided about a story. Each story has just one pin, so no two can contradict
-// each other. Stories that share the opening, the closing or a sequence are printed together.
+// each other. Stories that share the opening, the closing or a sequence are a run, and are printed
+// together, in the order that they have among the submissions.
 pub type Pin = free | kept | opening | sequence(Int) | closing | left_out
+
+pub fn Pin.is_run(self) -> Bool { self is :opening | :sequence(_) | :closing }
 
 pub data Story {
   key id: Int,

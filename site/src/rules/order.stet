@@ -1,0 +1,129 @@
+// Puts the chosen stories in order, so that the pins hold and neighbors are unlike each other.
+import random
+import ./story { Pin, Story }
+
+// Something that a reader would notice twice in a row. `cost` is how hard the order avoids it.
+pub table Echo | label: Str      | cost: Int {
+  author       | "Same author"   | 16
+  mood         | "Same mood"     | 12
+  near_mood    | "Similar mood"  | 2
+  narrator     | "Same narrator" | 1
+}
+
+pub fn Echo.is_between(self, a: Story, b: Story) -> Bool {
+  match self {
+    :author => a.author == b.author
+    :mood => a.mood == b.mood
+    :near_mood => (a.mood.weight - b.mood.weight).abs() == 1
+    :narrator => a.narrator == b.narrator
+  }
+}
+
+// Many orders are equally good, and `seed` picks among them.
+pub fn arrange(stories: [Story], seed: Int) -> List<Story> {
+  claim is_permutation(result, stories)
+  claim follows_pins(result)
+
+  // Stories that are pinned together stay in the editor's order.
+  claim every later in 0..result.size {
+    every earlier in 0..later {
+      if result[earlier].pin == result[later].pin and result[later].pin.is_run() {
+        comes_before(result[earlier], result[later], stories)
+      }
+    }
+  }
+
+  blocks = mix(stories, seed)
+  stories.sorted_by(story => rank(block_of(story), blocks))
+}
+
+// Nothing comes before the opening, after the closing, or inside a sequence.
+pub spec fn follows_pins(stories: [Story]) -> Bool {
+  every later in 0..stories.size {
+    every earlier in 0..later {
+      (a, b) = (stories[earlier].pin, stories[later].pin)
+      (b != :opening or a == :opening)
+        and (a != :closing or b == :closing)
+        and if a == b and a is :sequence(_) {
+          every at in earlier..later { stories[at].pin == a }
+        }
+    }
+  }
+}
+
+spec fn comes_before(a: Story, b: Story, stories: [Story]) -> Bool {
+  any later in 0..stories.size {
+    any earlier in 0..later { stories[earlier] == a and stories[later] == b }
+  }
+}
+
+// What moves as one: the stories that are pinned together, or a single story.
+type Block = run(Pin) | single(id: Int)
+
+fn block_of(story: Story) -> Block {
+  if story.pin.is_run() { :run(story.pin) } else { :single(story.id) }
+}
+
+fn rank(block: Block, blocks: [Block]) -> Int {
+  match block {
+    :run(:opening) => -1
+    :run(:closing) => blocks.size
+    else => blocks.find(block) else panic("every block has been mixed")
+  }
+}
+
+fn mix(stories: [Story], seed: Int) -> List<Block> {
+  // The opening and the closing are there even if they're empty, so that the ends never move.
+  var groups = Map<Block, List<Story>>()
+  groups[:run(:opening)] = []
+  for story in stories {
+    if story.pin != :closing { groups.get_or_insert(block_of(story), []).push(story) }
+  }
+
+  groups[:run(:closing)] = stories.filter(story => story.pin == :closing)
+
+  (blocks, runs) = (groups.keys(), groups.values())
+  costs = runs.map(before => runs.map(after => cost_of_join(before, after)))
+  cheapest_path(costs, seed).map(at => blocks[at])
+}
+
+fn cost_of_join(before: [Story], after: [Story]) -> Int {
+  last = before.last() else return 0
+  first = after.first() else return 0
+  Echo.all.sum(echo => if echo.is_between(last, first) { echo.cost } else { 0 })
+}
+
+const tries_per_block = 300
+const first_slack = Echo.author.cost + Echo.mood.cost
+
+// Looks for the cheapest way from the first block to the last, through all the others. It keeps
+// exchanging two stretches of its path. At first it also accepts a worse path, so as not to be
+// trapped by its early choices.
+fn cheapest_path(costs: [List<Int>], seed: Int) -> List<Int> {
+  var rng = random.new(seed)
+  var path = List.filled_by(costs.size, at => Int(at))
+  var best = copy path, best_cost = cost_of_path(path, costs)
+  tries = tries_per_block * costs.size
+  for tries_left in reverse 0..tries {
+    next = exchange_stretches(path, edit rng)
+    cost = cost_of_path(next, costs)
+    if cost > best_cost + first_slack * tries_left.pow(2) / tries.pow(2) { continue }
+    if cost <= best_cost { (best, best_cost) = (copy next, cost) }
+    path = next
+  }
+
+  best
+}
+
+fn exchange_stretches(path: [Int], edit rng: random.Rng) -> List<Int> {
+  cuts = List.filled_by(3, _ => 1 + rng.below(path.size - 1)).sorted()
+  var moved: List<Int> = path[cuts[0]..cuts[1]]
+  if rng.chance(0.5) { moved.reverse() }
+  path[..cuts[0]] + path[cuts[1]..cuts[2]] + moved + path[cuts[2]..]
+}
+
+fn cost_of_path(path: [Int], costs: [List<Int>]) -> Int {
+  var total = 0
+  for at in 1..path.size { total += costs[path[at - 1]][path[at]] }
+  total
+}

@@ -1,0 +1,61 @@
+import ./helpers { Sketch, ids, stories_from, story }
+
+test "pins hold even where they put like next to like" (seed: Int) {
+  stories = [
+    story(1, "Ana", 2, pin: :closing),
+    story(2, "Ana", 2, pin: :sequence(1)),
+    story(3, "Ana", 2, pin: :opening),
+    story(4, "Ana", 2, pin: :sequence(1)),
+    story(5, "Ana", 2, pin: :opening),
+  ]
+  expect ids(arrange(stories, seed)) == [3, 5, 2, 4, 1]
+}
+
+test "two moods take turns when that's the only way to keep them apart" (seed: Int) {
+  stories =
+    List.filled_by(9, id => story(id, "Member {id}", 2, mood: if id < 5 { :bleak } else { :comic }))
+  for at, placed in arrange(stories, seed) { expect (placed.mood == :bleak) == (at % 2 == 0) }
+}
+
+test "an author's stories are kept apart" (seed: Int) {
+  stories = [story(1, "Ana", 2), story(2, "Ana", 2, mood: :bleak), story(3, "Beto", 2)]
+  expect arrange(stories, seed)[1].author == "Beto"
+}
+
+test "another seed gives another order" {
+  stories = List.filled_by(8, id => story(id, "Member {id}", 2))
+  expect arrange(stories, 1) != arrange(stories, 2)
+}
+
+test "no order of a few stories has fewer echoes" (sketches: List<Sketch>, seed: Int) {
+  stories = stories_from(sketches[..min(sketches.size, 5)]).map(it => Story { ..it, pin: :free })
+  expect echoes(arrange(stories, seed)) == orders(stories).map(it => echoes(it)).min()
+}
+
+fn orders(stories: [Story]) -> List<List<Story>> {
+  first = stories.first() else return [[]]
+  orders(stories[1..])
+    .flat_map(rest => List.filled_by(stories.size, at => rest[..at] + [first] + rest[at..]))
+}
+
+fn echoes(stories: [Story]) -> Int {
+  var total = 0
+  for at in 1..stories.size {
+    (a, b) = (stories[at - 1], stories[at])
+    if a.author == b.author { total += 16 }
+    total += [12, 2, 0, 0, 0, 0][(Int(a.mood) - Int(b.mood)).abs()]
+  }
+
+  total
+}
+
+test "the search gets past an order in which any one exchange joins an author's stories" {
+  stories = [
+    story(0, "Beto", 1, mood: :uncanny),
+    story(1, "Ana", 1, mood: :wistful),
+    story(2, "Beto", 1, mood: :tender),
+    story(3, "Beto", 1, mood: :bleak),
+    story(4, "Ana", 1, mood: :tender),
+  ]
+  expect echoes(arrange(stories, each(0..50))) == 2
+}
