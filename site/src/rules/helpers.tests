@@ -1,3 +1,4 @@
+import ./anthology { Anthology }
 import ./story { Mood, Pin, Story, Votes }
 
 // A story that takes this many pages in the default format, where a page holds 281 words.
@@ -22,6 +23,13 @@ pub fn story(
 }
 
 pub fn ids(stories: [Story]) -> List<Int> { stories.map(it => it.id) }
+
+// The stories get ids from 1.
+pub fn anthology_of(stories: [Story]) -> Anthology {
+  var made = Anthology()
+  for next in stories { made.add(next) }
+  made
+}
 
 type Few = Int where 0 <= it <= 3
 type Length = Int where 1 <= it <= 9

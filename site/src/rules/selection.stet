@@ -22,6 +22,7 @@ pub fn select(stories: [Story], format: Format, aim: Aim) -> List<Story> {
     if story.is_pinned() { result.has(story) }
   }
 
+  claim every story in result { stories.has(story) }
   claim every id: Int {
     result.count(it => it.id == id) <= stories.count(it => it.id == id)
   }

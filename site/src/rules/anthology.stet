@@ -1,0 +1,90 @@
+// Everything that the editor has entered or decided, and the changes that she can make to it.
+import unicode
+import ./format { Format }
+import ./selection { Aim }
+import ./story { Pin, Story }
+
+pub type Anthology {
+  pub title: Text = "",
+  pub workshop: Text = "",
+  pub format: Format = Format {},
+  pub aim: Aim = :votes,
+  pub seed: Int = 0,
+  pub readonly stories: List<Story> = [],
+}
+  claim every later in 0..@stories.size {
+    every earlier in 0..later { @stories[earlier].id != @stories[later].id }
+  }
+
+pub fn Anthology.new() -> Anthology { Anthology {} }
+
+// Gives the story an id of its own. If its author is already a member, their name keeps the
+// spelling that it had, so that "ana ruiz" doesn't get a second place beside "Ana Ruiz".
+pub fn Anthology.add(edit self, story: Story) {
+  id = (@stories.map(it => it.id).max() else 0) + 1
+  known = @stories.first_where(it => is_same_name(it.author, story.author))
+  author = known?.author else tidy(story.author)
+  @stories.push(Story { ..story, id, title: tidy(story.title), author })
+}
+
+// Replaces the story that has this id, apart from its pin. This is also how the spelling of a
+// member's name is put right, so their other stories take it too.
+pub fn Anthology.revise(edit self, story: Story) {
+  at = @position_of(story.id) else return @add(story)
+  author = tidy(story.author)
+  @stories[at] = Story { ..story, title: tidy(story.title), pin: @stories[at].pin }
+  @stories =
+    @stories.map(it => if is_same_name(it.author, author) { Story { ..it, author } } else { it })
+}
+
+pub fn Anthology.remove(edit self, id: Int) { _ = @stories.remove(@position_of(id) else return) }
+
+// Pins a story ahead of the one whose id is `before`, or else at the end of its run.
+pub fn Anthology.pin(edit self, id: Int, pin: Pin, before: Int? = none) {
+  from = @position_of(id) else return
+  @stories[from].pin = pin
+  if not pin.is_run() { return }
+
+  story = @stories.remove(from)
+  @stories.insert(@stories.find_where(it => it.id == before) else @stories.size, story)
+}
+
+// The story takes the place of the present opener. Any that were pinned to follow that one stay.
+pub fn Anthology.open_with(edit self, id: Int) {
+  if @run(:opening).first() is some(opener) { @pin(opener.id, :free) }
+  @pin(id, :opening, before: @run(:opening).first_where(it => it.id != id)?.id)
+}
+
+pub fn Anthology.close_with(edit self, id: Int) {
+  if @run(:closing).last() is some(closer) { @pin(closer.id, :free) }
+  @pin(id, :closing)
+}
+
+pub fn Anthology.release_pins(edit self) {
+  @stories = @stories.map(it => Story { ..it, pin: :free })
+}
+
+pub fn Anthology.run(self, pin: Pin) -> List<Story> { @stories.filter(it => it.pin == pin) }
+
+// The numbers of the sequences that have a story, and then the number for a new one.
+pub fn Anthology.sequences(self) -> List<Int> {
+  var numbers = List<Int>()
+  for story in @stories {
+    if story.pin is :sequence(number) and not numbers.has(number) { numbers.push(number) }
+  }
+
+  numbers.sorted() + [(numbers.max() else 0) + 1]
+}
+
+// Whether the story's author has nothing else that could go in the book.
+pub fn Anthology.is_only_chance(self, story: Story) -> Bool {
+  @stories.all(it => it.author != story.author or it.id == story.id or it.pin == :left_out)
+}
+
+fn Anthology.position_of(self, id: Int) -> Size? { @stories.find_where(it => it.id == id) }
+
+pub fn is_same_name(a: Str, b: Str) -> Bool {
+  unicode.name_key(tidy(a)) == unicode.name_key(tidy(b))
+}
+
+fn tidy(text: Str) -> Text { unicode.trim(text).words().list().join(" ") }

@@ -1,0 +1,38 @@
+// Turns the editor's anthology into a book. The page shows nothing but what `propose` returns.
+import ./anthology { Anthology }
+import ./book { Book }
+import ./order { arrange, follows_pins }
+import ./selection { select }
+
+// If `pages_short` isn't 0, the book is the slimmest one that has every member and every pin.
+pub data Proposal { book: Book, pages_short: Size }
+
+pub fn propose(anthology: Anthology) -> Proposal {
+  spec printed = result.book.stories()
+
+  // Every member has a story, and every pinned story is in its place.
+  claim every story in anthology.stories {
+    any other in printed { other.author == story.author }
+  }
+
+  claim every story in anthology.stories {
+    if story.is_pinned() { printed.has(story) }
+  }
+
+  claim follows_pins(printed)
+
+  // Each story is printed as it was submitted, and no more often.
+  claim every story in printed { anthology.stories.has(story) }
+  claim every id: Int {
+    printed.count(it => it.id == id) <= anthology.stories.count(it => it.id == id)
+  }
+
+  // The workshop is never offered more pages than it can afford without being told.
+  claim result.book.format == anthology.format
+  claim (result.pages_short > 0) == (result.book.pages.size > anthology.format.budget())
+
+  chosen = select(anthology.stories, anthology.format, anthology.aim)
+  book = Book(arrange(chosen, anthology.seed), anthology.format)
+  pages_short = max(0, book.used_pages - anthology.format.budget())
+  Proposal { book, pages_short }
+}
