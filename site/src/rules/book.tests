@@ -27,12 +27,12 @@ test "a foreword moves the stories on by whole leaves" {
   expect book.signatures() == 2
 }
 
-test "the contents grow by a page for every 13 stories" {
-  expect [0, 13, 14, 26, 27].map(count => {
+test "the contents grow by a page for every 14 stories" {
+  expect [0, 14, 15, 28, 29].map(count => {
     front_matter(count, Format {}).count(page => page is :contents(_))
   }) == [1, 1, 2, 2, 3]
 
-  expect front_matter(27, Format {}).size == 8
+  expect front_matter(29, Format {}).size == 8
 }
 
 test "the room that's set aside for stories is what they take" (

@@ -51,9 +51,10 @@ fn Grid.lines_before(self, words: Words, part: Int) -> Int {
   (part * @lines - heading_lines).clamp(0, @lines_for(words))
 }
 
-// Each entry takes a line for its title and one for its author, below four for the heading.
+// An entry takes a line for its title and three quarters of one for its author. The heading takes
+// four.
 pub fn Grid.entries_per_page(self) -> Size {
   claim result >= 1
 
-  (@lines - 4) / 2
+  (@lines - 4) * 4 / 7
 }

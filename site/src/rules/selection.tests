@@ -32,10 +32,10 @@ test "a story that's left out is printed only if its author has no other" {
 }
 
 test "a story isn't added if its line would spill the contents over the budget" {
-  // A 27th story would take the last two of the 60 pages, and leave none for a third of contents.
-  stories = List.filled_by(30, id => story(id, "Ana", 2, votes: 1))
-  expect select(stories, Format { signature: :of_4, signatures: 15 }, :votes).size == 26
+  // A 29th story would take the last two of 64 pages, and leave none for its line in the contents.
+  stories = List.filled_by(32, id => story(id, "Ana", 2, votes: 1))
   expect select(stories, Format { signature: :of_4, signatures: 16 }, :votes).size == 28
+  expect select(stories, Format { signature: :of_4, signatures: 17 }, :votes).size == 30
 }
 
 type Budget = Int where 2 <= it <= 12
