@@ -1,6 +1,7 @@
 import icons { Icon }
 import widgets/tooltips
 import ./views/budget { Budget }
+import ./views/reader { Reader }
 import ./views/summary { Summary }
 
 view Page() {
@@ -10,6 +11,7 @@ view Page() {
     </header>
     <main>
       <Summary/>
+      <Reader/>
     </main>
     <aside aria-label="Budget and type"><Budget/></aside>
     <tooltips.Tooltips/>

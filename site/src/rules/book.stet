@@ -110,6 +110,12 @@ pub fn room_for(story: Story, format: Format) -> Int {
 
 pub fn Book.stories(self) -> List<Story> { @contents.map(entry => entry.story) }
 
+// The lines of the contents that are printed on one of its pages.
+pub fn Book.entries_on(self, part: Size) -> List<Entry> {
+  per_page = Grid.of(@format).entries_per_page()
+  @contents[min(part * per_page, @contents.size)..min((part + 1) * per_page, @contents.size)]
+}
+
 pub fn Book.signatures(self) -> Int { @pages.size / @format.signature.pages }
 
 pub fn Book.votes(self) -> Int { @contents.sum(entry => Int(entry.story.votes)) }

@@ -42,3 +42,10 @@ test "the room that's set aside for stories is what they take" (
   room = front_matter(stories.size, format).size + stories.sum(it => room_for(it, format))
   expect Book(stories, format).signatures() == room.ceil_div(format.signature.pages)
 }
+
+test "the pages of the contents list every story once" {
+  book = Book(List.filled_by(each(0..45), id => story(id, "Ana", 1)), Format {})
+  listed =
+    book.pages.flat_map(page => if page is :contents(part) { book.entries_on(part) } else { [] })
+  expect listed == book.contents
+}

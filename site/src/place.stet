@@ -1,0 +1,14 @@
+// Where the editor is looking.
+import ./desk
+
+// The book first falls open at its contents.
+var wanted_spread = 2
+
+// Spread n has pages 2n and 2n + 1, so the first and the last each have just one. The book may
+// have become shorter since its pages were turned.
+pub live last_spread = desk.book.pages.size / 2
+pub live spread = min(@wanted_spread, @last_spread)
+
+pub fn open_at(page_number: Int) { @wanted_spread = page_number / 2 }
+
+pub fn turn(leaves: Int) { @wanted_spread = (@spread + leaves).clamp(0, @last_spread) }

@@ -1,0 +1,59 @@
+// The book, lying open at two facing pages.
+import icons { Icon }
+import ../desk
+import ../place
+import ../rules/format { points }
+import ../rules/grid { Grid, heading_lines, leading_percent }
+import ./leaf { Leaf }
+
+pub view Reader() {
+  live numbers =
+    [place.spread * 2, place.spread * 2 + 1].filter(it => 1 <= it <= desk.book.pages.size)
+
+  <section class="baize" aria-label="Facing pages">
+    <button
+      class="icon back"
+      aria-label="Previous pages"
+      disabled={place.spread == 0}
+      on.click={place.turn(-1)}
+    >
+      <Icon name={icons.chevron_left}/>
+    </button>
+    <Spread numbers={@numbers}/>
+    <button
+      class="icon forward"
+      aria-label="Next pages"
+      disabled={place.spread == place.last_spread}
+      on.click={place.turn(1)}
+    >
+      <Icon name={icons.chevron_right}/>
+    </button>
+    <p class="caption">
+      <span id="open-at" role="status">
+        if @numbers.size == 1 { "Page " } else { "Pages " }
+        "{@numbers.map(it => "{it}").join("–")} of {desk.book.pages.size}"
+      </span>
+      <small>
+        "The stories’ text is a stand-in, drawn to scale at {points(desk.book.format.type_size)}."
+      </small>
+    </p>
+  </section>
+}
+
+// The style sheets draw the pages to scale, from the same measurements as the estimate uses.
+view Spread(numbers: [Int]) {
+  live chosen = desk.book.format
+
+  <div
+    class="spread"
+    style.--paper-width="{@chosen.trim.width}"
+    style.--paper-height="{@chosen.trim.height}"
+    style.--text-width="{@chosen.trim.text_width}"
+    style.--half-points="{@chosen.type_size}"
+    style.--leading-percent="{leading_percent}"
+    style.--page-lines="{Grid.of(@chosen).lines}"
+    style.--heading-lines="{heading_lines}"
+  >
+    for number in numbers { <Leaf number={number}/> }
+  </div>
+}

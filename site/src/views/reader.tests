@@ -1,0 +1,48 @@
+import test_tabs { css, open_tab }
+import ../pages { enter }
+
+with test_tabs
+
+test "leafing through the book finds each story on the page that the contents give" {
+  tab = open_tab("/")
+  if each(true, false) { tab.click("Start stories on the right") }
+  (titles, numbers) = (tab.texts(css(".entry-title")), tab.texts(css(".entry-page")))
+  expect titles.size == 14 and (titles[0], numbers[0]) == ("El último subte", "7")
+
+  var found_titles = List<Text>(), found_numbers = List<Text>()
+  while not tab.is_disabled("Next pages") {
+    tab.click("Next pages")
+    found_titles.append(tab.texts(css("article header h3")))
+    found_numbers.append(tab.texts(css("article header ~ .folio")))
+  }
+
+  expect (found_titles, found_numbers) == (titles, numbers)
+  expect tab.texts(css("#open-at")) == ["Page 96 of 96"]
+}
+
+test "a line of the contents opens its story, after the foreword" {
+  tab = open_tab("/")
+  enter(tab, "Pages of foreword", "1")
+  tab.click(css(".entry-title", text: "El último subte"))
+  expect tab.texts(css("#open-at")) == ["Pages 8–9 of 96"]
+  expect tab.texts(css(".verso p, .recto h3, .recto .byline"))
+    == ["blank", "El último subte", "Inés Barreiro"]
+}
+
+test "the book begins on the right, with the title that was entered" {
+  tab = open_tab("/")
+  enter(tab, "Book title", "Sobremesa")
+  tab.click("Previous pages")
+  tab.click("Previous pages")
+  expect tab.texts(css(".recto")) == ["Sobremesa"] and tab.count(css(".verso")) == 0
+  expect tab.is_disabled("Previous pages")
+}
+
+test "a book that shrinks stays open at its last page" {
+  tab = open_tab("/")
+  tab.click(css(".contents li:last-child button"))
+  enter(tab, "Signatures", "5")
+  expect tab.texts(css("#open-at")) == ["Page 80 of 80"]
+  tab.click("Previous pages")
+  expect tab.texts(css("#open-at")) == ["Pages 78–79 of 80"]
+}
