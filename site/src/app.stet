@@ -1,6 +1,7 @@
 import icons { Icon }
 import widgets/tooltips
 import ./views/budget { Budget }
+import ./views/flat_plan { FlatPlan }
 import ./views/reader { Reader }
 import ./views/summary { Summary }
 
@@ -12,6 +13,7 @@ view Page() {
     <main>
       <Summary/>
       <Reader/>
+      <FlatPlan/>
     </main>
     <aside aria-label="Budget and type"><Budget/></aside>
     <tooltips.Tooltips/>

@@ -12,3 +12,10 @@ pub live spread = min(@wanted_spread, @last_spread)
 pub fn open_at(page_number: Int) { @wanted_spread = page_number / 2 }
 
 pub fn turn(leaves: Int) { @wanted_spread = (@spread + leaves).clamp(0, @last_spread) }
+
+pub fn pages_of(number: Int) -> List<Int> {
+  [number * 2, number * 2 + 1].filter(it => 1 <= it <= desk.book.pages.size)
+}
+
+// A spread goes by its pages' numbers, as in "4–5".
+pub fn name_of(number: Int) -> Text { pages_of(number).map(it => "{it}").join("–") }

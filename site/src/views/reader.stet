@@ -7,10 +7,9 @@ import ../rules/grid { Grid, heading_lines, leading_percent }
 import ./leaf { Leaf }
 
 pub view Reader() {
-  live numbers =
-    [place.spread * 2, place.spread * 2 + 1].filter(it => 1 <= it <= desk.book.pages.size)
+  live numbers = place.pages_of(place.spread)
 
-  <section class="baize" aria-label="Facing pages">
+  <section id="reader" class="baize" aria-label="Facing pages">
     <button
       class="icon back"
       aria-label="Previous pages"
@@ -31,7 +30,7 @@ pub view Reader() {
     <p class="caption">
       <span id="open-at" role="status">
         if @numbers.size == 1 { "Page " } else { "Pages " }
-        "{@numbers.map(it => "{it}").join("–")} of {desk.book.pages.size}"
+        "{place.name_of(place.spread)} of {desk.book.pages.size}"
       </span>
       <small>
         "The stories’ text is a stand-in, drawn to scale at {points(desk.book.format.type_size)}."

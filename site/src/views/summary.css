@@ -32,13 +32,15 @@ h2.short { color: var(--destructive) }
 
 .bundle {
   display: flex;
-  align-items: end;
   gap: 1px;
   height: 2.1rem;
   padding: 0 3px 3px;
   border-bottom: 2px solid;
   border-radius: 0 0 7px 7px;
 }
+
+.bundle span { flex: 1; display: flex; align-items: end; cursor: pointer }
+.bundle .open { box-shadow: 0 2px var(--background), 0 7px var(--primary-text) }
 
 i { flex: 1; height: 78%; border-radius: 2px; background: var(--mood) }
 i.opens { height: 100% }

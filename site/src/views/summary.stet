@@ -1,6 +1,7 @@
 // Whether everyone fits, and how the pages add up.
 import icons { Icon }
 import ../desk
+import ../place
 import ../rules/story { members }
 
 pub view Summary() {
@@ -50,7 +51,8 @@ view Sum() {
   </p>
 }
 
-// The book seen from above, with a sliver for each page.
+// The book seen from above, with a sliver for each page. A click opens the book there, which the
+// flat plan also does for the keyboard.
 view Signatures() {
   live size = desk.book.format.signature.pages
 
@@ -60,7 +62,11 @@ view Signatures() {
       (first, last) = (index * @size + 1, (index + 1) * @size)
       <li class.over={is_over}>
         <div class="bundle" aria-hidden="true">
-          for number in first..=last { <Sliver number={number}/> }
+          for number in first..=last {
+            <span class.open={number / 2 == place.spread} on.click={place.open_at(number)}>
+              <Sliver number={number}/>
+            </span>
+          }
         </div>
         <small>
           if is_over { "over budget" } else { "{first}–{last}" }
