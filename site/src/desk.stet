@@ -1,9 +1,19 @@
 // The page's state: the anthology that's being edited, and the book that follows from it.
+import storage
+import extra/undo { History }
 import ./rules/anthology { Anthology }
 import ./rules/proposal { propose }
 import ./sample
 
-pub var current = sample.anthology()
+var history = History<Anthology>.new()
+
+// Once another tab has saved, an undo here would erase its work.
+live saved = storage.slot("anthology", sample.anthology(), on.outside_change: @history.clear())
+
+pub live current = @saved.value
+pub live is_unreadable = @saved.is_unreadable
+pub live can_undo = @history.can_undo()
+pub live can_redo = @history.can_redo()
 
 live proposed = propose(@current)
 pub live book = @proposed.book
@@ -11,4 +21,26 @@ pub live pages_short = @proposed.pages_short
 
 pub live title = if @current.title.is_blank() { "Antología" } else { @current.title }
 
-pub fn change(make_change: fn(edit Anthology)) { make_change(edit @current) }
+// Every change comes through here, so that it's saved and can be undone.
+pub fn change(make_change: fn(edit Anthology)) {
+  var next = newest()
+  make_change(edit next)
+  if next == @current { return }
+  @history.record(@current)
+  @saved.set(next)
+}
+
+pub fn step_back() {
+  var next = newest()
+  if @history.undo(edit next) { @saved.set(next) }
+}
+
+pub fn step_forward() {
+  var next = newest()
+  if @history.redo(edit next) { @saved.set(next) }
+}
+
+fn newest() -> Anthology {
+  @saved.read_again()
+  @current
+}

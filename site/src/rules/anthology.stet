@@ -1,4 +1,5 @@
 // Everything that the editor has entered or decided, and the changes that she can make to it.
+import json { Json }
 import unicode
 import ./format { Format }
 import ./selection { Aim }
@@ -15,6 +16,8 @@ pub type Anthology {
   claim every later in 0..@stories.size {
     every earlier in 0..later { @stories[earlier].id != @stories[later].id }
   }
+
+pub Anthology is Json
 
 pub fn Anthology.new() -> Anthology { Anthology {} }
 

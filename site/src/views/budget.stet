@@ -1,5 +1,6 @@
 // The settings that the book is fitted to.
 import ../desk
+import ../keys
 import ../rules/format { Signature, Trim, points }
 import ../rules/grid { Grid }
 import ../rules/selection { Aim }
@@ -61,6 +62,7 @@ view Typesetting() {
       max="26"
       value={@chosen.type_size}
       on.input={desk.change(it => it.format.type_size = value)}
+      on.keydown={keys.keep_arrows(event)}
     />
     measure = Grid.of(@chosen)
     <small class="muted" id="measure">

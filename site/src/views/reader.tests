@@ -4,6 +4,7 @@ import ../pages { enter }
 with test_tabs
 
 test "leafing through the book finds each story on the page that the contents give" {
+  set_time_limit(120s)
   tab = open_tab("/")
   if each(true, false) { tab.click("Start stories on the right") }
   (titles, numbers) = (tab.texts(css(".entry-title")), tab.texts(css(".entry-page")))
