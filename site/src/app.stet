@@ -1,12 +1,13 @@
 import icons { Icon }
+import widgets/toasts
 import widgets/tooltips
 import ./desk
 import ./keys
+import ./place
 import ./views/budget { Budget }
-import ./views/flat_plan { FlatPlan }
-import ./views/reader { Reader }
-import ./views/summary { Summary }
+import ./views/story_form { StoryForm }
 import ./views/top_bar { TopBar }
+import ./views/workspace { Workspace }
 
 view Page() {
   <div class="app" on.keydown={keys.press(event)}>
@@ -20,11 +21,13 @@ view Page() {
           "The anthology that was saved in this browser couldn’t be read, so this is the sample."
         </p>
       }
-      <Summary/>
-      <Reader/>
-      <FlatPlan/>
+      <Workspace/>
     </main>
     <aside aria-label="Budget and type"><Budget/></aside>
+    if place.form is :open(original) {
+      <StoryForm key={original?.id else 0} original={original} on.close={place.close_form()}/>
+    }
+    <toasts.ToastList/>
     <tooltips.Tooltips/>
   </div>
 }

@@ -1,5 +1,5 @@
 // Helpers for the page tests.
-import test_tabs { BrowserTab, css }
+import test_tabs { BrowserTab, css, role }
 
 pub fn verdict(tab: BrowserTab) -> List<Text> { tab.texts(css("#verdict > *")) }
 
@@ -8,4 +8,16 @@ pub fn sum(tab: BrowserTab) -> Text { tab.texts(css(".sum")).join("") }
 pub fn enter(tab: BrowserTab, field: Str, text: Str) {
   tab.type(field, text)
   tab.press("enter")
+}
+
+// Fills in the form for a story, which has to be open.
+pub fn fill_in(tab: BrowserTab, title: Str, author: Str, words: Str) {
+  tab.type(role(:field, "Title"), title)
+  tab.type(role(:field, "Author"), author)
+  tab.type(role(:field, "Words"), words)
+}
+
+// The cells of a story's row in the table of submissions, apart from its buttons.
+pub fn row_of(tab: BrowserTab, title: Str) -> List<Text> {
+  tab.texts(css("tr:has([aria-label='Edit {title}']) > :not(:last-child)"))
 }

@@ -1,5 +1,17 @@
 // Where the editor is looking.
 import ./desk
+import ./rules/story { Story }
+
+pub table Section | label: Str {
+  book            | "Book"
+  submissions     | "Submissions"
+}
+
+// The form is opened with no story to add a new one.
+pub type Form = closed | open(Story?)
+
+pub var section = Section.book
+pub var form = Form.closed
 
 // The book first falls open at its contents.
 var wanted_spread = 2
@@ -9,7 +21,20 @@ var wanted_spread = 2
 pub live last_spread = desk.book.pages.size / 2
 pub live spread = min(@wanted_spread, @last_spread)
 
-pub fn open_at(page_number: Int) { @wanted_spread = page_number / 2 }
+pub fn show(next: Section) { @section = next }
+
+pub fn open_form(original: Story?) {
+  @section = :submissions
+  @form = :open(original)
+}
+
+pub fn close_form() { @form = :closed }
+
+pub fn open_at(page_number: Int) {
+  @section = :book
+  @wanted_spread = page_number / 2
+  Window.scroll_into_view("reader")
+}
 
 pub fn turn(leaves: Int) { @wanted_spread = (@spread + leaves).clamp(0, @last_spread) }
 

@@ -13,6 +13,7 @@ pub type Anthology {
   pub seed: Int = 0,
   pub readonly stories: List<Story> = [],
 }
+  // allow(slow-guard): A workshop has some dozens of stories.
   claim every later in 0..@stories.size {
     every earlier in 0..later { @stories[earlier].id != @stories[later].id }
   }

@@ -29,14 +29,7 @@ view SmallSpread(spread: Int) {
   live numbers = place.pages_of(spread)
   live starting = desk.book.contents.filter(entry => entry.first_page / 2 == spread)
 
-  <button
-    class="plain"
-    aria-current={spread == place.spread}
-    on.click={
-      place.open_at(spread * 2)
-      Window.scroll_into_view("reader")
-    }
-  >
+  <button class="plain" aria-current={spread == place.spread} on.click={place.open_at(spread * 2)}>
     <span class="pair">
       for number in @numbers { <SmallPage number={number}/> }
     </span>

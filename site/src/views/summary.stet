@@ -63,7 +63,11 @@ view Signatures() {
       <li class.over={is_over}>
         <div class="bundle" aria-hidden="true">
           for number in first..=last {
-            <span class.open={number / 2 == place.spread} on.click={place.open_at(number)}>
+            <span
+              role="presentation"
+              class.open={number / 2 == place.spread}
+              on.click={place.open_at(number)}
+            >
               <Sliver number={number}/>
             </span>
           }

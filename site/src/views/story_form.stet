@@ -1,0 +1,131 @@
+// The dialog in which a submission is entered or corrected.
+import text_search
+import unicode
+import widgets/combobox { Combobox }
+import widgets/dialog { AlertDialog }
+import widgets/toasts
+import ../desk
+import ../rules/anthology { is_same_name }
+import ../rules/format { points }
+import ../rules/grid { Grid }
+import ../rules/story { Mood, Narrator, Story, Votes, Words, members }
+import ./labels { MoodLabel }
+
+// `original` is none for a new story. A stray click outside doesn't close a half-filled form.
+pub view StoryForm(original: Story?, on.close) {
+  var title = original?.title else ""
+  var author = original?.author else ""
+  var words: Words? = original?.words
+  var votes: Votes? = original?.votes else 0
+  var narrator = original?.narrator else Narrator.first
+  var mood = original?.mood else Mood.comic
+
+  live heading = if original is none { "Add a story" } else { "Edit the story" }
+
+  fn entered() -> Story? {
+    if unicode.trim(@title).is_empty() or unicode.trim(@author).is_empty() { return none }
+    id = original?.id else 0
+    Story {
+      id,
+      title: @title,
+      author: @author,
+      words: try @words,
+      votes: try @votes,
+      narrator: @narrator,
+      mood: @mood,
+    }
+  }
+
+  fn save() {
+    made = entered() else return
+    desk.change(it => if original is none { it.add(made) } else { it.revise(made) })
+    on.close()
+  }
+
+  fn save_and_go_on() {
+    made = entered() else return
+    desk.change(it => it.add(made))
+    toasts.show("Added “{made.title.trim()}”.", kind: :success)
+    (@title, @author, @words, @votes) = ("", "", none, 0)
+    Window.focus("story-title")
+  }
+
+  <AlertDialog aria-label={@heading} on.close={on.close()}>
+    <form on.submit={save()}>
+      <h2>{@heading}</h2>
+      <label>
+        "Title" <input id="story-title" autofocus autocomplete="off" value={edit @title}/>
+      </label>
+      <AuthorField author={edit @author}/>
+      <div class="three">
+        <label>"Words" <input inputmode="numeric" value={edit @words}/></label>
+        <label>"Votes" <input inputmode="numeric" value={edit @votes}/></label>
+        <label>
+          "Narrator"
+          <select value={edit @narrator}>
+            for choice in Narrator.all { <option value={choice.name}>{choice.label}</option> }
+          </select>
+        </label>
+      </div>
+      <MoodField mood={edit @mood}/>
+      <Estimate words={@words} votes={@votes}/>
+      <footer>
+        <button type="button" class="ghost" on.click={on.close()}>"Cancel"</button>
+        if original is none {
+          <button type="button" disabled={entered() is none} on.click={save_and_go_on()}>
+            "Save and add another"
+          </button>
+        }
+        <button class="primary" disabled={entered() is none}>"Save"</button>
+      </footer>
+    </form>
+  </AlertDialog>
+}
+
+view AuthorField(edit author: Text) {
+  live known = members(desk.current.stories)
+
+  <label>
+    "Author"
+    <Combobox
+      aria-label="Author"
+      text={@author}
+      options={@known.filter(name => text_search.contains(name, @author.trim()))}
+      on.input={@author = value}
+      on.pick={@author = value}
+    >
+      view row(name) { {name} }
+    </Combobox>
+    if not @author.is_blank() and not @known.any(name => is_same_name(name, @author)) {
+      <small>"This is a new member, who will get a place."</small>
+    }
+  </label>
+}
+
+view MoodField(edit mood: Mood) {
+  <fieldset>
+    <legend>"Mood"</legend>
+    <div class="three">
+      for choice in Mood.all {
+        <label>
+          <input type="radio" name="mood" checked={@mood == choice} on.change={@mood = choice}/>
+          <MoodLabel mood={choice}/>
+        </label>
+      }
+    </div>
+  </fieldset>
+}
+
+// Gives the printed length, or says which number is still needed.
+view Estimate(words: Words?, votes: Votes?) {
+  <p class="estimate" role="status">
+    if votes is none {
+      "Enter the votes in digits, from 0 to 9999."
+    } else if words is some(count) {
+      pages = Grid.of(desk.current.format).pages_for(count)
+      "About {pages.with_noun("page", "pages")} at {points(desk.current.format.type_size)}."
+    } else {
+      "Enter the words in digits, from 1 to 50000, to see the printed length."
+    }
+  </p>
+}

@@ -1,0 +1,75 @@
+import test_tabs { BrowserTab, css, in_row, open_tab, role }
+import ../pages { fill_in, row_of, verdict }
+
+with test_tabs
+
+fn open_submissions() -> BrowserTab {
+  tab = open_tab("/")
+  tab.click("Submissions")
+  tab
+}
+
+test "each row gives a story's length and what became of it" {
+  tab = open_submissions()
+  expect row_of(tab, "El último subte")[1..]
+    == ["Inés Barreiro", "1950", "8", "11", "First person", "Uncanny", "Page 7"]
+  expect row_of(tab, "El ascensorista")[1..]
+    == ["Bruno Szwarc", "3400", "13", "8", "Third person", "Wistful", "No room"]
+  expect tab.texts(css(".members li"))[..2] == ["Amparo Ledesma 2 of 2", "Bruno Szwarc 1 of 2"]
+  tab.click(in_row("El último subte", "Page 7"))
+  expect tab.texts(css(".recto h3")) == ["El último subte"]
+}
+
+test "a new member gets a place, even with no votes" {
+  tab = open_submissions()
+  tab.click("Add a story")
+  fill_in(tab, "Bondi", "Zoe Paz", "1000")
+  tab.click(role(:radio, "Bleak"))
+  tab.type(role(:field, "Narrator"), "chorus")
+  expect tab.texts(css(".estimate")) == ["About 4 pages at 11 pt."]
+  expect tab.is_visible("This is a new member, who will get a place.")
+  tab.click("Save")
+  expect row_of(tab, "Bondi")[..7] == ["Bondi", "Zoe Paz", "1000", "4", "0", "Chorus", "Bleak"]
+  expect tab.texts(css(".members li")).last() == "Zoe Paz 1 of 1"
+}
+
+test "several stories can be added in a row, and a half-filled one is dropped" {
+  tab = open_submissions()
+  tab.click("Add a story")
+  fill_in(tab, "Bondi", "bruno  szwarc", "300")
+  expect not tab.is_visible("This is a new member, who will get a place.")
+  tab.click("Save and add another")
+  expect tab.is_disabled("Save and add another")
+  fill_in(tab, "Never mind", "Zoe Paz", "300")
+  tab.click("Cancel")
+  expect verdict(tab)[1] == "10 members · 14 of 21 stories · 105 votes"
+}
+
+test "a story can't be saved without a title, an author and a sensible length" {
+  tab = open_submissions()
+  tab.click("Add a story")
+  for (title, author, words) in [
+    (" ", "Z", "9"), ("B", " ", "9"), ("B", "Z", "0"), ("B", "Z", "2.000"), ("B", "Z", "50001"),
+  ] {
+    fill_in(tab, title, author, words)
+    expect tab.is_disabled("Save")
+  }
+}
+
+test "a story that grows too long is reported, and isn't cut" {
+  tab = open_submissions()
+  tab.click("Edit Un bandoneón prestado")
+  tab.type(role(:field, "Words"), "9900")
+  tab.click("Save")
+  expect row_of(tab, "Un bandoneón prestado")[1..7]
+    == ["Osvaldo Pereyra", "9900", "36", "2", "Third person", "Wistful"]
+  expect verdict(tab)[0] == "The budget falls 4 pages short"
+}
+
+test "deleting a member's last story removes the member, until it's undone" {
+  tab = open_submissions()
+  tab.click("Delete Un bandoneón prestado")
+  expect tab.count(css(".members li")) == 9 and row_of(tab, "Un bandoneón prestado") == []
+  tab.click("Undo")
+  expect tab.count(css(".members li")) == 10
+}

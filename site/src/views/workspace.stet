@@ -1,0 +1,46 @@
+// The main part of the page: the summary, and the tabs below it.
+import widgets/tabs
+import ../desk
+import ../keys
+import ../place { Section }
+import ./flat_plan { FlatPlan }
+import ./reader { Reader }
+import ./submissions { AddButton, Submissions }
+import ./summary { Summary }
+
+pub view Workspace() {
+  if desk.current.stories.is_empty() {
+    <NoStories/>
+    return
+  }
+
+  <Summary/>
+  <div on.keydown={keys.keep_arrows(event)}>
+    <tabs.Tabs
+      id="sections"
+      aria-label="Views"
+      items={Section.all}
+      selected={place.section}
+      on.select={place.show(value)}
+    >
+      view label(section) { {section.label} }
+    </tabs.Tabs>
+  </div>
+  <tabs.Panel id="sections">
+    match place.section {
+      :book => {
+        <Reader/>
+        <FlatPlan/>
+      }
+      :submissions => <Submissions/>
+    }
+  </tabs.Panel>
+}
+
+view NoStories() {
+  <div class="empty">
+    <h2>"No stories yet"</h2>
+    <p>"Enter this year’s submissions, and the book will take shape as you go."</p>
+    <AddButton/>
+  </div>
+}
