@@ -1,8 +1,10 @@
 // The page's state: the anthology that's being edited, and the book that follows from it.
 import storage
 import extra/undo { History }
+import widgets/toasts
 import ./rules/anthology { Anthology }
-import ./rules/proposal { propose }
+import ./rules/proposal { another_seed, propose }
+import ./rules/story { Pin }
 import ./sample
 
 var history = History<Anthology>.new()
@@ -28,6 +30,25 @@ pub fn change(make_change: fn(edit Anthology)) {
   if next == @current { return }
   @history.record(@current)
   @saved.set(next)
+}
+
+pub fn pin(id: Int, wanted: Pin, before: Int? = none) {
+  pinned = @current.stories.first_where(it => it.id == id) else return
+  if wanted == :left_out and @current.is_only_chance(pinned) {
+    toasts.show(
+      "“{pinned.title}” has to stay, or {pinned.author} would have no place.",
+      kind: :warning,
+    )
+    return
+  }
+
+  change(it => it.pin(id, wanted, before: before))
+}
+
+pub fn try_another_order() {
+  seed = another_seed(@current)
+    else return toasts.show("No other order was found that varies the mood as well.")
+  change(it => it.seed = seed)
 }
 
 pub fn step_back() {

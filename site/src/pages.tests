@@ -1,5 +1,5 @@
 // Helpers for the page tests.
-import test_tabs { BrowserTab, css, role }
+import test_tabs { BrowserTab, css, open_tab, role }
 
 pub fn verdict(tab: BrowserTab) -> List<Text> { tab.texts(css("#verdict > *")) }
 
@@ -21,3 +21,16 @@ pub fn fill_in(tab: BrowserTab, title: Str, author: Str, words: Str) {
 pub fn row_of(tab: BrowserTab, title: Str) -> List<Text> {
   tab.texts(css("tr:has([aria-label='Edit {title}']) > :not(:last-child)"))
 }
+
+pub fn open_section(name: Str) -> BrowserTab {
+  tab = open_tab("/")
+  tab.click(role(:tab, name))
+  tab
+}
+
+pub fn pin(tab: BrowserTab, title: Str, choice: Str) {
+  tab.click("Pin {title}")
+  tab.click(choice)
+}
+
+pub fn running_order(tab: BrowserTab) -> List<Text> { tab.texts(css(".order b")) }

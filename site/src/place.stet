@@ -4,6 +4,7 @@ import ./rules/story { Story }
 
 pub table Section | label: Str {
   book            | "Book"
+  order           | "Order"
   submissions     | "Submissions"
 }
 

@@ -70,6 +70,12 @@ pub fn Anthology.release_pins(edit self) {
 
 pub fn Anthology.run(self, pin: Pin) -> List<Story> { @stories.filter(it => it.pin == pin) }
 
+pub fn Anthology.pin_name(self, story: Story) -> Text {
+  if @run(:opening).first() == story { return "Opener" }
+  if @run(:closing).last() == story { return "Closer" }
+  story.pin.label()
+}
+
 // The numbers of the sequences that have a story, and then the number for a new one.
 pub fn Anthology.sequences(self) -> List<Int> {
   var numbers = List<Int>()

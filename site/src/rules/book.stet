@@ -21,7 +21,9 @@ pub fn Page.is_front_matter(self) -> Bool {
 // A line of the table of contents. Pages are numbered from 1, starting with the half title.
 pub data Entry { story: Story, first_page: Size, length: Size }
 
-pub fn Entry.last_page(self) -> Int { @first_page + @length - 1 }
+pub fn Entry.page_range(self) -> Text {
+  if @length == 1 { "{@first_page}" } else { "{@first_page}–{@first_page + @length - 1}" }
+}
 
 // `used_pages` leaves out the blanks at the end, which are only there to complete a signature.
 pub type Book {

@@ -3,11 +3,11 @@ import random
 import ./story { Pin, Story }
 
 // Something that a reader would notice twice in a row. `cost` is how hard the order avoids it.
-pub table Echo | label: Str      | cost: Int {
-  author       | "Same author"   | 16
-  mood         | "Same mood"     | 12
-  near_mood    | "Similar mood"  | 2
-  narrator     | "Same narrator" | 1
+pub table Echo | cost: Int {
+  author       | 16
+  mood         | 12
+  near_mood    | 2
+  narrator     | 1
 }
 
 pub fn Echo.is_between(self, a: Story, b: Story) -> Bool {

@@ -36,3 +36,17 @@ pub fn propose(anthology: Anthology) -> Proposal {
   pages_short = max(0, book.used_pages - anthology.format.budget())
   Proposal { book, pages_short }
 }
+
+const seeds_to_try = 12
+
+// Looks for a seed that puts the same stories in a different order.
+pub fn another_seed(anthology: Anthology) -> Int? {
+  chosen = select(anthology.stories, anthology.format, anthology.aim)
+  present = arrange(chosen, anthology.seed)
+  for step in 1..=seeds_to_try {
+    seed = anthology.seed +% step
+    if arrange(chosen, seed) != present { return seed }
+  }
+
+  none
+}

@@ -28,6 +28,17 @@ pub type Pin = free | kept | opening | sequence(Int) | closing | left_out
 
 pub fn Pin.is_run(self) -> Bool { self is :opening | :sequence(_) | :closing }
 
+pub fn Pin.label(self) -> Text {
+  match self {
+    :free => "Not pinned"
+    :kept => "Kept in"
+    :opening => "Opening"
+    :sequence(number) => "Sequence {number}"
+    :closing => "Closing"
+    :left_out => "Left out"
+  }
+}
+
 pub data Story {
   key id: Int,
   title: Text,

@@ -8,6 +8,7 @@ import ../place
 import ../rules/grid { Grid }
 import ../rules/story { Mood, Narrator, Story, members }
 import ./labels { MoodLabel }
+import ./pin_menu { PinMenu }
 
 data Row { story: Story, pages: Int, first_page: Int? }
 
@@ -91,6 +92,7 @@ view Actions(story: Story) {
   }
 
   <div class="actions">
+    <PinMenu story={story}/>
     <button
       class="ghost icon small"
       aria-label="Edit {story.title}"

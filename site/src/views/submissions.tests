@@ -1,16 +1,10 @@
 import test_tabs { BrowserTab, css, in_row, open_tab, role }
-import ../pages { fill_in, row_of, verdict }
+import ../pages { fill_in, open_section, row_of, verdict }
 
 with test_tabs
 
-fn open_submissions() -> BrowserTab {
-  tab = open_tab("/")
-  tab.click("Submissions")
-  tab
-}
-
 test "each row gives a story's length and what became of it" {
-  tab = open_submissions()
+  tab = open_section("Submissions")
   expect row_of(tab, "El último subte")[1..]
     == ["Inés Barreiro", "1950", "8", "11", "First person", "Uncanny", "Page 7"]
   expect row_of(tab, "El ascensorista")[1..]
@@ -21,7 +15,7 @@ test "each row gives a story's length and what became of it" {
 }
 
 test "a new member gets a place, even with no votes" {
-  tab = open_submissions()
+  tab = open_section("Submissions")
   tab.click("Add a story")
   fill_in(tab, "Bondi", "Zoe Paz", "1000")
   tab.click(role(:radio, "Bleak"))
@@ -34,7 +28,7 @@ test "a new member gets a place, even with no votes" {
 }
 
 test "several stories can be added in a row, and a half-filled one is dropped" {
-  tab = open_submissions()
+  tab = open_section("Submissions")
   tab.click("Add a story")
   fill_in(tab, "Bondi", "bruno  szwarc", "300")
   expect not tab.is_visible("This is a new member, who will get a place.")
@@ -46,7 +40,7 @@ test "several stories can be added in a row, and a half-filled one is dropped" {
 }
 
 test "a story can't be saved without a title, an author and a sensible length" {
-  tab = open_submissions()
+  tab = open_section("Submissions")
   tab.click("Add a story")
   for (title, author, words) in [
     (" ", "Z", "9"), ("B", " ", "9"), ("B", "Z", "0"), ("B", "Z", "2.000"), ("B", "Z", "50001"),
@@ -57,7 +51,7 @@ test "a story can't be saved without a title, an author and a sensible length" {
 }
 
 test "a story that grows too long is reported, and isn't cut" {
-  tab = open_submissions()
+  tab = open_section("Submissions")
   tab.click("Edit Un bandoneón prestado")
   tab.type(role(:field, "Words"), "9900")
   tab.click("Save")
@@ -67,7 +61,7 @@ test "a story that grows too long is reported, and isn't cut" {
 }
 
 test "deleting a member's last story removes the member, until it's undone" {
-  tab = open_submissions()
+  tab = open_section("Submissions")
   tab.click("Delete Un bandoneón prestado")
   expect tab.count(css(".members li")) == 9 and row_of(tab, "Un bandoneón prestado") == []
   tab.click("Undo")

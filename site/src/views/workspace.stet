@@ -5,6 +5,7 @@ import ../keys
 import ../place { Section }
 import ./flat_plan { FlatPlan }
 import ./reader { Reader }
+import ./running_order { RunningOrder }
 import ./submissions { AddButton, Submissions }
 import ./summary { Summary }
 
@@ -32,6 +33,7 @@ pub view Workspace() {
         <Reader/>
         <FlatPlan/>
       }
+      :order => <RunningOrder/>
       :submissions => <Submissions/>
     }
   </tabs.Panel>

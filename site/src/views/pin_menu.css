@@ -1,0 +1,1 @@
+.pinned { background: var(--selected); color: var(--primary-text) }

@@ -1,0 +1,32 @@
+section { --track: clamp(3.75rem, 10vw, 7.5rem) }
+header { display: flex; align-items: center; justify-content: space-between }
+h2 { font-size: 1.25rem }
+.scale { display: flex; justify-content: space-between; width: var(--track); margin-top: 0.5rem; font-size: 0.7rem }
+.order { margin: 0; padding: 0; list-style: none }
+
+li {
+  position: relative;
+  display: grid;
+  grid-template-columns: minmax(0, 1fr) auto minmax(7.5rem, auto);
+  align-items: center;
+  justify-items: end;
+  gap: 0 0.5rem;
+  margin: 0 0 0 calc(var(--track) + 0.875rem);
+  padding: 0.4rem 0;
+  border-top: 1px solid var(--border);
+}
+
+svg { position: absolute; top: -1px; right: calc(100% + 0.875rem); width: var(--track); height: calc(100% + 1px); overflow: visible }
+path { fill: none; stroke: var(--input); stroke-width: 1.5; vector-effect: non-scaling-stroke }
+.dot { stroke: var(--mood); stroke-width: 14; stroke-linecap: round }
+
+.about { display: grid; justify-self: start; overflow-wrap: anywhere }
+b { font: 600 1.05rem/1.2 var(--font-book) }
+small { color: var(--muted-foreground) }
+.echo { color: var(--warning) }
+.pages { font-variant-numeric: tabular-nums; white-space: nowrap }
+
+@media (max-width: 34rem) {
+  li { grid-template-columns: minmax(0, 1fr) auto }
+  .about { grid-row: span 2 }
+}
