@@ -4,6 +4,7 @@ import ../desk
 import ../keys
 import ../place { Section }
 import ./flat_plan { FlatPlan }
+import ./pin_board { PinBoard }
 import ./reader { Reader }
 import ./running_order { RunningOrder }
 import ./submissions { AddButton, Submissions }
@@ -33,7 +34,7 @@ pub view Workspace() {
         <Reader/>
         <FlatPlan/>
       }
-      :order => <RunningOrder/>
+      :order => <div class="order-and-pins"><RunningOrder/><PinBoard/></div>
       :submissions => <Submissions/>
     }
   </tabs.Panel>
