@@ -12,7 +12,7 @@ test "a blank follows a story that ends on the right" {
   ]
   expect book.contents.map(entry => entry.first_page) == [7, 11, 13]
   expect book.tally() == Tally { front_matter: 4, stories: 6, blanks: 6 }
-  expect (book.used_pages, book.signatures()) == (13, 1)
+  expect (book.used_pages, book.signatures()) == (14, 1)
 }
 
 test "stories that may start on the left follow one another" {
@@ -40,7 +40,7 @@ test "the room that's set aside for stories is what they take" (
   format: Format,
 ) {
   room = front_matter(stories.size, format).size + stories.sum(it => room_for(it, format))
-  expect Book(stories, format).signatures() == room.ceil_div(format.signature.pages)
+  expect Book(stories, format).used_pages == room
 }
 
 test "the pages of the contents list every story once" {

@@ -6,8 +6,8 @@ test "a book that just fits isn't short, and one more page is" {
   made.format = Format { signatures: 1 }
   expect (propose(made).pages_short, propose(made).book.pages.size) == (0, 16)
   made.revise(story(2, "Beto", 5))
-  made.close_with(2)
-  expect (propose(made).pages_short, propose(made).book.pages.size) == (1, 32)
+  made.close_with(each(1, 2))
+  expect (propose(made).pages_short, propose(made).book.pages.size) == (2, 32)
 }
 
 test "a few stories don't take signatures that they can't fill" {

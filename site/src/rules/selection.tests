@@ -55,7 +55,7 @@ test "no selection is better than the one that's made" (
   books = subsets(stories).filter(it => is_allowed(it, stories, format)).map(it => Book(it, format))
   affordable = books.filter(it => it.signatures() <= signatures)
   if affordable.is_empty() {
-    expect made.signatures() == books.map(it => it.signatures()).min()
+    expect made.used_pages == books.map(it => it.used_pages).min()
   } else {
     expect made.signatures() <= signatures
     expect merit(made, aim) == affordable.map(it => merit(it, aim)).max()
