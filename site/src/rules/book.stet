@@ -120,6 +120,8 @@ pub fn Book.entries_on(self, part: Size) -> List<Entry> {
 
 pub fn Book.signatures(self) -> Int { @pages.size / @format.signature.pages }
 
+pub fn Book.is_affordable(self) -> Bool { @pages.size <= @format.budget() }
+
 pub fn Book.votes(self) -> Int { @contents.sum(entry => Int(entry.story.votes)) }
 
 pub data Tally { front_matter: Size, stories: Size, blanks: Size }

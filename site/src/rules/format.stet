@@ -10,6 +10,8 @@ pub table Trim | label: Str   | width: Int | height: Int | text_width: Int | tex
 // A type size is counted in half points, so 21 is 10½ pt.
 pub type TypeSize = Int where 18 <= it <= 26
 
+pub const type_sizes: List<TypeSize> = [18, 19, 20, 21, 22, 23, 24, 25, 26]
+
 pub table Signature | pages: Int {
   of_4              | 4
   of_8              | 8

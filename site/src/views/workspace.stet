@@ -4,6 +4,7 @@ import ../desk
 import ../keys
 import ../place { Section }
 import ./flat_plan { FlatPlan }
+import ./notices { Notices }
 import ./pin_board { PinBoard }
 import ./reader { Reader }
 import ./running_order { RunningOrder }
@@ -17,6 +18,7 @@ pub view Workspace() {
   }
 
   <Summary/>
+  <Notices/>
   <div on.keydown={keys.keep_arrows(event)}>
     <tabs.Tabs
       id="sections"

@@ -1,0 +1,10 @@
+.shortfall {
+  display: grid;
+  gap: 0.6rem;
+  padding: 0.8rem 1rem;
+  border-radius: 8px;
+  background: var(--destructive-soft);
+}
+
+.shortfall button { border: 1px solid var(--input); background: var(--card) }
+.shortfall button:hover { background: var(--accent) }

@@ -1,0 +1,35 @@
+// What the editor should know about the proposed book before she sends it to the printer.
+import ../desk
+import ../rules/advice { remedies }
+
+pub view Notices() {
+  live spare = desk.book.format.signatures - desk.book.signatures()
+
+  if desk.pages_short > 0 { <Shortfall/> }
+  if @spare > 0 {
+    <p class="alert notice">
+      "This book needs only {desk.book.signatures()} of the {desk.book.format.signatures} signatures in the budget."
+    </p>
+  }
+  for printed in desk.book.stories() if printed.pin == :left_out {
+    <p class="alert warning notice">
+      "You left out “{printed.title}”, but it’s in the book so that {printed.author} has a place."
+    </p>
+  }
+}
+
+view Shortfall() {
+  live offered = remedies(desk.current)
+
+  <div class="shortfall">
+    <p class="notice">
+      "A place for every member, with your pins, takes {desk.book.used_pages} pages, and the budget has {desk.book.format.budget()}. "
+      "No story has been cut: this is the slimmest book that has them all."
+    </p>
+    <div class="row">
+      for remedy in @offered key remedy.label() {
+        <button on.click={desk.change(it => remedy.apply(edit it))}>{remedy.label()}</button>
+      }
+    </div>
+  </div>
+}

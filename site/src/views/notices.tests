@@ -1,0 +1,40 @@
+import test_tabs { css, open_tab }
+import ../pages { enter, open_section, pin, sum, verdict }
+
+with test_tabs
+
+test "a shortfall comes with the ways out of it" {
+  tab = open_tab("/")
+  enter(tab, "Signatures", "4")
+  expect verdict(tab)[0] == "The budget falls 8 pages short"
+  expect tab.has_text(css(".notice"), "takes 72 pages, and the budget has 64.")
+  expect tab.texts(css(".shortfall button")) == ["Set it in 10 pt", "Pay for 5 signatures"]
+  tab.click(each("Set it in 10 pt", "Pay for 5 signatures"))
+  expect verdict(tab)[0] == "Every member has a place" and tab.count(css(".notice")) == 0
+}
+
+test "pins that break the budget can be released" {
+  tab = open_section("Submissions")
+  enter(tab, "Signatures", "5")
+  pin(tab, "El ascensorista", "Keep it in, anywhere")
+  pin(tab, "Cartas desde Once", "Make it the closer")
+  expect verdict(tab)[0] == "The budget falls 6 pages short"
+  tab.click("Release every pin")
+  expect verdict(tab)[0] == "Every member has a place"
+}
+
+test "signatures that aren't needed are pointed out, and not filled with blanks" {
+  tab = open_tab("/")
+  enter(tab, "Signatures", "12")
+  expect sum(tab) == "148 of stories + 5 front matter + 23 blank = 176 pages, 11 × 16"
+  expect tab.texts(css(".notice"))
+    == ["This book needs only 11 of the 12 signatures in the budget."]
+}
+
+test "a story that was left out comes back when its author's other is deleted" {
+  tab = open_section("Submissions")
+  pin(tab, "Turno noche", "Leave it out")
+  tab.click("Delete El ascensorista")
+  expect tab.texts(css(".notice"))
+    == ["You left out “Turno noche”, but it’s in the book so that Bruno Szwarc has a place."]
+}
