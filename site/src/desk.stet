@@ -17,9 +17,8 @@ pub live is_unreadable = @saved.is_unreadable
 pub live can_undo = @history.can_undo()
 pub live can_redo = @history.can_redo()
 
-live proposed = propose(@current)
-pub live book = @proposed.book
-pub live pages_short = @proposed.pages_short
+pub live book = propose(@current)
+pub live pages_short = @book.pages_short()
 
 pub live title = if @current.title.is_blank() { "Antología" } else { @current.title }
 

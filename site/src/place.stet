@@ -6,6 +6,7 @@ pub table Section | label: Str {
   book            | "Book"
   order           | "Order"
   submissions     | "Submissions"
+  sizes           | "Type sizes"
 }
 
 // The form is opened with no story to add a new one.

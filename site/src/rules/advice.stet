@@ -58,5 +58,5 @@ pub fn remedies(anthology: Anthology) -> List<Remedy> {
 fn cures(remedy: Remedy, anthology: Anthology) -> Bool {
   var changed = copy anthology
   remedy.apply(edit changed)
-  trial(changed, changed.format).is_affordable()
+  trial(changed, changed.format).pages_short() == 0
 }

@@ -120,7 +120,13 @@ pub fn Book.entries_on(self, part: Size) -> List<Entry> {
 
 pub fn Book.signatures(self) -> Int { @pages.size / @format.signature.pages }
 
-pub fn Book.is_affordable(self) -> Bool { @pages.size <= @format.budget() }
+// How many more pages the budget would need for this book.
+pub fn Book.pages_short(self) -> Size {
+  // The workshop is never offered more paper than it can afford without being told.
+  claim (result > 0) == (@pages.size > @format.signatures * @format.signature.pages)
+
+  max(0, @used_pages - @format.budget())
+}
 
 pub fn Book.votes(self) -> Int { @contents.sum(entry => Int(entry.story.votes)) }
 

@@ -4,11 +4,9 @@ import ./book { Book }
 import ./order { arrange, follows_pins }
 import ./selection { select }
 
-// If `pages_short` isn't 0, the book is the slimmest one that has every member and every pin.
-pub data Proposal { book: Book, pages_short: Size }
-
-pub fn propose(anthology: Anthology) -> Proposal {
-  spec printed = result.book.stories()
+// If the budget falls short, this is the slimmest book that has every member and every pin.
+pub fn propose(anthology: Anthology) -> Book {
+  spec printed = result.stories()
 
   // Every member has a story, and every pinned story is in its place.
   claim every story in anthology.stories {
@@ -27,14 +25,10 @@ pub fn propose(anthology: Anthology) -> Proposal {
     printed.count(it => it.id == id) <= anthology.stories.count(it => it.id == id)
   }
 
-  // The workshop is never offered more pages than it can afford without being told.
-  claim result.book.format == anthology.format
-  claim (result.pages_short > 0) == (result.book.pages.size > anthology.format.budget())
+  claim result.format == anthology.format
 
   chosen = select(anthology.stories, anthology.format, anthology.aim)
-  book = Book(arrange(chosen, anthology.seed), anthology.format)
-  pages_short = max(0, book.used_pages - anthology.format.budget())
-  Proposal { book, pages_short }
+  Book(arrange(chosen, anthology.seed), anthology.format)
 }
 
 const seeds_to_try = 12

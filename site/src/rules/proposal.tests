@@ -4,12 +4,12 @@ import ./helpers { anthology_of, story }
 test "a book that just fits isn't short, and one more page is" {
   var made = anthology_of([story(1, "Ana", 6), story(2, "Beto", 4)])
   made.format = Format { signatures: 1 }
-  expect (propose(made).pages_short, propose(made).book.pages.size) == (0, 16)
+  expect (propose(made).pages_short(), propose(made).pages.size) == (0, 16)
   made.revise(story(2, "Beto", 5))
   made.close_with(each(1, 2))
-  expect (propose(made).pages_short, propose(made).book.pages.size) == (2, 32)
+  expect (propose(made).pages_short(), propose(made).pages.size) == (2, 32)
 }
 
 test "a few stories don't take signatures that they can't fill" {
-  expect propose(anthology_of([story(1, "Ana", 6)])).book.signatures() == 1
+  expect propose(anthology_of([story(1, "Ana", 6)])).signatures() == 1
 }

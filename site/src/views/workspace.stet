@@ -8,6 +8,7 @@ import ./notices { Notices }
 import ./pin_board { PinBoard }
 import ./reader { Reader }
 import ./running_order { RunningOrder }
+import ./size_table { SizeTable }
 import ./submissions { AddButton, Submissions }
 import ./summary { Summary }
 
@@ -38,6 +39,7 @@ pub view Workspace() {
       }
       :order => <div class="order-and-pins"><RunningOrder/><PinBoard/></div>
       :submissions => <Submissions/>
+      :sizes => <SizeTable/>
     }
   </tabs.Panel>
 }
