@@ -73,6 +73,8 @@ pub fn Book.new(stories: [Story], format: Format) -> Book {
   grid = Grid.of(format)
   var pages = front_matter(stories.size, format), contents = List<Entry>()
   for at, story in stories {
+    invariant if format.starts_on_right { pages.size % 2 == 0 }
+
     length = grid.pages_for(story.words)
     contents.push(Entry { story, first_page: pages.size + 1, length })
     pages.append(List.filled_by(length, part => Page.story(at, part)))
