@@ -5,6 +5,7 @@ import ./desk
 import ./keys
 import ./place
 import ./views/budget { Budget }
+import ./views/paste_form { PasteForm }
 import ./views/story_form { StoryForm }
 import ./views/top_bar { TopBar }
 import ./views/workspace { Workspace }
@@ -24,8 +25,15 @@ view Page() {
       <Workspace/>
     </main>
     <aside aria-label="Budget and type"><Budget/></aside>
-    if place.form is :open(original) {
-      <StoryForm key={original?.id else 0} original={original} on.close={place.close_form()}/>
+    match place.form {
+      :closed => {}
+      :adding => <StoryForm key="new" original={none} on.close={place.close_form()}/>
+      :editing(original) => <StoryForm
+        key={original.id}
+        original={original}
+        on.close={place.close_form()}
+      />
+      :pasting => <PasteForm on.close={place.close_form()}/>
     }
     <toasts.ToastList/>
     <tooltips.Tooltips/>

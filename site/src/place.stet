@@ -9,8 +9,7 @@ pub table Section | label: Str {
   sizes           | "Type sizes"
 }
 
-// The form is opened with no story to add a new one.
-pub type Form = closed | open(Story?)
+pub type Form = closed | adding | editing(Story) | pasting
 
 pub var section = Section.book
 pub var form = Form.closed
@@ -25,9 +24,9 @@ pub live spread = min(@wanted_spread, @last_spread)
 
 pub fn show(next: Section) { @section = next }
 
-pub fn open_form(original: Story?) {
+pub fn open_form(next: Form) {
   @section = :submissions
-  @form = :open(original)
+  @form = next
 }
 
 pub fn close_form() { @form = :closed }

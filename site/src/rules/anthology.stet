@@ -31,6 +31,13 @@ pub fn Anthology.add(edit self, story: Story) {
   @stories.push(Story { ..story, id, title: tidy(story.title), author })
 }
 
+// Leaves out each story whose title and author have been entered already, or come earlier in the
+// list.
+pub fn Anthology.without_repeats(self, stories: [Story]) -> List<Story> {
+  var seen = Set.of(@stories.map(it => (name_key(it.title), name_key(it.author))))
+  stories.filter(it => seen.add((name_key(it.title), name_key(it.author))))
+}
+
 // Replaces the story that has this id, apart from its pin. This is also how the spelling of a
 // member's name is put right, so their other stories take it too.
 pub fn Anthology.revise(edit self, story: Story) {
@@ -93,8 +100,8 @@ pub fn Anthology.is_only_chance(self, story: Story) -> Bool {
 
 fn Anthology.position_of(self, id: Int) -> Size? { @stories.find_where(it => it.id == id) }
 
-pub fn is_same_name(a: Str, b: Str) -> Bool {
-  unicode.name_key(tidy(a)) == unicode.name_key(tidy(b))
-}
+pub fn is_same_name(a: Str, b: Str) -> Bool { name_key(a) == name_key(b) }
+
+fn name_key(name: Str) -> Text { unicode.name_key(tidy(name)) }
 
 fn tidy(text: Str) -> Text { unicode.trim(text).words().list().join(" ") }

@@ -45,7 +45,7 @@ pub view Submissions() {
 
   <Members/>
   <DataTable table={@table} label="Submissions">
-    view buttons() { <AddButton/> }
+    view buttons() { <AddButtons/> }
     view cell(row, field) {
       match field {
         "story.title" => <b class="title">{row.story.title}</b>
@@ -59,8 +59,11 @@ pub view Submissions() {
   </DataTable>
 }
 
-pub view AddButton() {
-  <button class="primary" on.click={place.open_form(none)}>
+pub view AddButtons() {
+  <button on.click={place.open_form(:pasting)}>
+    <Icon name={icons.clipboard_paste}/>"Paste rows"
+  </button>
+  <button class="primary" on.click={place.open_form(:adding)}>
     <Icon name={icons.plus}/>"Add a story"
   </button>
 }
@@ -97,7 +100,7 @@ view Actions(story: Story) {
       class="ghost icon small"
       aria-label="Edit {story.title}"
       data-tip="Edit"
-      on.click={place.open_form(story)}
+      on.click={place.open_form(:editing(story))}
     >
       <Icon name={icons.pencil}/>
     </button>

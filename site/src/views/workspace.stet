@@ -9,7 +9,7 @@ import ./pin_board { PinBoard }
 import ./reader { Reader }
 import ./running_order { RunningOrder }
 import ./size_table { SizeTable }
-import ./submissions { AddButton, Submissions }
+import ./submissions { AddButtons, Submissions }
 import ./summary { Summary }
 
 pub view Workspace() {
@@ -48,6 +48,6 @@ view NoStories() {
   <div class="empty">
     <h2>"No stories yet"</h2>
     <p>"Enter this year’s submissions, and the book will take shape as you go."</p>
-    <AddButton/>
+    <AddButtons/>
   </div>
 }

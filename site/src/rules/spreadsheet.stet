@@ -1,0 +1,84 @@
+// Reads submissions from rows that were copied out of a spreadsheet.
+import csv
+import text_search
+import unicode
+import ./story { Mood, Narrator, Story, Votes, Words }
+
+pub data BadRow { line: Int, reason: Text }
+
+// The workshop's own sheet is likely to be in Spanish. These are written without their accents.
+table mood_in_spanish(word: Str) -> Mood? {
+  "comico"      => :comic
+  "tierno"      => :tender
+  "nostalgico"  => :wistful
+  "inquietante" => :uncanny
+  "tenso"       => :tense
+  "sombrio"     => :bleak
+  else          => none
+}
+
+table narrator_in_spanish(word: Str) -> Narrator? {
+  "primera" => :first
+  "segunda" => :second
+  "tercera" => :third
+  "coral"   => :chorus
+  else      => none
+}
+
+// The columns are title, author, words, votes, narrator and mood. A row of headings is skipped.
+pub fn read_stories(text: Str) -> List<Story> fails BadRow {
+  separator = if text.has('\t') { '\t' } else { csv.guess_separator(text) }
+  repaired = csv.repair(text, separator, csv.Leniency { quotes: :allow_bare })
+  var rows = csv.reader(repaired, separator), stories = List<Story>()
+  loop {
+    has_row = rows.next() catch e {
+      fail BadRow { line: e.line, reason: "its quotation marks don’t pair up" }
+    }
+
+    if not has_row { return stories }
+    cells = rows.row.map(cell => Text(unicode.trim(cell)))
+    if cells.all(cell => cell.is_empty()) or is_heading(cells) { continue }
+    stories.push(read_story(cells, rows.line))
+  }
+}
+
+fn is_heading(cells: [Text]) -> Bool { first_word(cells.get(2) else "") is "words" | "palabras" }
+
+fn read_story(cells: [Text], line: Int) -> Story {
+  [title, author, words, votes, narrator, mood, ..] = cells
+    else fail BadRow { line, reason: "it needs six columns" }
+  if title.is_empty() or author.is_empty() {
+    fail BadRow { line, reason: "it needs a title and an author" }
+  }
+
+  Story {
+    id: 0,
+    title,
+    author,
+    words: Words.of(read_number(words, line))
+      else fail BadRow { line, reason: "a story has from 1 to 50000 words" },
+    votes: Votes.of(read_number(votes, line))
+      else fail BadRow { line, reason: "a story has from 0 to 9999 votes" },
+    narrator: read_narrator(first_word(narrator))
+      else fail BadRow { line, reason: "“{narrator}” isn’t one of the narrators" },
+    mood: read_mood(first_word(mood))
+      else fail BadRow { line, reason: "“{mood}” isn’t one of the moods" },
+  }
+}
+
+// Thousands may be marked by a point, as they are in Argentina, or by a comma.
+fn read_number(cell: Str, line: Int) -> Int {
+  marked = cell.replace(",", ".")
+  groups = marked.split('.').list()
+  if groups[1..].all(group => group.size == 3) and groups.join("").to_int() is some(number) {
+    return number
+  }
+
+  fail BadRow { line, reason: "“{cell}” isn’t a whole number" }
+}
+
+fn read_narrator(word: Str) -> Narrator? { Narrator.from_name(word) else narrator_in_spanish(word) }
+
+fn read_mood(word: Str) -> Mood? { Mood.from_name(word) else mood_in_spanish(word) }
+
+fn first_word(cell: Str) -> Text { text_search.fold(cell.cut(' ').0) }

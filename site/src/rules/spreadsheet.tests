@@ -1,0 +1,37 @@
+const bondi = Story {
+  id: 0,
+  title: "Bondi, 3 a.m.",
+  author: "Zoe Paz",
+  words: 1500,
+  votes: 4,
+  narrator: :third,
+  mood: :bleak,
+}
+
+test "rows are read in English or Spanish, whatever separates their cells" {
+  expect read_stories("Bondi, 3 a.m.\t Zoe Paz \t1,500\t4\tThird person\tBleak\n\t\t\n") == [bondi]
+  expect read_stories(`"Bondi, 3 a.m.",Zoe Paz,1500,4,third,bleak`) == [bondi]
+  headings = "Título;Autora;Palabras;Votos;Narrador;Tono"
+  expect read_stories("{headings}\r\nBondi, 3 a.m.;Zoe Paz;1.500;4;Tercera persona;Sombrío")
+    == [bondi]
+  expect read_stories("") == []
+}
+
+fn complaint(row: Str) -> Text {
+  _ = read_stories("A,B,1,0,first,comic\n{row}") catch e { return "{e.line}: {e.reason}" }
+  "none"
+}
+
+test "a row that can't be read is named, with the reason" {
+  expect complaint("A,B,1") == "2: it needs six columns"
+  expect complaint("A, ,1,0,first,comic") == "2: it needs a title and an author"
+  expect complaint("A,B,1.5,0,first,comic") == "2: “1.5” isn’t a whole number"
+  expect complaint("A,B,,0,first,comic") == "2: “” isn’t a whole number"
+  expect complaint("A,B,0,0,first,comic") == "2: a story has from 1 to 50000 words"
+  expect complaint("A,B,1,-1,first,comic") == "2: a story has from 0 to 9999 votes"
+  expect complaint("A,B,1,0,fourth,comic") == "2: “fourth” isn’t one of the narrators"
+  expect complaint("A,B,1,0,first,glum") == "2: “glum” isn’t one of the moods"
+  expect complaint(`"A,B,1,0,first,comic`) == "2: its quotation marks don’t pair up"
+}
+
+test "any text is either read or refused" (row: Text) { expect not complaint(row).is_empty() }

@@ -1,0 +1,30 @@
+import test_tabs { css }
+import ../pages { open_section, row_of }
+
+with test_tabs
+
+const bondi = "Bondi\tZoe Paz\t1.000\t3\tcoral\ttenso"
+
+test "pasted rows are added in one step, without the repeats" {
+  tab = open_section("Submissions")
+  tab.click("Paste rows")
+  tab.paste(
+    "Rows",
+    "{bondi}\n{bondi}\nSUDESTADA\tTomás Quiroga\t9\t9\tfirst\tcomic\nSudestada\tZoe Paz\t9\t9\tfirst\tcomic",
+  )
+  expect tab.texts(css("#pasted")) == ["2 new stories. 2 repeats will be skipped."]
+  tab.click("Add them")
+  expect row_of(tab, "Bondi")[1..7] == ["Zoe Paz", "1000", "4", "3", "Chorus", "Tense"]
+  expect tab.count(css("tbody tr")) == 22
+  tab.click("Undo")
+  expect tab.count(css("tbody tr")) == 20
+}
+
+test "one bad row holds back all of them" {
+  tab = open_section("Submissions")
+  tab.click("Paste rows")
+  expect tab.is_disabled("Add them")
+  tab.paste("Rows", "{bondi}\nOtro\tZoe Paz\tmany\t3\tcoral\ttenso")
+  expect tab.texts(css("#pasted")) == ["Line 2 can’t be read: “many” isn’t a whole number."]
+  expect tab.is_disabled("Add them")
+}
