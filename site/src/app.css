@@ -8,9 +8,10 @@ header {
   grid-area: header;
   display: flex;
   align-items: center;
+  flex-wrap: wrap;
   justify-content: space-between;
-  min-height: 3.25rem;
-  padding: 0 1.25rem;
+  gap: 0.25rem 1rem;
+  padding: 0.6rem 1.25rem;
   border-bottom: 1px solid var(--border);
 }
 

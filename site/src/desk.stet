@@ -14,6 +14,10 @@ live saved = storage.slot("anthology", sample.anthology(), on.outside_change: @h
 
 pub live current = @saved.value
 pub live is_unreadable = @saved.is_unreadable
+
+pub live is_sample = not @current.stories.is_empty()
+  and sample.anthology().without_repeats(@current.stories).is_empty()
+
 pub live can_undo = @history.can_undo()
 pub live can_redo = @history.can_redo()
 

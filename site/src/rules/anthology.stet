@@ -11,7 +11,8 @@ pub type Anthology {
   pub format: Format = Format {},
   pub aim: Aim = :votes,
   pub seed: Int = 0,
-  pub readonly stories: List<Story> = [],
+  // With no default, JSON from elsewhere can't pass for an anthology.
+  pub readonly stories: List<Story>,
 }
   // allow(slow-guard): A workshop has some dozens of stories.
   claim every later in 0..@stories.size {
@@ -20,7 +21,7 @@ pub type Anthology {
 
 pub Anthology is Json
 
-pub fn Anthology.new() -> Anthology { Anthology {} }
+pub fn Anthology.new() -> Anthology { Anthology { stories: [] } }
 
 // Gives the story an id of its own. If its author is already a member, their name keeps the
 // spelling that it had, so that "ana ruiz" doesn't get a second place beside "Ana Ruiz".

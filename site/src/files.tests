@@ -1,0 +1,58 @@
+import test_tabs { BrowserTab, css, open_tab }
+import ./pages { enter, fill_in, sum, verdict }
+
+with test_tabs
+
+fn with_one_story() -> BrowserTab {
+  tab = open_tab("/")
+  tab.click("Start your own")
+  expect tab.is_visible("No stories yet")
+  tab.click("Add a story")
+  fill_in(tab, "Bondi", "Zoe Paz", "1000")
+  tab.click("Save")
+  tab
+}
+
+fn open_file(tab: BrowserTab, bytes: [u8]) {
+  tab.add_file("copy.json", "application/json", bytes)
+  tab.type(css("input[type=file]"), "copy.json")
+}
+
+test "an anthology is started from nothing, and goes to the printer" {
+  tab = with_one_story()
+  expect sum(tab) == "4 of stories + 4 front matter + 8 blank = 16 pages, 1 × 16"
+  expect not tab.is_visible("Start your own")
+  tab.click("File")
+  tab.click("Download the printer’s plan")
+  expect tab.downloads()[0].body.contains("7-10      Bondi, by Zoe Paz\n11-16     (blank)")
+}
+
+test "the editor's own work is only replaced if she agrees" {
+  tab = with_one_story()
+  for (answer, members) in [("Cancel", "1 member "), ("Replace", "10 members")] {
+    tab.click("File")
+    tab.click("Open the sample")
+    tab.click(answer)
+    expect verdict(tab)[1].starts_with(members)
+  }
+
+  tab.click("Undo")
+  expect verdict(tab)[1] == "1 member · 1 of 1 story · 0 votes"
+}
+
+test "a saved copy gives the same book in another browser" {
+  (home, away) = (open_tab("/"), open_tab("/", browser: "away"))
+  enter(home, "Signatures", "5")
+  home.click("File")
+  home.click("Save a copy")
+  open_file(away, home.downloads()[0].body)
+  expect away.texts(css(".contents li")) == home.texts(css(".contents li"))
+  expect away.count(css(".contents li")) == 11
+}
+
+test "a file that isn't a saved copy changes nothing" {
+  tab = open_tab("/")
+  open_file(tab, each(`{"name": "a package"}`, "Querida Inés:").bytes)
+  expect tab.is_visible("That file isn’t a copy that was saved from this page.")
+  expect tab.is_disabled("Undo")
+}
