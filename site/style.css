@@ -4,13 +4,13 @@
 
 :root {
   --radius: 6px;
+  --background: light-dark(#faf7f0, #151311);
   --font-book: "Iowan Old Style", "Palatino Linotype", Palatino, Georgia, "Liberation Serif", serif;
   --paper: #fbf6ea;
   --paper-ink: #2b2420;
   --baize: light-dark(#2b433c, #1c2b27);
 }
 
-body { background: light-dark(#faf7f0, var(--background)) }
 h1, h2, h3 { margin: 0; font-family: var(--font-book); letter-spacing: 0 }
 p { margin: 0 }
 

@@ -40,7 +40,11 @@ main {
   padding: 1.25rem 1.75rem 3rem;
 }
 
+/* On a narrow screen the settings are below the book, and this button leads to them. */
+.to-settings { display: none }
+
 @media (max-width: 56rem) {
+  .to-settings { display: inline }
   .app { grid-template: "header" auto "main" 1fr "aside" auto / minmax(0, 1fr) }
   header, main { padding-inline: 0.875rem }
   h1 { font-size: 1.05rem }

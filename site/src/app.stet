@@ -15,6 +15,9 @@ view Page() {
   <div class="app" on.keydown={keys.press(event)}>
     <header>
       <h1><Icon name={icons.book_open}/>"Story Anthology Order"</h1>
+      <button class="link to-settings" on.click={Window.scroll_to("settings")}>
+        "Budget and type"
+      </button>
       <TopBar/>
     </header>
     <main>
@@ -25,7 +28,7 @@ view Page() {
       }
       <Workspace/>
     </main>
-    <aside aria-label="Budget and type"><Budget/></aside>
+    <aside id="settings" aria-label="Settings"><Budget/></aside>
     match place.form {
       :closed => {}
       :adding => <StoryForm key="new" original={none} on.close={place.close_form()}/>

@@ -1,4 +1,4 @@
-import test_tabs { css, open_tab }
+import test_tabs { css, open_tab, role }
 import ./pages { enter, sum, verdict }
 
 with test_tabs
@@ -39,5 +39,14 @@ test "a budget that makes no sense is turned down" {
   for typed in ["0", "", "2.5", "1000"] {
     enter(tab, "Signatures", typed)
     expect tab.texts(css("#budget")) == ["96 pages"]
+  }
+}
+
+test "every view fits a phone" {
+  tab = open_tab("/")
+  tab.resize(360, 800)
+  for name in ["Book", "Order", "Submissions", "Type sizes"] {
+    tab.click(role(:tab, name))
+    expect not tab.overflows_horizontally(css("html"))
   }
 }

@@ -19,6 +19,5 @@ const text: List<Text> = [
 // There's enough to fill the largest page in the smallest type. Each page begins somewhere else in
 // it.
 pub fn paragraphs(page_number: Int) -> List<Text> {
-  first = page_number * 7 % text.size
-  text[first..] + text[..first]
+  List.filled_by(18, at => text[(page_number * 7 + at) % text.size])
 }

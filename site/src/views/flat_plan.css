@@ -8,6 +8,7 @@ header {
 }
 
 h2 { font-size: 1.25rem }
+header p { gap: 0.25rem 0.8rem; font-size: 0.8rem }
 
 .plan {
   display: grid;

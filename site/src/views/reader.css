@@ -4,6 +4,7 @@
   place-items: center;
   gap: 1rem;
   padding: 1.75rem 1.25rem 0.875rem;
+  overflow: hidden;
   border-radius: 10px;
   background: radial-gradient(ellipse at 50% 30%, #ffffff1c, transparent 70%), var(--baize);
   color: #f1ebdc;

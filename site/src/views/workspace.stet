@@ -1,4 +1,5 @@
 // The main part of the page: the summary, and the tabs below it.
+import icons { Icon }
 import widgets/tabs
 import ../desk
 import ../keys
@@ -46,8 +47,9 @@ pub view Workspace() {
 
 view NoStories() {
   <div class="empty">
+    <Icon name={icons.book_dashed}/>
     <h2>"No stories yet"</h2>
     <p>"Enter this year’s submissions, and the book will take shape as you go."</p>
-    <AddButtons/>
+    <div class="row"><AddButtons/></div>
   </div>
 }
