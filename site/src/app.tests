@@ -1,5 +1,7 @@
-import test_tabs { css, open_tab, role }
-import ./pages { enter, sum, verdict }
+import json
+import test_tabs { css, open_blank_tab, open_tab, role }
+import ./pages { enter, open_section, sum, verdict }
+import ./rules/helpers { anthology_of, story }
 
 with test_tabs
 
@@ -49,4 +51,33 @@ test "every view fits a phone" {
     tab.click(role(:tab, name))
     expect not tab.overflows_horizontally(css("html"))
   }
+}
+
+test "the page size, the signature and the aim each change the book" {
+  tab = open_tab("/")
+  tab.type("Once everyone is in, aim for", "The most pages of stories")
+  expect sum(tab) == "88 of stories + 4 front matter + 4 blank = 96 pages, 6 × 16"
+  tab.type("Pages in each", "of_32")
+  expect tab.texts(css("#budget")) == ["192 pages"]
+  expect sum(tab) == "148 of stories + 5 front matter + 39 blank = 192 pages, 6 × 32"
+  tab.type("Page size", "11 × 17 cm")
+  expect tab.texts(css("#measure")) == ["25 lines and about 187 words to a page."]
+}
+
+test "a workshop of 35 members and 150 stories fills 24 signatures" {
+  set_time_limit(120s)
+  var large = anthology_of(
+    List.filled_by(150, id => story(id, "Member {id % 35}", 1 + id * 7 % 13, votes: id % 23))
+  )
+  large.format.signatures = 24
+  tab = open_blank_tab()
+  tab.store(:local, "anthology", json.encode(large))
+  tab.visit("/")
+  expect verdict(tab)[0] == "Every member has a place" and verdict(tab)[1].starts_with("35 members")
+  expect sum(tab).ends_with("= 384 pages, 24 × 16")
+}
+
+test "no run of clicks and keys makes the page panic" {
+  set_time_limit(120s)
+  open_section(each("Book", "Order", "Submissions", "Type sizes")).run_random_steps(30)
 }

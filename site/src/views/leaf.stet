@@ -89,6 +89,6 @@ view StoryPage(entry: Entry, part: Size) {
 
 view Prose(lines: Int, start: Int, is_ending: Bool = false) {
   <div class="prose" class.ending={is_ending} style.--lines="{lines}" aria-hidden="true">
-    for paragraph in stand_in.paragraphs(start) { <p>{paragraph}</p> }
+    for at, paragraph in stand_in.paragraphs(start) key at { <p>{paragraph}</p> }
   </div>
 }
