@@ -12,3 +12,9 @@
 .members b { color: var(--success) }
 .title { font: 600 1rem/1.2 var(--font-book) }
 .actions { display: flex; justify-content: end }
+
+/* Nine columns fit beside the settings on a small laptop only if they're set close. */
+@media (48rem < width <= 84rem) {
+  .submissions :global(td), .submissions :global(th) { min-width: 0; padding-inline: 0.3rem; font-size: 0.8rem }
+  .title { font-size: 0.9rem }
+}

@@ -44,7 +44,7 @@ pub view Submissions() {
   )
 
   <Members/>
-  <DataTable table={@table} label="Submissions">
+  <DataTable table={@table} label="Submissions" class="submissions">
     view buttons() { <AddButtons/> }
     view cell(row, field) {
       match field {
