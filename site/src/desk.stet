@@ -50,7 +50,7 @@ pub fn pin(id: Int, wanted: Pin, before: Int? = none) {
 
 pub fn try_another_order() {
   seed = another_seed(@current)
-    else return toasts.show("No other order was found that varies the mood as well.")
+    else return toasts.show("No other order was found that’s as good as this one.")
   change(it => it.seed = seed)
 }
 

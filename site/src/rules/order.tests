@@ -59,3 +59,12 @@ test "the search gets past an order in which any one exchange joins an author's 
   ]
   expect echoes(arrange(stories, each(0..50))) == 2
 }
+
+test "narrators take turns when nothing else decides" (seed: Int) {
+  stories = [
+    story(1, "Ana", 2),
+    story(2, "Beto", 2),
+    Story { ..story(3, "Cora", 2), narrator: :third },
+  ]
+  expect arrange(stories, seed)[1].author == "Cora"
+}

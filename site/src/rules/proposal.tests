@@ -13,3 +13,10 @@ test "a book that just fits isn't short, and one more page is" {
 test "a few stories don't take signatures that they can't fill" {
   expect propose(anthology_of([story(1, "Ana", 6)])).signatures() == 1
 }
+
+test "there's no other order once the pins leave no choice" {
+  var made = anthology_of([story(1, "Ana", 2), story(2, "Beto", 2)])
+  expect another_seed(made) is not none
+  made.open_with(1)
+  expect another_seed(made) is none
+}

@@ -47,3 +47,11 @@ test "a book that shrinks stays open at its last page" {
   tab.click("Previous pages")
   expect tab.texts(css("#open-at")) == ["Pages 78–79 of 80"]
 }
+
+test "the contents and the running heads credit the right author" {
+  tab = open_tab("/")
+  expect tab.texts(css(".contents li:first-child button > *"))
+    == ["El último subte", "7", "Inés Barreiro"]
+  tab.click(css(".numbers", text: "8–9"))
+  expect tab.texts(css(".running-head")) == ["Inés Barreiro", "El último subte"]
+}
