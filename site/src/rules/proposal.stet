@@ -14,7 +14,7 @@ pub fn propose(anthology: Anthology) -> Book {
   }
 
   claim every story in anthology.stories {
-    if story.is_pinned() { printed.has(story) }
+    if story.pin is :kept | :opening | :sequence(_) | :closing { printed.has(story) }
   }
 
   claim follows_pins(printed)
