@@ -21,16 +21,17 @@ pub fn Echo.is_between(self, a: Story, b: Story) -> Bool {
 
 // Many orders are equally good, and `seed` picks among them.
 pub fn arrange(stories: [Story], seed: Int) -> List<Story> {
+  proved require stories.all_distinct(it => it.id)
   claim is_permutation(result, stories)
   claim follows_pins(result)
 
   // Stories that are pinned together stay in the editor's order.
-  claim every later in 0..result.size {
-    every earlier in 0..later {
-      if result[earlier].pin == result[later].pin and result[later].pin.is_run() {
-        comes_before(result[earlier], result[later], stories)
-      }
+  claim every pin: Pin {
+    if pin.is_run() {
+      result.filter(it => it.pin == pin) == stories.filter(it => it.pin == pin)
     }
+  } by {
+    keeps_run(result, stories, pin)
   }
 
   blocks = mix(stories, seed)
@@ -56,6 +57,30 @@ spec fn comes_before(a: Story, b: Story, stories: [Story]) -> Bool {
     any earlier in 0..later { stories[earlier] == a and stories[later] == b }
   }
 }
+
+// A run is unchanged if no two of its stories have changed places.
+proof fn keeps_run(ordered: [Story], stories: [Story], pin: Pin) {
+  require is_permutation(ordered, stories) and stories.all_distinct(it => it.id)
+  require every later in 0..ordered.size {
+    every earlier in 0..later {
+      if ordered[earlier].pin == pin and ordered[later].pin == pin {
+        comes_before(ordered[earlier], ordered[later], stories)
+      }
+    }
+  }
+
+  claim ordered.filter(it => it.pin == pin) == stories.filter(it => it.pin == pin)
+
+  prove every at, story in stories { position(story, stories) == at }
+
+  same_members_sorted(
+    ordered.filter(it => it.pin == pin),
+    stories.filter(it => it.pin == pin),
+    (a, b) => position(a, stories) < position(b, stories),
+  )
+}
+
+spec fn position(story: Story, stories: [Story]) -> Int { stories.find(story) else -1 }
 
 // What moves as one: the stories that are pinned together, or a single story.
 type Block = run(Pin) | single(id: Int)

@@ -3,6 +3,7 @@ import ./anthology { Anthology }
 import ./book { Book }
 import ./order { arrange, follows_pins }
 import ./selection { select }
+import ./story { Pin }
 
 // If the budget falls short, this is the slimmest book that has every member and every pin.
 pub fn propose(anthology: Anthology) -> Book {
@@ -18,6 +19,13 @@ pub fn propose(anthology: Anthology) -> Book {
   }
 
   claim follows_pins(printed)
+
+  // The opening, the closing and each sequence are printed whole, in the editor's order.
+  claim every pin: Pin {
+    if pin is :opening | :sequence(_) | :closing {
+      printed.filter(it => it.pin == pin) == anthology.stories.filter(it => it.pin == pin)
+    }
+  }
 
   // Each story is printed as it was submitted, and no more often.
   claim every story in printed { anthology.stories.has(story) }

@@ -3,7 +3,7 @@
 import ./book { front_matter, room_for }
 import ./format { Format }
 import ./grid { Grid }
-import ./story { Story, members }
+import ./story { Pin, Story, members }
 
 // What decides between two selections that both give every member a place.
 pub table Aim | label: Str {
@@ -14,12 +14,20 @@ pub table Aim | label: Str {
 
 // If nothing fits the budget, this returns the selection that goes over it by the least.
 pub fn select(stories: [Story], format: Format, aim: Aim) -> List<Story> {
+  proved require stories.all_distinct(it => it.id)
+  claim result.all_distinct(it => it.id)
   claim every story in stories {
     any chosen in result { chosen.author == story.author }
   }
 
   claim every story in stories {
     if story.is_pinned() { result.has(story) }
+  }
+
+  claim every pin: Pin {
+    if pin.is_run() {
+      result.filter(it => it.pin == pin) == stories.filter(it => it.pin == pin)
+    }
   }
 
   claim every story in result { stories.has(story) }
