@@ -2,7 +2,7 @@
 import ./anthology { Anthology }
 import ./book { Book }
 import ./order { arrange, follows_pins }
-import ./selection { select }
+import ./selection { respects_left_out, select }
 import ./story { Pin }
 
 // If the budget falls short, this is the slimmest book that has every member and every pin.
@@ -27,11 +27,12 @@ pub fn propose(anthology: Anthology) -> Book {
     }
   }
 
-  // Each story is printed as it was submitted, and no more often.
+  // A story that's left out stays out while its author has another.
+  claim respects_left_out(printed, anthology.stories)
+
+  // Each story is printed as it was submitted, and at most once.
   claim every story in printed { anthology.stories.has(story) }
-  claim every id: Int {
-    printed.count(it => it.id == id) <= anthology.stories.count(it => it.id == id)
-  }
+  claim printed.all_distinct(it => it.id)
 
   claim result.format == anthology.format
 

@@ -1,5 +1,5 @@
-// Chooses the stories. A search proposes the best that fit, and `with_everyone` has the last word,
-// so a member's place never depends on the search being right.
+// Chooses the stories. A search proposes the best that fit, and `select` has the last word, so no
+// rule depends on the search being right.
 import ./book { front_matter, room_for }
 import ./format { Format }
 import ./grid { Grid }
@@ -15,55 +15,112 @@ pub table Aim | label: Str {
 // If nothing fits the budget, this returns the selection that goes over it by the least.
 pub fn select(stories: [Story], format: Format, aim: Aim) -> List<Story> {
   proved require stories.all_distinct(it => it.id)
-  claim result.all_distinct(it => it.id)
-  claim every story in stories {
-    any chosen in result { chosen.author == story.author }
-  }
+  claim is_acceptable(result, stories)
+  claim is_in_order(result, stories)
 
-  claim every story in stories {
-    if story.is_pinned() { result.has(story) }
-  }
+  best = with_pins(search(stories, format, aim), stories, format)
+  has_everyone = stories.all(story => best.any(it => it.author == story.author))
+  if has_everyone { best } else { slimmest(stories, format) }
+}
 
-  claim every pin: Pin {
+// What any selection has to be, whatever the budget.
+pub spec fn is_acceptable(chosen: [Story], stories: [Story]) -> Bool {
+  (every story in stories {
+    any other in chosen { other.author == story.author }
+  }) and follows_the_editor(chosen, stories)
+}
+
+// It has only what was submitted, with all that's pinned in and nothing that should stay out.
+spec fn follows_the_editor(chosen: [Story], stories: [Story]) -> Bool {
+  (every story in chosen { stories.has(story) })
+    and (every story in stories {
+      if story.pin is :kept | :opening | :sequence(_) | :closing { chosen.has(story) }
+    })
+    and respects_left_out(chosen, stories)
+}
+
+// No story is there twice, and each run is whole and in the order that it had.
+spec fn is_in_order(chosen: [Story], stories: [Story]) -> Bool {
+  chosen.all_distinct(it => it.id) and every pin: Pin {
     if pin.is_run() {
-      result.filter(it => it.pin == pin) == stories.filter(it => it.pin == pin)
+      chosen.filter(it => it.pin == pin) == stories.filter(it => it.pin == pin)
     }
   }
-
-  claim every story in result { stories.has(story) }
-  claim every id: Int {
-    result.count(it => it.id == id) <= stories.count(it => it.id == id)
-  }
-
-  ids = with_everyone(search(stories, format, aim), stories, format)
-  stories.filter(story => story.is_pinned() or ids.has(story.id))
 }
 
-// Adds the shortest story of each member who has none, either among `ids` or pinned.
-fn with_everyone(take ids: List<Int>, stories: [Story], format: Format) -> List<Int> {
-  claim every story in stories { has_place(story.author, result, stories) }
-
-  for story in stories {
-    if has_place(story.author, ids, stories) { continue }
-    ids.push(shortest(candidates(story.author, stories, format), format).id)
+// A story that's left out stays out, unless all that its author wrote is left out. Then it's the
+// only one of theirs to come back.
+pub spec fn respects_left_out(chosen: [Story], stories: [Story]) -> Bool {
+  every story in chosen {
+    every other in stories {
+      if story.pin == :left_out and other.author == story.author {
+        other.pin == :left_out and (other == story or not chosen.has(other))
+      }
+    }
   }
-
-  ids
 }
 
-fn has_place(author: Str, ids: [Int], stories: [Story]) -> Bool {
-  stories.any(story => story.author == author and (story.is_pinned() or ids.has(story.id)))
+proof fn keeps_order(stories: [Story], is_chosen: fn(Story) -> Bool) {
+  require stories.all_distinct(it => it.id)
+  require every story in stories { not story.is_pinned() or is_chosen(story) }
+  claim is_in_order(stories.filter(is_chosen), stories)
+}
+
+// The pinned stories, and those among `ids` that are allowed in.
+fn with_pins(ids: [Int], stories: [Story], format: Format) -> List<Story> {
+  proved require stories.all_distinct(it => it.id)
+  claim follows_the_editor(result, stories)
+  claim is_in_order(result, stories)
+
+  proof keeps_order(
+    stories,
+    it => it.is_pinned() or (ids.has(it.id) and is_allowed_in(it, stories, format)),
+  )
+  stories.filter(it => it.is_pinned() or (ids.has(it.id) and is_allowed_in(it, stories, format)))
 }
 
 // A member's place comes first, so if all that they wrote is left out, the shortest is let back in.
-fn candidates(author: Str, stories: [Story], format: Format) -> List<Story> {
-  written = stories.filter(story => story.author == author)
-  wanted = written.filter(story => story.pin != :left_out)
-  if wanted.is_empty() { [shortest(written, format)] } else { wanted }
+fn is_allowed_in(story: Story, stories: [Story], format: Format) -> Bool {
+  story.pin != :left_out or story == last_resort(story.author, stories, format)
 }
 
-fn shortest(stories: [Story], format: Format) -> Story {
-  stories.min_by(it => (room_for(it, format), -it.votes)) else panic("a member has a story")
+// The pinned stories, and one by each member who has none pinned.
+fn slimmest(stories: [Story], format: Format) -> List<Story> {
+  proved require stories.all_distinct(it => it.id)
+  claim is_acceptable(result, stories)
+  claim is_in_order(result, stories)
+
+  proof keeps_order(stories, it => it.is_pinned() or is_only_place(it, stories, format))
+  needed = stories.filter(it => it.is_pinned() or is_only_place(it, stories, format))
+  prove every story in stories {
+    if last_resort(story.author, stories, format) is some(resort) {
+      needed.has(resort) or stories.any(it => it.author == story.author and it.is_pinned())
+    }
+  }
+
+  needed
+}
+
+fn is_only_place(story: Story, stories: [Story], format: Format) -> Bool {
+  not stories.any(it => it.author == story.author and it.is_pinned())
+    and story == last_resort(story.author, stories, format)
+}
+
+// A member's shortest story, which is one that's left out only if all of theirs are.
+fn last_resort(author: Str, stories: [Story], format: Format) -> Story? {
+  claim (result is none) == stories.all(it => it.author != author)
+  claim if result is some(story) { stories.has(story) and story.author == author }
+  claim every other in stories {
+    if result is some(story) and other.author == author {
+      (story.pin != :left_out or other.pin == :left_out)
+        and if (story.pin == :left_out) == (other.pin == :left_out) {
+          room_for(story, format) <= room_for(other, format)
+        }
+    }
+  }
+
+  written = stories.filter(it => it.author == author)
+  written.min_by(it => (it.pin == :left_out, room_for(it, format), -it.votes))
 }
 
 // Scores are compared by their first number, and the second breaks a tie.
@@ -89,7 +146,8 @@ fn search(stories: [Story], format: Format, aim: Aim) -> List<Int> {
   var shortlists: List<Shortlist> = [Shortlist {}]
   for author in members(stories) {
     var without_member = replace(edit shortlists, [])
-    for story in candidates(author, stories, format) {
+    for story in stories {
+      if story.author != author or not is_allowed_in(story, stories, format) { continue }
       addition = Shortlist {
         ids: [story.id],
         room: room_for(story, format),
