@@ -1,6 +1,5 @@
-import json
-import test_tabs { css, open_blank_tab, open_tab, role }
-import ./pages { enter, open_section, sum, verdict }
+import test_tabs { css, open_tab, role }
+import ./pages { enter, open_section, open_with_saved, sum, verdict }
 import ./rules/helpers { anthology_of, story }
 
 with test_tabs
@@ -70,9 +69,7 @@ test "a workshop of 35 members and 150 stories fills 24 signatures" {
     List.filled_by(150, id => story(id, "Member {id % 35}", 1 + id * 7 % 13, votes: id % 23))
   )
   large.format.signatures = 24
-  tab = open_blank_tab()
-  tab.store(:local, "anthology", json.encode(large))
-  tab.visit("/")
+  tab = open_with_saved(large)
   expect verdict(tab)[0] == "Every member has a place" and verdict(tab)[1].starts_with("35 members")
   expect sum(tab).ends_with("= 384 pages, 24 × 16")
 }

@@ -1,5 +1,15 @@
 // Helpers for the page tests.
-import test_tabs { BrowserTab, css, open_tab, role }
+import json
+import test_tabs { BrowserTab, css, open_blank_tab, open_tab, role }
+import ./rules/anthology { Anthology }
+
+// Opens the page in a browser that has this anthology saved.
+pub fn open_with_saved(saved: Anthology) -> BrowserTab {
+  tab = open_blank_tab()
+  tab.store(:local, "anthology", json.encode(saved))
+  tab.visit("/")
+  tab
+}
 
 pub fn verdict(tab: BrowserTab) -> List<Text> { tab.texts(css("#verdict > *")) }
 

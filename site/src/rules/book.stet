@@ -38,6 +38,8 @@ pub type Book {
   // The contents match the pages, and the pages match the contents.
   claim is_printed_as_listed(@contents, @pages)
   claim is_listed_as_printed(@contents, @pages)
+  // The contents have a page for all of their lines, just after the credits, and no others.
+  claim has_contents_pages(@pages, contents_pages(@contents.size, @format))
   // No story is cut to fit.
   claim every entry in @contents {
     entry.length == Grid.of(@format).pages_for(entry.story.words)
@@ -59,6 +61,16 @@ spec fn is_listed_as_printed(contents: [Entry], pages: [Page]) -> Bool {
       at < contents.size
         and part < contents[at].length
         and contents[at].first_page + part == index + 1
+    }
+  }
+}
+
+spec fn has_contents_pages(pages: [Page], count: Int) -> Bool {
+  4 + count <= pages.size and every index, page in pages {
+    if page is :contents(part) {
+      part == index - 4 and part < count
+    } else {
+      not (4 <= index < 4 + count)
     }
   }
 }
@@ -90,14 +102,21 @@ pub fn Book.new(stories: [Story], format: Format) -> Book {
 // right, whatever the other stories do.
 pub fn front_matter(story_count: Size, format: Format) -> List<Page> {
   claim every page in result { page is not :story(_, _) }
+  claim has_contents_pages(result, contents_pages(story_count, format))
 
-  contents_pages = max(1, story_count.ceil_div(Grid.of(format).entries_per_page()))
   var pages: List<Page> = [:half_title, :blank, :title, :credits]
-  pages.append(List.filled_by(contents_pages, part => Page.contents(part)))
+  pages.append(List.filled_by(contents_pages(story_count, format), part => Page.contents(part)))
   pad(edit pages, 2)
   pages.append(List.filled_by(format.foreword_pages, part => Page.foreword(part)))
   pad(edit pages, 2)
   pages
+}
+
+fn contents_pages(story_count: Size, format: Format) -> Size {
+  claim result >= 1 and result * Grid.of(format).entries_per_page() >= story_count
+  claim result == 1 or (result - 1) * Grid.of(format).entries_per_page() < story_count
+
+  max(1, story_count.ceil_div(Grid.of(format).entries_per_page()))
 }
 
 fn pad(edit pages: List<Page>, multiple: Int) {
@@ -115,9 +134,31 @@ pub fn room_for(story: Story, format: Format) -> Int {
 pub fn Book.stories(self) -> List<Story> { @contents.map(entry => entry.story) }
 
 // The lines of the contents that are printed on one of its pages.
-pub fn Book.entries_on(self, part: Size) -> List<Entry> {
+pub fn Book.entries_on(self, part: Size) -> [Entry] {
+  claim result.size <= Grid.of(@format).entries_per_page()
+
   per_page = Grid.of(@format).entries_per_page()
   @contents[min(part * per_page, @contents.size)..min((part + 1) * per_page, @contents.size)]
+}
+
+// Reading the contents from page to page gives every story's line once, and in order.
+pub proof fn contents_list_every_story(book: Book) {
+  claim listed_on(book.pages, book) == book.contents
+
+  listed_so_far(book, book.pages.size)
+}
+
+spec fn listed_on(pages: [Page], book: Book) -> [Entry] {
+  pages.flat_map(page => if page is :contents(part) { book.entries_on(part) } else { [] })
+}
+
+proof fn listed_so_far(book: Book, count: Int) {
+  require 0 <= count <= book.pages.size
+
+  spec lines = max(0, count - 4) * Grid.of(book.format).entries_per_page()
+  claim listed_on(book.pages[..count], book) == book.contents[..min(lines, book.contents.size)]
+
+  if count > 0 { listed_so_far(book, count - 1) }
 }
 
 pub fn Book.signatures(self) -> Int { @pages.size / @format.signature.pages }

@@ -43,9 +43,23 @@ test "the room that's set aside for stories is what they take" (
   expect Book(stories, format).used_pages == room
 }
 
-test "the pages of the contents list every story once" {
+test "the pages of the contents list every story once in the default format" {
   book = Book(List.filled_by(each(0..45), id => story(id, "Ana", 1)), Format {})
-  listed =
-    book.pages.flat_map(page => if page is :contents(part) { book.entries_on(part) } else { [] })
-  expect listed == book.contents
+  expect printed_contents(book) == book.contents
+}
+
+test "the pages of the contents list every story once in any format" (format: Format) {
+  for count in 0..70 {
+    book = Book(List.filled_by(count, id => story(id, "Ana", 1)), format)
+    expect printed_contents(book) == book.contents
+  }
+}
+
+fn printed_contents(book: Book) -> List<Entry> {
+  var listed = List<Entry>()
+  for page in book.pages {
+    if page is :contents(part) { listed.extend(book.entries_on(part)) }
+  }
+
+  listed
 }

@@ -54,7 +54,9 @@ fn Grid.lines_before(self, words: Words, part: Int) -> Int {
 // An entry takes a line for its title and three quarters of one for its author. The heading takes
 // four.
 pub fn Grid.entries_per_page(self) -> Size {
+  // That many fit on the page, and one more wouldn't.
   claim result >= 1
+  claim 4 * 4 + result * 7 <= @lines * 4 < 4 * 4 + (result + 1) * 7
 
   (@lines - 4) * 4 / 7
 }

@@ -1,5 +1,7 @@
 import test_tabs { css, open_tab }
-import ../pages { enter }
+import ../pages { enter, open_with_saved }
+import ../rules/format { Format, Trim, type_sizes }
+import ../rules/helpers { anthology_of, story }
 
 with test_tabs
 
@@ -54,4 +56,40 @@ test "the contents and the running heads credit the right author" {
     == ["El último subte", "7", "Inés Barreiro"]
   tab.click(css(".numbers", text: "8–9"))
   expect tab.texts(css(".running-head")) == ["Inés Barreiro", "El último subte"]
+}
+
+test "contents that run to three pages give every story, at the page where it's found" {
+  var made = anthology_of(List.filled_by(20, id => story(id, "Member {id}", 1)))
+  made.format = Format { trim: :pocket, type_size: 26, foreword_pages: 1 }
+  tab = open_with_saved(made)
+  var listed = List<Text>(), found = List<Text>(), headings = List<Text>()
+  while not tab.is_disabled("Next pages") {
+    headings.append(tab.texts(css(".contents-heading")))
+    listed.append(tab.texts(css(".entry-title, .entry-page")))
+    found.append(tab.texts(css("article header h3, article header ~ .folio")))
+    tab.click("Next pages")
+  }
+
+  expect headings == ["Índice", "Índice (cont.)", "Índice (cont.)"]
+  expect listed.size == 40 and listed[1] == "11"
+  expect found == ["Prólogo", "9"] + listed
+}
+
+test "a full page of contents stays within the text block, in every page size and type size" {
+  set_time_limit(120s)
+  var made = anthology_of(List.filled_by(23, id => story(id, "Member {id}", 1)))
+  made.format.signatures = 20
+  tab = open_with_saved(made)
+  for trim in Trim.all {
+    tab.type("Page size", trim.label)
+    for size in type_sizes {
+      tab.type("Type size", "{size}")
+      block = tab.bounding_box(css(".recto .text-block"))
+      last = tab.bounding_box(css(".recto .contents li:last-child"))
+      spare = block.y + block.height - (last.y + last.height)
+
+      // Half a pixel allows for the browser's rounding.
+      expect -0.5 <= spare < last.height
+    }
+  }
 }
