@@ -35,6 +35,9 @@ pub type Book {
   // The book is made of whole signatures, and has none that it could do without.
   claim @pages.size % @format.signature.pages == 0
   claim @used_pages <= @pages.size < @used_pages + @format.signature.pages
+  // Its length depends only on which stories it has, and no blank is there without need.
+  claim @used_pages == pages_needed(@contents.map(entry => entry.story), @format)
+  claim every page in @pages[@used_pages..] { page is :blank }
   // The contents match the pages, and the pages match the contents.
   claim is_printed_as_listed(@contents, @pages)
   claim is_listed_as_printed(@contents, @pages)
@@ -44,6 +47,28 @@ pub type Book {
   claim every entry in @contents {
     entry.length == Grid.of(@format).pages_for(entry.story.words)
   }
+
+// The front matter, and then each story, with a blank if the next would otherwise start on the
+// left.
+pub spec fn pages_needed(stories: [Story], format: Format) -> Int {
+  front_pages(stories.size, format) + stories.sum(story => story_pages(story, format))
+}
+
+// Two leaves for the titles and the credits, and whole leaves for the contents and for the
+// foreword.
+spec fn front_pages(story_count: Int, format: Format) -> Int {
+  contents = max(1, story_count.ceil_div(Grid.of(format).entries_per_page()))
+  4 + whole_leaves(contents) + whole_leaves(format.foreword_pages)
+}
+
+pub spec fn story_pages(story: Story, format: Format) -> Int {
+  length = Grid.of(format).pages_for(story.words)
+  if format.starts_on_right { whole_leaves(length) } else { length }
+}
+
+spec fn whole_leaves(pages: Int) -> Int {
+  if pages % 2 == 0 { pages } else { pages + 1 }
+}
 
 // Each story runs unbroken from the page that the contents give for it.
 spec fn is_printed_as_listed(contents: [Entry], pages: [Page]) -> Bool {
@@ -78,6 +103,7 @@ spec fn has_contents_pages(pages: [Page], count: Int) -> Bool {
 pub fn Book.new(stories: [Story], format: Format) -> Book {
   claim result.stories() == stories
   claim result.format == format
+  claim result.pages[..front_pages(stories.size, format)] == front_matter(stories.size, format)
   claim if format.starts_on_right {
     every entry in result.contents { entry.first_page % 2 == 1 }
   }
@@ -86,6 +112,10 @@ pub fn Book.new(stories: [Story], format: Format) -> Book {
   var pages = front_matter(stories.size, format), contents = List<Entry>()
   for at, story in stories {
     invariant if format.starts_on_right { pages.size % 2 == 0 }
+    invariant contents.map(entry => entry.story) == stories[..at]
+    invariant has_contents_pages(pages, contents_pages(stories.size, format))
+    invariant pages.size
+      == front_pages(stories.size, format) + stories[..at].sum(it => story_pages(it, format))
 
     length = grid.pages_for(story.words)
     contents.push(Entry { story, first_page: pages.size + 1, length })
@@ -93,6 +123,7 @@ pub fn Book.new(stories: [Story], format: Format) -> Book {
     if format.starts_on_right { pad(edit pages, 2) }
   }
 
+  prove contents.size == stories.size
   used_pages = pages.size
   pad(edit pages, format.signature.pages)
   Book { format, pages, contents, used_pages }
@@ -101,6 +132,9 @@ pub fn Book.new(stories: [Story], format: Format) -> Book {
 // The pages before the first story. The contents, the foreword and that story each start on the
 // right, whatever the other stories do.
 pub fn front_matter(story_count: Size, format: Format) -> List<Page> {
+  claim result.size == front_pages(story_count, format)
+  claim result[..4] == [:half_title, :blank, :title, :credits]
+  claim result.count(page => page is :foreword(_)) == format.foreword_pages
   claim every page in result { page is not :story(_, _) }
   claim has_contents_pages(result, contents_pages(story_count, format))
 
@@ -127,6 +161,8 @@ fn pad(edit pages: List<Page>, multiple: Int) {
 
 // The pages that a story takes from the budget wherever it goes, with any blank that follows it.
 pub fn room_for(story: Story, format: Format) -> Int {
+  claim result == story_pages(story, format)
+
   length = Grid.of(format).pages_for(story.words)
   if format.starts_on_right { length + length % 2 } else { length }
 }
@@ -167,6 +203,9 @@ pub fn Book.signatures(self) -> Int { @pages.size / @format.signature.pages }
 pub fn Book.pages_short(self) -> Size {
   // The workshop is never offered more paper than it can afford without being told.
   claim (result > 0) == (@pages.size > @format.signatures * @format.signature.pages)
+  claim if result > 0 {
+    @used_pages == @format.signatures * @format.signature.pages + result
+  }
 
   max(0, @used_pages - @format.budget())
 }
