@@ -2,7 +2,7 @@
 import ./anthology { Anthology }
 import ./book { Book }
 import ./order { arrange, follows_pins }
-import ./selection { respects_left_out, select }
+import ./selection { is_acceptable, respects_left_out, select }
 import ./story { Pin }
 
 // If the budget falls short, this is the slimmest book that has every member and every pin.
@@ -35,6 +35,14 @@ pub fn propose(anthology: Anthology) -> Book {
   claim printed.all_distinct(it => it.id)
 
   claim result.format == anthology.format
+
+  // The workshop is never told to pay for more while some other book with every member and every
+  // pin would fit. If none would, no such book falls short by less.
+  claim every other: Book {
+    if other.format == anthology.format and is_acceptable(other.stories(), anthology.stories) {
+      result.pages_short() <= other.pages_short()
+    }
+  }
 
   chosen = select(anthology.stories, anthology.format, anthology.aim)
   Book(arrange(chosen, anthology.seed), anthology.format)

@@ -1,6 +1,6 @@
 // Chooses the stories. A search proposes the best that fit, and `select` has the last word, so no
 // rule depends on the search being right.
-import ./book { front_matter, room_for }
+import ./book { front_matter, pages_needed, room_for, story_pages }
 import ./format { Format }
 import ./grid { Grid }
 import ./story { Pin, Story, members }
@@ -17,10 +17,15 @@ pub fn select(stories: [Story], format: Format, aim: Aim) -> List<Story> {
   proved require stories.all_distinct(it => it.id)
   claim is_acceptable(result, stories)
   claim is_in_order(result, stories)
+  claim every other: List<Story> {
+    if is_acceptable(other, stories) {
+      pages_needed(result, format) <= max(format.budget(), pages_needed(other, format))
+    }
+  }
 
   best = with_pins(search(stories, format, aim), stories, format)
   has_everyone = stories.all(story => best.any(it => it.author == story.author))
-  if has_everyone { best } else { slimmest(stories, format) }
+  if has_everyone and fits(best, format) { best } else { slimmest(stories, format) }
 }
 
 // What any selection has to be, whatever the budget.
@@ -66,6 +71,13 @@ proof fn keeps_order(stories: [Story], is_chosen: fn(Story) -> Bool) {
   claim is_in_order(stories.filter(is_chosen), stories)
 }
 
+fn fits(stories: [Story], format: Format) -> Bool {
+  claim result == (pages_needed(stories, format) <= format.budget())
+
+  front_matter(stories.size, format).size + stories.sum(it => room_for(it, format))
+    <= format.budget()
+}
+
 // The pinned stories, and those among `ids` that are allowed in.
 fn with_pins(ids: [Int], stories: [Story], format: Format) -> List<Story> {
   proved require stories.all_distinct(it => it.id)
@@ -89,6 +101,11 @@ fn slimmest(stories: [Story], format: Format) -> List<Story> {
   proved require stories.all_distinct(it => it.id)
   claim is_acceptable(result, stories)
   claim is_in_order(result, stories)
+  claim every other: List<Story> {
+    if is_acceptable(other, stories) { pages_needed(result, format) <= pages_needed(other, format) }
+  } by {
+    nothing_is_slimmer(result, other, stories, format)
+  }
 
   proof keeps_order(stories, it => it.is_pinned() or is_only_place(it, stories, format))
   needed = stories.filter(it => it.is_pinned() or is_only_place(it, stories, format))
@@ -104,6 +121,50 @@ fn slimmest(stories: [Story], format: Format) -> List<Story> {
 fn is_only_place(story: Story, stories: [Story], format: Format) -> Bool {
   not stories.any(it => it.author == story.author and it.is_pinned())
     and story == last_resort(story.author, stories, format)
+}
+
+// Each story that's needed has a stand-in of its own in any acceptable selection. So that has as
+// many lines of contents, and as many pages of stories.
+proof fn nothing_is_slimmer(needed: [Story], other: [Story], stories: [Story], format: Format) {
+  require is_acceptable(other, stories) and needed.all_distinct(it => it.id)
+  require every story in needed {
+    stories.has(story) and (story.is_pinned() or is_only_place(story, stories, format))
+  }
+
+  claim pages_needed(needed, format) <= pages_needed(other, format)
+
+  prove every story in needed {
+    any it in other { stands_in_for(it, story, format) }
+  }
+
+  adds_up_to_no_more(needed, other, format)
+}
+
+spec fn stands_in_for(other: Story, story: Story, format: Format) -> Bool {
+  if story.is_pinned() { return other == story }
+  other.author == story.author and story_pages(story, format) <= story_pages(other, format)
+}
+
+proof fn adds_up_to_no_more(needed: [Story], other: [Story], format: Format) {
+  require every story in needed {
+    any it in other { stands_in_for(it, story, format) }
+  }
+
+  // No two of them can share a stand-in.
+  require every later in 0..needed.size {
+    every earlier in 0..later {
+      (a, b) = (needed[earlier], needed[later])
+      a.author != b.author or (a != b and a.is_pinned() and b.is_pinned())
+    }
+  }
+
+  claim needed.size <= other.size
+  claim needed.sum(it => story_pages(it, format)) <= other.sum(it => story_pages(it, format))
+
+  if needed.last() is some(last)
+      and other.find_where(it => stands_in_for(it, last, format)) is some(at) {
+    adds_up_to_no_more(needed[..needed.size - 1], other.without(at), format)
+  }
 }
 
 // A member's shortest story, which is one that's left out only if all of theirs are.
