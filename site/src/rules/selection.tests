@@ -47,17 +47,43 @@ test "no selection is better than the one that's made" (
   aim: Aim,
 ) {
   stories = stories_from(sketches[..min(sketches.size, 8)])
-  format = Format { signature: :of_4, signatures, starts_on_right }
-  chosen = select(stories, format, aim)
-  expect is_allowed(chosen, stories, format)
+  expect_the_best([], stories, Format { signature: :of_4, signatures, starts_on_right }, aim)
+}
+
+type Spare = Int where 0 <= it <= 40
+type Gap = Int where 0 <= it <= 6
+
+// The contents' second page takes the place of a blank, so it's the third that costs the stories a
+// leaf. Short stories are kept in until that's `gap` lines away, and `spare` pages are left to
+// fill.
+test "no selection is better in any format, where the contents are about to need another leaf" (
+  sketches: List<Sketch>,
+  drawn: Format,
+  gap: Gap,
+  spare: Spare,
+  aim: Aim,
+) {
+  count = 2 * Grid.of(drawn).entries_per_page() - gap
+  kept = List.filled_by(count, at => story(100 + at, "Ana", 1, pin: :kept))
+  signatures = (Book(kept, drawn).used_pages + spare).ceil_div(drawn.signature.pages)
+  stories = stories_from(sketches[..min(sketches.size, 7)])
+  expect_the_best(kept, stories, Format { ..drawn, signatures }, aim)
+}
+
+// Compares the selection with every subset of `stories`. All of those have the ones in `kept`.
+fn expect_the_best(kept: [Story], stories: [Story], format: Format, aim: Aim) {
+  chosen = select(kept + stories, format, aim)
+  expect is_allowed(chosen, kept + stories, format)
 
   made = Book(chosen, format)
-  books = subsets(stories).filter(it => is_allowed(it, stories, format)).map(it => Book(it, format))
-  affordable = books.filter(it => it.signatures() <= signatures)
+  books = subsets(stories)
+    .filter(it => is_allowed(it, stories, format))
+    .map(it => Book(kept + it, format))
+  affordable = books.filter(it => it.signatures() <= format.signatures)
   if affordable.is_empty() {
     expect made.used_pages == books.map(it => it.used_pages).min()
   } else {
-    expect made.signatures() <= signatures
+    expect made.signatures() <= format.signatures
     expect merit(made, aim) == affordable.map(it => merit(it, aim)).max()
   }
 }
