@@ -1,5 +1,5 @@
 import ./anthology { Anthology }
-import ./story { Mood, Pin, Story, Votes }
+import ./story { Mood, Narrator, Pin, Story, Votes }
 
 // A story that takes this many pages in the default format, where a page holds 281 words.
 pub fn story(
@@ -7,19 +7,11 @@ pub fn story(
   author: Str,
   pages: Int,
   votes: Votes = 0,
+  narrator: Narrator = :first,
   mood: Mood = :comic,
   pin: Pin = :free,
 ) -> Story {
-  Story {
-    id,
-    title: "Story {id}",
-    author,
-    words: pages * 281 - 150,
-    votes,
-    narrator: :first,
-    mood,
-    pin,
-  }
+  Story { id, title: "Story {id}", author, words: pages * 281 - 150, votes, narrator, mood, pin }
 }
 
 pub fn ids(stories: [Story]) -> List<Int> { stories.map(it => it.id) }
@@ -35,7 +27,15 @@ type Few = Int where 0 <= it <= 3
 type Length = Int where 1 <= it <= 9
 
 // A generated story. There are few authors and sequences, so that stories often share them.
-pub data Sketch { author: Few, pages: Length, votes: Few, mood: Mood, pin: Pin?, sequence: Few }
+pub data Sketch {
+  author: Few,
+  pages: Length,
+  votes: Few,
+  narrator: Narrator,
+  mood: Mood,
+  pin: Pin?,
+  sequence: Few,
+}
 
 pub fn stories_from(sketches: [Sketch]) -> List<Story> {
   List.filled_by(sketches.size, id => {
@@ -51,6 +51,7 @@ pub fn stories_from(sketches: [Sketch]) -> List<Story> {
       "Member {sketch.author}",
       sketch.pages,
       votes: sketch.votes,
+      narrator: sketch.narrator,
       mood: sketch.mood,
       pin: pin,
     )
