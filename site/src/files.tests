@@ -1,5 +1,7 @@
-import test_tabs { BrowserTab, css, open_tab }
+import json
+import test_tabs { BrowserTab, css, open_tab, role }
 import ./pages { enter, fill_in, sum, verdict }
+import ./rules/helpers { anthology_of, story }
 
 with test_tabs
 
@@ -55,4 +57,17 @@ test "a file that isn't a saved copy changes nothing" {
   open_file(tab, each(`{"name": "a package"}`, "Querida Inés:").bytes)
   expect tab.is_visible("That file isn’t a copy that was saved from this page.")
   expect tab.is_disabled("Undo")
+}
+
+test "a member whose name is spelled two ways in a file, or in the browser, gets one place" {
+  var made = anthology_of(["Ana Ruiz", "Beto", "Cora"].map(name => story(0, name, 4)))
+  made.format.signatures = 1
+  saved = json.encode(made).replace("Beto", "ana ruiz").replace("Cora", "")
+  tab = open_tab("/")
+  if each(true, false) { open_file(tab, saved) } else { tab.store(:local, "anthology", saved) }
+
+  // The budget has room for two of the three stories.
+  expect verdict(tab) == ["Every member has a place", "2 members · 2 of 3 stories · 0 votes"]
+  tab.click(role(:tab, "Submissions"))
+  expect tab.texts(css(".members li")) == ["Ana Ruiz 1 of 2", "Anónimo 3 1 of 1"]
 }

@@ -11,15 +11,105 @@ pub type Anthology {
   pub format: Format = Format {},
   pub aim: Aim = :votes,
   pub seed: Int = 0,
-  // With no default, JSON from elsewhere can't pass for an anthology.
   pub readonly stories: List<Story>,
 }
-  // allow(slow-guard): A workshop has some dozens of stories.
-  claim every later in 0..@stories.size {
-    every earlier in 0..later { @stories[earlier].id != @stories[later].id }
+  claim @stories.all_distinct(it => it.id)
+  // Every story has an author, and each member's name has one spelling. The other rules rely on
+  // that, since they compare names exactly.
+  claim every story in @stories { not story.author.is_blank() }
+  claim every a in @stories {
+    every b in @stories {
+      if is_same_name(a.author, b.author) { a.author == b.author }
+    }
   }
 
+// An anthology as the browser or a file has it, which may have been edited by hand.
+data Saved {
+  title: Text = "",
+  workshop: Text = "",
+  format: Format = Format {},
+  aim: Aim = :votes,
+  seed: Int = 0,
+  // With no default, JSON from elsewhere can't pass for an anthology.
+  stories: List<Story>,
+}
+
+pub Saved is Json
+
+pub Anthology is StandIn {
+  fn stand_in(self) -> Saved {
+    Saved {
+      title: @title,
+      workshop: @workshop,
+      format: @format,
+      aim: @aim,
+      seed: @seed,
+      stories: @stories,
+    }
+  }
+
+  rejection = "must give each story an id of its own"
+
+  // Names are put right, and not refused, so that no work that was saved is lost.
+  fn from_stand_in(take saved: Saved) -> Anthology? {
+    Saved { title, workshop, format, aim, seed, stories } = take saved
+    for later, story in stories {
+      if stories[..later].any(it => it.id == story.id) { return none }
+    }
+
+    Anthology { title, workshop, format, aim, seed, stories: with_one_spelling(stories) }
+  }
+}
+
 pub Anthology is Json
+
+// Gives each member's stories the spelling that their first one has.
+fn with_one_spelling(stories: [Story]) -> List<Story> {
+  claim result.size == stories.size
+  claim every at, story in result { is_respelled(story, stories[at]) }
+  claim every a in result {
+    every b in result {
+      if is_same_name(a.author, b.author) { a.author == b.author }
+    }
+  }
+
+  var spellings = Map<Text, Text>(), respelled = List<Story>()
+  for at, story in stories {
+    invariant every key, name in spellings { key == name_key(name) and not name.is_blank() }
+    invariant respelled.size == at
+    invariant every done, it in respelled {
+      is_respelled(it, stories[done]) and spellings.get(name_key(it.author)) == it.author
+    }
+
+    name = signed_name(story)
+    author = spellings.get_or_insert(name_key(name), name)
+    respelled.push(Story { ..story, author })
+  }
+
+  prove every it in respelled { spellings.get(name_key(it.author)) == it.author }
+  prove every a in respelled {
+    every b in respelled {
+      if name_key(a.author) == name_key(b.author) { a.author == b.author }
+    }
+  }
+
+  respelled
+}
+
+// It's the same story, by the same member.
+spec fn is_respelled(story: Story, original: Story) -> Bool {
+  story == Story { ..original, author: story.author }
+    and not story.author.is_blank()
+    and is_same_name(story.author, signed_name(original))
+}
+
+// Nothing says that two unsigned stories are by one person, so each keeps a place of its own.
+fn signed_name(story: Story) -> Text {
+  claim not result.is_blank()
+
+  name = tidy(story.author)
+  if name.is_blank() { "Anónimo {story.id}" } else { name }
+}
 
 pub fn Anthology.new() -> Anthology { Anthology { stories: [] } }
 
@@ -27,8 +117,8 @@ pub fn Anthology.new() -> Anthology { Anthology { stories: [] } }
 // spelling that it had, so that "ana ruiz" doesn't get a second place beside "Ana Ruiz".
 pub fn Anthology.add(edit self, story: Story) {
   id = (@stories.map(it => it.id).max() else 0) + 1
-  known = @stories.first_where(it => is_same_name(it.author, story.author))
-  author = known?.author else tidy(story.author)
+  name = signed_name(Story { ..story, id })
+  author = @stories.first_where(it => is_same_name(it.author, name))?.author else name
   @stories.push(Story { ..story, id, title: tidy(story.title), author })
 }
 
@@ -43,8 +133,8 @@ pub fn Anthology.without_repeats(self, stories: [Story]) -> List<Story> {
 // member's name is put right, so their other stories take it too.
 pub fn Anthology.revise(edit self, story: Story) {
   at = @position_of(story.id) else return @add(story)
-  author = tidy(story.author)
-  @stories[at] = Story { ..story, title: tidy(story.title), pin: @stories[at].pin }
+  author = signed_name(story)
+  @stories[at] = Story { ..story, title: tidy(story.title), author, pin: @stories[at].pin }
   @stories =
     @stories.map(it => if is_same_name(it.author, author) { Story { ..it, author } } else { it })
 }
@@ -105,4 +195,5 @@ pub fn is_same_name(a: Str, b: Str) -> Bool { name_key(a) == name_key(b) }
 
 fn name_key(name: Str) -> Text { unicode.name_key(tidy(name)) }
 
-fn tidy(text: Str) -> Text { unicode.trim(text).words().list().join(" ") }
+// Text from a spreadsheet or a word processor often has no-break spaces.
+fn tidy(text: Str) -> Text { unicode.words(text).join(" ") }

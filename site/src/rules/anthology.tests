@@ -1,13 +1,64 @@
+import json
 import ./helpers { anthology_of, ids, story }
 
 fn four() -> Anthology {
   anthology_of(["Ana Ruiz", "Ana Ruiz", "Beto", "Cora"].map(name => story(0, name, 2)))
 }
 
+fn authors(made: Anthology) -> List<Text> { made.stories.map(it => it.author) }
+
 test "a name that's typed carelessly is still the same member" {
   var made = four()
   made.add(story(0, " ana  RUIZ ", 2))
   expect (made.stories[4].id, made.stories[4].author) == (5, "Ana Ruiz")
+}
+
+test "a name is one member whatever its capitals, its spaces or the way an accent was typed" {
+  var made = anthology_of([story(0, "Inés Paz", 2)])
+  typed = each("INÉS PAZ", "Inés\u{a0}Paz", "\tInés \u{2003}Paz\u{a0}", "Ine\u{301}s Paz")
+  made.add(story(0, typed, 2))
+  expect authors(made) == ["Inés Paz", "Inés Paz"]
+}
+
+test "names that differ by an accent or a letter are different members" {
+  names: List<Text> = ["Inés Paz", "Ines Paz", "Inés Páez", "InésPaz"]
+  expect authors(anthology_of(names.map(name => story(0, name, 2)))) == names
+}
+
+test "a saved copy opens with one spelling for each member, and a name on every story" {
+  names: List<Text> = ["Ana Ruiz", "ana ruiz", "", " Beto ", "\u{a0}"]
+  stories = List.filled_by(names.size, at => story(at + 1, names[at], 2, pin: :kept))
+  opened = json.decode<Anthology>(json.encode(Saved { stories }))
+  expect authors(opened) == ["Ana Ruiz", "Ana Ruiz", "Anónimo 3", "Beto", "Anónimo 5"]
+}
+
+test "a saved copy that gives two stories one id is refused" {
+  stories = [story(1, "Ana", 2), story(2, "Beto", 2), story(1, "Cora", 2)]
+  expect json.try_decode<Anthology>(json.encode(Saved { stories })) is none
+}
+
+test "a copy from the first release still opens" {
+  opened = json.decode<Anthology>(
+    `{"title":"Sobremesa","workshop":"Taller","format":{"signatures":2},"aim":"stories","seed":3,"stories":[{"id":7,"title":"Story 7","author":"Ana Ruiz","words":412,"votes":0,"narrator":"first","mood":"comic","pin":{"sequence":2}}]}`
+  )
+  expect (opened.title, opened.workshop, opened.aim, opened.seed)
+    == ("Sobremesa", "Taller", :stories, 3)
+  expect opened.format == Format { signatures: 2 }
+  expect opened.stories == [story(7, "Ana Ruiz", 2, pin: :sequence(2))]
+}
+
+test "what's saved reads back the same" (
+  stories: List<Story>,
+  title: Text,
+  workshop: Text,
+  format: Format,
+  aim: Aim,
+  seed: Int,
+) {
+  var made = anthology_of(stories)
+  (made.title, made.workshop, made.format, made.aim, made.seed) =
+    (title, workshop, format, aim, seed)
+  expect json.try_decode<Anthology>(json.encode(made)) == made
 }
 
 test "revising a story keeps its pin, and respells its author everywhere" {
