@@ -116,6 +116,10 @@ pub fn Anthology.new() -> Anthology { Anthology { stories: [] } }
 // Gives the story an id of its own. If its author is already a member, their name keeps the
 // spelling that it had, so that "ana ruiz" doesn't get a second place beside "Ana Ruiz".
 pub fn Anthology.add(edit self, story: Story) {
+  claim @stories.last() is some(added)
+    and @stories == old @stories + [added]
+    and added == Story { ..story, id: added.id, title: added.title, author: added.author }
+
   id = (@stories.map(it => it.id).max() else 0) + 1
   name = signed_name(Story { ..story, id })
   author = @stories.first_where(it => is_same_name(it.author, name))?.author else name
@@ -132,6 +136,15 @@ pub fn Anthology.without_repeats(self, stories: [Story]) -> List<Story> {
 // Replaces the story that has this id, apart from its pin. This is also how the spelling of a
 // member's name is put right, so their other stories take it too.
 pub fn Anthology.revise(edit self, story: Story) {
+  // No other story is lost, or passes to another member.
+  claim every at, was in old @stories {
+    if was.id != story.id {
+      @stories.get(at) is some(now)
+        and now == Story { ..was, author: now.author }
+        and (now.author == was.author or is_same_name(was.author, now.author))
+    }
+  }
+
   at = @position_of(story.id) else return @add(story)
   author = signed_name(story)
   @stories[at] = Story { ..story, title: tidy(story.title), author, pin: @stories[at].pin }
@@ -139,16 +152,44 @@ pub fn Anthology.revise(edit self, story: Story) {
     @stories.map(it => if is_same_name(it.author, author) { Story { ..it, author } } else { it })
 }
 
-pub fn Anthology.remove(edit self, id: Int) { _ = @stories.remove(@position_of(id) else return) }
+pub fn Anthology.remove(edit self, id: Int) {
+  claim @stories == (old @stories).filter(it => it.id != id)
 
-// Pins a story ahead of the one whose id is `before`, or else at the end of its run.
+  _ = @stories.remove(@position_of(id) else return)
+}
+
+// Pins a story ahead of the one whose id is `before`, if that's in the run, or else at its end.
 pub fn Anthology.pin(edit self, id: Int, pin: Pin, before: Int? = none) {
+  // The story gets its pin. Every other stays as it was, and in the order that it had.
+  claim every was in old @stories {
+    if was.id == id { @stories.has(Story { ..was, pin }) }
+  }
+
+  claim @stories.filter(it => it.id != id) == (old @stories).filter(it => it.id != id)
+
+  // In a run, it goes just where it was put.
+  claim every at, story in @stories {
+    if story.id == id and pin.is_run() {
+      has_target = before != id and @stories.any(it => it.id == before and it.pin == pin)
+      @stories.get(at + 1)?.id == if has_target { before } else { none }
+    }
+  }
+
   from = @position_of(id) else return
+  proof has_its_id_alone(@stories, from)
   @stories[from].pin = pin
+  proof has_its_id_alone(@stories, from)
   if not pin.is_run() { return }
 
   story = @stories.remove(from)
-  @stories.insert(@stories.find_where(it => it.id == before) else @stories.size, story)
+  to = @stories.find_where(it => it.id == before and it.pin == pin) else @stories.size
+  @stories.insert(to, story)
+  proof has_its_id_alone(@stories, to)
+}
+
+proof fn has_its_id_alone(stories: [Story], at: Int) {
+  require 0 <= at < stories.size and stories.all_distinct(it => it.id)
+  claim stories.filter(it => it.id != stories[at].id) == stories.without(at)
 }
 
 // The story takes the place of the present opener. Any that were pinned to follow that one stay.
