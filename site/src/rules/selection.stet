@@ -2,8 +2,10 @@
 // rule depends on the search being right.
 import ./book { front_matter, pages_needed, room_for, story_pages }
 import ./format { Format }
-import ./grid { Grid }
+import ./search { search }
 import ./story { Pin, Story, members }
+
+part proofs/selection
 
 // What decides between two selections that both give every member a place.
 pub table Aim | label: Str {
@@ -23,7 +25,8 @@ pub fn select(stories: [Story], format: Format, aim: Aim) -> List<Story> {
     }
   }
 
-  best = with_pins(search(stories, format, aim), stories, format)
+  candidates = stories.filter(it => is_allowed_in(it, stories, format))
+  best = with_pins(search(candidates, members(stories), format, aim), stories, format)
   has_everyone = stories.all(story => best.any(it => it.author == story.author))
   if has_everyone and fits(best, format) { best } else { slimmest(stories, format) }
 }
@@ -63,12 +66,6 @@ pub spec fn respects_left_out(chosen: [Story], stories: [Story]) -> Bool {
       }
     }
   }
-}
-
-proof fn keeps_order(stories: [Story], is_chosen: fn(Story) -> Bool) {
-  require stories.all_distinct(it => it.id)
-  require every story in stories { not story.is_pinned() or is_chosen(story) }
-  claim is_in_order(stories.filter(is_chosen), stories)
 }
 
 fn fits(stories: [Story], format: Format) -> Bool {
@@ -123,50 +120,6 @@ fn is_only_place(story: Story, stories: [Story], format: Format) -> Bool {
     and story == last_resort(story.author, stories, format)
 }
 
-// Each story that's needed has a stand-in of its own in any acceptable selection. So that has as
-// many lines of contents, and as many pages of stories.
-proof fn nothing_is_slimmer(needed: [Story], other: [Story], stories: [Story], format: Format) {
-  require is_acceptable(other, stories) and needed.all_distinct(it => it.id)
-  require every story in needed {
-    stories.has(story) and (story.is_pinned() or is_only_place(story, stories, format))
-  }
-
-  claim pages_needed(needed, format) <= pages_needed(other, format)
-
-  prove every story in needed {
-    any it in other { stands_in_for(it, story, format) }
-  }
-
-  adds_up_to_no_more(needed, other, format)
-}
-
-spec fn stands_in_for(other: Story, story: Story, format: Format) -> Bool {
-  if story.is_pinned() { return other == story }
-  other.author == story.author and story_pages(story, format) <= story_pages(other, format)
-}
-
-proof fn adds_up_to_no_more(needed: [Story], other: [Story], format: Format) {
-  require every story in needed {
-    any it in other { stands_in_for(it, story, format) }
-  }
-
-  // No two of them can share a stand-in.
-  require every later in 0..needed.size {
-    every earlier in 0..later {
-      (a, b) = (needed[earlier], needed[later])
-      a.author != b.author or (a != b and a.is_pinned() and b.is_pinned())
-    }
-  }
-
-  claim needed.size <= other.size
-  claim needed.sum(it => story_pages(it, format)) <= other.sum(it => story_pages(it, format))
-
-  if needed.last() is some(last)
-      and other.find_where(it => stands_in_for(it, last, format)) is some(at) {
-    adds_up_to_no_more(needed[..needed.size - 1], other.without(at), format)
-  }
-}
-
 // A member's shortest story, which is one that's left out only if all of theirs are.
 fn last_resort(author: Str, stories: [Story], format: Format) -> Story? {
   claim (result is none) == stories.all(it => it.author != author)
@@ -182,69 +135,4 @@ fn last_resort(author: Str, stories: [Story], format: Format) -> Story? {
 
   written = stories.filter(it => it.author == author)
   written.min_by(it => (it.pin == :left_out, room_for(it, format), -it.votes))
-}
-
-// Scores are compared by their first number, and the second breaks a tie.
-type Score = (Int, Int)
-
-// A selection that's still being made. `room` is the pages that its stories take.
-data Shortlist { ids: List<Int> = [], room: Int = 0, score: Score = (0, 0) }
-
-fn score_of(story: Story, format: Format, aim: Aim) -> Score {
-  pages = Grid.of(format).pages_for(story.words)
-  match aim {
-    :votes => (story.votes, pages)
-    :stories => (1, story.votes)
-    :full_pages => (pages, story.votes)
-  }
-}
-
-// Solves the knapsack problem exactly, one member at a time. Returns no ids if nothing fits.
-fn search(stories: [Story], format: Format, aim: Aim) -> List<Int> {
-  // The contents grow with the number of stories, so the room that's left depends on that number.
-  limits =
-    List.filled_by(stories.size + 1, count => format.budget() - front_matter(count, format).size)
-  var shortlists: List<Shortlist> = [Shortlist {}]
-  for author in members(stories) {
-    var without_member = replace(edit shortlists, [])
-    for story in stories {
-      if story.author != author or not is_allowed_in(story, stories, format) { continue }
-      addition = Shortlist {
-        ids: [story.id],
-        room: room_for(story, format),
-        score: score_of(story, format, aim),
-      }
-
-      grown = grow(without_member, addition, limits) + grow(shortlists, addition, limits)
-      if story.is_pinned() { (without_member, shortlists) = ([], []) }
-      shortlists = unbeaten(shortlists + grown)
-    }
-  }
-
-  shortlists.max_by(it => (it.score, -it.room))?.ids else []
-}
-
-// Makes the addition to each shortlist that has room for it.
-fn grow(shortlists: [Shortlist], addition: Shortlist, limits: [Int]) -> List<Shortlist> {
-  shortlists.filter_map(it => {
-    room = it.room + addition.room
-    if room > limits[it.ids.size + addition.ids.size] { return none }
-    score = (it.score.0 + addition.score.0, it.score.1 + addition.score.1)
-    some(Shortlist { ids: it.ids + addition.ids, room, score })
-  })
-}
-
-// Drops each shortlist that scores no better than another with as many stories in no more room.
-fn unbeaten(take shortlists: List<Shortlist>) -> List<Shortlist> {
-  shortlists.sort_by(it => (it.ids.size, it.room, -it.score.0, -it.score.1))
-  var kept = List<Shortlist>()
-  for next in take shortlists {
-    if kept.last() is some(last) and last.ids.size == next.ids.size and last.score >= next.score {
-      continue
-    }
-
-    kept.push(next)
-  }
-
-  kept
 }

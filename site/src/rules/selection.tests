@@ -1,4 +1,5 @@
 import ./book { Book }
+import ./grid { Grid }
 import ./helpers { Sketch, ids, stories_from, story }
 
 // After the front matter, this has ten pages for stories.
