@@ -56,7 +56,7 @@ pub spec fn pages_needed(stories: [Story], format: Format) -> Int {
 
 // Two leaves for the titles and the credits, and whole leaves for the contents and for the
 // foreword.
-spec fn front_pages(story_count: Int, format: Format) -> Int {
+pub spec fn front_pages(story_count: Int, format: Format) -> Int {
   contents = max(1, story_count.ceil_div(Grid.of(format).entries_per_page()))
   4 + whole_leaves(contents) + whole_leaves(format.foreword_pages)
 }

@@ -2,7 +2,8 @@
 import ./anthology { Anthology }
 import ./book { Book }
 import ./order { arrange, follows_pins }
-import ./selection { is_acceptable, respects_left_out, select }
+import ./search { merit }
+import ./selection { could_replace, is_acceptable, respects_left_out, select }
 import ./story { Pin }
 
 // If the budget falls short, this is the slimmest book that has every member and every pin.
@@ -41,6 +42,16 @@ pub fn propose(anthology: Anthology) -> Book {
   claim every other: Book {
     if other.format == anthology.format and is_acceptable(other.stories(), anthology.stories) {
       result.pages_short() <= other.pages_short()
+    }
+  }
+
+  // No other book that fits does better by the editor's aim.
+  claim every other: Book {
+    if other.format == anthology.format
+        and other.pages_short() == 0
+        and could_replace(other.stories(), printed, anthology.stories) {
+      merit(other.stories(), anthology.format, anthology.aim)
+        <= merit(printed, anthology.format, anthology.aim)
     }
   }
 

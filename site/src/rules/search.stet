@@ -1,15 +1,44 @@
 // Finds the stories that best fill the budget, with a place for every author and every pin.
-import ./book { front_matter, room_for }
+import ./book { front_matter, front_pages, pages_needed, room_for, story_pages }
 import ./format { Format }
 import ./grid { Grid }
 import ./selection { Aim }
 import ./story { Story }
 
+part proofs/search
+
 // Scores are compared by their first number, and the second breaks a tie.
 type Score = (Int, Int)
 
+// What each aim asks for the most of, and what breaks a tie.
+pub spec fn merit(chosen: [Story], format: Format, aim: Aim) -> (Int, Int) {
+  votes = chosen.sum(story => Int(story.votes))
+  pages = chosen.sum(story => Int(Grid.of(format).pages_for(story.words)))
+  match aim {
+    :votes => (votes, pages)
+    :stories => (chosen.size, votes)
+    :full_pages => (pages, votes)
+  }
+}
+
+// Some of `stories`, with all the pinned ones, that fit the budget and are by just these authors.
+pub spec fn is_choice(chosen: [Story], stories: [Story], authors: [Text], format: Format) -> Bool {
+  chosen.all_distinct(it => it.id)
+    and (every story in chosen { stories.has(story) and authors.has(story.author) })
+    and (every story in stories { not story.is_pinned() or chosen.has(story) })
+    and (every author in authors {
+      any story in chosen { story.author == author }
+    })
+    and pages_needed(chosen, format) <= format.budget()
+}
+
 // A selection that's still being made. `room` is the pages that its stories take.
-data Shortlist { ids: List<Int> = [], room: Int = 0, score: Score = (0, 0) }
+data Shortlist {
+  ids: List<Int> = [],
+  room: Int = 0,
+  score: Score = (0, 0),
+  stories: ProofOnly<List<Story>> = proof_only([]),
+}
 
 fn score_of(story: Story, format: Format, aim: Aim) -> Score {
   pages = Grid.of(format).pages_for(story.words)
@@ -22,44 +51,161 @@ fn score_of(story: Story, format: Format, aim: Aim) -> Score {
 
 // Solves the knapsack problem exactly, one author at a time. Returns no ids if nothing fits.
 pub fn search(stories: [Story], authors: [Text], format: Format, aim: Aim) -> List<Int> {
-  // The contents grow with the number of stories, so the room that's left depends on that number.
-  limits =
-    List.filled_by(stories.size + 1, count => format.budget() - front_matter(count, format).size)
-  var shortlists: List<Shortlist> = [Shortlist {}]
-  for author in authors {
-    var without_member = replace(edit shortlists, [])
-    for story in stories {
-      if story.author != author { continue }
-      addition = Shortlist {
-        ids: [story.id],
-        room: room_for(story, format),
-        score: score_of(story, format, aim),
-      }
+  proved require stories.all_distinct(it => it.id) and authors.all_distinct(it => it)
+  proved require every story in stories { authors.has(story.author) }
 
-      grown = grow(without_member, addition, limits) + grow(shortlists, addition, limits)
-      if story.is_pinned() { (without_member, shortlists) = ([], []) }
-      shortlists = unbeaten(shortlists + grown)
+  claim every other: List<Story> {
+    if is_choice(other, stories, authors, format) {
+      any best: List<Story> {
+        best.map(it => it.id) == result
+          and is_choice(best, stories, authors, format)
+          and merit(other, format, aim) <= merit(best, format, aim)
+      }
     }
   }
 
+  // The contents grow with the number of stories, so the room that's left depends on that number.
+  limits =
+    List.filled_by(stories.size + 1, count => format.budget() - front_matter(count, format).size)
+  prove are_limits(limits, format)
+  var shortlists: List<Shortlist> = if limits[0] >= 0 { [Shortlist {}] } else { [] }
+  spec var done = List<Story>()
+  proof starts_well(shortlists, format, aim)
+  for placed, author in authors {
+    invariant every it in done { stories.has(it) and authors[..placed].has(it.author) }
+    invariant every it in stories { done.has(it) or not authors[..placed].has(it.author) }
+    invariant stand_for(shortlists, done, authors[..placed], format, aim)
+
+    var without_member = replace(edit shortlists, [])
+    prove not authors[..placed].has(author)
+    for at, story in stories {
+      invariant every it in done {
+        stories.has(it)
+          and (authors[..placed].has(it.author) or (it.author == author and stories[..at].has(it)))
+      }
+
+      invariant every it in stories { done.has(it) or not authors[..placed].has(it.author) }
+      invariant every it in stories[..at] { done.has(it) or it.author != author }
+      invariant stand_for(without_member, done, authors[..placed], format, aim)
+      invariant stand_for(shortlists, done, authors[..placed] + [author], format, aim)
+
+      if story.author != author { continue }
+      prove every it in done { it.id != story.id }
+      consider(
+        story,
+        edit without_member,
+        edit shortlists,
+        limits,
+        format,
+        aim,
+        proof_only(done),
+        proof_only(authors[..placed]),
+      )
+      spec done += [story]
+    }
+
+    prove authors[..placed] + [author] == authors[..placed + 1]
+  }
+
+  prove stand_for(shortlists, stories, authors, format, aim)
   shortlists.max_by(it => (it.score, -it.room))?.ids else []
+}
+
+// Updates the shortlists that have nothing by this story's author, and those that have something.
+fn consider(
+  story: Story,
+  edit without_member: List<Shortlist>,
+  edit with_member: List<Shortlist>,
+  limits: [Int],
+  format: Format,
+  aim: Aim,
+  done: ProofOnly<List<Story>>,
+  placed: ProofOnly<List<Text>>,
+) {
+  proved require are_limits(limits, format)
+  proved require not placed.has(story.author) and every it in done { it.id != story.id }
+  proved require stand_for(without_member, done, placed, format, aim)
+  proved require stand_for(with_member, done, placed + [story.author], format, aim)
+  claim stand_for(without_member, done + [story], placed, format, aim)
+  claim stand_for(with_member, done + [story], placed + [story.author], format, aim)
+
+  addition = Shortlist {
+    ids: [story.id],
+    room: room_for(story, format),
+    score: score_of(story, format, aim),
+    stories: proof_only([story]),
+  }
+
+  prove adds_up(addition, format, aim)
+  first = grow(without_member, addition, limits)
+  further = grow(with_member, addition, limits)
+  proof growing_is_sound(
+    first, without_member, addition, limits, story, done, placed, placed, format, aim,
+  )
+  proof growing_is_sound(
+    further,
+    with_member,
+    addition,
+    limits,
+    story,
+    done,
+    placed + [story.author],
+    placed,
+    format,
+    aim,
+  )
+  prove every chosen: List<Story> {
+    if is_choice(chosen, done + [story], placed + [story.author], format) and chosen.has(story) {
+      is_matched(chosen, first, format, aim) or is_matched(chosen, further, format, aim)
+    }
+  } by {
+    spec rest = chosen.filter(it => it != story)
+    taking_out(chosen, story, done, placed, format, aim)
+    if is_choice(rest, done, placed, format) {
+      growing_keeps_up(first, without_member, addition, limits, chosen, rest, format, aim)
+    } else {
+      growing_keeps_up(further, with_member, addition, limits, chosen, rest, format, aim)
+    }
+  }
+
+  proof passing_over(without_member, story, done, placed, format, aim)
+  proof passing_over(with_member, story, done, placed + [story.author], format, aim)
+  if story.is_pinned() { (without_member, with_member) = ([], []) }
+  all = with_member + first + further
+  prove stand_for(all, done + [story], placed + [story.author], format, aim)
+  spec before = all
+  with_member = unbeaten(all)
+  proof thinning(with_member, before, done + [story], placed + [story.author], format, aim)
 }
 
 // Makes the addition to each shortlist that has room for it.
 fn grow(shortlists: [Shortlist], addition: Shortlist, limits: [Int]) -> List<Shortlist> {
-  shortlists.filter_map(it => {
+  claim is_grown(result, shortlists, addition, limits)
+
+  var grown = List<Shortlist>()
+  for at, it in shortlists {
+    invariant is_grown(grown, shortlists[..at], addition, limits)
+
     room = it.room + addition.room
-    if room > limits[it.ids.size + addition.ids.size] { return none }
+    if room > limits[it.ids.size + addition.ids.size] { continue }
     score = (it.score.0 + addition.score.0, it.score.1 + addition.score.1)
-    some(Shortlist { ids: it.ids + addition.ids, room, score })
-  })
+    spec stories = it.stories + addition.stories
+    grown.push(Shortlist { ids: it.ids + addition.ids, room, score, stories: proof_only(stories) })
+  }
+
+  grown
 }
 
 // Drops each shortlist that scores no better than another with as many stories in no more room.
 fn unbeaten(take shortlists: List<Shortlist>) -> List<Shortlist> {
+  claim is_thinned(result, old shortlists)
+
   shortlists.sort_by(it => (it.ids.size, it.room, -it.score.0, -it.score.1))
+  spec sorted = shortlists
   var kept = List<Shortlist>()
-  for next in take shortlists {
+  for at, next in take shortlists {
+    invariant is_thinned(kept, sorted[..at])
+
     if kept.last() is some(last) and last.ids.size == next.ids.size and last.score >= next.score {
       continue
     }

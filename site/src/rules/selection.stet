@@ -2,7 +2,7 @@
 // rule depends on the search being right.
 import ./book { front_matter, pages_needed, room_for, story_pages }
 import ./format { Format }
-import ./search { search }
+import ./search { is_choice, merit, search }
 import ./story { Pin, Story, members }
 
 part proofs/selection
@@ -25,10 +25,56 @@ pub fn select(stories: [Story], format: Format, aim: Aim) -> List<Story> {
     }
   }
 
+  claim every other: List<Story> {
+    if could_replace(other, result, stories) and pages_needed(other, format) <= format.budget() {
+      merit(other, format, aim) <= merit(result, format, aim)
+    }
+  }
+
   candidates = stories.filter(it => is_allowed_in(it, stories, format))
-  best = with_pins(search(candidates, members(stories), format, aim), stories, format)
+  authors = members(stories)
+  ids = search(candidates, authors, format, aim)
+  best = with_pins(ids, stories, format)
   has_everyone = stories.all(story => best.any(it => it.author == story.author))
-  if has_everyone and fits(best, format) { best } else { slimmest(stories, format) }
+  is_sound = has_everyone and fits(best, format)
+
+  // If the search found anything, that's taken as it is.
+  prove every found: List<Story> {
+    if found.map(it => it.id) == ids and is_choice(found, candidates, authors, format) {
+      is_sound and merit(best, format, aim) == merit(found, format, aim)
+    }
+  } by {
+    is_taken_whole(found, best, stories, format)
+    prove every story in stories { best.any(it => it.author == story.author) }
+    prove has_everyone
+    prove pages_needed(best, format) == pages_needed(found, format)
+  }
+
+  prove every other: List<Story> {
+    if is_choice(other, candidates, authors, format) {
+      is_sound and merit(other, format, aim) <= merit(best, format, aim)
+    }
+  }
+
+  chosen = if is_sound { best } else { slimmest(stories, format) }
+
+  // Any selection that could take its place was open to the search.
+  prove every other: List<Story> {
+    if could_replace(other, chosen, stories) and pages_needed(other, format) <= format.budget() {
+      is_choice(other, candidates, authors, format)
+    }
+  } by {
+    was_open_to_search(other, chosen, stories, authors, format)
+  }
+
+  chosen
+}
+
+// It's acceptable too, has no story twice, and lets no more of those that were left out back in.
+pub spec fn could_replace(other: [Story], chosen: [Story], stories: [Story]) -> Bool {
+  is_acceptable(other, stories)
+    and other.all_distinct(it => it.id)
+    and every story in other { story.pin != :left_out or chosen.has(story) }
 }
 
 // What any selection has to be, whatever the budget.
@@ -80,6 +126,8 @@ fn with_pins(ids: [Int], stories: [Story], format: Format) -> List<Story> {
   proved require stories.all_distinct(it => it.id)
   claim follows_the_editor(result, stories)
   claim is_in_order(result, stories)
+  claim every story in result { is_allowed_in(story, stories, format) }
+  claim has_just(result, ids, stories, format)
 
   proof keeps_order(
     stories,
@@ -98,6 +146,7 @@ fn slimmest(stories: [Story], format: Format) -> List<Story> {
   proved require stories.all_distinct(it => it.id)
   claim is_acceptable(result, stories)
   claim is_in_order(result, stories)
+  claim every story in result { is_allowed_in(story, stories, format) }
   claim every other: List<Story> {
     if is_acceptable(other, stories) { pages_needed(result, format) <= pages_needed(other, format) }
   } by {

@@ -85,7 +85,7 @@ fn expect_the_best(kept: [Story], stories: [Story], format: Format, aim: Aim) {
     expect made.used_pages == books.map(it => it.used_pages).min()
   } else {
     expect made.signatures() <= format.signatures
-    expect merit(made, aim) == affordable.map(it => merit(it, aim)).max()
+    expect worth(made, aim) == affordable.map(it => worth(it, aim)).max()
   }
 }
 
@@ -108,7 +108,7 @@ fn is_allowed(chosen: [Story], stories: [Story], format: Format) -> Bool {
   })
 }
 
-fn merit(made: Book, aim: Aim) -> (Int, Int) {
+fn worth(made: Book, aim: Aim) -> (Int, Int) {
   match aim {
     :votes => (made.votes(), made.tally().stories)
     :stories => (made.contents.size, made.votes())

@@ -55,6 +55,12 @@ pub fn Story.is_pinned(self) -> Bool { @pin is not (:free | :left_out) }
 
 // The workshop's members are the people who have submitted something.
 pub fn members(stories: [Story]) -> List<Text> {
+  claim result.all_distinct(it => it)
+  claim every story in stories { result.has(story.author) }
+  claim every name in result {
+    any story in stories { story.author == name }
+  }
+
   var names = List<Text>()
   for story in stories {
     if not names.has(story.author) { names.push(story.author) }

@@ -49,3 +49,49 @@ proof fn adds_up_to_no_more(needed: [Story], other: [Story], format: Format) {
     adds_up_to_no_more(needed[..needed.size - 1], other.without(at), format)
   }
 }
+
+proof fn was_open_to_search(
+  other: [Story],
+  chosen: [Story],
+  stories: [Story],
+  authors: [Text],
+  format: Format,
+) {
+  require could_replace(other, chosen, stories) and pages_needed(other, format) <= format.budget()
+  require every story in chosen { is_allowed_in(story, stories, format) }
+  require every story in stories { authors.has(story.author) }
+  require every author in authors { stories.any(it => it.author == author) }
+  claim is_choice(other, stories.filter(it => is_allowed_in(it, stories, format)), authors, format)
+
+  prove every story in other { stories.has(story) and is_allowed_in(story, stories, format) }
+}
+
+spec fn has_just(chosen: [Story], ids: [Int], stories: [Story], format: Format) -> Bool {
+  (every story in chosen {
+    stories.has(story) and (story.is_pinned() or ids.has(story.id))
+  })
+    and every story in stories {
+      if ids.has(story.id) and is_allowed_in(story, stories, format) { chosen.has(story) }
+    }
+}
+
+proof fn is_taken_whole(found: [Story], best: [Story], stories: [Story], format: Format) {
+  require stories.all_distinct(it => it.id)
+    and found.all_distinct(it => it.id)
+    and best.all_distinct(it => it.id)
+  require has_just(best, found.map(it => it.id), stories, format)
+  require every story in found { stories.has(story) and is_allowed_in(story, stories, format) }
+  require every story in stories { not story.is_pinned() or found.has(story) }
+  claim is_permutation(best, found)
+
+  prove every story in found { best.has(story) }
+  prove every story in best { found.has(story) }
+
+  same_stories(best, found)
+}
+
+proof fn same_stories(a: [Story], b: [Story]) {
+  require a.all_distinct(it => it.id) and b.all_distinct(it => it.id)
+  require (every it in a { b.has(it) }) and every it in b { a.has(it) }
+  claim is_permutation(a, b)
+}
