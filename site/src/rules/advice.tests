@@ -1,9 +1,27 @@
 import ./helpers { Sketch, anthology_of, stories_from }
 import ./proposal { propose }
+import ./selection { Aim }
 
 test "every remedy that's offered ends the shortfall" (sketches: List<Sketch>) {
   var made = anthology_of(stories_from(sketches[..min(sketches.size, 8)]))
   made.format = Format { signatures: 1, foreword_pages: 2 }
+  expect_remedies_work(made)
+}
+
+type Slim = Int where 1 <= it <= 3
+
+test "every remedy ends the shortfall in any format" (
+  sketches: List<Sketch>,
+  format: Format,
+  signatures: Slim,
+  aim: Aim,
+) {
+  var made = anthology_of(stories_from(sketches[..min(sketches.size, 8)]))
+  (made.format, made.aim) = (Format { ..format, signatures }, aim)
+  expect_remedies_work(made)
+}
+
+fn expect_remedies_work(made: Anthology) {
   if propose(made).pages_short() == 0 { return }
 
   expect not remedies(made).is_empty()
@@ -11,5 +29,26 @@ test "every remedy that's offered ends the shortfall" (sketches: List<Sketch>) {
     var changed = copy made
     remedy.apply(edit changed)
     expect propose(changed).pages_short() == 0
+
+    // The workshop isn't asked to pay for a signature more than it needs.
+    if remedy is :more_signatures(count) {
+      changed.format.signatures = count - 1
+      expect propose(changed).pages_short() > 0
+    }
   }
+}
+
+test "a trial has the stories and the totals that the book would have" (
+  sketches: List<Sketch>,
+  format: Format,
+  signatures: Slim,
+  aim: Aim,
+) {
+  var made = anthology_of(stories_from(sketches[..min(sketches.size, 8)]))
+  made.aim = aim
+  tried = trial(made, Format { ..format, signatures })
+  made.format = tried.format
+  proposed = propose(made)
+  expect tried.stories() == proposed.stories().sorted_by(it => it.id)
+  expect (tried.tally(), tried.pages_short()) == (proposed.tally(), proposed.pages_short())
 }
