@@ -123,7 +123,6 @@ pub fn Book.new(stories: [Story], format: Format) -> Book {
     if format.starts_on_right { pad(edit pages, 2) }
   }
 
-  prove contents.size == stories.size
   used_pages = pages.size
   pad(edit pages, format.signature.pages)
   Book { format, pages, contents, used_pages }

@@ -85,12 +85,15 @@ pub fn search(stories: [Story], authors: [Text], format: Format, aim: Aim) -> Li
       }
 
       invariant every it in stories { done.has(it) or not authors[..placed].has(it.author) }
+
+      // This author's stories are done as far as `at`.
       invariant every it in stories[..at] { done.has(it) or it.author != author }
+
+      // One list stands for the choices that lack this author, and the other for the rest.
       invariant stand_for(without_member, done, authors[..placed], format, aim)
       invariant stand_for(shortlists, done, authors[..placed] + [author], format, aim)
 
       if story.author != author { continue }
-      prove every it in done { it.id != story.id }
       consider(
         story,
         edit without_member,
@@ -103,8 +106,6 @@ pub fn search(stories: [Story], authors: [Text], format: Format, aim: Aim) -> Li
       )
       spec done += [story]
     }
-
-    prove authors[..placed] + [author] == authors[..placed + 1]
   }
 
   prove stand_for(shortlists, stories, authors, format, aim)
@@ -136,40 +137,14 @@ fn consider(
     stories: proof_only([story]),
   }
 
-  prove adds_up(addition, format, aim)
   first = grow(without_member, addition, limits)
   further = grow(with_member, addition, limits)
-  proof growing_is_sound(
-    first, without_member, addition, limits, story, done, placed, placed, format, aim,
+  proof growing(
+    first, further, without_member, with_member, addition, limits, done, placed, format, aim,
   )
-  proof growing_is_sound(
-    further,
-    with_member,
-    addition,
-    limits,
-    story,
-    done,
-    placed + [story.author],
-    placed,
-    format,
-    aim,
-  )
-  prove every chosen: List<Story> {
-    if is_choice(chosen, done + [story], placed + [story.author], format) and chosen.has(story) {
-      is_matched(chosen, first, format, aim) or is_matched(chosen, further, format, aim)
-    }
-  } by {
-    spec rest = chosen.filter(it => it != story)
-    taking_out(chosen, story, done, placed, format, aim)
-    if is_choice(rest, done, placed, format) {
-      growing_keeps_up(first, without_member, addition, limits, chosen, rest, format, aim)
-    } else {
-      growing_keeps_up(further, with_member, addition, limits, chosen, rest, format, aim)
-    }
-  }
-
   proof passing_over(without_member, story, done, placed, format, aim)
   proof passing_over(with_member, story, done, placed + [story.author], format, aim)
+
   if story.is_pinned() { (without_member, with_member) = ([], []) }
   all = with_member + first + further
   prove stand_for(all, done + [story], placed + [story.author], format, aim)
@@ -183,9 +158,7 @@ fn grow(shortlists: [Shortlist], addition: Shortlist, limits: [Int]) -> List<Sho
   claim is_grown(result, shortlists, addition, limits)
 
   var grown = List<Shortlist>()
-  for at, it in shortlists {
-    invariant is_grown(grown, shortlists[..at], addition, limits)
-
+  for it in shortlists {
     room = it.room + addition.room
     if room > limits[it.ids.size + addition.ids.size] { continue }
     score = (it.score.0 + addition.score.0, it.score.1 + addition.score.1)

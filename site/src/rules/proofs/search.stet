@@ -109,9 +109,55 @@ proof fn passing_over(
     if is_choice(chosen, done + [story], authors, format) and not chosen.has(story) {
       not story.is_pinned() and is_matched(chosen, shortlists, format, aim)
     }
-  } by {
-    prove is_choice(chosen, done, authors, format)
   }
+}
+
+// The shortlists that have just grown stand for the choices that have the new story.
+proof fn growing(
+  first: [Shortlist],
+  further: [Shortlist],
+  without_member: [Shortlist],
+  with_member: [Shortlist],
+  addition: Shortlist,
+  limits: [Int],
+  done: [Story],
+  placed: [Text],
+  format: Format,
+  aim: Aim,
+) {
+  require addition.stories.size == 1 and adds_up(addition, format, aim)
+
+  spec story = addition.stories[0]
+  spec authors = placed + [story.author]
+
+  require not placed.has(story.author) and every it in done { it.id != story.id }
+  require stand_for(without_member, done, placed, format, aim)
+  require stand_for(with_member, done, authors, format, aim)
+  require is_grown(first, without_member, addition, limits)
+  require is_grown(further, with_member, addition, limits) and are_limits(limits, format)
+
+  claim are_choices(first, done + [story], authors, format, aim)
+  claim are_choices(further, done + [story], authors, format, aim)
+  claim every chosen: List<Story> {
+    if is_choice(chosen, done + [story], authors, format) and chosen.has(story) {
+      is_matched(chosen, first, format, aim) or is_matched(chosen, further, format, aim)
+    }
+  } by {
+    spec rest = chosen.filter(it => it != story)
+    taking_out(chosen, story, done, placed, format)
+    if is_choice(rest, done, placed, format) {
+      growing_keeps_up(first, without_member, addition, limits, chosen, rest, format, aim)
+    } else {
+      growing_keeps_up(further, with_member, addition, limits, chosen, rest, format, aim)
+    }
+  }
+
+  growing_is_sound(
+    first, without_member, addition, limits, story, done, placed, placed, format, aim,
+  )
+  growing_is_sound(
+    further, with_member, addition, limits, story, done, authors, placed, format, aim,
+  )
 }
 
 proof fn growing_is_sound(
@@ -144,14 +190,7 @@ proof fn growing_is_sound(
 }
 
 // What's left of a choice when its newest story is taken out was a choice before.
-proof fn taking_out(
-  chosen: [Story],
-  story: Story,
-  done: [Story],
-  placed: [Text],
-  format: Format,
-  aim: Aim,
-) {
+proof fn taking_out(chosen: [Story], story: Story, done: [Story], placed: [Text], format: Format) {
   require is_choice(chosen, done + [story], placed + [story.author], format) and chosen.has(story)
   require every it in done { it.id != story.id }
 

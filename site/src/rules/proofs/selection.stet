@@ -16,6 +16,7 @@ proof fn nothing_is_slimmer(needed: [Story], other: [Story], stories: [Story], f
 
   claim pages_needed(needed, format) <= pages_needed(other, format)
 
+  // A pinned story stands in for itself, and any story of a member's for their shortest.
   prove every story in needed {
     any it in other { stands_in_for(it, story, format) }
   }
@@ -84,14 +85,5 @@ proof fn is_taken_whole(found: [Story], best: [Story], stories: [Story], format:
   require every story in stories { not story.is_pinned() or found.has(story) }
   claim is_permutation(best, found)
 
-  prove every story in found { best.has(story) }
   prove every story in best { found.has(story) }
-
-  same_stories(best, found)
-}
-
-proof fn same_stories(a: [Story], b: [Story]) {
-  require a.all_distinct(it => it.id) and b.all_distinct(it => it.id)
-  require (every it in a { b.has(it) }) and every it in b { a.has(it) }
-  claim is_permutation(a, b)
 }
