@@ -37,6 +37,17 @@ test "a saved copy that gives two stories one id is refused" {
   expect json.try_decode<Anthology>(json.encode(Saved { stories })) is none
 }
 
+test "a saved copy with a number out of range is refused" {
+  saved = json.encode(anthology_of([story(1, "Ana", 2)]))
+  (good, bad) = each(
+    (`"words":412`, `"words":0`),
+    (`"type_size":22`, `"type_size":27`),
+    (`"signatures":6`, `"signatures":0`),
+  )
+  expect json.try_decode<Anthology>(saved) is not none
+  expect json.try_decode<Anthology>(saved.replace(good, bad)) is none
+}
+
 test "a copy from the first release still opens" {
   opened = json.decode<Anthology>(
     `{"title":"Sobremesa","workshop":"Taller","format":{"signatures":2},"aim":"stories","seed":3,"stories":[{"id":7,"title":"Story 7","author":"Ana Ruiz","words":412,"votes":0,"narrator":"first","mood":"comic","pin":{"sequence":2}}]}`
