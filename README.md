@@ -24,21 +24,34 @@ Ctrl+Z undoes a change and Ctrl+Shift+Z redoes it, until the page is closed or a
 
 ## The rules, and how each is checked
 
-The rules are in `site/src/rules/`, which has no vars or views. Start at `proposal.stet`.
+The rules are in `site/src/rules/`, which has no vars or views. Start at `proposal.stet`, whose claims are about the book that the page shows. They hold for every anthology and format.
 
 | Rule | Proved | Only tested |
 |-|-|-|
-| Every member has a story, or the page reports that the budget falls short. | Every proposed book has a story by each author. It counts as short exactly when it has more pages than the budget. | That it's short only if nothing could fit, and by as little as possible. Recognizing two spellings of one name. |
-| Stories, front matter and blanks add up to whole signatures. | The three counts add up to a whole number of signatures. | What the front matter has in it, and that no blank is there without need. |
-| The contents match the page numbers. | Each story runs unbroken from the page that the contents give, and no page of a story is anywhere else. If stories are to start on the right, they do. | That the contents have enough pages for all their lines. |
+| Every member has a story, or the page reports that the budget falls short. | Every proposed book has a story by each author. It counts as short exactly when it has more pages than the budget. It's short only if no book with every member and every pin would fit, and then none is short by less. | That each remedy that's offered ends the shortfall. |
+| A member is one person, however their name is typed. | No story has a blank author, and names that count as the same have one spelling. That holds after any edit, and for whatever is read from a file or the browser. | Which names count as the same. |
+| Stories, front matter and blanks add up to whole signatures. | The three counts add up to a whole number of signatures. The book has the titles, the credits, the contents and the foreword's pages, and is no longer than those, its stories and its right-hand starts require. | That the foreword comes after the contents, and starts on the right. |
+| The contents match the page numbers. | Each story runs unbroken from the page that the contents give, and no page of a story is anywhere else. If stories are to start on the right, they do. The pages of the contents list every story once and in order, with no more lines on each than the estimate allows. | That a full page of those lines fits as it's drawn, in each page size and type size. |
 | No story is cut to fit. | A story goes in as it was submitted, at most once, with pages enough for all its words by the estimate. | The estimate's count of lines and characters to a page. |
-| Pins hold. | A story that's pinned in is in the book. Nothing comes before the opening, after the closing or inside a sequence. Ordering the book never reorders the stories within one of those. | Setting the pins, by menu or by dragging, and that their order is carried through the selection. |
+| Pins hold. | A story that's pinned in is in the book. Nothing comes before the opening, after the closing or inside a sequence, and each of those is printed in the editor's order. Pinning a story puts it where it was asked to go, and changes no other. | Replacing the opener or the closer, and releasing every pin. |
+| A story that's left out stays out. | It's printed only if all of its author's are left out, and then it's the only one of theirs. | That the one that comes back is the shortest. |
+| The rest of the budget is well spent. | No other book that fits, with every member and every pin, does better by the chosen aim. That doesn't count a book that brings back a different story from those left out. | That the table of type sizes gives the books that those sizes would. |
+| The order varies the mood. | Nothing. It comes from a random search, so a long book's may not be the very best. | That no order of up to six stories is better, with any pins and narrators, and that a book of 18 repeats no author or mood. |
 
-It's also only tested that the selection is the best for the chosen aim, against every subset of up to eight stories, and that the order varies the mood, against every order of up to five. The order comes from a random search, so a longer book's may not be the very best. Nothing that's drawn, saved, pasted or downloaded is proved: page tests read those back.
+It's also proved that adding, correcting or deleting a story loses no other.
+
+The proofs stop at these points:
+
+- **They're about calls that return.** That the page never panics or hangs is only tested.
+- **Every length is the estimate's,** in the claims as in the code.
+- **Nothing that's drawn, pasted or downloaded is proved,** nor that a menu or a drag asks for the right change, nor that what's saved reads back the same. Tests read those back.
+
+Two things are checked as the page runs. A saved copy is refused if it has a number out of range, or two stories with one id. And the search's answer is used only if it fits and has every member. That's proved to pass whenever any book fits, and is there so that those two rules don't rest on the search's long proof.
 
 ## Where the brief was silent
 
-- **A member is anyone who has submitted a story.** Names that differ only in capitals or spaces are one member, but accents count.
+- **A member is anyone who has submitted a story.** Names that differ only in capitals, or in the number or kind of spaces around their words, are one member, but accents count.
+- **A saved copy's names are put right as it opens.** Each member gets the spelling on their first story. A story with no author, which only a file edited by hand can have, becomes a member of its own, such as “Anónimo 3”, until the editor corrects it.
 - **Lengths are estimates,** and haven't been compared with a printer's proofs. They allow 6.4 characters to a Spanish word, 0.45 em to a character, lines 1.35 em apart, and eight lines for a story's heading. The constants are in `grid.stet`.
 - **The budget is a ceiling.** If the stories need fewer signatures, the book is slimmer and the page says so.
 - **Once everyone is in,** the rest goes to the most votes, unless the editor aims for the most stories or the most pages of them.
