@@ -1,5 +1,6 @@
-import test_tabs { BrowserTab, css, in_row, open_tab, role }
-import ../pages { fill_in, open_section, row_of, verdict }
+import test_tabs { BrowserTab, css, in_row, open_tab, role, wait }
+import ../pages { fill_in, open_section, open_with_saved, row_of, verdict }
+import ../rules/helpers { anthology_of, story }
 
 with test_tabs
 
@@ -66,4 +67,37 @@ test "deleting a member's last story removes the member, until it's undone" {
   expect tab.count(css(".members li")) == 9 and row_of(tab, "Un bandoneón prestado") == []
   tab.click("Undo")
   expect tab.count(css(".members li")) == 10
+}
+
+// Two tabs on the same submissions. The first has the form for Beto's story open.
+fn with_form_left_open() -> (BrowserTab, BrowserTab) {
+  one = open_with_saved(anthology_of([story(1, "Ana", 2), story(2, "Beto", 2)]))
+  two = open_tab("/")
+  for tab in [one, two] { tab.click(role(:tab, "Submissions")) }
+  one.click("Edit Story 2")
+  one.type(role(:field, "Votes"), "20")
+  (one, two)
+}
+
+test "a form that was left open doesn't overwrite a story that another tab has added" {
+  set_time_limit(120s)
+  (one, two) = with_form_left_open()
+  two.click("Delete Story 2")
+  two.click("Paste rows")
+  two.paste("Rows", "Bondi,Zoe Paz,1000,3,first,comic")
+  two.click("Add them")
+  wait(1s)
+  one.click(css("dialog .primary"))
+  expect one.texts(css(".members li")) == ["Ana 1 of 1", "Beto 1 of 1", "Zoe Paz 1 of 1"]
+}
+
+test "a form that was left open doesn't undo another tab's correction" {
+  set_time_limit(120s)
+  (one, two) = with_form_left_open()
+  two.click("Edit Story 2")
+  two.type(role(:field, "Words"), "4000")
+  two.click("Save")
+  wait(1s)
+  one.click(css("dialog .primary"))
+  expect one.texts(css("tbody td")).has("4000")
 }
