@@ -133,21 +133,22 @@ pub fn Anthology.without_repeats(self, stories: [Story]) -> List<Story> {
   stories.filter(it => seen.add((name_key(it.title), name_key(it.author))))
 }
 
-// Replaces the story that has this id, apart from its pin. This is also how the spelling of a
-// member's name is put right, so their other stories take it too.
-pub fn Anthology.revise(edit self, story: Story) {
-  // No other story is lost, or passes to another member.
+// Replaces `original`, which is the story as the editor saw it, apart from its id and its pin. This
+// is also how the spelling of a member's name is put right, so their other stories take it too.
+pub fn Anthology.revise(edit self, original: Story, story: Story) {
+  // Nothing that she hasn't seen is lost, or passes to another member.
   claim every at, was in old @stories {
-    if was.id != story.id {
+    if was != Story { ..original, pin: was.pin } {
       @stories.get(at) is some(now)
         and now == Story { ..was, author: now.author }
         and (now.author == was.author or is_same_name(was.author, now.author))
     }
   }
 
-  at = @position_of(story.id) else return @add(story)
-  author = signed_name(story)
-  @stories[at] = Story { ..story, title: tidy(story.title), author, pin: @stories[at].pin }
+  at = @position_of(original.id) else return @add(story)
+  (id, pin) = (original.id, @stories[at].pin)
+  author = signed_name(Story { ..story, id })
+  @stories[at] = Story { ..story, id, title: tidy(story.title), author, pin }
   @stories =
     @stories.map(it => if is_same_name(it.author, author) { Story { ..it, author } } else { it })
 }

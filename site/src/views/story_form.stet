@@ -24,9 +24,8 @@ pub view StoryForm(original: Story?, on.close) {
 
   fn entered() -> Story? {
     if unicode.trim(@title).is_empty() or unicode.trim(@author).is_empty() { return none }
-    id = original?.id else 0
     Story {
-      id,
+      id: 0,
       title: @title,
       author: @author,
       words: try @words,
@@ -38,7 +37,7 @@ pub view StoryForm(original: Story?, on.close) {
 
   fn save() {
     made = entered() else return
-    desk.change(it => if original is none { it.add(made) } else { it.revise(made) })
+    desk.change(it => if original is some(seen) { it.revise(seen, made) } else { it.add(made) })
     on.close()
   }
 
