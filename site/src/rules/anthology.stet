@@ -135,7 +135,11 @@ pub fn Anthology.without_repeats(self, stories: [Story]) -> List<Story> {
 
 // Replaces `original`, which is the story as the editor saw it, apart from its id and its pin. This
 // is also how the spelling of a member's name is put right, so their other stories take it too.
-pub fn Anthology.revise(edit self, original: Story, story: Story) {
+// Returns false, and changes nothing, if `original` is out of date.
+pub fn Anthology.revise(edit self, original: Story, story: Story) -> Bool {
+  claim result == not old @is_out_of_date(original)
+  claim if not result { identical(self, old self) }
+
   // Nothing that she hasn't seen is lost, or passes to another member.
   claim every at, was in old @stories {
     if was != Story { ..original, pin: was.pin } {
@@ -145,12 +149,24 @@ pub fn Anthology.revise(edit self, original: Story, story: Story) {
     }
   }
 
-  at = @position_of(original.id) else return @add(story)
+  if @is_out_of_date(original) { return false }
+  at = @position_of(original.id) else {
+    @add(story)
+    return true
+  }
+
   (id, pin) = (original.id, @stories[at].pin)
   author = signed_name(Story { ..story, id })
   @stories[at] = Story { ..story, id, title: tidy(story.title), author, pin }
   @stories =
     @stories.map(it => if is_same_name(it.author, author) { Story { ..it, author } } else { it })
+  true
+}
+
+// Whether the story has been corrected since it was seen, or its id has passed to another. An id is
+// only unique at one time, since a deletion, an undo or a new anthology frees it.
+pub fn Anthology.is_out_of_date(self, seen: Story) -> Bool {
+  @stories.any(it => it.id == seen.id and it != Story { ..seen, pin: it.pin })
 }
 
 pub fn Anthology.remove(edit self, id: Int) {

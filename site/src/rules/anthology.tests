@@ -75,7 +75,7 @@ test "what's saved reads back the same" (
 test "revising a story keeps its pin, and respells its author everywhere" {
   var made = four()
   made.pin(2, :kept)
-  made.revise(made.stories[1], story(2, "Ana RUIZ ", 3))
+  expect made.revise(four().stories[1], story(2, "Ana RUIZ ", 3))
   expect made.stories[1] == story(2, "Ana RUIZ", 3, pin: :kept)
   expect made.stories.map(it => it.author) == ["Ana RUIZ", "Ana RUIZ", "Beto", "Cora"]
 }
@@ -83,7 +83,7 @@ test "revising a story keeps its pin, and respells its author everywhere" {
 test "revising a story that has been deleted meanwhile brings it back" {
   var made = four()
   made.remove(3)
-  made.revise(four().stories[2], story(3, "Beto", 2))
+  expect made.revise(four().stories[2], story(3, "Beto", 2))
   expect ids(made.stories) == [1, 2, 4, 5]
 }
 

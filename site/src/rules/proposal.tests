@@ -5,7 +5,7 @@ test "a book that just fits isn't short, and one more page is" {
   var made = anthology_of([story(1, "Ana", 6), story(2, "Beto", 4)])
   made.format = Format { signatures: 1 }
   expect (propose(made).pages_short(), propose(made).pages.size) == (0, 16)
-  made.revise(made.stories[1], story(2, "Beto", 5))
+  expect made.revise(made.stories[1], story(2, "Beto", 5))
   made.close_with(each(1, 2))
   expect (propose(made).pages_short(), propose(made).pages.size) == (2, 32)
 }

@@ -21,6 +21,7 @@ pub view StoryForm(original: Story?, on.close) {
   var mood = original?.mood else Mood.comic
 
   live heading = if original is none { "Add a story" } else { "Edit the story" }
+  live is_out_of_date = original is some(seen) and desk.current.is_out_of_date(seen)
 
   fn entered() -> Story? {
     if unicode.trim(@title).is_empty() or unicode.trim(@author).is_empty() { return none }
@@ -37,8 +38,15 @@ pub view StoryForm(original: Story?, on.close) {
 
   fn save() {
     made = entered() else return
-    desk.change(it => if original is some(seen) { it.revise(seen, made) } else { it.add(made) })
-    on.close()
+    var is_saved = true
+    if original is some(seen) and not @is_out_of_date {
+      // This is refused if another tab has only just saved, and the form then says so.
+      desk.change(it => is_saved = it.revise(seen, made))
+    } else {
+      desk.change(it => it.add(made))
+    }
+
+    if is_saved { on.close() }
   }
 
   fn save_and_go_on() {
@@ -68,6 +76,12 @@ pub view StoryForm(original: Story?, on.close) {
       </div>
       <MoodField mood={edit @mood}/>
       <Estimate words={@words} votes={@votes}/>
+      if @is_out_of_date {
+        <p class="alert warning" role="alert">
+          "Another tab has changed this story, or put a different one in its place. "
+          "Cancel to see what’s there now, or add yours beside it."
+        </p>
+      }
       <footer>
         <button type="button" class="ghost" on.click={on.close()}>"Cancel"</button>
         if original is none {
@@ -75,7 +89,9 @@ pub view StoryForm(original: Story?, on.close) {
             "Save and add another"
           </button>
         }
-        <button class="primary" disabled={entered() is none}>"Save"</button>
+        <button class="primary" disabled={entered() is none}>
+          if @is_out_of_date { "Add as a new story" } else { "Save" }
+        </button>
       </footer>
     </form>
   </AlertDialog>

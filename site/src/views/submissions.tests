@@ -1,3 +1,4 @@
+import json
 import test_tabs { BrowserTab, css, in_row, open_tab, role, wait }
 import ../pages { fill_in, open_section, open_with_saved, row_of, verdict }
 import ../rules/helpers { anthology_of, story }
@@ -87,7 +88,8 @@ test "a form that was left open doesn't overwrite a story that another tab has a
   two.paste("Rows", "Bondi,Zoe Paz,1000,3,first,comic")
   two.click("Add them")
   wait(1s)
-  one.click(css("dialog .primary"))
+  expect one.has_text(role(:alert), "Another tab has changed this story")
+  one.click("Add as a new story")
   expect one.texts(css(".members li")) == ["Ana 1 of 1", "Beto 1 of 1", "Zoe Paz 1 of 1"]
 }
 
@@ -98,6 +100,16 @@ test "a form that was left open doesn't undo another tab's correction" {
   two.type(role(:field, "Words"), "4000")
   two.click("Save")
   wait(1s)
-  one.click(css("dialog .primary"))
+  one.click("Add as a new story")
   expect one.texts(css("tbody td")).has("4000")
+}
+
+test "a form stays open, with what was typed, if another tab saves just before it does" {
+  set_time_limit(120s)
+  (one, _) = with_form_left_open()
+  others = anthology_of([story(1, "Cora", 2), story(2, "Zoe Paz", 2)])
+  one.store(:local, "anthology", json.encode(others), is_heard: false)
+  one.click("Save")
+  expect one.is_visible("Add as a new story") and one.value(role(:field, "Votes")) == "20"
+  expect one.stored(:local, "anthology") == json.encode(others)
 }
