@@ -80,6 +80,12 @@ test "revising a story keeps its pin, and respells its author everywhere" {
   expect made.stories.map(it => it.author) == ["Ana RUIZ", "Ana RUIZ", "Beto", "Cora"]
 }
 
+test "a story that passes to another member takes her spelling, however it's typed" {
+  var made = four()
+  expect made.revise(made.stories[2], story(3, "ana ruiz", 2))
+  expect authors(made) == ["Ana Ruiz", "Ana Ruiz", "Ana Ruiz", "Cora"]
+}
+
 test "revising a story that has been deleted meanwhile brings it back" {
   var made = four()
   made.remove(3)
