@@ -140,12 +140,14 @@ pub fn Anthology.revise(edit self, original: Story, story: Story) -> Bool {
   claim result == not old @is_out_of_date(original)
   claim if not result { identical(self, old self) }
 
-  // Nothing that she hasn't seen is lost, or passes to another member.
+  // Nothing that she hasn't seen is lost, or passes to another member. A member's name is only
+  // respelled from one of their own stories.
   claim every at, was in old @stories {
     if was != Story { ..original, pin: was.pin } {
       @stories.get(at) is some(now)
         and now == Story { ..was, author: now.author }
-        and (now.author == was.author or is_same_name(was.author, now.author))
+        and is_same_name(was.author, now.author)
+        and (now.author == was.author or is_same_name(was.author, original.author))
     }
   }
 
