@@ -121,9 +121,12 @@ pub fn Anthology.add(edit self, story: Story) {
     and added == Story { ..story, id: added.id, title: added.title, author: added.author }
 
   id = (@stories.map(it => it.id).max() else 0) + 1
-  name = signed_name(Story { ..story, id })
-  author = @stories.first_where(it => is_same_name(it.author, name))?.author else name
+  author = @spelling_of(signed_name(Story { ..story, id }))
   @stories.push(Story { ..story, id, title: tidy(story.title), author })
+}
+
+fn Anthology.spelling_of(self, name: Str) -> Text {
+  @stories.first_where(it => is_same_name(it.author, name))?.author else name
 }
 
 // Leaves out each story whose title and author have been entered already, or come earlier in the
@@ -158,7 +161,8 @@ pub fn Anthology.revise(edit self, original: Story, story: Story) -> Bool {
   }
 
   (id, pin) = (original.id, @stories[at].pin)
-  author = signed_name(Story { ..story, id })
+  typed = signed_name(Story { ..story, id })
+  author = if is_same_name(typed, original.author) { typed } else { @spelling_of(typed) }
   @stories[at] = Story { ..story, id, title: tidy(story.title), author, pin }
   @stories =
     @stories.map(it => if is_same_name(it.author, author) { Story { ..it, author } } else { it })
