@@ -42,6 +42,22 @@ test "the editor's own work is only replaced if she agrees" {
   expect verdict(tab)[1] == "1 member · 1 of 1 story · 0 votes"
 }
 
+test "a title that was entered before any story is only replaced if she agrees" {
+  tab = open_tab("/")
+  tab.click("Start your own")
+  enter(tab, "Book title", "Sobremesa")
+  tab.click("File")
+  tab.click("Open the sample")
+  expect tab.is_visible("Replace") and tab.value("Book title") == "Sobremesa"
+}
+
+test "a tab that still shows the sample asks before it replaces another tab's work" {
+  tab = open_tab("/")
+  tab.store(:local, "anthology", json.encode(anthology_of([story(1, "Ana", 2)])), is_heard: false)
+  tab.click("Start your own")
+  expect tab.is_visible("Replace")
+}
+
 test "a saved copy gives the same book in another browser" {
   (home, away) = (open_tab("/"), open_tab("/", browser: "away"))
   enter(home, "Signatures", "5")
