@@ -1,7 +1,8 @@
 import json
 import test_tabs { BrowserTab, css, open_tab, role }
-import ./pages { enter, fill_in, sum, verdict }
+import ./pages { enter, fill_in, open_with_saved, sum, verdict }
 import ./rules/helpers { anthology_of, story }
+import ./rules/story as kinds { Story }
 
 with test_tabs
 
@@ -40,6 +41,47 @@ test "the editor's own work is only replaced if she agrees" {
 
   tab.click("Undo")
   expect verdict(tab)[1] == "1 member · 1 of 1 story · 0 votes"
+}
+
+type Entered = nothing | title | workshop | budget | aim | order | votes | pin | deletion | story
+type Replacement = a_new_one | the_sample | a_copy
+
+fn make(entered: Entered, edit made: Anthology) {
+  match entered {
+    :nothing => {}
+    :title => made.title = "Sobremesa"
+    :workshop => made.workshop = "Taller del Sur"
+    :budget => made.format.signatures = 5
+    :aim => made.aim = :stories
+    :order => made.seed = 1
+    :votes => _ = made.revise(made.stories[0], Story { ..made.stories[0], votes: 99 })
+    :pin => made.close_with(2)
+    :deletion => made.remove(2)
+    :story => made.add(story(0, "Zoe Paz", 2))
+  }
+}
+
+test "she's asked just when a replacement would lose something that she has entered" {
+  set_time_limit(120s)
+  (entered, replacement) = (each(Entered.all), each(Replacement.all))
+  var made = each(sample.anthology(), Anthology())
+  needs_story =
+    entered is :votes | :pin | :deletion or (replacement == :a_new_one and entered != :story)
+  if made.stories.is_empty() and needs_story { return }
+
+  make(entered, edit made)
+  tab = open_with_saved(made)
+  if replacement == :a_copy {
+    open_file(tab, json.encode(anthology_of([story(1, "Ana", 2)])))
+  } else {
+    tab.click("File")
+    tab.click(if replacement == :a_new_one { "Start a new anthology" } else { "Open the sample" })
+  }
+
+  // A new anthology keeps the budget.
+  is_lost = entered != :nothing and (entered, replacement) != (:budget, :a_new_one)
+  expect tab.is_visible("Replace") == is_lost
+  if is_lost { expect tab.stored(:local, "anthology") == json.encode(made) }
 }
 
 test "a title that was entered before any story is only replaced if she agrees" {
