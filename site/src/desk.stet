@@ -64,7 +64,8 @@ pub fn step_forward() {
   if @history.redo(edit next) { @saved.set(next) }
 }
 
-fn newest() -> Anthology {
+// Another tab may have saved since the page was drawn.
+pub fn newest() -> Anthology {
   @saved.read_again()
   @current
 }

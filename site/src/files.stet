@@ -31,9 +31,7 @@ pub action open_copy(file: File) {
 pub action start_new() {
   skip if running
 
-  var blank = Anthology()
-  blank.format = desk.current.format
-  await replace_with(blank, "Start a new anthology?")
+  await replace_with(Anthology().with_format(desk.newest().format), "Start a new anthology?")
 }
 
 pub action open_sample() {
@@ -43,7 +41,7 @@ pub action open_sample() {
 }
 
 fn replace_with(next: Anthology, question: Str) {
-  has_work = not desk.is_sample and not desk.current.stories.is_empty()
+  has_work = would_lose_work(desk.newest(), next)
   detail =
     "It replaces “{desk.title}”. Undo can bring that back, but only until you close this page."
   if has_work
@@ -57,4 +55,12 @@ fn replace_with(next: Anthology, question: Str) {
   }
 
   desk.change(it => it = next)
+}
+
+// Only the untouched sample and a blank anthology can be had again. A format that's kept isn't
+// lost.
+fn would_lose_work(present: Anthology, next: Anthology) -> Bool {
+  [next, sample.anthology(), Anthology()].all(
+    it => present != it and present != it.with_format(next.format)
+  )
 }

@@ -113,6 +113,8 @@ fn signed_name(story: Story) -> Text {
 
 pub fn Anthology.new() -> Anthology { Anthology { stories: [] } }
 
+pub fn Anthology.with_format(self, format: Format) -> Anthology { Anthology { ..self, format } }
+
 // Gives the story an id of its own. If its author is already a member, their name keeps the
 // spelling that it had, so that "ana ruiz" doesn't get a second place beside "Ana Ruiz".
 pub fn Anthology.add(edit self, story: Story) {
