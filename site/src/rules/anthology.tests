@@ -48,6 +48,25 @@ test "a saved copy with a number out of range is refused" {
   expect json.try_decode<Anthology>(saved.replace(good, bad)) is none
 }
 
+fn with_the_largest_numbers() -> Anthology {
+  largest = Int.max_value()
+  stories = [
+    Story { ..story(0, "Ana", 2), id: largest, pin: :sequence(largest) },
+    story(1, "Beto", 2, pin: :sequence(1)),
+  ]
+  json.decode<Anthology>(json.encode(Saved { stories }))
+}
+
+test "a story can be added to a saved copy that has the largest id" {
+  var made = with_the_largest_numbers()
+  made.add(story(0, "Cora", 2))
+  expect ids(made.stories) == [Int.max_value(), 1, 2]
+}
+
+test "a sequence can be started in a saved copy that has the largest number for one" {
+  expect with_the_largest_numbers().sequences() == [1, Int.max_value(), 2]
+}
+
 test "a copy from the first release still opens" {
   opened = json.decode<Anthology>(
     `{"title":"Sobremesa","workshop":"Taller","format":{"signatures":2},"aim":"stories","seed":3,"stories":[{"id":7,"title":"Story 7","author":"Ana Ruiz","words":412,"votes":0,"narrator":"first","mood":"comic","pin":{"sequence":2}}]}`
