@@ -1,4 +1,6 @@
 // Everything that the editor has entered or decided, and the changes that she can make to it.
+must only panic explicitly
+
 import json { Json }
 import unicode
 import ./format { Format }
