@@ -124,7 +124,7 @@ pub fn Anthology.add(edit self, story: Story) {
     and @stories == old @stories + [added]
     and added == Story { ..story, id: added.id, title: added.title, author: added.author }
 
-  id = (@stories.map(it => it.id).max() else 0) + 1
+  id = unused_number(@stories.map(it => it.id))
   author = @spelling_of(signed_name(Story { ..story, id }))
   @stories.push(Story { ..story, id, title: tidy(story.title), author })
 }
@@ -249,7 +249,17 @@ pub fn Anthology.sequences(self) -> List<Int> {
     if story.pin is :sequence(number) and not numbers.has(number) { numbers.push(number) }
   }
 
-  numbers.sorted() + [(numbers.max() else 0) + 1]
+  numbers.sorted() + [unused_number(numbers)]
+}
+
+// One more than the largest. If a file that was edited by hand leaves no room there, it's the
+// first from 1 that's free.
+fn unused_number(taken: [Int]) -> Int {
+  claim not taken.has(result)
+
+  var number = (taken.max() else 0).checked_add(1) else 1
+  while taken.has(number) { number += 1 }
+  number
 }
 
 // Whether the story's author has nothing else that could go in the book.
