@@ -110,7 +110,7 @@ fn signed_name(story: Story) -> Text {
   claim not result.is_blank()
 
   name = tidy(story.author)
-  if name.is_blank() { "Anónimo {story.id}" } else { name }
+  if name.is_blank() or name_key(name).is_empty() { "Anónimo {story.id}" } else { name }
 }
 
 pub fn Anthology.new() -> Anthology { Anthology { stories: [] } }
@@ -271,7 +271,10 @@ fn Anthology.position_of(self, id: Int) -> Size? { @stories.find_where(it => it.
 
 pub fn is_same_name(a: Str, b: Str) -> Bool { name_key(a) == name_key(b) }
 
-fn name_key(name: Str) -> Text { unicode.name_key(tidy(name)) }
+// A name that's copied from a chat or a web page can have marks in it that don't show.
+fn name_key(name: Str) -> Text {
+  unicode.name_key(tidy(unicode.split_where(tidy(name), unicode.is_default_ignorable).join("")))
+}
 
 // Text from a spreadsheet or a word processor often has no-break spaces.
 fn tidy(text: Str) -> Text { unicode.words(text).join(" ") }

@@ -49,6 +49,13 @@ test "a saved copy opens with one spelling for each member, and a name on every 
   expect authors(opened) == ["Ana Ruiz", "Ana Ruiz", "Anónimo 3", "Beto", "Anónimo 5"]
 }
 
+test "a copy that was saved with two members who look alike opens with one, and all her stories" {
+  names: List<Text> = ["Ana Ruiz", "\u{200e}Ana Ruiz"]
+  stories = List.filled_by(names.size, at => story(at + 1, names[at], 2))
+  opened = json.decode<Anthology>(json.encode(Saved { stories }))
+  expect opened.stories == [story(1, "Ana Ruiz", 2), story(2, "Ana Ruiz", 2)]
+}
+
 test "a saved copy that gives two stories one id is refused" {
   stories = [story(1, "Ana", 2), story(2, "Beto", 2), story(1, "Cora", 2)]
   expect json.try_decode<Anthology>(json.encode(Saved { stories })) is none
