@@ -34,4 +34,9 @@ test "a row that can't be read is named, with the reason" {
   expect complaint(`"A,B,1,0,first,comic`) == "2: its quotation marks don’t pair up"
 }
 
+test "a stray quotation mark doesn't make one story of two rows" {
+  expect complaint("\"Che y otros,Ana,100,1,first,comic\nDisco de 12\",Beto,100,1,first,comic")
+    == "2: its quotation marks don’t pair up"
+}
+
 test "any text is either read or refused" (row: Text) { expect not complaint(row).is_empty() }
