@@ -39,4 +39,30 @@ test "a stray quotation mark doesn't make one story of two rows" {
     == "2: its quotation marks don’t pair up"
 }
 
+table Scribble | text: Str {
+  plain        | "Bondi"
+  opening      | "\"Che y otros"
+  closing      | "Disco de 12\""
+  quoted       | "\"Ella\""
+  led_by_quote | "\"Che\" y otros"
+}
+
+// A spreadsheet copies such titles and notes as they are, and a person types them so too.
+test "every row's author is read, or else the rows are refused" (rows: List<(Scribble, Scribble)>) {
+  separator = each("\t", ",", ";")
+  few = rows[..min(rows.size, 4)]
+  authors = List.filled_by(few.size, at => "Member {at}")
+  lines = List.filled_by(few.size, at => {
+    (title, note) = few[at]
+    [title.text, authors[at], "100", "1", "first", "comic", note.text].join(separator)
+  })
+
+  read = read_stories(lines.join("\n")) catch _ {
+    expect few.any(row => row != (:plain, :plain))
+    return
+  }
+
+  expect read.map(it => it.author) == authors
+}
+
 test "any text is either read or refused" (row: Text) { expect not complaint(row).is_empty() }
