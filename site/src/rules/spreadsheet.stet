@@ -6,6 +6,8 @@ import ./story { Mood, Narrator, Story, Votes, Words }
 
 pub data BadRow { line: Int, reason: Text }
 
+const stray_quote = "its quotation marks don’t pair up"
+
 // The workshop's own sheet is likely to be in Spanish. These are written without their accents.
 table mood_in_spanish(word: Str) -> Mood? {
   "comico"      => :comic
@@ -31,15 +33,31 @@ pub fn read_stories(text: Str) -> List<Story> fails BadRow {
   repaired = csv.repair(text, separator, csv.Leniency { quotes: :allow_bare })
   var rows = csv.reader(repaired, separator), stories = List<Story>()
   loop {
-    has_row = rows.next() catch e {
-      fail BadRow { line: e.line, reason: "its quotation marks don’t pair up" }
+    has_row = rows.next() catch e { fail BadRow { line: e.line, reason: stray_quote } }
+    if not has_row { return stories }
+    if has_run_together(rows.row, separator) {
+      fail BadRow { line: rows.line, reason: stray_quote }
     }
 
-    if not has_row { return stories }
     cells = rows.row.map(cell => Text(unicode.trim(cell)))
     if cells.all(cell => cell.is_empty()) or is_heading(cells) { continue }
     stories.push(read_story(cells, rows.line))
   }
+}
+
+// A quoted cell may have line breaks, so two stray marks can hide whole stories in one cell.
+fn has_run_together(row: [Text], separator: csv.Separator) -> Bool {
+  lines = row.join("{Char(separator)}").lines()
+  lines.count(line => looks_like_story(line, separator)) > if is_heading(row) { 0 } else { 1 }
+}
+
+fn looks_like_story(line: Str, separator: csv.Separator) -> Bool {
+  words = line.split(separator).list().map(cell => first_word(cell))
+  for at in 1..words.size {
+    if read_narrator(words[at - 1]) is not none and read_mood(words[at]) is not none { return true }
+  }
+
+  false
 }
 
 fn is_heading(cells: [Text]) -> Bool { first_word(cells.get(2) else "") is "words" | "palabras" }
@@ -81,4 +99,4 @@ fn read_narrator(word: Str) -> Narrator? { Narrator.from_name(word) else narrato
 
 fn read_mood(word: Str) -> Mood? { Mood.from_name(word) else mood_in_spanish(word) }
 
-fn first_word(cell: Str) -> Text { text_search.fold(cell.cut(' ').0) }
+fn first_word(cell: Str) -> Text { text_search.fold(cell.trim().cut(' ').0) }

@@ -65,4 +65,9 @@ test "every row's author is read, or else the rows are refused" (rows: List<(Scr
   expect read.map(it => it.author) == authors
 }
 
+test "a quoted title or note may still run over two lines" {
+  expect read_stories("\"Uno,\ndos\",Ana,100,1,first,comic,\"Leído,\nvotado\"").map(it => it.title)
+    == ["Uno,\ndos"]
+}
+
 test "any text is either read or refused" (row: Text) { expect not complaint(row).is_empty() }
