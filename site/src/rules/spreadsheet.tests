@@ -17,6 +17,20 @@ test "rows are read in English or Spanish, whatever separates their cells" {
   expect read_stories("") == []
 }
 
+test "a title may begin with a quotation" {
+  expect read_stories("\"Che\" y otros\tZoe Paz\t1500\t4\tthird\tbleak")
+    == [Story { ..bondi, title: "\"Che\" y otros" }]
+}
+
+test "a quoted cell may follow a space, as the cells do in the form's own example" {
+  expect read_stories(`"Bondi, 3 a.m.", "Paz, Zoe", 1500, 4, third, bleak`)
+    == [Story { ..bondi, author: "Paz, Zoe" }]
+}
+
+test "a narrator may have a no-break space" {
+  expect read_stories("Bondi, 3 a.m.\tZoe Paz\t1500\t4\tTercera\u{a0}persona\tbleak") == [bondi]
+}
+
 fn complaint(row: Str) -> Text {
   _ = read_stories("A,B,1,0,first,comic\n{row}") catch e { return "{e.line}: {e.reason}" }
   "none"
