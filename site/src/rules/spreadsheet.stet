@@ -30,7 +30,8 @@ table narrator_in_spanish(word: Str) -> Narrator? {
 // The columns are title, author, words, votes, narrator and mood. A row of headings is skipped.
 pub fn read_stories(text: Str) -> List<Story> fails BadRow {
   separator = if text.has('\t') { '\t' } else { csv.guess_separator(text) }
-  repaired = csv.repair(text, separator, csv.Leniency { quotes: :allow_bare })
+  leniency = csv.Leniency { quotes: :allow_stray, trim_around_quotes: true }
+  repaired = csv.repair(text, separator, leniency)
   var rows = csv.reader(repaired, separator), stories = List<Story>()
   loop {
     has_row = rows.next() catch e { fail BadRow { line: e.line, reason: stray_quote } }
@@ -99,4 +100,4 @@ fn read_narrator(word: Str) -> Narrator? { Narrator.from_name(word) else narrato
 
 fn read_mood(word: Str) -> Mood? { Mood.from_name(word) else mood_in_spanish(word) }
 
-fn first_word(cell: Str) -> Text { text_search.fold(cell.trim().cut(' ').0) }
+fn first_word(cell: Str) -> Text { text_search.fold(unicode.words(cell).first() else "") }

@@ -27,6 +27,10 @@ test "a quoted cell may follow a space, as the cells do in the form's own exampl
     == [Story { ..bondi, author: "Paz, Zoe" }]
 }
 
+test "an empty cell beside a quoted one keeps its column" {
+  expect read_stories("\"Bondi\"\t\t\"Zoe Paz\"\t1500\t4\tthird\tbleak") fails BadRow { .. }
+}
+
 test "a narrator may have a no-break space" {
   expect read_stories("Bondi, 3 a.m.\tZoe Paz\t1500\t4\tTercera\u{a0}persona\tbleak") == [bondi]
 }
