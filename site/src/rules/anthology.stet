@@ -54,6 +54,13 @@ pub Anthology is StandIn {
 
   // Names are put right, and not refused, so that no work that was saved is lost.
   fn from_stand_in(take saved: Saved) -> Anthology? {
+    spec submitted = (old saved).stories
+    claim (result is not none) == submitted.all_distinct(it => it.id)
+    claim if result is some(opened) {
+      opened.stories.size == submitted.size
+        and every at, story in opened.stories { is_respelled(story, submitted[at]) }
+    }
+
     Saved { title, workshop, format, aim, seed, stories } = take saved
     for later, story in stories {
       if stories[..later].any(it => it.id == story.id) { return none }
@@ -122,11 +129,18 @@ pub fn Anthology.with_format(self, format: Format) -> Anthology { Anthology { ..
 pub fn Anthology.add(edit self, story: Story) {
   claim @stories.last() is some(added)
     and @stories == old @stories + [added]
-    and added == Story { ..story, id: added.id, title: added.title, author: added.author }
+    and is_as_entered(added, story, story.pin)
 
   id = unused_number(@stories.map(it => it.id))
   author = @spelling_of(signed_name(Story { ..story, id }))
   @stories.push(Story { ..story, id, title: tidy(story.title), author })
+}
+
+// It has what was typed, and is by the member who was named.
+spec fn is_as_entered(kept: Story, typed: Story, pin: Pin) -> Bool {
+  name = signed_name(Story { ..typed, id: kept.id })
+  kept == Story { ..typed, id: kept.id, title: tidy(typed.title), author: kept.author, pin }
+    and (kept.author == name or is_same_name(kept.author, name))
 }
 
 fn Anthology.spelling_of(self, name: Str) -> Text {
@@ -146,6 +160,20 @@ pub fn Anthology.without_repeats(self, stories: [Story]) -> List<Story> {
 pub fn Anthology.revise(edit self, original: Story, story: Story) -> Bool {
   claim result == not old @is_out_of_date(original)
   claim if not result { identical(self, old self) }
+
+  // The correction takes the original's place and pin, and comes last if that has been deleted.
+  claim every at, was in old @stories {
+    if result and was.id == original.id {
+      @stories.size == old @stories.size
+        and @stories[at].id == was.id
+        and is_as_entered(@stories[at], story, was.pin)
+    }
+  }
+
+  claim if (old @stories).all(it => it.id != original.id) {
+    @stories.size == old @stories.size + 1
+      and is_as_entered(@stories[@stories.size - 1], story, story.pin)
+  }
 
   // Nothing that she hasn't seen is lost, or passes to another member. A member's name is only
   // respelled from one of their own stories.

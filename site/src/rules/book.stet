@@ -41,6 +41,8 @@ pub type Book {
   // The contents match the pages, and the pages match the contents.
   claim is_printed_as_listed(@contents, @pages)
   claim is_listed_as_printed(@contents, @pages)
+  // The stories are printed in the contents' order, which is the one that the pins are held to.
+  claim every at in 1..@contents.size { @contents[at - 1].first_page < @contents[at].first_page }
   // The contents have a page for all of their lines, just after the credits, and no others.
   claim has_contents_pages(@pages, contents_pages(@contents.size, @format))
   // No story is cut to fit.
