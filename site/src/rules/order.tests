@@ -33,6 +33,20 @@ test "a book too long for brute force has no author or mood twice in a row" (see
   }
 }
 
+test "a long book that's half bleak has no author or mood twice in a row" {
+  // Only an order in which every other story is bleak will do. As submitted, those come first.
+  stories = List.filled_by(31, id => {
+    mood = if id < 16 { Mood.bleak } else { Mood.all[id % 5] }
+    story(id, "Member {id % 11}", 2, mood: mood)
+  })
+
+  arranged = arrange(stories, each(0..10))
+  for at in 1..arranged.size {
+    (a, b) = (arranged[at - 1], arranged[at])
+    expect a.author != b.author and a.mood != b.mood
+  }
+}
+
 test "another seed gives another order" {
   stories = List.filled_by(8, id => story(id, "Member {id}", 2))
   expect arrange(stories, 1) != arrange(stories, 2)
