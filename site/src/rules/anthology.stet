@@ -159,6 +159,7 @@ pub fn Anthology.without_repeats(self, stories: [Story]) -> List<Story> {
 // Returns false, and changes nothing, if `original` is out of date.
 pub fn Anthology.revise(edit self, original: Story, story: Story) -> Bool {
   claim result == not old @is_out_of_date(original)
+  claim if (old @stories).has(original) { result }
   claim if not result { identical(self, old self) }
 
   // The correction takes the original's place and pin, and comes last if that has been deleted.
