@@ -9,6 +9,18 @@ It's written in Stet, whose pages are experimental. It has only been tried in Ch
     stet prove
     stet release        # writes the site to site/dist
 
+## Questions for the owner
+
+The brief doesn't settle these. Each says what the page does today.
+
+1. **Should “Release every pin” also bring back stories that were left out?** It does, so a story that its author withdrew could be printed. It could leave those out, and then be offered less often.
+2. **Are “D'Amico” and “D’Amico” one member? Or “Inés” and “Ines”?** They're two, and each gets a place. Joining them would also join two people whose names differ only by an accent.
+3. **Is a pasted row with a title and author that are already there always a repeat?** It's skipped and counted as one, even if its words or votes differ. So a member's second “Sin título” has to be added by hand, and pasting again doesn't update the votes.
+4. **If all of a member's stories are left out, should one come back?** The shortest does, with a notice, even if another has more votes. The page could report that they have no place instead.
+5. **Should the mood affect which stories are chosen?** It only affects their order, which will put one author's stories side by side if that saves two repeats of a mood.
+6. **Does the printer keep each title to one line in the contents?** The estimate assumes so, and the page shortens a longer one with “…”. Titles that wrap could need another leaf, which would move every page number.
+7. **Is the browser's ordinary storage enough?** A reload loses a half-filled form, and a book title or workshop that's still being typed. A browser that's killed may lose its last minute. A save that can't be read is reported, and at the next change it's moved to the key `anthology.unread`, which the page doesn't offer back. Each could be covered, at the cost of more saved state.
+
 ## Using it
 
 It opens on an invented workshop. Play with that, or press **Start your own**.
@@ -31,18 +43,18 @@ The rules are in `site/src/rules/`, which has no vars or views. Start at `propos
 | Every member has a story, or the page reports that the budget falls short. | Every proposed book has a story by each author. It counts as short exactly when it has more pages than the budget. It's short only if no book with every member and every pin would fit, and then none is short by less. | That each remedy that's offered ends the shortfall. |
 | A member is one person, however their name is typed. | No story has a blank author, and names that count as the same have one spelling. That holds after any edit, and for whatever is read from a file or the browser. | Which names count as the same. |
 | Stories, front matter and blanks add up to whole signatures. | The three counts add up to a whole number of signatures. The book has the titles, the credits, the contents and the foreword's pages, and is no longer than those, its stories and its right-hand starts require. | That the foreword comes after the contents, and starts on the right. |
-| The contents match the page numbers. | Each story runs unbroken from the page that the contents give, and no page of a story is anywhere else. If stories are to start on the right, they do. The pages of the contents list every story once and in order, with no more lines on each than the estimate allows. | That a full page of those lines fits as it's drawn, in each page size and type size. |
+| The contents match the page numbers. | Each story runs unbroken from the page that the contents give, in the contents' order, and no page of a story is anywhere else. If stories are to start on the right, they do. The pages of the contents list every story once and in order, with no more lines on each than the estimate allows. | That a full page of those lines fits as it's drawn, in each page size and type size. |
 | No story is cut to fit. | A story goes in as it was submitted, at most once, with pages enough for all its words by the estimate. | The estimate's count of lines and characters to a page. |
 | Pins hold. | A story that's pinned in is in the book. Nothing comes before the opening, after the closing or inside a sequence, and each of those is printed in the editor's order. Pinning a story puts it where it was asked to go, and changes no other. | Replacing the opener or the closer, and releasing every pin. |
 | A story that's left out stays out. | It's printed only if all of its author's are left out, and then it's the only one of theirs. | That the one that comes back is the shortest. |
 | The rest of the budget is well spent. | No other book that fits, with every member and every pin, does better by the chosen aim. That doesn't count a book that brings back a different story from those left out. | That the table of type sizes gives the books that those sizes would. |
-| The order varies the mood. | Nothing. It comes from a random search, so a long book's may not be the very best. | That no order of up to six stories is better, with any pins and narrators, and that a book of 18 repeats no author or mood. |
+| The order varies the mood. | Nothing. It comes from a random search, so a long book's may not be the very best. | That no order of up to six stories is better, with any pins and narrators, and that a book of 18 and a harder one of 31 repeat no author or mood. |
 
-It's also proved that adding, correcting or deleting a story loses no other.
+It's also proved that adding, correcting or deleting a story loses no other, and that opening a copy loses none. A story is kept as it was entered, apart from its spaces and the spelling of its author. A correction replaces only the story that its form was opened on, as it was then, and respells no other member. That the page asks before it replaces her work, and that pasted rows lose no author, is only tested.
 
 The proofs stop at these points:
 
-- **They're about calls that return.** That the page never panics or hangs is only tested.
+- **They're about calls that return.** No number or index can go out of range while a copy is read or its stories are changed. Beyond that, it's only tested that the page never panics or hangs.
 - **Every length is the estimate's,** in the claims as in the code.
 - **Nothing that's drawn, pasted or downloaded is proved,** nor that a menu or a drag asks for the right change, nor that what's saved reads back the same. Tests read those back.
 
@@ -50,16 +62,18 @@ Two things are checked as the page runs. A saved copy is refused if it has a num
 
 ## Where the brief was silent
 
-- **A member is anyone who has submitted a story.** Names that differ only in capitals, or in the number or kind of spaces around their words, are one member, but accents count.
-- **A saved copy's names are put right as it opens.** Each member gets the spelling on their first story. A story with no author, which only a file edited by hand can have, becomes a member of its own, such as “Anónimo 3”, until the editor corrects it.
+- **A member is anyone who has submitted a story.** Names that differ only in capitals, in invisible marks, or in the number or kind of spaces around their words, are one member, but accents count. To respell a member's name, edit one of their own stories.
+- **A saved copy's names are put right as it opens.** Each member gets the spelling on their first story. A story with no author, as in a file edited by hand, or with only invisible marks for one, becomes a member of its own, such as “Anónimo 3”, until the editor corrects it.
+- **A form can't be saved over another tab's change to its story.** It says so, and offers to add what was typed as a new story. If the story has only been deleted, saving brings it back.
+- **The page asks before it replaces anything that she has entered,** even a title or a change to the sample. A new anthology keeps the format.
 - **Lengths are estimates,** and haven't been compared with a printer's proofs. They allow 6.4 characters to a Spanish word, 0.45 em to a character, lines 1.35 em apart, and eight lines for a story's heading. The constants are in `grid.stet`.
 - **The budget is a ceiling.** If the stories need fewer signatures, the book is slimmer and the page says so.
 - **Once everyone is in,** the rest goes to the most votes, unless the editor aims for the most stories or the most pages of them.
-- **The order avoids** the same author twice in a row most of all, then the same mood, a similar mood, and the same narrator.
+- **The order avoids** the same author twice in a row, the same mood, a similar mood and the same narrator. It weighs them at 16, 12, 2 and 1, and looks for the lowest total.
 - **A member's place outranks leaving a story out.** Their last story can't be left out, and if deletions leave them only such stories, the shortest comes back with a notice.
 - **Pages are numbered from the half title,** and the book's own pages are in Spanish.
 
-It's meant for a slim book. With 150 submissions and 384 pages, a change took about 0.4 seconds, and the table of type sizes repeats most of that work nine times.
+It's meant for a slim book. With 150 submissions and 384 pages, a change took about 0.4 seconds, and the table of type sizes repeats most of that work nine times. With 150 submissions and 1,584 pages, a test took about 7 seconds to open the page, and nearly a minute more to show that table.
 
 ## Stet's parts
 
