@@ -1,5 +1,5 @@
 import test_tabs { css, open_tab }
-import ../pages { enter, open_section, pin, sum, verdict }
+import ../pages { enter, open_section, pin, row_of, sum, verdict }
 
 with test_tabs
 
@@ -21,6 +21,30 @@ test "pins that break the budget can be released" {
   expect verdict(tab)[0] == "The budget falls 6 pages short"
   tab.click("Release every pin")
   expect verdict(tab)[0] == "Every member has a place"
+}
+
+test "releasing every pin doesn't bring back a story that was withdrawn" {
+  tab = open_section("Submissions")
+  enter(tab, "Signatures", "5")
+  pin(tab, "Jacarandá", "Leave it out")
+  pin(tab, "El ascensorista", "Keep it in, anywhere")
+  pin(tab, "Cartas desde Once", "Make it the closer")
+  expect verdict(tab)[0] == "The budget falls 8 pages short"
+  tab.click("Release every pin")
+  expect row_of(tab, "Jacarandá").last() == "Left out"
+  expect verdict(tab)[0] == "Every member has a place" and verdict(tab)[1].ends_with(" 80 votes")
+  expect sum(tab).starts_with("71 of stories")
+}
+
+test "releasing every pin isn't offered if only stories that were left out would help" {
+  tab = open_section("Submissions")
+  enter(tab, "Signatures", "5")
+  for title in ["Manual para perder llaves", "Sudestada", "Dos medialunas", "Penal sobre la hora"] {
+    pin(tab, title, "Leave it out")
+  }
+
+  expect verdict(tab)[0] == "The budget falls 8 pages short"
+  expect tab.texts(css(".shortfall button")) == ["Set it in 10 pt", "Pay for 6 signatures"]
 }
 
 test "signatures that aren't needed are pointed out, and not filled with blanks" {
