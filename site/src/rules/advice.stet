@@ -27,6 +27,9 @@ pub fn Remedy.label(self) -> Text {
 }
 
 pub fn Remedy.apply(self, edit anthology: Anthology) {
+  // A story may have been left out because its author withdrew it.
+  claim anthology.run(:left_out) == (old anthology).run(:left_out)
+
   match self {
     :smaller_type(size) => anthology.format.type_size = size
     :start_anywhere => anthology.format.starts_on_right = false
