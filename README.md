@@ -13,7 +13,6 @@ It's written in Stet, whose pages are experimental. It has only been tried in Ch
 
 The brief doesn't settle these. Each says what the page does today.
 
-1. **Should “Release every pin” also bring back stories that were left out?** It does, so a story that its author withdrew could be printed. It could leave those out, and then be offered less often.
 2. **Are “D'Amico” and “D’Amico” one member? Or “Inés” and “Ines”?** They're two, and each gets a place. Joining them would also join two people whose names differ only by an accent.
 3. **Is a pasted row with a title and author that are already there always a repeat?** It's skipped and counted as one, even if its words or votes differ. So a member's second “Sin título” has to be added by hand, and pasting again doesn't update the votes.
 4. **If all of a member's stories are left out, should one come back?** The shortest does, with a notice, even if another has more votes. The page could report that they have no place instead.
@@ -26,7 +25,7 @@ The brief doesn't settle these. Each says what the page does today.
 It opens on an invented workshop. Play with that, or press **Start your own**.
 
 - **Submissions:** enter each story's title, author, words, votes, narrator and mood, or paste rows from a spreadsheet in English or Spanish.
-- **Budget and type:** set the signatures, the page size and the type size. The book follows at once. If the budget falls short, the page says by how much, and offers changes that would make it fit.
+- **Budget and type:** set the signatures, the page size and the type size. The book follows at once. If the budget falls short, the page says by how much, and offers changes that would make it fit. One is **Release every pin**, which releases the opening, the closing, the sequences and the kept stories, and leaves out what's left out.
 - **Book:** leaf through it with the arrows, or jump from the contents or the plan of the whole book.
 - **Order:** pin the opener, the closer and any sequences, keep a story in or leave it out, or try another order.
 - **Type sizes:** see which stories each size would gain or lose.
@@ -45,8 +44,8 @@ The rules are in `site/src/rules/`, which has no vars or views. Start at `propos
 | Stories, front matter and blanks add up to whole signatures. | The three counts add up to a whole number of signatures. The book has the titles, the credits, the contents and the foreword's pages, and is no longer than those, its stories and its right-hand starts require. | That the foreword comes after the contents, and starts on the right. |
 | The contents match the page numbers. | Each story runs unbroken from the page that the contents give, in the contents' order, and no page of a story is anywhere else. If stories are to start on the right, they do. The pages of the contents list every story once and in order, with no more lines on each than the estimate allows. | That a full page of those lines fits as it's drawn, in each page size and type size. |
 | No story is cut to fit. | A story goes in as it was submitted, at most once, with pages enough for all its words by the estimate. | The estimate's count of lines and characters to a page. |
-| Pins hold. | A story that's pinned in is in the book. Nothing comes before the opening, after the closing or inside a sequence, and each of those is printed in the editor's order. Pinning a story puts it where it was asked to go, and changes no other. | Replacing the opener or the closer, and releasing every pin. |
-| A story that's left out stays out. | It's printed only if all of its author's are left out, and then it's the only one of theirs. | That the one that comes back is the shortest. |
+| Pins hold. | A story that's pinned in is in the book. Nothing comes before the opening, after the closing or inside a sequence, and each of those is printed in the editor's order. Pinning a story puts it where it was asked to go, and changes no other. “Release every pin” leaves none pinned in. | Replacing the opener or the closer. |
+| A story that's left out stays out. | It's printed only if all of its author's are left out, and then it's the only one of theirs. No way out of a shortfall changes which stories are marked as left out. | That the one that comes back is the shortest. |
 | The rest of the budget is well spent. | No other book that fits, with every member and every pin, does better by the chosen aim. That doesn't count a book that brings back a different story from those left out. | That the table of type sizes gives the books that those sizes would. |
 | The order varies the mood. | Nothing. It comes from a random search, so a long book's may not be the very best. | That no order of up to six stories is better, with any pins and narrators, and that a book of 18 and a harder one of 31 repeat no author or mood. |
 

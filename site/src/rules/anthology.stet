@@ -259,8 +259,11 @@ pub fn Anthology.close_with(edit self, id: Int) {
   @pin(id, :closing)
 }
 
+// Releases the opening, the closing, the sequences and the kept stories.
 pub fn Anthology.release_pins(edit self) {
-  @stories = @stories.map(it => Story { ..it, pin: :free })
+  claim every story in @stories { story.pin is :free | :left_out }
+
+  @stories = @stories.map(it => if it.is_pinned() { Story { ..it, pin: :free } } else { it })
 }
 
 pub fn Anthology.run(self, pin: Pin) -> List<Story> { @stories.filter(it => it.pin == pin) }

@@ -202,7 +202,9 @@ test "the pins agree with plain trays of ids" (steps: List<Step>) {
       }
       :release => {
         made.release_pins()
-        model.fill([])
+        for tray, pin in trays {
+          if pin != :left_out { model[tray].clear() }
+        }
       }
     }
 
