@@ -43,4 +43,10 @@ pub fn pin(tab: BrowserTab, title: Str, choice: Str) {
   tab.click(choice)
 }
 
+// Opens the form for pasting, from the table of submissions, and leaves it open.
+pub fn paste_rows(tab: BrowserTab, rows: [Str]) {
+  tab.click("Paste rows")
+  tab.paste("Rows", rows.join("\n"))
+}
+
 pub fn running_order(tab: BrowserTab) -> List<Text> { tab.texts(css(".order b")) }

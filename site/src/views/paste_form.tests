@@ -1,5 +1,5 @@
 import test_tabs { css }
-import ../pages { open_section, row_of }
+import ../pages { open_section, paste_rows, row_of, verdict }
 
 with test_tabs
 
@@ -27,4 +27,13 @@ test "one bad row holds back all of them" {
   tab.paste("Rows", "{bondi}\nOtro\tZoe Paz\tmany\t3\tcoral\ttenso")
   expect tab.texts(css("#pasted")) == ["Line 2 can’t be read: “many” isn’t a whole number."]
   expect tab.is_disabled("Add them")
+}
+
+test "a member whose apostrophe is typed in two ways gets one place" {
+  tab = open_section("Submissions")
+  paste_rows(tab, ["Uno,Pía D'Amico,900,3,first,comic", "Dos,Pía D’Amico,2500,0,third,tense"])
+  tab.click("Add them")
+  expect verdict(tab)[1].starts_with("11 members") and verdict(tab)[1].ends_with(" 102 votes")
+  expect (row_of(tab, "Uno")[1], row_of(tab, "Dos")[1]) == ("Pía D'Amico", "Pía D'Amico")
+  expect row_of(tab, "Uno")[7].starts_with("Page ") and row_of(tab, "Dos")[7] == "No room"
 }
