@@ -42,6 +42,33 @@ test "names that differ by an accent or a letter are different members" {
   expect authors(anthology_of(names.map(name => story(0, name, 2)))) == names
 }
 
+type Sign = letter | accented | apostrophe | quotation | hyphen
+type Way = Int where 0 <= it <= 4
+
+table ways_to_type(sign: Sign) -> List<Text> {
+  :letter     => ["a", "A", "\u{200e}a"]
+  :accented   => ["á", "Á", "a\u{301}"]
+  :apostrophe => ["'", "’", "‘", "´", "`"]
+  :quotation  => ["\""]
+  :hyphen     => ["-"]
+}
+
+fn type_name(signs: [(Sign, Way)]) -> Text {
+  "D" + signs.map(((sign, way)) => ways_to_type(sign)[way % ways_to_type(sign).size]).join("")
+}
+
+test "a copy's names become one member just if they have the same signs, however they're typed" (
+  typed: List<(Sign, Way, Way)>,
+  other: List<(Sign, Way)>,
+) {
+  signs = [typed.map(it => (it.0, it.1)), typed.map(it => (it.0, it.2)), other]
+  names = signs.map(it => type_name(it))
+  stories = List.filled_by(3, at => story(at + 1, names[at], 2))
+  opened = json.decode<Anthology>(json.encode(Saved { stories }))
+  third = if other.map(it => it.0) == typed.map(it => it.0) { names[0] } else { names[2] }
+  expect opened.stories == [story(1, names[0], 2), story(2, names[0], 2), story(3, third, 2)]
+}
+
 test "a saved copy opens with one spelling for each member, and a name on every story" {
   names: List<Text> = ["Ana Ruiz", "ana ruiz", "", " Beto ", "\u{a0}"]
   stories = List.filled_by(names.size, at => story(at + 1, names[at], 2, pin: :kept))
