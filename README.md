@@ -61,7 +61,7 @@ Two things are checked as the page runs. A saved copy is refused if it has a num
 
 ## Where the brief was silent
 
-- **A member is anyone who has submitted a story.** Names that differ only in capitals, in invisible marks, or in the number or kind of spaces around their words, are one member, but accents count. To respell a member's name, edit one of their own stories.
+- **A member is anyone who has submitted a story.** Names that differ only in capitals, in invisible marks, in the number or kind of spaces around their words, or in which of ' ’ ‘ ´ and \` is the apostrophe, are one member, but accents count. Titles are compared in the same way. To respell a member's name, edit one of their own stories.
 - **A saved copy's names are put right as it opens.** Each member gets the spelling on their first story. A story with no author, as in a file edited by hand, or with only invisible marks for one, becomes a member of its own, such as “Anónimo 3”, until the editor corrects it.
 - **A form can't be saved over another tab's change to its story.** It says so, and offers to add what was typed as a new story. If the story has only been deleted, saving brings it back.
 - **The page asks before it replaces anything that she has entered,** even a title or a change to the sample. A new anthology keeps the format.

@@ -303,9 +303,12 @@ fn Anthology.position_of(self, id: Int) -> Size? { @stories.find_where(it => it.
 
 pub fn is_same_name(a: Str, b: Str) -> Bool { name_key(a) == name_key(b) }
 
-// A name that's copied from a chat or a web page can have marks in it that don't show.
-fn name_key(name: Str) -> Text {
-  unicode.name_key(tidy(unicode.split_where(tidy(name), unicode.is_default_ignorable).join("")))
+// What a name or a title is compared by. One that's copied from a chat or a web page can have marks
+// in it that don't show, and its apostrophes depend on the keyboard.
+pub fn name_key(name: Str) -> Text {
+  visible = unicode.split_where(tidy(name), unicode.is_default_ignorable).join("")
+  key = unicode.name_key(tidy(visible))
+  unicode.split_where(key, mark => mark is '’' | '‘' | '´' | '`').join("'")
 }
 
 // Text from a spreadsheet or a word processor often has no-break spaces.

@@ -5,7 +5,7 @@ import widgets/combobox { Combobox }
 import widgets/dialog { AlertDialog }
 import widgets/toasts
 import ../desk
-import ../rules/anthology { is_same_name }
+import ../rules/anthology { is_same_name, name_key }
 import ../rules/format { points }
 import ../rules/grid { Grid }
 import ../rules/story { Mood, Narrator, Story, Votes, Words, members }
@@ -105,7 +105,7 @@ view AuthorField(edit author: Text) {
     <Combobox
       aria-label="Author"
       text={@author}
-      options={@known.filter(name => text_search.contains(name, @author.trim()))}
+      options={@known.filter(name => text_search.contains(name_key(name), name_key(@author)))}
       on.input={@author = value}
       on.pick={@author = value}
     >

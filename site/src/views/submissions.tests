@@ -41,6 +41,14 @@ test "several stories can be added in a row, and a half-filled one is dropped" {
   expect verdict(tab)[1] == "10 members · 14 of 21 stories · 105 votes"
 }
 
+test "a member is suggested whichever apostrophe is typed" {
+  tab = open_with_saved(anthology_of([story(1, "Pía D’Amico", 2), story(2, "Pía Damiani", 2)]))
+  tab.click(role(:tab, "Submissions"))
+  tab.click("Add a story")
+  tab.type(role(:field, "Author"), "pia d´am")
+  expect tab.texts(css("[role=option]")) == ["Pía D’Amico"]
+}
+
 test "a story can't be saved without a title, an author and a sensible length" {
   tab = open_section("Submissions")
   tab.click("Add a story")
