@@ -1,5 +1,5 @@
-import test_tabs { css, open_tab }
-import ../pages { enter, open_section, pin, row_of, sum, verdict }
+import test_tabs { css, open_tab, role }
+import ../pages { enter, open_section, paste_rows, pin, row_of, sum, verdict }
 
 with test_tabs
 
@@ -61,4 +61,19 @@ test "a story that was left out comes back when its author's other is deleted" {
   tab.click("Delete El ascensorista")
   expect tab.texts(css(".notice"))
     == ["You left out “Turno noche”, but it’s in the book so that Bruno Szwarc has a place."]
+}
+
+test "names that differ only by an accent are pointed out, until they're made one" {
+  tab = open_section("Submissions")
+  paste_rows(tab, ["Otro,Ines Barreiro,2500,0,third,tense"])
+  tab.click("Add them")
+  expect verdict(tab)[1].starts_with("11 members") and verdict(tab)[1].ends_with(" 92 votes")
+  expect tab.texts(css(".notice")) == [
+    "“Inés Barreiro” and “Ines Barreiro” differ only by accents, and each gets a place. If they’re one person, go to Submissions and edit the author of each misspelled story to the right spelling.",
+  ]
+  tab.click("Edit Otro")
+  tab.type(role(:field, "Author"), "Inés Barreiro")
+  tab.click("Save")
+  expect verdict(tab)[1] == "10 members · 14 of 21 stories · 105 votes"
+  expect tab.count(css(".notice")) == 0
 }
