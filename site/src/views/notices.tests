@@ -1,5 +1,6 @@
 import test_tabs { css, open_tab, role }
-import ../pages { enter, open_section, paste_rows, pin, row_of, sum, verdict }
+import ../pages { enter, open_section, open_with_saved, paste_rows, pin, row_of, sum, verdict }
+import ../rules/helpers { anthology_of, story }
 
 with test_tabs
 
@@ -76,4 +77,33 @@ test "names that differ only by an accent are pointed out, until they're made on
   tab.click("Save")
   expect verdict(tab)[1] == "10 members · 14 of 21 stories · 105 votes"
   expect tab.count(css(".notice")) == 0
+}
+
+table Name        | text: Str          | bare: Str {
+  munoz           | "Ana Muñoz"        | "ana munoz"
+  munoz_bare      | "ANA MUNOZ"        | "ana munoz"
+  munoz_acute     | "Ana Mun\u{303}óz" | "ana munoz"
+  munos           | "Ana Muños"        | "ana munos"
+  aguero          | "Pía D'Agüero"     | "pia d'aguero"
+  aguero_grave    | "Pìa D´Aguero"     | "pia d'aguero"
+  aguero_unmarked | "Pía DAgüero"      | "pia daguero"
+}
+
+test "a member is named in a notice just if another's name differs only by accents" (
+  names: List<Name>,
+) {
+  set_time_limit(120s)
+  few = names[..min(names.size, 5)]
+  var made = anthology_of(few.map(name => story(0, name.text, 1)))
+  made.format.signatures = 1
+  notices = open_with_saved(made).texts(css(".warning.notice"))
+  for name in few {
+    for other in few.filter(it => it != name) {
+      together = notices.count(it => it.contains("“{name.text}”") and it.contains("“{other.text}”"))
+      expect together == if other.bare == name.bare { 1 } else { 0 }
+    }
+
+    has_twin = few.any(other => other != name and other.bare == name.bare)
+    expect notices.any(it => it.contains("“{name.text}”")) == has_twin
+  }
 }
