@@ -13,7 +13,6 @@ It's written in Stet, whose pages are experimental. It has only been tried in Ch
 
 The brief doesn't settle these. Each says what the page does today.
 
-2. **Are “D'Amico” and “D’Amico” one member? Or “Inés” and “Ines”?** They're two, and each gets a place. Joining them would also join two people whose names differ only by an accent.
 3. **Is a pasted row with a title and author that are already there always a repeat?** It's skipped and counted as one, even if its words or votes differ. So a member's second “Sin título” has to be added by hand, and pasting again doesn't update the votes.
 4. **If all of a member's stories are left out, should one come back?** The shortest does, with a notice, even if another has more votes. The page could report that they have no place instead.
 5. **Should the mood affect which stories are chosen?** It only affects their order, which will put one author's stories side by side if that saves two repeats of a mood.
@@ -40,7 +39,7 @@ The rules are in `site/src/rules/`, which has no vars or views. Start at `propos
 | Rule | Proved | Only tested |
 |-|-|-|
 | Every member has a story, or the page reports that the budget falls short. | Every proposed book has a story by each author. It counts as short exactly when it has more pages than the budget. It's short only if no book with every member and every pin would fit, and then none is short by less. | That each remedy that's offered ends the shortfall. |
-| A member is one person, however their name is typed. | No story has a blank author, and names that count as the same have one spelling. That holds after any edit, and for whatever is read from a file or the browser. | Which names count as the same. |
+| A member is one person, however their name is typed. | No story has a blank author, and names that count as the same have one spelling. That holds after any edit, and for whatever is read from a file or the browser. | Which names count as the same, and the notice of those that differ only by accents. |
 | Stories, front matter and blanks add up to whole signatures. | The three counts add up to a whole number of signatures. The book has the titles, the credits, the contents and the foreword's pages, and is no longer than those, its stories and its right-hand starts require. | That the foreword comes after the contents, and starts on the right. |
 | The contents match the page numbers. | Each story runs unbroken from the page that the contents give, in the contents' order, and no page of a story is anywhere else. If stories are to start on the right, they do. The pages of the contents list every story once and in order, with no more lines on each than the estimate allows. | That a full page of those lines fits as it's drawn, in each page size and type size. |
 | No story is cut to fit. | A story goes in as it was submitted, at most once, with pages enough for all its words by the estimate. | The estimate's count of lines and characters to a page. |
@@ -62,6 +61,7 @@ Two things are checked as the page runs. A saved copy is refused if it has a num
 ## Where the brief was silent
 
 - **A member is anyone who has submitted a story.** Names that differ only in capitals, in invisible marks, in the number or kind of spaces around their words, or in which of ' ’ ‘ ´ and \` is the apostrophe, are one member, but accents count. Titles are compared in the same way. To respell a member's name, edit one of their own stories.
+- **Members whose names differ only by accents are named in a notice,** for as long as both are there, since they may be one person or two. Tildes and diaereses count as accents, and so do marks such as those of ç and ø.
 - **A saved copy's names are put right as it opens.** Each member gets the spelling on their first story. A story with no author, as in a file edited by hand, or with only invisible marks for one, becomes a member of its own, such as “Anónimo 3”, until the editor corrects it.
 - **A form can't be saved over another tab's change to its story.** It says so, and offers to add what was typed as a new story. If the story has only been deleted, saving brings it back.
 - **The page asks before it replaces anything that she has entered,** even a title or a change to the sample. A new anthology keeps the format.

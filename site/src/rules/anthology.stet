@@ -2,10 +2,11 @@
 must only panic explicitly
 
 import json { Json }
+import text_search
 import unicode
 import ./format { Format }
 import ./selection { Aim }
-import ./story { Pin, Story }
+import ./story { Pin, Story, members }
 
 pub type Anthology {
   pub title: Text = "",
@@ -297,6 +298,16 @@ fn unused_number(taken: [Int]) -> Int {
 // Whether the story's author has nothing else that could go in the book.
 pub fn Anthology.is_only_chance(self, story: Story) -> Bool {
   @stories.all(it => it.author != story.author or it.id == story.id or it.pin == :left_out)
+}
+
+// Groups of members whose names differ only by accents. Each may be one person or several.
+pub fn Anthology.look_alikes(self) -> List<List<Text>> {
+  var groups = Map<Text, List<Text>>()
+  for name in members(@stories) {
+    groups.get_or_insert(text_search.fold(name_key(name)), []).push(name)
+  }
+
+  groups.values().filter(names => names.size > 1)
 }
 
 fn Anthology.position_of(self, id: Int) -> Size? { @stories.find_where(it => it.id == id) }

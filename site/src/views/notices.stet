@@ -16,6 +16,12 @@ pub view Notices() {
       "You left out “{printed.title}”, but it’s in the book so that {printed.author} has a place."
     </p>
   }
+  for names in desk.current.look_alikes() key names[0] {
+    <p class="alert warning notice">
+      "“{names.join("” and “")}” differ only by accents, and each gets a place. "
+      "If they’re one person, go to Submissions and edit the author of each misspelled story to the right spelling."
+    </p>
+  }
 }
 
 view Shortfall() {
