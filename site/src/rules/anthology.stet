@@ -151,6 +151,16 @@ fn Anthology.spelling_of(self, name: Str) -> Text {
 // Leaves out each story whose title and author have been entered already, or come earlier in the
 // list.
 pub fn Anthology.without_repeats(self, stories: [Story]) -> List<Story> {
+  // A row is only dropped as a repeat if it says nothing new, in any of its six columns.
+  claim every row in stories {
+    result.has(row) or any known in @stories + result {
+      is_same_name(known.title, row.title)
+        and is_same_name(known.author, row.author)
+        and (known.words, known.votes, known.narrator, known.mood)
+          == (row.words, row.votes, row.narrator, row.mood)
+    }
+  }
+
   var seen = Set.of(@stories.map(it => (name_key(it.title), name_key(it.author))))
   stories.filter(it => seen.add((name_key(it.title), name_key(it.author))))
 }
