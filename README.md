@@ -13,7 +13,6 @@ It's written in Stet, whose pages are experimental. It has only been tried in Ch
 
 The brief doesn't settle these. Each says what the page does today.
 
-3. **Is a pasted row with a title and author that are already there always a repeat?** It's skipped and counted as one, even if its words or votes differ. So a member's second “Sin título” has to be added by hand, and pasting again doesn't update the votes.
 4. **If all of a member's stories are left out, should one come back?** The shortest does, with a notice, even if another has more votes. The page could report that they have no place instead.
 5. **Should the mood affect which stories are chosen?** It only affects their order, which will put one author's stories side by side if that saves two repeats of a mood.
 6. **Does the printer keep each title to one line in the contents?** The estimate assumes so, and the page shortens a longer one with “…”. Titles that wrap could need another leaf, which would move every page number.
@@ -24,6 +23,7 @@ The brief doesn't settle these. Each says what the page does today.
 It opens on an invented workshop. Play with that, or press **Start your own**.
 
 - **Submissions:** enter each story's title, author, words, votes, narrator and mood, or paste rows from a spreadsheet in English or Spanish.
+- **Paste rows:** a row that's the same in all six columns as an entered story, or as an earlier row, is a repeat, and is skipped and counted. Any other is new if no story entered before the paste has its title and author. The rest differ, and are listed with their old and new values before anything is added.
 - **Budget and type:** set the signatures, the page size and the type size. The book follows at once. If the budget falls short, the page says by how much, and offers changes that would make it fit. One is **Release every pin**, which releases the opening, the closing, the sequences and the kept stories, and leaves out what's left out.
 - **Book:** leaf through it with the arrows, or jump from the contents or the plan of the whole book.
 - **Order:** pin the opener, the closer and any sequences, keep a story in or leave it out, or try another order.

@@ -2,7 +2,7 @@
 import storage
 import extra/undo { History }
 import widgets/toasts
-import ./rules/anthology { Anthology }
+import ./rules/anthology { Anthology, work_key }
 import ./rules/proposal { another_seed, propose }
 import ./rules/story { Pin }
 import ./sample
@@ -15,8 +15,10 @@ live saved = storage.slot("anthology", sample.anthology(), on.outside_change: @h
 pub live current = @saved.value
 pub live is_unreadable = @saved.is_unreadable
 
+live sample_works = sample.anthology().stories.map(it => work_key(it))
+
 pub live is_sample = not @current.stories.is_empty()
-  and sample.anthology().without_repeats(@current.stories).is_empty()
+  and @current.stories.all(it => @sample_works.has(work_key(it)))
 
 pub live can_undo = @history.can_undo()
 pub live can_redo = @history.can_redo()

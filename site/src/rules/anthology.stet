@@ -148,23 +148,6 @@ fn Anthology.spelling_of(self, name: Str) -> Text {
   @stories.first_where(it => is_same_name(it.author, name))?.author else name
 }
 
-// Leaves out each story whose title and author have been entered already, or come earlier in the
-// list.
-pub fn Anthology.without_repeats(self, stories: [Story]) -> List<Story> {
-  // A row is only dropped as a repeat if it says nothing new, in any of its six columns.
-  claim every row in stories {
-    result.has(row) or any known in @stories + result {
-      is_same_name(known.title, row.title)
-        and is_same_name(known.author, row.author)
-        and (known.words, known.votes, known.narrator, known.mood)
-          == (row.words, row.votes, row.narrator, row.mood)
-    }
-  }
-
-  var seen = Set.of(@stories.map(it => (name_key(it.title), name_key(it.author))))
-  stories.filter(it => seen.add((name_key(it.title), name_key(it.author))))
-}
-
 // Replaces `original`, which is the story as the editor saw it, apart from its id and its pin. This
 // is also how the spelling of a member's name is put right, so their other stories take it too.
 // Returns false, and changes nothing, if `original` is out of date.
@@ -323,6 +306,9 @@ pub fn Anthology.look_alikes(self) -> List<List<Text>> {
 fn Anthology.position_of(self, id: Int) -> Size? { @stories.find_where(it => it.id == id) }
 
 pub fn is_same_name(a: Str, b: Str) -> Bool { name_key(a) == name_key(b) }
+
+// It's the same for stories that have the same title and author.
+pub fn work_key(story: Story) -> (Text, Text) { (name_key(story.title), name_key(story.author)) }
 
 // What a name or a title is compared by. One that's copied from a chat or a web page can have marks
 // in it that don't show, and its apostrophes depend on the keyboard.

@@ -4,6 +4,7 @@ import text_search
 import unicode
 import ./story { Mood, Narrator, Story, Votes, Words }
 
+pub data Row { line: Int, story: Story }
 pub data BadRow { line: Int, reason: Text }
 
 const stray_quote = "its quotation marks don’t pair up"
@@ -28,21 +29,21 @@ table narrator_in_spanish(word: Str) -> Narrator? {
 }
 
 // The columns are title, author, words, votes, narrator and mood. A row of headings is skipped.
-pub fn read_stories(text: Str) -> List<Story> fails BadRow {
+pub fn read_rows(text: Str) -> List<Row> fails BadRow {
   separator = if text.has('\t') { '\t' } else { csv.guess_separator(text) }
   leniency = csv.Leniency { quotes: :allow_stray, trim_around_quotes: true }
   repaired = csv.repair(text, separator, leniency)
-  var rows = csv.reader(repaired, separator), stories = List<Story>()
+  var rows = csv.reader(repaired, separator), found = List<Row>()
   loop {
     has_row = rows.next() catch e { fail BadRow { line: e.line, reason: stray_quote } }
-    if not has_row { return stories }
+    if not has_row { return found }
     if has_run_together(rows.row, separator) {
       fail BadRow { line: rows.line, reason: stray_quote }
     }
 
     cells = rows.row.map(cell => Text(unicode.trim(cell)))
     if cells.all(cell => cell.is_empty()) or is_heading(cells) { continue }
-    stories.push(read_story(cells, rows.line))
+    found.push(Row { line: rows.line, story: read_story(cells, rows.line) })
   }
 }
 

@@ -8,6 +8,8 @@ const bondi = Story {
   mood: :bleak,
 }
 
+fn read_stories(text: Str) -> List<Story> { read_rows(text).map(it => it.story) }
+
 test "rows are read in English or Spanish, whatever separates their cells" {
   expect read_stories("Bondi, 3 a.m.\t Zoe Paz \t1,500\t4\tThird person\tBleak\n\t\t\n") == [bondi]
   expect read_stories(`"Bondi, 3 a.m.",Zoe Paz,1500,4,third,bleak`) == [bondi]
@@ -86,6 +88,11 @@ test "every row's author is read, or else the rows are refused" (rows: List<(Scr
 test "a quoted title or note may still run over two lines" {
   expect read_stories("\"Uno,\ndos\",Ana,100,1,first,comic,\"Leído,\nvotado\"").map(it => it.title)
     == ["Uno,\ndos"]
+}
+
+test "a row has the number of the line that it starts on" {
+  text = "A,B,Words,C,D,E\n\"Uno,\ndos\",Ana,100,1,first,comic\n\n,,\nTres,Ana,100,1,first,comic"
+  expect read_rows(text).map(it => it.line) == [2, 6]
 }
 
 test "any text is either read or refused" (row: Text) { expect not complaint(row).is_empty() }

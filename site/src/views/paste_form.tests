@@ -12,7 +12,7 @@ test "pasted rows are added in one step, without the repeats" {
     "Rows",
     "{bondi}\n{bondi}\nSUDESTADA\tTomás Quiroga\t9\t9\tfirst\tcomic\nSudestada\tZoe Paz\t9\t9\tfirst\tcomic",
   )
-  expect tab.texts(css("#pasted")) == ["2 new stories. 2 repeats will be skipped."]
+  expect tab.texts(css("#pasted")) == ["2 new stories. 1 repeat will be skipped. 1 row differs."]
   tab.click("Add them")
   expect row_of(tab, "Bondi")[1..7] == ["Zoe Paz", "1000", "4", "3", "Chorus", "Tense"]
   expect tab.count(css("tbody tr")) == 22
