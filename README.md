@@ -23,7 +23,7 @@ The brief doesn't settle these. Each says what the page does today.
 It opens on an invented workshop. Play with that, or press **Start your own**.
 
 - **Submissions:** enter each story's title, author, words, votes, narrator and mood, or paste rows from a spreadsheet in English or Spanish.
-- **Paste rows:** a row that's the same in all six columns as an entered story, or as an earlier row, is a repeat, and is skipped and counted. Any other is new if no story entered before the paste has its title and author. The rest differ, and are listed with their old and new values before anything is added.
+- **Paste rows:** a row that's the same in all six columns as an entered story, or as an earlier row, is a repeat, and is skipped and counted. Any other is new if no story entered before the paste has its title and author. The rest differ, and are listed with their old and new values before anything is added. One choice covers them all: skip them, which is the default, update the stories, or add them as new stories. An update takes the row's words, votes, narrator and mood, and keeps the story's spelling, its pin and its place among the pins. If several entered stories have that title and author, or several unlike rows do, none is updated, and the list says so. One Undo takes back a whole paste.
 - **Budget and type:** set the signatures, the page size and the type size. The book follows at once. If the budget falls short, the page says by how much, and offers changes that would make it fit. One is **Release every pin**, which releases the opening, the closing, the sequences and the kept stories, and leaves out what's left out.
 - **Book:** leaf through it with the arrows, or jump from the contents or the plan of the whole book.
 - **Order:** pin the opener, the closer and any sequences, keep a story in or leave it out, or try another order.
@@ -64,6 +64,8 @@ Two things are checked as the page runs. A saved copy is refused if it has a num
 - **Members whose names differ only by accents are named in a notice,** for as long as both are there, since they may be one person or two. Tildes and diaereses count as accents, and so do marks such as those of ç and ø.
 - **A saved copy's names are put right as it opens.** Each member gets the spelling on their first story. A story with no author, as in a file edited by hand, or with only invisible marks for one, becomes a member of its own, such as “Anónimo 3”, until the editor corrects it.
 - **A form can't be saved over another tab's change to its story.** It says so, and offers to add what was typed as a new story. If the story has only been deleted, saving brings it back.
+- **A pasted row that repeats an entered story still disputes an unlike row** with its title and author, since the sheet then has two such stories. Neither is an update.
+- **A paste does only what its list showed.** If another tab saves a moment before it's confirmed, and that changes the list, nothing is pasted until she confirms again.
 - **The page asks before it replaces anything that she has entered,** even a title or a change to the sample. A new anthology keeps the format.
 - **Lengths are estimates,** and haven't been compared with a printer's proofs. They allow 6.4 characters to a Spanish word, 0.45 em to a character, lines 1.35 em apart, and eight lines for a story's heading. The constants are in `grid.stet`.
 - **The budget is a ceiling.** If the stories need fewer signatures, the book is slimmer and the page says so.

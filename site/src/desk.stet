@@ -17,8 +17,8 @@ pub live is_unreadable = @saved.is_unreadable
 
 live sample_works = sample.anthology().stories.map(it => work_key(it))
 
-pub live is_sample = not @current.stories.is_empty()
-  and @current.stories.all(it => @sample_works.has(work_key(it)))
+pub live is_sample =
+  not @current.stories.is_empty() and @current.stories.all(it => @sample_works.has(work_key(it)))
 
 pub live can_undo = @history.can_undo()
 pub live can_redo = @history.can_redo()

@@ -202,6 +202,13 @@ pub fn Anthology.is_out_of_date(self, seen: Story) -> Bool {
   @stories.any(it => it.id == seen.id and it != Story { ..seen, pin: it.pin })
 }
 
+// The story takes the words, votes, narrator and mood of `newer`, and keeps all else.
+pub fn Anthology.update(edit self, id: Int, newer: Story) {
+  Story { words, votes, narrator, mood, .. } = newer
+  @stories =
+    @stories.map(it => if it.id == id { Story { ..it, words, votes, narrator, mood } } else { it })
+}
+
 pub fn Anthology.remove(edit self, id: Int) {
   claim @stories == (old @stories).filter(it => it.id != id)
 

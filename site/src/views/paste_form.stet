@@ -1,7 +1,7 @@
 // The dialog that takes a whole year's submissions at once.
 import widgets/dialog { AlertDialog }
 import ../desk
-import ../rules/paste { SortedRow, sort_rows }
+import ../rules/paste { Choice, SortedRow, paste, sort_rows }
 import ../rules/spreadsheet { read_rows }
 import ../rules/story { Story }
 
@@ -14,20 +14,25 @@ fn read(text: Str) -> Reading {
 
 pub view PasteForm(on.close) {
   var text = ""
+  var choice = Choice.skip
+  var was_overtaken = false
   live reading = read(@text)
   live rows = if @reading is :found(sorted) { sorted } else { [] }
-  live fresh = @rows.filter(it => it.kind == :new)
+  live fresh = @rows.count(it => it.kind == :new)
   live repeats = @rows.count(it => it.kind == :repeat)
-  live differing = @rows.filter(it => it.kind is :differs(_))
+  live differing = @rows.filter(it => it.kind is :differs(_, _))
+  live adds = @rows.any(it => it.fate(@choice) == :added)
+  live updates = @rows.any(it => it.fate(@choice) is :updates(_))
 
-  fn add_all() {
-    added = @fresh
-    desk.change(it => for sorted in added { it.add(sorted.row.story) })
-    on.close()
+  fn confirm() {
+    (shown, chosen) = (@rows, @choice)
+    var is_done = false
+    desk.change(it => is_done = paste(edit it, shown, chosen))
+    if is_done { on.close() } else { @was_overtaken = true }
   }
 
   <AlertDialog aria-label="Paste from a spreadsheet" on.close={on.close()}>
-    <form on.submit={add_all()}>
+    <form on.submit={confirm()}>
       <h2>"Paste from a spreadsheet"</h2>
       <label>
         "Title, author, words, votes, narrator and mood, in that order"
@@ -46,7 +51,7 @@ pub view PasteForm(on.close) {
         if @reading is :refused(reason) {
           <span class="danger">{reason}</span>
         } else {
-          "{@fresh.size.with_noun("new story", "new stories")}."
+          "{@fresh.with_noun("new story", "new stories")}."
           if @repeats > 0 {
             " {@repeats.with_noun("repeat", "repeats")} will be skipped."
           }
@@ -57,25 +62,61 @@ pub view PasteForm(on.close) {
       </p>
       if not @differing.is_empty() {
         <ul class="differing" aria-label="Rows that differ" tabindex="0">
-          for sorted in @differing key sorted.row.line { <Difference sorted={sorted}/> }
+          for sorted in @differing key sorted.row.line {
+            <Difference sorted={sorted} choice={@choice}/>
+          }
         </ul>
+        <ChoiceField choice={edit @choice}/>
+      }
+      if @was_overtaken {
+        <p class="alert warning" role="alert">
+          "Another tab has just changed the stories, so nothing was pasted. Check the rows, and try again."
+        </p>
       }
       <footer>
         <button type="button" class="ghost" on.click={on.close()}>"Cancel"</button>
-        <button class="primary" disabled={@fresh.is_empty()}>"Add them"</button>
+        <button class="primary" disabled={not @adds and not @updates}>
+          if not @updates { "Add them" } else if @adds { "Add and update" } else { "Update them" }
+        </button>
       </footer>
     </form>
   </AlertDialog>
 }
 
-view Difference(sorted: SortedRow) {
-  :differs(namesakes) = sorted.kind else return
+view ChoiceField(edit choice: Choice) {
+  <fieldset>
+    <legend>"For the rows that differ"</legend>
+    for option in Choice.all {
+      <label>
+        <input
+          type="radio"
+          name="differing"
+          checked={@choice == option}
+          on.change={@choice = option}
+        />
+        {option.label}
+      </label>
+    }
+  </fieldset>
+}
+
+view Difference(sorted: SortedRow, choice: Choice) {
+  :differs(namesakes, _) = sorted.kind else return
   pasted = sorted.row.story
 
   <li>
     <b>"Line {sorted.row.line}: “{pasted.title}”, by {pasted.author}"</b>
     for entered in namesakes { <span>{changes(entered, pasted)}</span> }
-    <small>"It will be skipped."</small>
+    match sorted.fate(choice) {
+      :added => <small>"It will be added as a new story."</small>
+      :updates(_) => <small>"It will update the story."</small>
+      :skipped if choice == :update => <small class="danger">
+        "The page can’t tell which story is meant, since "
+        if namesakes.size > 1 { "{namesakes.size} entered stories" } else { "unlike rows" }
+        " have this title and author. It will be skipped."
+      </small>
+      :skipped | :counted => <small>"It will be skipped."</small>
+    }
   </li>
 }
 

@@ -1,5 +1,8 @@
-import test_tabs { css }
+import json
+import test_tabs { BrowserTab, css, role }
 import ../pages { open_section, paste_rows, row_of, verdict }
+import ../rules/helpers { story }
+import ../sample
 
 with test_tabs
 
@@ -59,4 +62,89 @@ test "a row that differs from its story is listed, and is skipped unless she say
     == ["Line 1: “el último subte”, by Inés Barreiro", "Votes from 11 to 15", "It will be skipped."]
   tab.click("Add them")
   expect tab.count(css("tbody tr")) == 21 and row_of(tab, "El último subte")[4] == "11"
+}
+
+fn choose(tab: BrowserTab, label: Str) { tab.click(role(:radio, label)) }
+
+fn opener(tab: BrowserTab) -> List<Text> {
+  tab.texts(css("tr:has([data-tip=Opener]) > :not(:last-child)"))[..5]
+}
+
+test "an update keeps the story's spelling and its pin, and one Undo takes it back" {
+  tab = open_section("Submissions")
+  paste_rows(tab, [recounted, unchanged])
+  expect tab.is_checked(role(:radio, "Skip them")) and tab.is_disabled("Add them")
+  choose(tab, "Update the stories")
+  expect tab.texts(css(".differing small")) == ["It will update the story."]
+  tab.click("Update them")
+  expect verdict(tab)[1].ends_with(" of 20 stories · 109 votes")
+  expect opener(tab) == ["El último subte", "Inés Barreiro", "1950", "8", "15"]
+  tab.click("Undo")
+  expect verdict(tab)[1].ends_with(" of 20 stories · 105 votes")
+}
+
+test "a row that differs can be added as a new story" {
+  tab = open_section("Submissions")
+  paste_rows(tab, [recounted, unchanged])
+  choose(tab, "Add them as new stories")
+  expect tab.texts(css(".differing small")) == ["It will be added as a new story."]
+  tab.click("Add them")
+  expect tab.count(css("tbody tr")) == 21 and row_of(tab, "el último subte")[4] == "15"
+  expect opener(tab) == ["El último subte", "Inés Barreiro", "1950", "8", "11"]
+}
+
+test "one Undo takes back a paste that both adds and updates" {
+  tab = open_section("Submissions")
+  paste_rows(tab, [untitled, "Sudestada,Tomás Quiroga,2000,1,chorus,bleak"])
+  expect tab.texts(css(".differing span")) == [
+    "Words from 2600 to 2000 · Votes from 10 to 1 · Narrator from Third person to Chorus · Mood from Tense to Bleak",
+  ]
+  choose(tab, "Update the stories")
+  tab.click("Add and update")
+  expect tab.count(css("tbody tr")) == 21
+  expect row_of(tab, "Sudestada")[2..7] == ["2000", "8", "1", "Chorus", "Bleak"]
+  tab.click("Undo")
+  expect tab.stored(:local, "anthology") == json.encode(sample.anthology())
+}
+
+test "a row that could mean either of two stories updates neither" {
+  tab = open_section("Submissions")
+  paste_rows(tab, [untitled, second_untitled])
+  tab.click("Add them")
+  before = tab.stored(:local, "anthology")
+  paste_rows(tab, ["Sin título,Zoe Paz,900,5,first,comic"])
+  choose(tab, "Update the stories")
+  expect tab.texts(css(".differing li > *")) == [
+    "Line 1: “Sin título”, by Zoe Paz",
+    "Votes from 3 to 5",
+    "Words from 1400 to 900 · Votes from 8 to 5 · Narrator from Third person to First person · Mood from Tense to Comic",
+    "The page can’t tell which story is meant, since 2 entered stories have this title and author. It will be skipped.",
+  ]
+  expect tab.is_disabled("Add them") and tab.stored(:local, "anthology") == before
+}
+
+test "a row updates nothing if an unlike row has its title and author, even one that's a repeat" {
+  tab = open_section("Submissions")
+  paste_rows(tab, [unchanged, "Sudestada,Tomás Quiroga,700,1,first,comic", recounted])
+  choose(tab, "Update the stories")
+  expect tab.texts(css(".differing small")) == [
+    "The page can’t tell which story is meant, since unlike rows have this title and author. It will be skipped.",
+    "It will update the story.",
+  ]
+  tab.click("Update them")
+  expect row_of(tab, "Sudestada")[2] == "2600" and opener(tab)[4] == "15"
+}
+
+test "a story that another tab has only just saved isn't updated before it's been listed" {
+  tab = open_section("Submissions")
+  paste_rows(tab, [recounted, "Story 1,Zoe Paz,900,3,first,comic"])
+  choose(tab, "Update the stories")
+  var others = sample.anthology()
+  others.add(story(1, "Zoe Paz", 2))
+  tab.store(:local, "anthology", json.encode(others), is_heard: false)
+  tab.click("Add and update")
+  expect tab.has_text(role(:alert), "nothing was pasted") and tab.count(css(".differing li")) == 2
+  expect tab.stored(:local, "anthology") == json.encode(others)
+  tab.click("Update them")
+  expect row_of(tab, "Story 1")[2] == "900"
 }
