@@ -138,7 +138,7 @@ pub fn Anthology.add(edit self, story: Story) {
 }
 
 // It has what was typed, and is by the member who was named.
-spec fn is_as_entered(kept: Story, typed: Story, pin: Pin) -> Bool {
+pub spec fn is_as_entered(kept: Story, typed: Story, pin: Pin) -> Bool {
   name = signed_name(Story { ..typed, id: kept.id })
   kept == Story { ..typed, id: kept.id, title: tidy(typed.title), author: kept.author, pin }
     and (kept.author == name or is_same_name(kept.author, name))
@@ -202,11 +202,13 @@ pub fn Anthology.is_out_of_date(self, seen: Story) -> Bool {
   @stories.any(it => it.id == seen.id and it != Story { ..seen, pin: it.pin })
 }
 
-// The story takes the words, votes, narrator and mood of `newer`, and keeps all else.
-pub fn Anthology.update(edit self, id: Int, newer: Story) {
-  Story { words, votes, narrator, mood, .. } = newer
-  @stories =
-    @stories.map(it => if it.id == id { Story { ..it, words, votes, narrator, mood } } else { it })
+// If `newer` gives a story for an id, the one with that id takes its words, votes, narrator and
+// mood, and keeps all else.
+pub fn Anthology.update(edit self, newer: fn(Int) -> Story?) {
+  @stories = @stories.map(it => {
+    row = newer(it.id) else it
+    Story { ..it, words: row.words, votes: row.votes, narrator: row.narrator, mood: row.mood }
+  })
 }
 
 pub fn Anthology.remove(edit self, id: Int) {
