@@ -148,3 +148,12 @@ test "a story that another tab has only just saved isn't updated before it's bee
   tab.click("Update them")
   expect row_of(tab, "Story 1")[2] == "900"
 }
+
+const like_headings = "Pan, vino, palabras sueltas, Ana Ruiz, 900, 3, first, glum"
+
+test "a row that's taken for headings is named as skipped" {
+  tab = open_section("Submissions")
+  paste_rows(tab, [untitled, like_headings])
+  expect tab.texts(css("#pasted"))
+    == ["1 new story. Line 2 looks like headings, and will be skipped."]
+}
