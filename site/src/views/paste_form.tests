@@ -1,7 +1,7 @@
 import json
 import test_tabs { BrowserTab, css, role }
-import ../pages { open_section, paste_rows, row_of, verdict }
-import ../rules/helpers { story }
+import ../pages { open_section, open_with_saved, paste_rows, row_of, verdict }
+import ../rules/helpers { anthology_of, story }
 import ../sample
 
 with test_tabs
@@ -156,4 +156,33 @@ test "a row that's taken for headings is named as skipped" {
   paste_rows(tab, [untitled, like_headings])
   expect tab.texts(css("#pasted"))
     == ["1 new story. Line 2 looks like headings, and will be skipped."]
+}
+
+table Line | text: Str {
+  entered  | "Story 1,Ana,131,0,first,comic"
+  changed  | "Story 1,Ana,131,7,first,comic"
+  fresh    | "Otro,Ana,200,0,first,comic"
+  headings | "Título,Autora,Palabras,Votos,Narrador,Tono"
+  wordy    | "Pan, vino, palabras sueltas,Ana,900,3,first,glum"
+}
+
+test "the form counts or names every row, just once" (lines: List<Line>) {
+  set_time_limit(120s)
+  few = lines[..min(lines.size, 5)]
+  var made = anthology_of([story(1, "Ana", 1)])
+  made.format.signatures = 1
+  tab = open_with_saved(made)
+  tab.click(role(:tab, "Submissions"))
+  paste_rows(tab, few.map(it => it.text))
+  said = tab.texts(css("#pasted, .differing b")).join(" ")
+  words = said.words().list()
+  var counted = 0
+  for at in 1..words.size {
+    if words[at] is "new" | "repeat" | "repeats" {
+      counted += words[at - 1].to_int() else panic("no count")
+    }
+  }
+
+  named = List.filled_by(few.size, at => "Line {at + 1}").count(it => said.contains(it))
+  expect counted + named == few.size
 }
