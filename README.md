@@ -64,6 +64,7 @@ Two things are checked as the page runs. A saved copy is refused if it has a num
 - **Members whose names differ only by accents are named in a notice,** for as long as both are there, since they may be one person or two. Tildes and diaereses count as accents, and so do marks such as those of ç and ø.
 - **A saved copy's names are put right as it opens.** Each member gets the spelling on their first story. A story with no author, as in a file edited by hand, or with only invisible marks for one, becomes a member of its own, such as “Anónimo 3”, until the editor corrects it.
 - **A form can't be saved over another tab's change to its story.** It says so, and offers to add what was typed as a new story. If the story has only been deleted, saving brings it back.
+- **A pasted row whose third cell begins with “words” or “palabras” is taken for headings,** and is named as skipped. Blank lines are ignored.
 - **A pasted row that repeats an entered story still disputes an unlike row** with its title and author, since the sheet then has two such stories. Neither is an update.
 - **A paste does only what its list showed.** If another tab saves a moment before it's confirmed, and that changes the list, nothing is pasted until she confirms again.
 - **The page asks before it replaces anything that she has entered,** even a title or a change to the sample. A new anthology keeps the format.

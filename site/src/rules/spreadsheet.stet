@@ -5,6 +5,10 @@ import unicode
 import ./story { Mood, Narrator, Story, Votes, Words }
 
 pub data Row { line: Int, story: Story }
+
+// `headings` has the line of each row that was taken for the columns' headings.
+pub data Sheet { rows: List<Row> = [], headings: List<Int> = [] }
+
 pub data BadRow { line: Int, reason: Text }
 
 const stray_quote = "its quotation marks don’t pair up"
@@ -28,22 +32,25 @@ table narrator_in_spanish(word: Str) -> Narrator? {
   else      => none
 }
 
-// The columns are title, author, words, votes, narrator and mood. A row of headings is skipped.
-pub fn read_rows(text: Str) -> List<Row> fails BadRow {
+// The columns are title, author, words, votes, narrator and mood.
+pub fn read_sheet(text: Str) -> Sheet fails BadRow {
   separator = if text.has('\t') { '\t' } else { csv.guess_separator(text) }
   leniency = csv.Leniency { quotes: :allow_stray, trim_around_quotes: true }
   repaired = csv.repair(text, separator, leniency)
-  var rows = csv.reader(repaired, separator), found = List<Row>()
+  var rows = csv.reader(repaired, separator), sheet = Sheet {}
   loop {
     has_row = rows.next() catch e { fail BadRow { line: e.line, reason: stray_quote } }
-    if not has_row { return found }
+    if not has_row { return sheet }
     if has_run_together(rows.row, separator) {
       fail BadRow { line: rows.line, reason: stray_quote }
     }
 
     cells = rows.row.map(cell => Text(unicode.trim(cell)))
-    if cells.all(cell => cell.is_empty()) or is_heading(cells) { continue }
-    found.push(Row { line: rows.line, story: read_story(cells, rows.line) })
+    if is_heading(cells) {
+      sheet.headings.push(rows.line)
+    } else if cells.any(cell => not cell.is_empty()) {
+      sheet.rows.push(Row { line: rows.line, story: read_story(cells, rows.line) })
+    }
   }
 }
 

@@ -8,7 +8,7 @@ const bondi = Story {
   mood: :bleak,
 }
 
-fn read_stories(text: Str) -> List<Story> { read_rows(text).map(it => it.story) }
+fn read_stories(text: Str) -> List<Story> { read_sheet(text).rows.map(it => it.story) }
 
 test "rows are read in English or Spanish, whatever separates their cells" {
   expect read_stories("Bondi, 3 a.m.\t Zoe Paz \t1,500\t4\tThird person\tBleak\n\t\t\n") == [bondi]
@@ -92,7 +92,7 @@ test "a quoted title or note may still run over two lines" {
 
 test "a row has the number of the line that it starts on" {
   text = "A,B,Words,C,D,E\n\"Uno,\ndos\",Ana,100,1,first,comic\n\n,,\nTres,Ana,100,1,first,comic"
-  expect read_rows(text).map(it => it.line) == [2, 6]
+  expect read_sheet(text).rows.map(it => it.line) == [2, 6] and read_sheet(text).headings == [1]
 }
 
 test "any text is either read or refused" (row: Text) { expect not complaint(row).is_empty() }

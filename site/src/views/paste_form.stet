@@ -2,14 +2,14 @@
 import widgets/dialog { AlertDialog }
 import ../desk
 import ../rules/paste { Choice, SortedRow, paste, sort_rows }
-import ../rules/spreadsheet { read_rows }
+import ../rules/spreadsheet { read_sheet }
 import ../rules/story { Story }
 
-type Reading = found(List<SortedRow>) | refused(Text)
+type Reading = found(rows: List<SortedRow>, headings: List<Int>) | refused(Text)
 
 fn read(text: Str) -> Reading {
-  rows = read_rows(text) catch e { return :refused("Line {e.line} can’t be read: {e.reason}.") }
-  :found(sort_rows(rows, desk.current.stories))
+  sheet = read_sheet(text) catch e { return :refused("Line {e.line} can’t be read: {e.reason}.") }
+  :found(sort_rows(sheet.rows, desk.current.stories), sheet.headings)
 }
 
 pub view PasteForm(on.close) {
@@ -17,9 +17,7 @@ pub view PasteForm(on.close) {
   var choice = Choice.skip
   var was_overtaken = false
   live reading = read(@text)
-  live rows = if @reading is :found(sorted) { sorted } else { [] }
-  live fresh = @rows.count(it => it.kind == :new)
-  live repeats = @rows.count(it => it.kind == :repeat)
+  live rows = if @reading is :found(sorted, _) { sorted } else { [] }
   live differing = @rows.filter(it => it.kind is :differs(_, _))
   live adds = @rows.any(it => it.fate(@choice) == :added)
   live updates = @rows.any(it => it.fate(@choice) is :updates(_))
@@ -47,19 +45,7 @@ pub view PasteForm(on.close) {
           "Moods: comic, tender, wistful, uncanny, tense, bleak (cómico, tierno, nostálgico, inquietante, tenso, sombrío)."
         </small>
       </label>
-      <p role="status" id="pasted">
-        if @reading is :refused(reason) {
-          <span class="danger">{reason}</span>
-        } else {
-          "{@fresh.with_noun("new story", "new stories")}."
-          if @repeats > 0 {
-            " {@repeats.with_noun("repeat", "repeats")} will be skipped."
-          }
-          if not @differing.is_empty() {
-            " {@differing.size.with_noun("row differs", "rows differ")}."
-          }
-        }
-      </p>
+      <Tally reading={@reading}/>
       if not @differing.is_empty() {
         <ul class="differing" aria-label="Rows that differ" tabindex="0">
           for sorted in @differing key sorted.row.line {
@@ -81,6 +67,23 @@ pub view PasteForm(on.close) {
       </footer>
     </form>
   </AlertDialog>
+}
+
+view Tally(reading: Reading) {
+  <p role="status" id="pasted">
+    match reading {
+      :refused(reason) => <span class="danger">{reason}</span>
+      :found(rows, headings) => {
+        fresh = rows.count(it => it.kind == :new)
+        repeats = rows.count(it => it.kind == :repeat)
+        differing = rows.size - fresh - repeats
+        "{fresh.with_noun("new story", "new stories")}."
+        if repeats > 0 { " {repeats.with_noun("repeat", "repeats")} will be skipped." }
+        if differing > 0 { " {differing.with_noun("row differs", "rows differ")}." }
+        for line in headings { " Line {line} looks like headings, and will be skipped." }
+      }
+    }
+  </p>
 }
 
 view ChoiceField(edit choice: Choice) {
