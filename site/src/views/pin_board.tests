@@ -1,5 +1,5 @@
 import test_tabs { BrowserTab, css, role }
-import ../pages { open_section, running_order }
+import ../pages { open_section, paste_rows, running_order }
 
 with test_tabs
 
@@ -36,4 +36,30 @@ test "there's always one empty sequence to fill" {
   expect tab.texts(css(".tray h3"))[1..4] == ["Sequence 1", "Sequence 2", "Closing"]
   tab.click("Unpin Sudestada")
   expect tab.texts(css(".tray h3")) == ["Opening", "Sequence 1", "Closing", "Kept in", "Left out"]
+}
+
+fn with_untitled_stories() -> BrowserTab {
+  tab = open_section("Submissions")
+  paste_rows(tab, [
+    "Sin título,Zoe Paz,900,3,first,comic",
+    "Sin título,Zoe Paz,1400,8,third,tense",
+    "Sin título,Ana Ruiz,500,1,first,comic",
+  ])
+  tab.click("Add them")
+  tab.click(role(:tab, "Order"))
+  tab
+}
+
+test "menus and trays give the author, and the words where title and author are both shared" {
+  tab = with_untitled_stories()
+  tab.click("Add to Closing")
+  expect tab.texts(role(:menuitem)).filter(it => it.starts_with("S")) == [
+    "Sin título Zoe Paz, 900 words",
+    "Sin título Zoe Paz, 1400 words",
+    "Sin título Ana Ruiz",
+    "Sudestada Tomás Quiroga",
+  ]
+  tab.click(role(:menuitem, "Sin título Zoe Paz, 1400 words"))
+  expect tab.texts(css(".stories li"))
+    == ["El último subte Inés Barreiro", "Sin título Zoe Paz, 1400 words"]
 }
