@@ -1,5 +1,8 @@
 import test_tabs { BrowserTab, css, role }
-import ../pages { open_section, paste_rows, running_order }
+import ../pages { open_section, open_with_saved, paste_rows, running_order }
+import ../rules/helpers { anthology_of, story }
+import ../rules/story as kinds { Story }
+import ../rules/anthology { name_key }
 
 with test_tabs
 
@@ -62,4 +65,45 @@ test "menus and trays give the author, and the words where title and author are 
   tab.click(role(:menuitem, "Sin título Zoe Paz, 1400 words"))
   expect tab.texts(css(".stories li"))
     == ["El último subte Inés Barreiro", "Sin título Zoe Paz, 1400 words"]
+}
+
+// Two titles, of which the first is typed in two ways, by two authors, at two lengths.
+const corners: List<(Text, Text, Int)> = [
+  ("L'uno", "Ana", 1),
+  ("l’UNO", "Ana", 2),
+  ("L'uno", "Beto", 1),
+  ("l’UNO", "Beto", 2),
+  ("Dos", "Ana", 1),
+  ("Dos", "Beto", 1),
+]
+
+test "no two stories read alike wherever one is chosen, if title, author or words differ" {
+  set_time_limit(120s)
+  first = each(0..corners.size - 1)
+  pair = [corners[first], corners[each(first + 1..corners.size)]]
+  var made = anthology_of(
+    pair.map(((title, author, pages)) => Story { ..story(0, author, pages), title })
+      + [story(3, "Cora", 1)]
+  )
+  made.format.signatures = 1
+  made.pin(1, :sequence(1))
+  made.pin(2, :sequence(2))
+  tab = open_with_saved(made)
+  tab.click(role(:tab, "Order"))
+  expect_distinct(tab.texts(css(".stories li")))
+  for button in ["button:not([aria-label^=Unpin])", "[aria-label^=Unpin]"] {
+    labels =
+      [1, 2].map(n => tab.attribute(css("ul[aria-label='Sequence {n}'] {button}"), "aria-label"))
+    expect_distinct(labels.map(it => it else panic("it has no label")))
+  }
+
+  for menu in ["Add to Closing", "Pin Story 3"] {
+    tab.click(menu)
+    expect_distinct(tab.texts(role(:menuitem)))
+    tab.press("escape")
+  }
+}
+
+fn expect_distinct(texts: [Text]) {
+  expect texts.size > 1 and Set.of(texts.map(it => name_key(it))).size == texts.size
 }
