@@ -26,7 +26,7 @@ It opens on an invented workshop. Play with that, or press **Start your own**.
 - **Paste rows:** a row that's the same in all six columns as an entered story, or as an earlier row, is a repeat, and is skipped and counted. Any other is new if no story entered before the paste has its title and author. The rest differ, and are listed with their old and new values before anything is added. One choice covers them all: skip them, which is the default, update the stories, or add them as new stories. An update takes the row's words, votes, narrator and mood, and keeps the story's spelling, its pin and its place among the pins. If several entered stories have that title and author, or several unlike rows do, none is updated, and the list says so. One Undo takes back a whole paste.
 - **Budget and type:** set the signatures, the page size and the type size. The book follows at once. If the budget falls short, the page says by how much, and offers changes that would make it fit. One is **Release every pin**, which releases the opening, the closing, the sequences and the kept stories, and leaves out what's left out.
 - **Book:** leaf through it with the arrows, or jump from the contents or the plan of the whole book.
-- **Order:** pin the opener, the closer and any sequences, keep a story in or leave it out, or try another order.
+- **Order:** pin the opener, the closer and any sequences, keep a story in or leave it out, or try another order. The trays and their Add menus give each story's author, and its words too where title and author are both shared.
 - **Type sizes:** see which stories each size would gain or lose.
 - **File:** download a page-by-page plan for the printer, or save a copy to open in another browser.
 

@@ -277,6 +277,21 @@ pub fn Anthology.pin_name(self, story: Story) -> Text {
   story.pin.label()
 }
 
+// The story's author, and its words too if they have another with its title.
+pub fn Anthology.byline(self, story: Story) -> Text {
+  has_twin = @stories.any(
+    it => it.id != story.id and it.author == story.author and is_same_name(it.title, story.title)
+  )
+  if has_twin { "{story.author}, {story.words} words" } else { story.author }
+}
+
+// What has to follow the story's title in a label, which is nothing unless another has that title.
+pub fn Anthology.title_suffix(self, story: Story) -> Text {
+  title = name_key(story.title)
+  is_shared = @stories.any(it => it.id != story.id and name_key(it.title) == title)
+  if is_shared { " ({@byline(story)})" } else { "" }
+}
+
 // The numbers of the sequences that have a story, and then the number for a new one.
 pub fn Anthology.sequences(self) -> List<Int> {
   var numbers = List<Int>()

@@ -16,10 +16,13 @@ p { font-size: 0.8rem }
 
 .stories { grid-column: 1 / -1; min-height: 1rem }
 
-.pinned-title {
+.pinned-story {
   flex: 1;
   padding-left: 0.5rem;
   border-left: 3px solid var(--mood);
-  font: 600 0.95rem/1.2 var(--font-book);
+  line-height: 1.2;
   overflow-wrap: anywhere;
 }
+
+.pinned-title { font: 600 0.95rem/1.2 var(--font-book) }
+.byline { display: block }

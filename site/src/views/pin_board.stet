@@ -14,7 +14,7 @@ pub view PinBoard() {
   live board = sortable.board(
     @runs,
     it => it.id,
-    it => it.title,
+    it => it.title + desk.current.title_suffix(it),
     on.move: desk.pin(value.id, @pins[value.to.list], before: value.before),
   )
 
@@ -36,10 +36,12 @@ pub view PinBoard() {
 }
 
 view PinnedStory(story: Story) {
-  <span class="pinned-title mood-{story.mood.name}">{story.title}</span>
+  <span class="pinned-story mood-{story.mood.name}">
+    <span class="pinned-title">{story.title}</span> " " <Byline story={story}/>
+  </span>
   <button
     class="ghost icon small"
-    aria-label="Unpin {story.title}"
+    aria-label="Unpin {story.title}{desk.current.title_suffix(story)}"
     on.click={desk.pin(story.id, :free)}
   >
     <Icon name={icons.x}/>
@@ -53,7 +55,13 @@ view Picker(pin: Pin) {
   <Menu aria-label="Add to {pin.label()}" class="ghost small" disabled={@choices.is_empty()}>
     view label() { <Icon name={icons.plus}/>"Add" }
     for choice in @choices {
-      <MenuItem on.click={desk.pin(choice.id, pin)}>{choice.title}</MenuItem>
+      <MenuItem on.click={desk.pin(choice.id, pin)}>
+        <span>"{choice.title} " <Byline story={choice}/></span>
+      </MenuItem>
     }
   </Menu>
+}
+
+view Byline(story: Story) {
+  <small class="byline muted">{desk.current.byline(story)}</small>
 }

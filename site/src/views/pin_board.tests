@@ -10,16 +10,16 @@ fn tray(tab: BrowserTab, name: Str) -> List<Text> {
   tab.texts(css(".tray[aria-label='{name}'] .pinned-title"))
 }
 
-fn add(tab: BrowserTab, name: Str, title: Str) {
+fn add(tab: BrowserTab, name: Str, label: Str) {
   tab.click("Add to {name}")
-  tab.click(role(:menuitem, title))
+  tab.click(role(:menuitem, label))
 }
 
 fn card(title: Str) -> Text { css(".pinned-title", text: title) }
 
 test "a story that's dragged to the top of the opening becomes the opener" {
   tab = open_section("Order")
-  add(tab, "Opening", "Sudestada")
+  add(tab, "Opening", "Sudestada Tomás Quiroga")
   expect running_order(tab)[..2] == ["El último subte", "Sudestada"]
   tab.drag(card("Sudestada"), card("El último subte"))
   expect running_order(tab)[..2] == ["Sudestada", "El último subte"]
@@ -27,7 +27,7 @@ test "a story that's dragged to the top of the opening becomes the opener" {
 
 test "a story is dragged from one tray to another" {
   tab = open_section("Order")
-  add(tab, "Sequence 1", "Sudestada")
+  add(tab, "Sequence 1", "Sudestada Tomás Quiroga")
   tab.drag(card("Sudestada"), css("ul[aria-label=Closing]"))
   expect (tray(tab, "Sequence 1"), tray(tab, "Closing")) == ([], ["Sudestada"])
   expect running_order(tab).last() == "Sudestada"
@@ -35,7 +35,7 @@ test "a story is dragged from one tray to another" {
 
 test "there's always one empty sequence to fill" {
   tab = open_section("Order")
-  add(tab, "Sequence 1", "Sudestada")
+  add(tab, "Sequence 1", "Sudestada Tomás Quiroga")
   expect tab.texts(css(".tray h3"))[1..4] == ["Sequence 1", "Sequence 2", "Closing"]
   tab.click("Unpin Sudestada")
   expect tab.texts(css(".tray h3")) == ["Opening", "Sequence 1", "Closing", "Kept in", "Left out"]

@@ -22,7 +22,7 @@ pub view PinMenu(story: Story, shows_name: Bool = false) {
     for number in desk.current.sequences() if story.pin != :sequence(number) {
       <MenuItem on.click={desk.pin(story.id, :sequence(number))}>
         if desk.current.run(:sequence(number)).last() is some(last) {
-          "Put it after “{last.title}”"
+          "Put it after “{last.title}”{desk.current.title_suffix(last)}"
         } else {
           "Start a sequence with it"
         }
