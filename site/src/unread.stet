@@ -1,0 +1,1 @@
+// The saves that this page couldn't read.
