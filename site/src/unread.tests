@@ -1,4 +1,5 @@
-import test_tabs { BrowserTab, open_blank_tab, role }
+import random
+import test_tabs { BrowserTab, css, open_blank_tab, role, wait }
 import ./pages { enter, verdict }
 
 with test_tabs
@@ -25,4 +26,61 @@ test "a save that can't be read is offered through changes and reloads, until it
   tab.click("Discard for good")
   tab.reload()
   expect not tab.is_visible("Download it") and tab.value("Signatures") == "7"
+}
+
+type Step = spoil | change | undo | reload | discard | think_better
+
+// Broken saves, of the kinds that a download might alter.
+const spoiled: List<Text> = [
+  broken,
+  "",
+  "\u{feff} línea\r\n\t\u{0}📖 e\u{301}\n",
+  `{"stories": [], "format": {"type_size": 0}}`,
+]
+
+fn button(offer: Int, label: Str) -> Text {
+  css(".unread > :nth-child({offer + 1}) button", text: label)
+}
+
+fn download_all(tab: BrowserTab) -> List<Text> {
+  List.filled_by(tab.count(css(".unread > *")), offer => {
+    tab.click(button(offer, "Download it"))
+    body = tab.downloads().last()?.body else panic("nothing was downloaded")
+    Text(body.utf8() else panic("it isn't text"))
+  })
+}
+
+test "every save that couldn't be read is offered as it was stored, and only she can discard it" {
+  set_time_limit(120s)
+  var rng = random.new(each(0..4)), expected: List<Text> = [broken]
+  tab = open_with(broken)
+  for _ in 0..20 {
+    offered = download_all(tab)
+    expect offered.sorted() == expected.sorted()
+
+    match Step.all[rng.below(Step.all.size)] {
+      :spoil => {
+        // The page has no say in what others overwrite, so it saves first.
+        tab.click("Start stories on the right")
+        text = spoiled[rng.below(spoiled.size)]
+        tab.store(:local, "anthology", text)
+        wait(1s)
+        if not expected.has(text) { expected.push(text) }
+      }
+      :change => tab.click("Start stories on the right")
+      :undo => tab.press("ctrl+z")
+      :reload => tab.reload()
+      :discard if not offered.is_empty() => {
+        offer = rng.below(offered.size)
+        tab.click(button(offer, "Discard it"))
+        tab.click("Discard for good")
+        expected.retain(it => it != offered[offer])
+      }
+      :think_better if not offered.is_empty() => {
+        tab.click(button(rng.below(offered.size), "Discard it"))
+        tab.click("Cancel")
+      }
+      :discard | :think_better => {}
+    }
+  }
 }
