@@ -16,7 +16,6 @@ The brief doesn't settle these. Each says what the page does today.
 4. **If all of a member's stories are left out, should one come back?** The shortest does, with a notice, even if another has more votes. The page could report that they have no place instead.
 5. **Should the mood affect which stories are chosen?** It only affects their order, which will put one author's stories side by side if that saves two repeats of a mood.
 6. **Does the printer keep each title to one line in the contents?** The estimate assumes so, and the page shortens a longer one with “…”. Titles that wrap could need another leaf, which would move every page number.
-7. **Is the browser's ordinary storage enough?** A reload loses a half-filled form, and a book title or workshop that's still being typed. A browser that's killed may lose its last minute. A save that can't be read is reported, and at the next change it's moved to the key `anthology.unread`, which the page doesn't offer back. Each could be covered, at the cost of more saved state.
 
 ## Using it
 
@@ -29,6 +28,7 @@ It opens on an invented workshop. Play with that, or press **Start your own**.
 - **Order:** pin the opener, the closer and any sequences, keep a story in or leave it out, or try another order. The trays and their Add menus give each story's author, and its words too where title and author are both shared.
 - **Type sizes:** see which stories each size would gain or lose.
 - **File:** download a page-by-page plan for the printer, or save a copy to open in another browser.
+- **A save that can't be read** is reported, and the page opens on the sample. It offers that save to download, exactly as it was stored, through later changes and reloads, until you discard it and confirm that. If there are several, each has its own offer.
 
 Ctrl+Z undoes a change and Ctrl+Shift+Z redoes it, until the page is closed or another tab makes a change.
 

@@ -5,11 +5,16 @@ import widgets/tooltips
 import ./desk
 import ./keys
 import ./place
+import ./unread
 import ./views/budget { Budget }
 import ./views/paste_form { PasteForm }
 import ./views/story_form { StoryForm }
 import ./views/top_bar { TopBar }
+import ./views/unread_saves { UnreadSaves }
 import ./views/workspace { Workspace }
+
+// A save that couldn't be read may be the only copy of a year's work.
+claim before unread.erase(_) { dialog.confirm returned true }
 
 view Page() {
   <div class="app" on.keydown={keys.press(event)}>
@@ -26,6 +31,7 @@ view Page() {
           "The anthology that was saved in this browser couldn’t be read, so this is the sample."
         </p>
       }
+      <UnreadSaves/>
       <Workspace/>
     </main>
     <aside id="settings" aria-label="Settings"><Budget/></aside>

@@ -7,10 +7,12 @@ import ./rules/proposal { another_seed, propose }
 import ./rules/story { Pin }
 import ./sample
 
+pub const save_key = "anthology"
+
 var history = History<Anthology>.new()
 
 // Once another tab has saved, an undo here would erase its work.
-live saved = storage.slot("anthology", sample.anthology(), on.outside_change: @history.clear())
+live saved = storage.slot(save_key, sample.anthology(), on.outside_change: @history.clear())
 
 pub live current = @saved.value
 pub live is_unreadable = @saved.is_unreadable
@@ -64,6 +66,10 @@ pub fn step_back() {
 pub fn step_forward() {
   var next = newest()
   if @history.redo(edit next) { @saved.set(next) }
+}
+
+pub fn retry_failed_save() {
+  if @saved.has_failed { @saved.set(newest()) }
 }
 
 // Another tab may have saved since the page was drawn.

@@ -1,5 +1,5 @@
 import random
-import test_tabs { BrowserTab, css, open_blank_tab, role, wait }
+import test_tabs { BrowserTab, css, open_blank_tab, open_tab, role, wait }
 import ./pages { enter, verdict }
 
 with test_tabs
@@ -83,4 +83,51 @@ test "every save that couldn't be read is offered as it was stored, and only she
       :discard | :think_better => {}
     }
   }
+}
+
+test "a save that an earlier visit set aside is offered, even with no stories entered" {
+  tab = open_with(`{"stories": []}`)
+  tab.store(:local, "anthology.unread", broken)
+  tab.reload()
+  expect tab.is_visible("No stories yet") and download_all(tab) == [broken]
+}
+
+test "a save that's discarded before any change doesn't come back with the first" {
+  (one, two) = (open_with(broken), open_tab("/"))
+  one.click("Discard it")
+  one.click("Discard for good")
+  wait(1s)
+  for tab in [one, two] { expect tab.count(css(".unread, .alert")) == 0 }
+  enter(two, "Signatures", "7")
+  expect two.stored_keys(:local) == ["anthology"]
+}
+
+test "a save that was spoiled unheard is offered once a change has set it aside" {
+  tab = open_tab("/")
+  tab.store(:local, "anthology", broken, is_heard: false)
+  enter(tab, "Signatures", "7")
+  expect download_all(tab) == [broken]
+}
+
+test "discarding a save leaves her work alone, even if it's the same text" {
+  good = `{"title": "Mía", "stories": []}`
+  tab = open_with(good)
+  tab.store(:local, "anthology.unread", good)
+  tab.click("Discard it")
+  tab.click("Discard for good")
+  expect tab.stored_keys(:local) == ["anthology"] and tab.value("Book title") == "Mía"
+}
+
+test "changes that had no room beside a bad save are kept when it's discarded" {
+  tab = open_with(broken)
+  tab.set_storage_full(true)
+  enter(tab, "Signatures", "7")
+  expect download_all(tab) == [broken]
+  tab.click("Discard it")
+  tab.set_storage_full(false)
+  tab.click("Discard for good")
+  wait(1s)
+  expect tab.value("Signatures") == "7"
+  tab.reload()
+  expect tab.value("Signatures") == "7" and download_all(tab) == []
 }
