@@ -29,7 +29,7 @@ pub view PasteForm(on.close) {
     if is_done { on.close() } else { @was_overtaken = true }
   }
 
-  <AlertDialog aria-label="Paste from a spreadsheet" on.close={on.close()}>
+  <AlertDialog class="paste" aria-label="Paste from a spreadsheet" on.close={on.close()}>
     <form on.submit={confirm()}>
       <h2>"Paste from a spreadsheet"</h2>
       <label>
@@ -47,12 +47,12 @@ pub view PasteForm(on.close) {
       </label>
       <Tally reading={@reading}/>
       if not @differing.is_empty() {
-        <ul class="differing" aria-label="Rows that differ" tabindex="0">
+        <ChoiceField choice={edit @choice}/>
+        <ul class="differing" aria-label="Rows that differ">
           for sorted in @differing key sorted.row.line {
             <Difference sorted={sorted} choice={@choice}/>
           }
         </ul>
-        <ChoiceField choice={edit @choice}/>
       }
       if @was_overtaken {
         <p class="alert warning" role="alert">
@@ -109,7 +109,12 @@ view Difference(sorted: SortedRow, choice: Choice) {
 
   <li>
     <b>"Line {sorted.row.line}: “{pasted.title}”, by {pasted.author}"</b>
-    for entered in namesakes { <span>{changes(entered, pasted)}</span> }
+    for at, entered in namesakes {
+      <span>
+        if namesakes.size > 1 { "Story {at + 1} of {namesakes.size}: " }
+        {changes(entered, pasted)}
+      </span>
+    }
     match sorted.fate(choice) {
       :added => <small>"It will be added as a new story."</small>
       :updates(_) => <small>"It will update the story."</small>

@@ -116,8 +116,8 @@ test "a row that could mean either of two stories updates neither" {
   choose(tab, "Update the stories")
   expect tab.texts(css(".differing li > *")) == [
     "Line 1: “Sin título”, by Zoe Paz",
-    "Votes from 3 to 5",
-    "Words from 1400 to 900 · Votes from 8 to 5 · Narrator from Third person to First person · Mood from Tense to Comic",
+    "Story 1 of 2: Votes from 3 to 5",
+    "Story 2 of 2: Words from 1400 to 900 · Votes from 8 to 5 · Narrator from Third person to First person · Mood from Tense to Comic",
     "The page can’t tell which story is meant, since 2 entered stories have this title and author. It will be skipped.",
   ]
   expect tab.is_disabled("Add them") and tab.stored(:local, "anthology") == before

@@ -26,3 +26,4 @@ p { font-size: 0.8rem }
 
 .pinned-title { font: 600 0.95rem/1.2 var(--font-book) }
 .byline { display: block }
+.choice { padding-block: 0.25rem }

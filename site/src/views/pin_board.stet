@@ -56,7 +56,7 @@ view Picker(pin: Pin) {
     view label() { <Icon name={icons.plus}/>"Add" }
     for choice in @choices {
       <MenuItem on.click={desk.pin(choice.id, pin)}>
-        <span>"{choice.title} " <Byline story={choice}/></span>
+        <span class="choice">"{choice.title} " <Byline story={choice}/></span>
       </MenuItem>
     }
   </Menu>

@@ -10,7 +10,9 @@ pub view UnreadSaves() {
       <li class="alert">
         <p>
           "This browser is keeping a save that couldn’t be read. "
-          <small class="muted">"{save.size.with_noun("byte", "bytes")}: {unicode.truncate(save.first_bytes(400), 60)}"</small>
+          <small class="muted">
+            "{save.size.with_noun("byte", "bytes")}: {unicode.truncate(save.first_bytes(400), 60)}"
+          </small>
         </p>
         <div class="row">
           <button on.click={unread.download(save)}>"Download it"</button>
