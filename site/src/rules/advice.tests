@@ -1,4 +1,4 @@
-import ./helpers { Sketch, anthology_of, stories_from }
+import ./helpers { Sketch, anthology_of, stories_from, story }
 import ./proposal { propose }
 import ./selection { Aim }
 
@@ -6,6 +6,20 @@ test "every remedy that's offered ends the shortfall" (sketches: List<Sketch>) {
   var made = anthology_of(stories_from(sketches[..min(sketches.size, 8)]))
   made.format = Format { signatures: 1, foreword_pages: 2 }
   expect_remedies_work(made)
+}
+
+test "a remedy isn't offered if it would bring back a different story from those left out" {
+  // Starting on the right, both of Ana's take four pages, so the one with the votes comes back.
+  var made = anthology_of([
+    story(1, "Ana", 3, pin: :left_out),
+    story(2, "Ana", 4, votes: 9, pin: :left_out),
+    story(3, "Beto", 3),
+    story(4, "Cora", 3),
+  ])
+  made.format.signatures = 1
+  expect not remedies(made).has(:start_anywhere)
+  made.remove(2)
+  expect remedies(made).has(:start_anywhere)
 }
 
 type Slim = Int where 1 <= it <= 3
