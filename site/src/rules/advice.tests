@@ -35,6 +35,20 @@ test "every remedy ends the shortfall in any format" (
   expect_remedies_work(made)
 }
 
+type Length = Int where 1 <= it <= 6
+
+test "every remedy is sound when all of a member's stories are left out" (
+  withdrawn: List<Length>,
+  other: Length,
+) {
+  var made = anthology_of(
+    withdrawn.map(pages => story(0, "Ana", pages, votes: pages, pin: :left_out))
+      + [story(0, "Beto", other), story(0, "Cora", 3)]
+  )
+  made.format.signatures = 1
+  expect_remedies_work(made)
+}
+
 fn expect_remedies_work(made: Anthology) {
   if propose(made).pages_short() == 0 { return }
 
@@ -43,6 +57,9 @@ fn expect_remedies_work(made: Anthology) {
     var changed = copy made
     remedy.apply(edit changed)
     expect propose(changed).pages_short() == 0
+    for withdrawn in made.run(:left_out) {
+      expect propose(changed).stories().has(withdrawn) == propose(made).stories().has(withdrawn)
+    }
 
     // The workshop isn't asked to pay for a signature more than it needs.
     if remedy is :more_signatures(count) {
