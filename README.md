@@ -44,7 +44,7 @@ The rules are in `site/src/rules/`, which has no vars or views. Start at `propos
 | The contents match the page numbers. | Each story runs unbroken from the page that the contents give, in the contents' order, and no page of a story is anywhere else. If stories are to start on the right, they do. The pages of the contents list every story once and in order, with no more lines on each than the estimate allows. | That a full page of those lines fits as it's drawn, in each page size and type size. |
 | No story is cut to fit. | A story goes in as it was submitted, at most once, with pages enough for all its words by the estimate. | The estimate's count of lines and characters to a page. |
 | Pins hold. | A story that's pinned in is in the book. Nothing comes before the opening, after the closing or inside a sequence, and each of those is printed in the editor's order. Pinning a story puts it where it was asked to go, and changes no other. “Release every pin” leaves none pinned in. | Replacing the opener or the closer. |
-| A story that's left out stays out. | It's printed only if all of its author's are left out, and then it's the only one of theirs. No way out of a shortfall changes which stories are marked as left out. | That the one that comes back is the shortest. |
+| A story that's left out stays out. | It's printed only if all of its author's are left out, and then it's the only one of theirs. No way out of a shortfall changes which stories are marked as left out. | That the one that comes back is the shortest, and that no way out that's offered would bring back a different one. |
 | The rest of the budget is well spent. | No other book that fits, with every member and every pin, does better by the chosen aim. That doesn't count a book that brings back a different story from those left out. | That the table of type sizes gives the books that those sizes would. |
 | The order varies the mood. | Nothing. It comes from a random search, so a long book's may not be the very best. | That no order of up to six stories is better, with any pins and narrators, and that a book of 18 and a harder one of 31 repeat no author or mood. |
 

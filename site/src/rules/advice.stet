@@ -3,6 +3,7 @@ import ./anthology { Anthology }
 import ./book { Book }
 import ./format { Format, SignatureCount, TypeSize, points, type_sizes }
 import ./selection { select }
+import ./story { Story }
 
 // The book in another format. It isn't put in order, which takes time and changes no total.
 pub fn trial(anthology: Anthology, format: Format) -> Book {
@@ -42,24 +43,29 @@ pub fn Remedy.apply(self, edit anthology: Anthology) {
 // The changes that would each, by itself, bring a book that's too long within its budget.
 pub fn remedies(anthology: Anthology) -> List<Remedy> {
   var found = List<Remedy>()
+  present = trial(anthology, anthology.format)
   sizes = type_sizes.filter(size => size < anthology.format.type_size)
-  if sizes.last_where(size => cures(:smaller_type(size), anthology)) is some(largest) {
+  if sizes.last_where(size => cures(:smaller_type(size), anthology, present)) is some(largest) {
     found.push(:smaller_type(largest))
   }
 
   for remedy in [Remedy.start_anywhere, :drop_foreword, :release_pins] {
-    if cures(remedy, anthology) { found.push(remedy) }
+    if cures(remedy, anthology, present) { found.push(remedy) }
   }
 
-  if SignatureCount.of(trial(anthology, anthology.format).signatures()) is some(needed) {
+  if SignatureCount.of(present.signatures()) is some(needed) {
     found.push(:more_signatures(needed))
   }
 
   found
 }
 
-fn cures(remedy: Remedy, anthology: Anthology) -> Bool {
+fn cures(remedy: Remedy, anthology: Anthology, present: Book) -> Bool {
   var changed = copy anthology
   remedy.apply(edit changed)
-  trial(changed, changed.format).pages_short() == 0
+  cured = trial(changed, changed.format)
+  cured.pages_short() == 0 and brought_back(cured) == brought_back(present)
 }
+
+// The stories that are printed though left out. Which is a member's shortest depends on the format.
+fn brought_back(book: Book) -> List<Story> { book.stories().filter(it => it.pin == :left_out) }
