@@ -9,14 +9,6 @@ It's written in Stet, whose pages are experimental. It has only been tried in Ch
     stet prove
     stet release        # writes the site to site/dist
 
-## Questions for the owner
-
-The brief doesn't settle these. Each says what the page does today.
-
-4. **If all of a member's stories are left out, should one come back?** The shortest does, with a notice, even if another has more votes. The page could report that they have no place instead.
-5. **Should the mood affect which stories are chosen?** It only affects their order, which will put one author's stories side by side if that saves two repeats of a mood.
-6. **Does the printer keep each title to one line in the contents?** The estimate assumes so, and the page shortens a longer one with “…”. Titles that wrap could need another leaf, which would move every page number.
-
 ## Using it
 
 It opens on an invented workshop. Play with that, or press **Start your own**.
@@ -45,24 +37,36 @@ The rules are in `site/src/rules/`, which has no vars or views. Start at `propos
 | No story is cut to fit. | A story goes in as it was submitted, at most once, with pages enough for all its words by the estimate. | The estimate's count of lines and characters to a page. |
 | Pins hold. | A story that's pinned in is in the book. Nothing comes before the opening, after the closing or inside a sequence, and each of those is printed in the editor's order. Pinning a story puts it where it was asked to go, and changes no other. “Release every pin” leaves none pinned in. | Replacing the opener or the closer. |
 | A story that's left out stays out. | It's printed only if all of its author's are left out, and then it's the only one of theirs. No way out of a shortfall changes which stories are marked as left out. | That the one that comes back is the shortest, and that no way out that's offered would bring back a different one. |
+| Every pasted row is added, used as an update, counted as a repeat or named as skipped. | Once the rows are read, exactly which are repeats, which are new and which differ. Only a repeat or a row that differs can be passed over. Each row that's to be added or used as an update ends up in the anthology, and nothing else is added. | Reading the rows, that the form counts or names each one, and that each choice does what it says with the rows that differ. |
+| A paste changes an entered story only if the editor chose to update. | That, and that the story then takes only the words, votes, narrator and mood of a row with its title and author. No other story has those, and no unlike row does. Every story keeps its pin and its place. | That one Undo takes back a paste. |
+| A save that can't be read is kept until the editor discards it. | The function that erases one is only called after she has confirmed. | That nothing else loses one, that it's offered, and that the download is exactly what was stored. |
 | The rest of the budget is well spent. | No other book that fits, with every member and every pin, does better by the chosen aim. That doesn't count a book that brings back a different story from those left out. | That the table of type sizes gives the books that those sizes would. |
 | The order varies the mood. | Nothing. It comes from a random search, so a long book's may not be the very best. | That no order of up to six stories is better, with any pins and narrators, and that a book of 18 and a harder one of 31 repeat no author or mood. |
 
-It's also proved that adding, correcting or deleting a story loses no other, and that opening a copy loses none. A story is kept as it was entered, apart from its spaces and the spelling of its author. A correction replaces only the story that its form was opened on, as it was then, and respells no other member. That the page asks before it replaces her work, and that pasted rows lose no author, is only tested.
+It's also proved that adding, correcting or deleting a story loses no other, and that opening a copy loses none. A story is kept as it was entered, apart from its spaces and the spelling of its author. A correction replaces only the story that its form was opened on, as it was then, and respells no other member. That the page asks before it replaces her work is only tested.
 
 The proofs stop at these points:
 
 - **They're about calls that return.** No number or index can go out of range while a copy is read or its stories are changed. Beyond that, it's only tested that the page never panics or hangs.
 - **Every length is the estimate's,** in the claims as in the code.
-- **Nothing that's drawn, pasted or downloaded is proved,** nor that a menu or a drag asks for the right change, nor that what's saved reads back the same. Tests read those back.
+- **Nothing that's drawn or downloaded is proved,** nor how pasted text is read into rows, nor that a menu or a drag asks for the right change, nor that what's saved reads back the same. Tests read those back.
 
 Two things are checked as the page runs. A saved copy is refused if it has a number out of range, or two stories with one id. And the search's answer is used only if it fits and has every member. That's proved to pass whenever any book fits, and is there so that those two rules don't rest on the search's long proof.
+
+## The owner's decisions
+
+- **If all of a member's stories are left out, the shortest comes back,** with a notice.
+- **Mood affects only the order,** and not which stories are chosen.
+- **The contents give each title one line.** The page shortens a longer one with “…”.
+- **Ordinary browser storage is enough,** and a reload may lose what's still being typed.
+- **A saved story with no author opens as a member of its own,** such as “Anónimo 3”.
+- **The speed is enough for a slim book.** With 150 submissions and 384 pages, a change took about 0.4 seconds, and the table of type sizes repeats most of that work nine times. With 150 submissions and 1,584 pages, a test took about 7 seconds to open the page, and nearly a minute more to show that table.
 
 ## Where the brief was silent
 
 - **A member is anyone who has submitted a story.** Names that differ only in capitals, in invisible marks, in the number or kind of spaces around their words, or in which of ' ’ ‘ ´ and \` is the apostrophe, are one member, but accents count. Titles are compared in the same way. To respell a member's name, edit one of their own stories.
 - **Members whose names differ only by accents are named in a notice,** for as long as both are there, since they may be one person or two. Tildes and diaereses count as accents, and so do marks such as those of ç and ø.
-- **A saved copy's names are put right as it opens.** Each member gets the spelling on their first story. A story with no author, as in a file edited by hand, or with only invisible marks for one, becomes a member of its own, such as “Anónimo 3”, until the editor corrects it.
+- **A saved copy's names are put right as it opens.** Each member gets the spelling on their first story. A name that has only invisible marks counts as no author.
 - **A form can't be saved over another tab's change to its story.** It says so, and offers to add what was typed as a new story. If the story has only been deleted, saving brings it back.
 - **A pasted row whose third cell begins with “words” or “palabras” is taken for headings,** and is named as skipped. Blank lines are ignored.
 - **A pasted row that repeats an entered story still disputes an unlike row** with its title and author, since the sheet then has two such stories. Neither is an update.
@@ -72,10 +76,8 @@ Two things are checked as the page runs. A saved copy is refused if it has a num
 - **The budget is a ceiling.** If the stories need fewer signatures, the book is slimmer and the page says so.
 - **Once everyone is in,** the rest goes to the most votes, unless the editor aims for the most stories or the most pages of them.
 - **The order avoids** the same author twice in a row, the same mood, a similar mood and the same narrator. It weighs them at 16, 12, 2 and 1, and looks for the lowest total.
-- **A member's place outranks leaving a story out.** Their last story can't be left out, and if deletions leave them only such stories, the shortest comes back with a notice.
+- **A member's place outranks leaving a story out.** Their last story can't be left out, though deletions can leave them only such stories. The one that then comes back has the fewest pages, and votes settle a tie. So another format can bring back another, and such a format isn't offered as a way out of a shortfall.
 - **Pages are numbered from the half title,** and the book's own pages are in Spanish.
-
-It's meant for a slim book. With 150 submissions and 384 pages, a change took about 0.4 seconds, and the table of type sizes repeats most of that work nine times. With 150 submissions and 1,584 pages, a test took about 7 seconds to open the page, and nearly a minute more to show that table.
 
 ## Stet's parts
 
@@ -85,3 +87,4 @@ It uses the starter's look, data_table, sortable, undo, uploads, icons, dialog, 
 - **zoomable,** which is for pictures. The facing pages are text, with buttons in the contents, and the browser's zoom enlarges them.
 - **MultiSelect,** since pinned stories have an order and move between trays, which sortable does.
 - **data_table for the running order,** which is a list that mustn't be sorted, with a line drawn through its rows.
+- **data_table and diff_view for the pasted rows that differ,** which are a few sentences each, in the order of their lines. diff_view compares files or prose, and not a story's columns.
