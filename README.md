@@ -9,6 +9,10 @@ It's written in Stet, whose pages are experimental. It has only been tried in Ch
     stet prove
     stet release        # writes the site to site/dist
 
+## A question for the owner
+
+**What should releasing a pin do in a settled book, if the story is then in the way of the other pins?** That's the first of two stories in the opening, the middle of a sequence, or the last of two in the closing. It can't both stay put and leave those pins whole. For now the release counts as your moving it: it goes just after the rest of its opening or sequence, or just before the closing, and the page says so. No other story changes its order.
+
 ## Using it
 
 It opens on an invented workshop. Play with that, or press **Start your own**.
@@ -19,6 +23,10 @@ It opens on an invented workshop. Play with that, or press **Start your own**.
 - **Book:** leaf through it with the arrows, or jump from the contents or the plan of the whole book.
 - **Order:** pin the opener, the closer and any sequences, keep a story in or leave it out, or try another order. The trays and their Add menus give each story's author, and its words too where title and author are both shared.
 - **Type sizes:** see which stories each size would gain or lose.
+- **Settle this book** fixes its stories and their order, as shown. It's offered when the book has a story and fits the budget. **Reopen** asks first, and returns to the page's own proposal, with your pins and proof counts.
+- **While it's settled,** edits, pastes, the aim and the format only renumber the pages. You can move a story, put a submission in or take a story out, unless that would break a pin, put in a left-out story or take out a member's only one. You can release a pin or leave a story out, but not set or reorder other pins. A story that's deleted or left out leaves the book. If a member is left with no story in it, their shortest goes in last, before any closing, with a notice. The table of type sizes shows this same book at each size.
+- **If a settled book runs over,** it keeps every story. The usual remedies are offered, except **Release every pin**, and so are up to three stories whose going would alone end the shortfall, fewest votes first.
+- **Proof counts:** enter the pages that a story took in the proofs, from 1 to 999, and they replace its estimate everywhere. A count belongs to the page size, type size and word count at which you entered it. While any of those differs it's shown as out of date, and the estimate is used.
 - **File:** download a page-by-page plan for the printer, or save a copy to open in another browser.
 - **A save that can't be read** is reported, and the page opens on the sample. It offers that save to download, exactly as it was stored, through later changes and reloads, until you discard it and confirm that. If there are several, each has its own offer.
 
