@@ -6,7 +6,7 @@ import text_search
 import unicode
 import ./format { Format }
 import ./selection { Aim }
-import ./story { Pin, Story, members }
+import ./story { Pin, ProofCount, Story, members }
 
 pub type Anthology {
   pub title: Text = "",
@@ -130,17 +130,18 @@ pub fn Anthology.with_format(self, format: Format) -> Anthology { Anthology { ..
 pub fn Anthology.add(edit self, story: Story) {
   claim @stories.last() is some(added)
     and @stories == old @stories + [added]
-    and is_as_entered(added, story, story.pin)
+    and is_as_entered(added, story, story)
 
   id = unused_number(@stories.map(it => it.id))
   author = @spelling_of(signed_name(Story { ..story, id }))
   @stories.push(Story { ..story, id, title: tidy(story.title), author })
 }
 
-// It has what was typed, and is by the member who was named.
-pub spec fn is_as_entered(kept: Story, typed: Story, pin: Pin) -> Bool {
+// It has what was typed, is by the member who was named, and has the pin and the count of `was`.
+pub spec fn is_as_entered(kept: Story, typed: Story, was: Story) -> Bool {
   name = signed_name(Story { ..typed, id: kept.id })
-  kept == Story { ..typed, id: kept.id, title: tidy(typed.title), author: kept.author, pin }
+  (title, pin, proof_count) = (tidy(typed.title), was.pin, was.proof_count)
+  kept == Story { ..typed, id: kept.id, title, author: kept.author, pin, proof_count }
     and (kept.author == name or is_same_name(kept.author, name))
 }
 
@@ -148,32 +149,32 @@ fn Anthology.spelling_of(self, name: Str) -> Text {
   @stories.first_where(it => is_same_name(it.author, name))?.author else name
 }
 
-// Replaces `original`, which is the story as the editor saw it, apart from its id and its pin. This
-// is also how the spelling of a member's name is put right, so their other stories take it too.
-// Returns false, and changes nothing, if `original` is out of date.
+// Replaces `original`, which is the story as the editor saw it, apart from its id, its pin and its
+// proof count. This is also how the spelling of a member's name is put right, so their other
+// stories take it too. Returns false, and changes nothing, if `original` is out of date.
 pub fn Anthology.revise(edit self, original: Story, story: Story) -> Bool {
   claim result == not old @is_out_of_date(original)
   claim if (old @stories).has(original) { result }
   claim if not result { identical(self, old self) }
 
-  // The correction takes the original's place and pin, and comes last if that has been deleted.
+  // The correction takes the original's place, pin and count, and comes last if that was deleted.
   claim every at, was in old @stories {
     if result and was.id == original.id {
       @stories.size == old @stories.size
         and @stories[at].id == was.id
-        and is_as_entered(@stories[at], story, was.pin)
+        and is_as_entered(@stories[at], story, was)
     }
   }
 
   claim if (old @stories).all(it => it.id != original.id) {
     @stories.size == old @stories.size + 1
-      and is_as_entered(@stories[@stories.size - 1], story, story.pin)
+      and is_as_entered(@stories[@stories.size - 1], story, story)
   }
 
   // Nothing that she hasn't seen is lost, or passes to another member. A member's name is only
   // respelled from one of their own stories.
   claim every at, was in old @stories {
-    if was != Story { ..original, pin: was.pin } {
+    if was != Story { ..original, pin: was.pin, proof_count: was.proof_count } {
       @stories.get(at) is some(now)
         and now == Story { ..was, author: now.author }
         and is_same_name(was.author, now.author)
@@ -187,10 +188,10 @@ pub fn Anthology.revise(edit self, original: Story, story: Story) -> Bool {
     return true
   }
 
-  (id, pin) = (original.id, @stories[at].pin)
+  (id, pin, proof_count) = (original.id, @stories[at].pin, @stories[at].proof_count)
   typed = signed_name(Story { ..story, id })
   author = if is_same_name(typed, original.author) { typed } else { @spelling_of(typed) }
-  @stories[at] = Story { ..story, id, title: tidy(story.title), author, pin }
+  @stories[at] = Story { ..story, id, title: tidy(story.title), author, pin, proof_count }
   @stories =
     @stories.map(it => if is_same_name(it.author, author) { Story { ..it, author } } else { it })
   true
@@ -199,7 +200,9 @@ pub fn Anthology.revise(edit self, original: Story, story: Story) -> Bool {
 // Whether the story has been corrected since it was seen, or its id has passed to another. An id is
 // only unique at one time, since a deletion, an undo or a new anthology frees it.
 pub fn Anthology.is_out_of_date(self, seen: Story) -> Bool {
-  @stories.any(it => it.id == seen.id and it != Story { ..seen, pin: it.pin })
+  @stories.any(
+    it => it.id == seen.id and it != Story { ..seen, pin: it.pin, proof_count: it.proof_count }
+  )
 }
 
 // If `newer` gives a story for an id, the one with that id takes its words, votes, narrator and
@@ -209,6 +212,16 @@ pub fn Anthology.update(edit self, newer: fn(Int) -> Story?) {
     row = newer(it.id) else it
     Story { ..it, words: row.words, votes: row.votes, narrator: row.narrator, mood: row.mood }
   })
+}
+
+// A story has one count, so this replaces any that it had.
+pub fn Anthology.set_proof_count(edit self, id: Int, proof_count: ProofCount?) {
+  claim @stories.size == old @stories.size
+  claim every at, was in old @stories {
+    @stories[at] == if was.id == id { Story { ..was, proof_count } } else { was }
+  }
+
+  @stories = @stories.map(it => if it.id == id { Story { ..it, proof_count } } else { it })
 }
 
 pub fn Anthology.remove(edit self, id: Int) {

@@ -1,5 +1,5 @@
 import json
-import ./helpers { anthology_of, ids, story }
+import ./helpers { anthology_of, counted, ids, story }
 
 fn four() -> Anthology {
   anthology_of(["Ana Ruiz", "Ana Ruiz", "Beto", "Cora"].map(name => story(0, name, 2)))
@@ -245,4 +245,19 @@ test "the pins agree with plain trays of ids" (steps: List<Step>) {
 
 fn unpin(edit model: List<List<Int>>, id: Int) {
   for edit tray in model { tray.retain(it => it != id) }
+}
+
+test "a correction keeps a proof count, even one that was entered while its form was open" {
+  var made = four()
+  count = counted(made.stories[2], 7).proof_count
+  made.set_proof_count(3, count)
+  expect made.revise(four().stories[2], story(3, "Beto", 4))
+  expect made.stories.map(it => it.proof_count) == [none, none, count, none]
+}
+
+test "a saved copy with a proof count out of range is refused" {
+  saved = json.encode(anthology_of([counted(story(1, "Ana", 2), 7)]))
+  expect json.try_decode<Anthology>(saved) is not none
+  expect json.try_decode<Anthology>(saved.replace(`"pages":7`, each(`"pages":0`, `"pages":1000`)))
+    is none
 }

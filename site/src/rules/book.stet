@@ -2,6 +2,7 @@
 // that are claimed here.
 import ./format { Format }
 import ./grid { Grid }
+import ./length { length_of }
 import ./story { Story }
 
 // A story's `entry` is its position in the contents, and its first page is `part` 0.
@@ -46,9 +47,7 @@ pub type Book {
   // The contents have a page for all of their lines, just after the credits, and no others.
   claim has_contents_pages(@pages, contents_pages(@contents.size, @format))
   // No story is cut to fit.
-  claim every entry in @contents {
-    entry.length == Grid.of(@format).pages_for(entry.story.words)
-  }
+  claim every entry in @contents { entry.length == length_of(entry.story, @format) }
 
 // The front matter, and then each story, with a blank if the next would otherwise start on the
 // left.
@@ -64,7 +63,7 @@ pub spec fn front_pages(story_count: Int, format: Format) -> Int {
 }
 
 pub spec fn story_pages(story: Story, format: Format) -> Int {
-  length = Grid.of(format).pages_for(story.words)
+  length = length_of(story, format)
   if format.starts_on_right { whole_leaves(length) } else { length }
 }
 
@@ -110,7 +109,6 @@ pub fn Book.new(stories: [Story], format: Format) -> Book {
     every entry in result.contents { entry.first_page % 2 == 1 }
   }
 
-  grid = Grid.of(format)
   var pages = front_matter(stories.size, format), contents = List<Entry>()
   for at, story in stories {
     invariant if format.starts_on_right { pages.size % 2 == 0 }
@@ -119,7 +117,7 @@ pub fn Book.new(stories: [Story], format: Format) -> Book {
     invariant pages.size
       == front_pages(stories.size, format) + stories[..at].sum(it => story_pages(it, format))
 
-    length = grid.pages_for(story.words)
+    length = length_of(story, format)
     contents.push(Entry { story, first_page: pages.size + 1, length })
     pages.append(List.filled_by(length, part => Page.story(at, part)))
     if format.starts_on_right { pad(edit pages, 2) }
@@ -164,7 +162,7 @@ fn pad(edit pages: List<Page>, multiple: Int) {
 pub fn room_for(story: Story, format: Format) -> Int {
   claim result == story_pages(story, format)
 
-  length = Grid.of(format).pages_for(story.words)
+  length = length_of(story, format)
   if format.starts_on_right { length + length % 2 } else { length }
 }
 

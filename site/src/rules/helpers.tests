@@ -1,5 +1,7 @@
 import ./anthology { Anthology }
-import ./story { Mood, Narrator, Pin, Story, Votes }
+import ./format { Format }
+import ./length { count_at }
+import ./story { Mood, Narrator, Pin, ProofPages, Story, Votes }
 
 // A story that takes this many pages in the default format, where a page holds 281 words.
 pub fn story(
@@ -12,6 +14,11 @@ pub fn story(
   pin: Pin = :free,
 ) -> Story {
   Story { id, title: "Story {id}", author, words: pages * 281 - 150, votes, narrator, mood, pin }
+}
+
+// The story with a proof count that was entered in the default format.
+pub fn counted(story: Story, pages: ProofPages) -> Story {
+  Story { ..story, proof_count: count_at(story, Format {}, pages) }
 }
 
 pub fn ids(stories: [Story]) -> List<Int> { stories.map(it => it.id) }
@@ -35,6 +42,7 @@ pub data Sketch {
   mood: Mood,
   pin: Pin?,
   sequence: Few,
+  proof_pages: Length?,
 }
 
 pub fn stories_from(sketches: [Sketch]) -> List<Story> {
@@ -46,7 +54,7 @@ pub fn stories_from(sketches: [Sketch]) -> List<Story> {
       sketch.pin else :free
     }
 
-    story(
+    made = story(
       id,
       "Member {sketch.author}",
       sketch.pages,
@@ -55,5 +63,6 @@ pub fn stories_from(sketches: [Sketch]) -> List<Story> {
       mood: sketch.mood,
       pin: pin,
     )
+    if sketch.proof_pages is some(pages) { counted(made, pages) } else { made }
   })
 }

@@ -101,7 +101,7 @@ pub fn paste(edit anthology: Anthology, shown: [SortedRow], choice: Choice) -> B
   spec fresh = shown.filter(it => it.fate(choice) == :added)
   claim if result {
     anthology.stories.size == entered.size + fresh.size and every at, sorted in fresh {
-      is_as_entered(anthology.stories[entered.size + at], sorted.row.story, sorted.row.story.pin)
+      is_as_entered(anthology.stories[entered.size + at], sorted.row.story, sorted.row.story)
     }
   }
 
@@ -151,7 +151,7 @@ fn add_all(edit anthology: Anthology, fresh: [SortedRow]) {
   claim anthology.stories.size == entered.size + fresh.size
   claim entered.is_prefix_of(anthology.stories)
   claim every at, sorted in fresh {
-    is_as_entered(anthology.stories[entered.size + at], sorted.row.story, sorted.row.story.pin)
+    is_as_entered(anthology.stories[entered.size + at], sorted.row.story, sorted.row.story)
   }
 
   for sorted in fresh { anthology.add(sorted.row.story) }

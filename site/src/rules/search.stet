@@ -1,7 +1,7 @@
 // Finds the stories that best fill the budget, with a place for every author and every pin.
 import ./book { front_matter, front_pages, pages_needed, room_for, story_pages }
 import ./format { Format }
-import ./grid { Grid }
+import ./length { length_of }
 import ./selection { Aim }
 import ./story { Story }
 
@@ -13,7 +13,7 @@ type Score = (Int, Int)
 // What each aim asks for the most of, and what breaks a tie.
 pub spec fn merit(chosen: [Story], format: Format, aim: Aim) -> (Int, Int) {
   votes = chosen.sum(story => Int(story.votes))
-  pages = chosen.sum(story => Int(Grid.of(format).pages_for(story.words)))
+  pages = chosen.sum(story => Int(length_of(story, format)))
   match aim {
     :votes => (votes, pages)
     :stories => (chosen.size, votes)
@@ -41,7 +41,7 @@ data Shortlist {
 }
 
 fn score_of(story: Story, format: Format, aim: Aim) -> Score {
-  pages = Grid.of(format).pages_for(story.words)
+  pages = length_of(story, format)
   match aim {
     :votes => (story.votes, pages)
     :stories => (1, story.votes)

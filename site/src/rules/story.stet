@@ -1,4 +1,5 @@
 // A submission, as the editor enters it.
+import ./format { Trim, TypeSize }
 
 // The upper limits are far beyond any workshop's, and are there to catch a slip of the finger.
 pub type Words = Int where 1 <= it <= 50_000, "Enter from 1 to 50,000 words."
@@ -39,6 +40,11 @@ pub fn Pin.label(self) -> Text {
   }
 }
 
+pub type ProofPages = Int where 1 <= it <= 999, "Enter a whole number of pages, from 1 to 999."
+
+// The pages that a story took in the printer's proofs, and how it stood when they were entered.
+pub data ProofCount { pages: ProofPages, trim: Trim, type_size: TypeSize, words: Words }
+
 pub data Story {
   key id: Int,
   title: Text,
@@ -48,6 +54,7 @@ pub data Story {
   narrator: Narrator,
   mood: Mood,
   pin: Pin = :free,
+  proof_count: ProofCount? = none,
 }
 
 // Whether the editor has asked for this story to be in the book.

@@ -2,6 +2,7 @@
 import ../desk
 import ../place
 import ../rules/grid { Grid, heading_lines }
+import ../rules/length { lines_on }
 import ../rules/story { Mood }
 import ./labels { MoodLabel }
 
@@ -51,10 +52,7 @@ view SmallPage(number: Int) {
       shown = desk.book.contents[entry].story
       <span class="ink mood-{shown.mood.name}">
         if part == 0 { <span class="heading"></span> }
-        <span
-          class="lines"
-          style.--lines="{Grid.of(desk.book.format).lines_on(shown.words, part)}"
-        ></span>
+        <span class="lines" style.--lines="{lines_on(shown, desk.book.format, part)}"></span>
       </span>
     } else if printed.is_front_matter() {
       <span class="ink"><span class="heading"></span></span>

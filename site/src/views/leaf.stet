@@ -3,6 +3,7 @@ import ../desk
 import ../place
 import ../rules/book { Entry }
 import ../rules/grid { Grid, heading_lines }
+import ../rules/length { lines_on }
 import ../stand_in
 
 pub view Leaf(number: Int) {
@@ -81,7 +82,7 @@ view StoryPage(entry: Entry, part: Size) {
     </p>
   }
   <Prose
-    lines={Grid.of(desk.book.format).lines_on(entry.story.words, part)}
+    lines={lines_on(entry.story, desk.book.format, part)}
     start={entry.first_page + part}
     is_ending={part > 0 and part == entry.length - 1}
   />

@@ -5,7 +5,7 @@ import extra/data_table { DataTable, actions_column, column }
 import widgets/toasts
 import ../desk
 import ../place
-import ../rules/grid { Grid }
+import ../rules/length { length_of }
 import ../rules/story { Mood, Narrator, Story, members }
 import ./labels { MoodLabel }
 import ./pin_menu { PinMenu }
@@ -29,7 +29,7 @@ const columns = [
 fn row_for(story: Story) -> Row {
   Row {
     story,
-    pages: Grid.of(desk.book.format).pages_for(story.words),
+    pages: length_of(story, desk.book.format),
     first_page: desk.book.contents.first_where(entry => entry.story.id == story.id)?.first_page,
   }
 }
