@@ -50,3 +50,8 @@ pub fn paste_rows(tab: BrowserTab, rows: [Str]) {
 }
 
 pub fn running_order(tab: BrowserTab) -> List<Text> { tab.texts(css(".order b")) }
+
+// The table of submissions has to be showing, or the running order of a settled book.
+pub fn enter_count(tab: BrowserTab, title: Str, pages: Str) {
+  enter(tab, "Proof count for {title}", pages)
+}

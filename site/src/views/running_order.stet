@@ -7,6 +7,7 @@ import ../rules/order { Echo }
 import ../rules/story { Story }
 import ./labels { MoodLabel }
 import ./pin_menu { PinMenu }
+import ./proof_count { ProofNote }
 
 pub view RunningOrder() {
   <section aria-label="Running order">
@@ -37,6 +38,7 @@ view Line(entry: Entry, previous: Story?, next: Story?) {
     <div class="about">
       <b>{shown.title}</b>
       <small>"{shown.author} · {shown.narrator.label} · " <MoodLabel mood={shown.mood}/></small>
+      <ProofNote story={shown}/>
       for echo in [Echo.author, Echo.mood] {
         if previous is some(before) and echo.is_between(before, shown) {
           <small class="echo">"The same {echo.name} as the story before"</small>

@@ -8,6 +8,7 @@ import ../desk
 import ../rules/anthology { is_same_name, name_key }
 import ../rules/format { points }
 import ../rules/grid { Grid }
+import ../rules/length { pages_in_proofs }
 import ../rules/story { Mood, Narrator, Story, Votes, Words, members }
 import ./labels { MoodLabel }
 
@@ -75,7 +76,7 @@ pub view StoryForm(original: Story?, on.close) {
         </label>
       </div>
       <MoodField mood={edit @mood}/>
-      <Estimate words={@words} votes={@votes}/>
+      <Estimate words={@words} votes={@votes} original={original}/>
       if @is_out_of_date {
         <p class="alert warning" role="alert">
           "Another tab has changed this story, or put a different one in its place. "
@@ -132,13 +133,20 @@ view MoodField(edit mood: Mood) {
 }
 
 // Gives the printed length, or says which number is still needed.
-view Estimate(words: Words?, votes: Votes?) {
+view Estimate(words: Words?, votes: Votes?, original: Story?) {
+  live chosen = desk.current.format
+
   <p class="estimate" role="status">
     if votes is none {
       "Enter the votes in digits, from 0 to 9999."
     } else if words is some(count) {
-      pages = Grid.of(desk.current.format).pages_for(count)
-      "About {pages.with_noun("page", "pages")} at {points(desk.current.format.type_size)}."
+      size = points(@chosen.type_size)
+      if original is some(seen) and pages_in_proofs(Story { ..seen, words: count }, @chosen) is some(pages) {
+        "{pages.with_noun("page", "pages")} at {size}, from proofs."
+      } else {
+        "About {Grid.of(@chosen).pages_for(count).with_noun("page", "pages")} at {size}."
+        if original?.proof_count is not none { " Its proof count is out of date." }
+      }
     } else {
       "Enter the words in digits, from 1 to 50000, to see the printed length."
     }

@@ -9,6 +9,7 @@ import ../rules/length { length_of }
 import ../rules/story { Mood, Narrator, Story, members }
 import ./labels { MoodLabel }
 import ./pin_menu { PinMenu }
+import ./proof_count { ProofField, ProofNote }
 
 data Row { story: Story, pages: Int, first_page: Int? }
 
@@ -18,7 +19,7 @@ const columns = [
   column("story.title", "Title", cell_class: "wrap"),
   column("story.author", "Author", filter: true, cell_class: "wrap"),
   column("story.words", "Words"),
-  column("pages", "Pages"),
+  column("pages", "Pages", width: 120),
   column("story.votes", "Votes"),
   column("story.narrator", "Narrator"),
   column("story.mood", "Mood", filter: true),
@@ -49,6 +50,7 @@ pub view Submissions() {
     view cell(row, field) {
       match field {
         "story.title" => <b class="title">{row.story.title}</b>
+        "pages" => <Length row={row}/>
         "story.narrator" => "{row.story.narrator.label}"
         "story.mood" => <MoodLabel mood={row.story.mood}/>
         "first_page" => <Outcome row={row}/>
@@ -76,6 +78,11 @@ view Members() {
       <li>"{name} " <b>"{printed} of {submitted}"</b></li>
     }
   </ul>
+}
+
+view Length(row: Row) {
+  <div class="length">"{row.pages}" <ProofField story={row.story}/></div>
+  <ProofNote story={row.story}/>
 }
 
 view Outcome(row: Row) {

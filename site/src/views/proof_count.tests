@@ -1,0 +1,66 @@
+import test_tabs { css, role }
+import ../pages { enter_count, open_section, row_of, verdict }
+
+with test_tabs
+
+test "a count that makes no sense is refused" {
+  tab = open_section("Submissions")
+  enter_count(tab, "El ascensorista", each("0", "1000", "2.5", "2,5", "-1", "ocho"))
+  tab.press("tab")
+  expect tab.screen().contains("Enter a whole number of pages, from 1 to 999.")
+  expect row_of(tab, "El ascensorista")[3] == "13" and tab.is_disabled("Undo")
+}
+
+test "a count changes the choice of stories, until it's cleared" {
+  tab = open_section("Submissions")
+  enter_count(tab, "El ascensorista", "8")
+  expect row_of(tab, "El ascensorista")[3] == "8 From proofs"
+  expect verdict(tab)[1].ends_with(" 107 votes")
+  tab.click(role(:tab, "Order"))
+  expect tab.texts(css(".order li:has(.proof-note) b")) == ["El ascensorista"]
+  tab.click(css(".order li:has(.proof-note) .pages"))
+  expect tab.count(css(".bundle [data-tip$='El ascensorista']")) == 8
+  tab.click(role(:tab, "Submissions"))
+  enter_count(tab, "El ascensorista", "")
+  expect verdict(tab)[1] == "10 members · 14 of 20 stories · 105 votes"
+  expect tab.count(css(".proof-note")) == 0
+}
+
+test "a count that's out of date is shown as such, and can be entered afresh or cleared" {
+  tab = open_section("Submissions")
+  enter_count(tab, "Sudestada", "11")
+  tab.type("Type size", "21")
+  expect row_of(tab, "Sudestada")[3]
+    == "9 Out of date: 11 pages at 11 pt, 14 × 20 cm, 2600 words Clear"
+  expect tab.value("Proof count for Sudestada") == ""
+  enter_count(tab, "Sudestada", "11")
+  expect row_of(tab, "Sudestada")[3] == "11 From proofs"
+  tab.type("Type size", "22")
+  expect row_of(tab, "Sudestada")[3].starts_with("10 Out of date: 11 pages at 10½ pt")
+  tab.click("Clear the proof count for Sudestada")
+  expect row_of(tab, "Sudestada")[3] == "10"
+}
+
+test "a story's form gives its count while that applies, and saving it keeps the count" {
+  tab = open_section("Submissions")
+  enter_count(tab, "Sudestada", "11")
+  tab.click("Edit Sudestada")
+  expect tab.texts(css(".estimate")) == ["11 pages at 11 pt, from proofs."]
+  tab.type(role(:field, "Words"), "2610")
+  expect tab.texts(css(".estimate")) == ["About 10 pages at 11 pt. Its proof count is out of date."]
+  tab.click("Save")
+  tab.click("Edit Sudestada")
+  tab.type(role(:field, "Words"), "2600")
+  tab.click("Save")
+  expect row_of(tab, "Sudestada")[3] == "11 From proofs"
+}
+
+test "the pages beyond a story's estimate are drawn with text" {
+  tab = open_section("Submissions")
+  enter_count(tab, "El último subte", "12")
+  tab.click(role(:tab, "Book"))
+  tab.click(css(".plan .numbers", text: "16–17"))
+  expect tab.attribute(css(".recto .prose"), "style") == "--lines: 30;"
+  expect tab.count(css(".plan .lines[style='--lines: 30;']")) > 0
+  expect tab.count(css(".plan .lines[style='--lines: 0;']")) == 0
+}
