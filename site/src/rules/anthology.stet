@@ -15,6 +15,8 @@ pub type Anthology {
   pub aim: Aim = :votes,
   pub seed: Int = 0,
   pub readonly stories: List<Story>,
+  // The ids of a settled book's stories, in their order. settled.stet says how they're read.
+  pub readonly settled: List<Int>? = none,
 }
   claim @stories.all_distinct(it => it.id)
   // Every story has an author, and each member's name has one spelling. The other rules rely on
@@ -35,6 +37,7 @@ data Saved {
   seed: Int = 0,
   // With no default, JSON from elsewhere can't pass for an anthology.
   stories: List<Story>,
+  settled: List<Int>? = none,
 }
 
 pub Saved is Json
@@ -48,6 +51,7 @@ pub Anthology is StandIn {
       aim: @aim,
       seed: @seed,
       stories: @stories,
+      settled: @settled,
     }
   }
 
@@ -62,12 +66,12 @@ pub Anthology is StandIn {
         and every at, story in opened.stories { is_respelled(story, submitted[at]) }
     }
 
-    Saved { title, workshop, format, aim, seed, stories } = take saved
+    Saved { title, workshop, format, aim, seed, stories, settled } = take saved
     for later, story in stories {
       if stories[..later].any(it => it.id == story.id) { return none }
     }
 
-    Anthology { title, workshop, format, aim, seed, stories: with_one_spelling(stories) }
+    Anthology { title, workshop, format, aim, seed, stories: with_one_spelling(stories), settled }
   }
 }
 
@@ -124,6 +128,19 @@ fn signed_name(story: Story) -> Text {
 pub fn Anthology.new() -> Anthology { Anthology { stories: [] } }
 
 pub fn Anthology.with_format(self, format: Format) -> Anthology { Anthology { ..self, format } }
+
+pub fn Anthology.is_settled(self) -> Bool { @settled is not none }
+
+pub fn Anthology.settle_on(edit self, order: [Story]) { @settled = order.map(it => it.id) }
+
+pub fn Anthology.reopen(edit self) {
+  claim identical(self, Anthology { ..old self, settled: none })
+
+  @settled = none
+}
+
+// In a settled book, a story can only be released or left out.
+pub fn Anthology.allows(self, pin: Pin) -> Bool { not @is_settled() or pin is :free | :left_out }
 
 // Gives the story an id of its own. If its author is already a member, their name keeps the
 // spelling that it had, so that "ana ruiz" doesn't get a second place beside "Ana Ruiz".
@@ -232,21 +249,25 @@ pub fn Anthology.remove(edit self, id: Int) {
 
 // Pins a story ahead of the one whose id is `before`, if that's in the run, or else at its end.
 pub fn Anthology.pin(edit self, id: Int, pin: Pin, before: Int? = none) {
+  spec is_allowed = old @settled is none or pin is :free | :left_out
+  claim if not is_allowed { identical(self, old self) }
+
   // The story gets its pin. Every other stays as it was, and in the order that it had.
   claim every was in old @stories {
-    if was.id == id { @stories.has(Story { ..was, pin }) }
+    if is_allowed and was.id == id { @stories.has(Story { ..was, pin }) }
   }
 
   claim @stories.filter(it => it.id != id) == (old @stories).filter(it => it.id != id)
 
   // In a run, it goes just where it was put.
   claim every at, story in @stories {
-    if story.id == id and pin.is_run() {
+    if is_allowed and story.id == id and pin.is_run() {
       has_target = before != id and @stories.any(it => it.id == before and it.pin == pin)
       @stories.get(at + 1)?.id == if has_target { before } else { none }
     }
   }
 
+  if not @allows(pin) { return }
   from = @position_of(id) else return
   proof has_its_id_alone(@stories, from)
   @stories[from].pin = pin
@@ -266,11 +287,13 @@ proof fn has_its_id_alone(stories: [Story], at: Int) {
 
 // The story takes the place of the present opener. Any that were pinned to follow that one stay.
 pub fn Anthology.open_with(edit self, id: Int) {
+  if not @allows(:opening) { return }
   if @run(:opening).first() is some(opener) { @pin(opener.id, :free) }
   @pin(id, :opening, before: @run(:opening).first_where(it => it.id != id)?.id)
 }
 
 pub fn Anthology.close_with(edit self, id: Int) {
+  if not @allows(:closing) { return }
   if @run(:closing).last() is some(closer) { @pin(closer.id, :free) }
   @pin(id, :closing)
 }

@@ -124,7 +124,7 @@ test "a copy from the first release still opens" {
   )
   expect (opened.title, opened.workshop, opened.aim, opened.seed)
     == ("Sobremesa", "Taller", :stories, 3)
-  expect opened.format == Format { signatures: 2 }
+  expect opened.format == Format { signatures: 2 } and not opened.is_settled()
   expect opened.stories == [story(7, "Ana Ruiz", 2, pin: :sequence(2))]
 }
 

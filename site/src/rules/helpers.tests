@@ -30,6 +30,12 @@ pub fn anthology_of(stories: [Story]) -> Anthology {
   made
 }
 
+pub fn settled_on(order: [Int], stories: [Story]) -> Anthology {
+  var made = anthology_of(stories)
+  made.settle_on(order.map(id => made.stories[id - 1]))
+  made
+}
+
 type Few = Int where 0 <= it <= 3
 type Length = Int where 1 <= it <= 9
 

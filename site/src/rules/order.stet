@@ -23,9 +23,25 @@ pub fn Echo.is_between(self, a: Story, b: Story) -> Bool {
 pub fn arrange(stories: [Story], seed: Int) -> List<Story> {
   proved require stories.all_distinct(it => it.id)
   claim is_permutation(result, stories)
-  claim follows_pins(result)
+  claim keeps_pins(result, stories)
 
-  // Stories that are pinned together stay in the editor's order.
+  in_blocks(stories, mix(stories, seed))
+}
+
+// Puts the stories in the order of `model` as far as the pins allow, and the rest after those. A
+// story that's in the way of a run goes just outside it.
+pub fn arrange_like(stories: [Story], model: [Story]) -> List<Story> {
+  proved require stories.all_distinct(it => it.id)
+  claim is_permutation(result, stories)
+  claim keeps_pins(result, stories)
+
+  in_blocks(stories, (model + stories).map(it => block_of(it)))
+}
+
+fn in_blocks(stories: [Story], blocks: [Block]) -> List<Story> {
+  proved require stories.all_distinct(it => it.id)
+  claim is_permutation(result, stories)
+  claim follows_pins(result)
   claim every pin: Pin {
     if pin.is_run() {
       result.filter(it => it.pin == pin) == stories.filter(it => it.pin == pin)
@@ -34,8 +50,16 @@ pub fn arrange(stories: [Story], seed: Int) -> List<Story> {
     keeps_run(result, stories, pin)
   }
 
-  blocks = mix(stories, seed)
   stories.sorted_by(story => rank(block_of(story), blocks))
+}
+
+// Each run is in its place and whole, in the order that the editor gave it among `stories`.
+pub spec fn keeps_pins(order: [Story], stories: [Story]) -> Bool {
+  follows_pins(order) and every pin: Pin {
+    if pin is :opening | :sequence(_) | :closing {
+      order.filter(it => it.pin == pin) == stories.filter(it => it.pin == pin)
+    }
+  }
 }
 
 // Nothing comes before the opening, after the closing, or inside a sequence.

@@ -1,10 +1,26 @@
-// Turns the editor's anthology into a book. The page shows nothing but what `propose` returns.
+// Turns the editor's anthology into a book. The page shows nothing but what `book_of` returns.
 import ./anthology { Anthology }
 import ./book { Book }
 import ./order { arrange, follows_pins }
 import ./search { merit }
 import ./selection { could_replace, is_acceptable, respects_left_out, select }
+import ./settled { settled_order }
 import ./story { Pin }
+
+// The settled book if there is one, and otherwise the page's own proposal.
+pub fn book_of(anthology: Anthology) -> Book {
+  order = settled_order(anthology) else return propose(anthology)
+  Book(order, anthology.format)
+}
+
+pub fn can_settle(book: Book) -> Bool { not book.contents.is_empty() and book.pages_short() == 0 }
+
+// Returns false, and changes nothing, if `shown` can't be settled or is no longer the book.
+pub fn settle(edit anthology: Anthology, shown: Book) -> Bool {
+  if not can_settle(shown) or book_of(anthology) != shown { return false }
+  anthology.settle_on(shown.stories())
+  true
+}
 
 // If the budget falls short, this is the slimmest book that has every member and every pin.
 pub fn propose(anthology: Anthology) -> Book {

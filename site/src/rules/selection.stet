@@ -170,7 +170,7 @@ fn is_only_place(story: Story, stories: [Story], format: Format) -> Bool {
 }
 
 // A member's shortest story, which is one that's left out only if all of theirs are.
-fn last_resort(author: Str, stories: [Story], format: Format) -> Story? {
+pub fn last_resort(author: Str, stories: [Story], format: Format) -> Story? {
   claim (result is none) == stories.all(it => it.author != author)
   claim if result is some(story) { stories.has(story) and story.author == author }
   claim every other in stories {
