@@ -5,6 +5,7 @@ import widgets/tooltips
 import ./desk
 import ./keys
 import ./place
+import ./rules/anthology { Anthology }
 import ./unread
 import ./views/budget { Budget }
 import ./views/paste_form { PasteForm }
@@ -15,6 +16,9 @@ import ./views/workspace { Workspace }
 
 // A save that couldn't be read may be the only copy of a year's work.
 claim before unread.erase(_) { dialog.confirm returned true }
+
+// Only the editor undoes what the workshop has approved.
+claim before Anthology.reopen(_) { dialog.confirm returned true }
 
 view Page() {
   <div class="app" on.keydown={keys.press(event)}>

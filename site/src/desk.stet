@@ -1,10 +1,12 @@
 // The page's state: the anthology that's being edited, and the book that follows from it.
 import storage
 import extra/undo { History }
+import widgets/dialog
 import widgets/toasts
 import ./rules/anthology { Anthology, work_key }
-import ./rules/proposal { another_seed, propose }
-import ./rules/story { Pin }
+import ./rules/proposal { another_seed, book_of, settle }
+import ./rules/settled
+import ./rules/story { Pin, Story }
 import ./sample
 
 pub const save_key = "anthology"
@@ -25,21 +27,32 @@ pub live is_sample =
 pub live can_undo = @history.can_undo()
 pub live can_redo = @history.can_redo()
 
-pub live book = propose(@current)
+pub live book = book_of(@current)
+pub live is_settled = @current.is_settled()
 pub live pages_short = @book.pages_short()
 
 pub live title = if @current.title.is_blank() { "Antología" } else { @current.title }
 
+var to_announce = List<Story>()
+
+// The stories that the rules have put into the settled book, until their notice is dismissed.
+pub live brought_in =
+  if @is_settled { @book.stories().filter(it => @to_announce.has(it)) } else { List<Story>() }
+
+pub fn dismiss_notice(story: Story) { @to_announce.retain(it => it != story) }
+
 // Every change comes through here, so that it's saved and can be undone.
 pub fn change(make_change: fn(edit Anthology)) {
   var next = newest()
-  make_change(edit next)
+  added = settled.change(edit next, make_change)
   if next == @current { return }
+  @to_announce = @brought_in + added
   @history.record(@current)
   @saved.set(next)
 }
 
 pub fn pin(id: Int, wanted: Pin, before: Int? = none) {
+  if not may_pin(wanted) { return }
   pinned = @current.stories.first_where(it => it.id == id) else return
   if wanted == :left_out and @current.is_only_chance(pinned) {
     toasts.show(
@@ -49,7 +62,48 @@ pub fn pin(id: Int, wanted: Pin, before: Int? = none) {
     return
   }
 
+  place = place_of(id)
   change(it => it.pin(id, wanted, before: before))
+  if @is_settled and wanted == :free and pinned.pin.is_run() and place_of(id) != place {
+    toasts.show("“{pinned.title}” has moved aside, so that the other pins still hold.")
+  }
+}
+
+fn place_of(id: Int) -> Size? { @book.contents.find_where(it => it.story.id == id) }
+
+pub fn open_with(id: Int) {
+  if may_pin(:opening) { change(it => it.open_with(id)) }
+}
+
+pub fn close_with(id: Int) {
+  if may_pin(:closing) { change(it => it.close_with(id)) }
+}
+
+fn may_pin(wanted: Pin) -> Bool {
+  if newest().allows(wanted) { return true }
+  toasts.show("The book is settled. Reopen it to set or reorder pins.", kind: :warning)
+  false
+}
+
+pub fn settle_book() {
+  shown = copy @book
+  var is_done = false
+  change(it => is_done = settle(edit it, shown))
+  if not is_done {
+    toasts.show("Another tab has just changed the book, so it wasn’t settled.", kind: :warning)
+  }
+}
+
+pub action reopen() {
+  skip if running
+
+  if await dialog.confirm(
+    "Reopen the book?",
+    detail: "The page will choose and order the stories again. Your pins and proof counts are kept.",
+    accept: "Reopen it",
+  ) {
+    change(it => it.reopen())
+  }
 }
 
 pub fn try_another_order() {

@@ -55,3 +55,17 @@ pub fn running_order(tab: BrowserTab) -> List<Text> { tab.texts(css(".order b"))
 pub fn enter_count(tab: BrowserTab, title: Str, pages: Str) {
   enter(tab, "Proof count for {title}", pages)
 }
+
+// The sample, settled.
+pub fn open_settled(section: Str) -> BrowserTab {
+  tab = open_section(section)
+  tab.click("Settle this book")
+  tab
+}
+
+// Each story's title and pages, as in "Jacarandá 15–20". It leaves the running order showing.
+pub fn paged_order(tab: BrowserTab) -> List<Text> {
+  tab.click(role(:tab, "Order"))
+  (titles, pages) = (running_order(tab), tab.texts(css(".order .pages")))
+  List.filled_by(titles.size, at => "{titles[at]} {pages[at]}")
+}

@@ -8,3 +8,5 @@
 
 .shortfall button { border: 1px solid var(--input); background: var(--card) }
 .shortfall button:hover { background: var(--accent) }
+
+.brought-in { display: flex; align-items: center; justify-content: space-between; gap: 0.75rem }

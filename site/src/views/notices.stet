@@ -1,4 +1,4 @@
-// What the editor should know about the proposed book before she sends it to the printer.
+// What the editor should know about the book before she sends it to the printer.
 import ../desk
 import ../rules/advice { remedies }
 
@@ -10,6 +10,20 @@ pub view Notices() {
     <p class="alert notice">
       "This book needs only {desk.book.signatures()} of the {desk.book.format.signatures} signatures in the budget."
     </p>
+  }
+  for added in desk.brought_in {
+    <div class="alert warning brought-in" role="status">
+      <p class="notice">
+        "“{added.title}” has gone into the settled book, so that {added.author} has a place."
+      </p>
+      <button
+        class="ghost small"
+        aria-label="Dismiss the notice of {added.title}"
+        on.click={desk.dismiss_notice(added)}
+      >
+        "Dismiss"
+      </button>
+    </div>
   }
   for printed in desk.book.stories() if printed.pin == :left_out {
     <p class="alert warning notice">

@@ -21,12 +21,16 @@ pub view PinBoard() {
   <section aria-label="Pins">
     <h2>"Pins"</h2>
     <p class="muted">
-      "The opening, the closing and each sequence are printed unbroken, in the order that you drag them into."
+      if desk.is_settled {
+        "While the book is settled, you can release a pin or leave a story out."
+      } else {
+        "The opening, the closing and each sequence are printed unbroken, in the order that you drag them into."
+      }
     </p>
     for at, pin in @pins key pin.label() {
       <div class="tray" role="group" aria-label={pin.label()}>
         <h3>{pin.label()}</h3>
-        <Picker pin={pin}/>
+        if desk.current.allows(pin) { <Picker pin={pin}/> }
         <sortable.Column board={@board} index={at} label={pin.label()} class="stories">
           view row(pinned) { <PinnedStory story={pinned}/> }
         </sortable.Column>

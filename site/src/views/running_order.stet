@@ -13,7 +13,7 @@ pub view RunningOrder() {
   <section aria-label="Running order">
     <header>
       <h2>"Running order"</h2>
-      <button on.click={desk.try_another_order()}>
+      <button disabled={desk.is_settled} on.click={desk.try_another_order()}>
         <Icon name={icons.shuffle}/>"Try another order"
       </button>
     </header>

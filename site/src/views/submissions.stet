@@ -88,6 +88,9 @@ view Length(row: Row) {
 view Outcome(row: Row) {
   if row.first_page is some(number) {
     <button class="link" on.click={place.open_at(number)}>"Page {number}"</button>
+  } else if desk.is_settled {
+    <span class="muted outside">"Not in the settled book"</span>
+    if row.story.pin == :left_out { <small class="muted outside">"Left out"</small> }
   } else {
     <span class="muted">
       if row.story.pin == :left_out { "Left out" } else { "No room" }

@@ -9,17 +9,20 @@ import ./notices { Notices }
 import ./pin_board { PinBoard }
 import ./reader { Reader }
 import ./running_order { RunningOrder }
+import ./settling { Settling }
 import ./size_table { SizeTable }
 import ./submissions { AddButtons, Submissions }
 import ./summary { Summary }
 
 pub view Workspace() {
   if desk.current.stories.is_empty() {
+    <Settling/>
     <NoStories/>
     return
   }
 
   <Summary/>
+  <Settling/>
   <Notices/>
   <div on.keydown={keys.keep_arrows(event)}>
     <tabs.Tabs
