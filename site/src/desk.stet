@@ -4,6 +4,7 @@ import extra/undo { History }
 import widgets/dialog
 import widgets/toasts
 import ./rules/anthology { Anthology, work_key }
+import ./rules/by_hand
 import ./rules/proposal { another_seed, book_of, settle }
 import ./rules/settled
 import ./rules/story { Pin, Story }
@@ -36,8 +37,11 @@ pub live title = if @current.title.is_blank() { "Antología" } else { @current.t
 var to_announce = List<Story>()
 
 // The stories that the rules have put into the settled book, until their notice is dismissed.
-pub live brought_in =
-  if @is_settled { @book.stories().filter(it => @to_announce.has(it)) } else { List<Story>() }
+pub live brought_in = if @is_settled {
+  @book.stories().filter(it => @to_announce.has(it))
+} else {
+  List<Story>()
+}
 
 pub fn dismiss_notice(story: Story) { @to_announce.retain(it => it != story) }
 
@@ -104,6 +108,16 @@ pub action reopen() {
   ) {
     change(it => it.reopen())
   }
+}
+
+pub fn put(id: Int, before: Int?) { change_by_hand(it => by_hand.put(edit it, id, before)) }
+
+pub fn take_out(id: Int) { change_by_hand(it => by_hand.take_out(edit it, id)) }
+
+fn change_by_hand(attempt: fn(edit Anthology) -> by_hand.Refusal?) {
+  var refusal: by_hand.Refusal? = none
+  change(it => refusal = attempt(edit it))
+  if refusal is some(why) { toasts.show(why.reason(), kind: :warning) }
 }
 
 pub fn try_another_order() {

@@ -38,6 +38,12 @@ pub fn open_section(name: Str) -> BrowserTab {
   tab
 }
 
+// Picks these items, in turn, from the menu that a story has while the book is settled.
+pub fn place(tab: BrowserTab, title: Str, choices: [Str]) {
+  tab.click("Place {title}")
+  for choice in choices { tab.click(role(:menuitem, choice)) }
+}
+
 pub fn pin(tab: BrowserTab, title: Str, choice: Str) {
   tab.click("Pin {title}")
   tab.click(choice)

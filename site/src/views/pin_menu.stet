@@ -1,6 +1,6 @@
-// The menu from which one story is pinned.
+// The menu from which one story is pinned, or is given its place in a settled book.
 import icons { Icon }
-import widgets/menus { Menu, MenuItem }
+import widgets/menus { Menu, MenuItem, Submenu }
 import ../desk
 import ../rules/story { Story }
 
@@ -8,16 +8,20 @@ pub view PinMenu(story: Story, shows_name: Bool = false) {
   live name = desk.current.pin_name(story)
 
   <Menu
-    aria-label="Pin {story.title}"
+    aria-label={if desk.is_settled { "Place {story.title}" } else { "Pin {story.title}" }}
     class="ghost small"
     class.pinned={story.pin != :free}
-    data-tip={@name}
+    data-tip={if desk.is_settled and story.pin == :free { "Its place in the book" } else { @name }}
   >
     view label() {
       if shows_name and story.pin != :free { <span class="pin-name">{@name}</span> }
-      <Icon name={if story.pin == :left_out { icons.ban } else { icons.pin }}/>
+      match story.pin {
+        :left_out => <Icon name={icons.ban}/>
+        :free if desk.is_settled => <Icon name={icons.arrow_up_down}/>
+        else => <Icon name={icons.pin}/>
+      }
     }
-    if not desk.is_settled { <PinItems story={story}/> }
+    if desk.is_settled { <PlaceItems story={story}/> } else { <PinItems story={story}/> }
     <MenuItem on.click={desk.pin(story.id, :left_out)}>"Leave it out"</MenuItem>
     if story.pin != :free {
       <MenuItem on.click={desk.pin(story.id, :free)}>"Unpin it"</MenuItem>
@@ -38,4 +42,27 @@ view PinItems(story: Story) {
     </MenuItem>
   }
   <MenuItem on.click={desk.pin(story.id, :kept)}>"Keep it in, anywhere"</MenuItem>
+}
+
+// Every place is offered, so that the page can say why one is refused.
+view PlaceItems(story: Story) {
+  live others = desk.book.stories().filter(it => it.id != story.id)
+  live is_in = @others.size < desk.book.contents.size
+
+  <Submenu>
+    view label() {
+      if @is_in { "Move it" } else { "Put it in the book" }
+    }
+    <MenuItem on.click={desk.put(story.id, @others.first()?.id)}>"First"</MenuItem>
+    for at in 1..@others.size {
+      previous = @others[at - 1]
+      <MenuItem on.click={desk.put(story.id, @others[at].id)}>
+        "After “{previous.title}”{desk.current.title_suffix(previous)}"
+      </MenuItem>
+    }
+    <MenuItem on.click={desk.put(story.id, none)}>"Last"</MenuItem>
+  </Submenu>
+  if @is_in {
+    <MenuItem on.click={desk.take_out(story.id)}>"Take it out of the book"</MenuItem>
+  }
 }

@@ -1,8 +1,10 @@
 // The stories in the order that they're printed, with a line that follows their moods.
 import icons { Icon }
+import text_search
+import extra/sortable
 import ../desk
 import ../place
-import ../rules/book { Entry }
+import ../rules/length { length_of }
 import ../rules/order { Echo }
 import ../rules/story { Story }
 import ./labels { MoodLabel }
@@ -18,38 +20,82 @@ pub view RunningOrder() {
       </button>
     </header>
     <p class="scale muted" aria-hidden="true"><span>"light"</span><span>"heavy"</span></p>
-    <ol class="order">
-      for at, entry in desk.book.contents key entry.story.id {
-        <Line
-          entry={entry}
-          previous={desk.book.contents.get(at - 1)?.story}
-          next={desk.book.contents.get(at + 1)?.story}
-        />
-      }
-    </ol>
+    if desk.is_settled {
+      <SettledOrder/>
+    } else {
+      <ol class="order">
+        for story in desk.book.stories() { <li><Line story={story}/></li> }
+      </ol>
+    }
   </section>
 }
 
-view Line(entry: Entry, previous: Story?, next: Story?) {
-  shown = entry.story
+// The book and the other submissions, which stories can be dragged within and between.
+view SettledOrder() {
+  live printed = desk.book.stories()
+  live others = desk.current.stories
+    .filter(it => not @printed.has(it))
+    .sorted_by(it => text_search.fold(it.title))
+  live board = sortable.board(
+    [@printed, @others],
+    it => it.id,
+    it => it.title + desk.current.title_suffix(it),
+    on.move: move(value),
+  )
 
-  <li>
-    <MoodLine previous={previous} story={shown} next={next}/>
+  fn move(made: sortable.Move<Int>) {
+    if made.to.list == 0 {
+      desk.put(made.id, made.before)
+    } else if made.from.list == 0 {
+      desk.take_out(made.id)
+    }
+  }
+
+  <sortable.Column board={@board} index={0} label="The settled book" by_handle_only class="order">
+    view row(story) { <Line story={story}/> }
+  </sortable.Column>
+  <h3>"Not in the settled book"</h3>
+  <p class="muted">"Drag a story between these lists by its handle, or use its menu."</p>
+  <sortable.Column
+    board={@board}
+    index={1}
+    label="Not in the settled book"
+    by_handle_only
+    class="others"
+  >
+    view row(story) { <Line story={story}/> }
+  </sortable.Column>
+}
+
+// A story that isn't in the book has no pages and no neighbors.
+view Line(story: Story) {
+  live at = desk.book.contents.find_where(it => it.story.id == story.id)
+  live previous = @at.map(it => desk.book.contents.get(it - 1)?.story) else none
+
+  <div class="line">
+    if @at is some(at) {
+      <MoodLine previous={@previous} story={story} next={desk.book.contents.get(at + 1)?.story}/>
+    }
     <div class="about">
-      <b>{shown.title}</b>
-      <small>"{shown.author} · {shown.narrator.label} · " <MoodLabel mood={shown.mood}/></small>
-      <ProofNote story={shown}/>
+      <b>{story.title}</b>
+      <small>"{story.author} · {story.narrator.label} · " <MoodLabel mood={story.mood}/></small>
+      <ProofNote story={story}/>
       for echo in [Echo.author, Echo.mood] {
-        if previous is some(before) and echo.is_between(before, shown) {
+        if @previous is some(before) and echo.is_between(before, story) {
           <small class="echo">"The same {echo.name} as the story before"</small>
         }
       }
     </div>
-    <button class="link pages" on.click={place.open_at(entry.first_page)}>
-      {entry.page_range()}
-    </button>
-    <PinMenu story={shown} shows_name/>
-  </li>
+    if @at is some(at) {
+      entry = desk.book.contents[at]
+      <button class="link pages" on.click={place.open_at(entry.first_page)}>
+        {entry.page_range()}
+      </button>
+    } else {
+      <small class="pages">{length_of(story, desk.book.format).with_noun("page", "pages")}</small>
+    }
+    <PinMenu story={story} shows_name/>
+  </div>
 }
 
 // One row's stretch of the line, which meets its neighbors' halfway.

@@ -1,7 +1,7 @@
 import json
 import test_tabs { BrowserTab, css, open_tab, role, wait }
 import ../pages {
-  enter, open_section, open_settled, open_with_saved, paged_order, paste_rows, pin, row_of,
+  enter, open_section, open_settled, open_with_saved, paged_order, paste_rows, place, row_of,
   running_order, sum, verdict,
 }
 import ../rules/helpers { anthology_of, settled_on, story }
@@ -82,7 +82,7 @@ test "of a paste, only a newcomer's shortest goes in, and one Undo takes it back
 test "a story that's left out gives way to its author's other, which stays when it's released" {
   set_time_limit(120s)
   tab = open_settled("Order")
-  pin(tab, "Sudestada", "Leave it out")
+  place(tab, "Sudestada", ["Leave it out"])
   replaced = paged_order(tab)
   expect replaced.has("Dos medialunas 47–50") and replaced.last() == "Los perros de Barracas 87–98"
   expect notices(tab) == [
@@ -105,7 +105,7 @@ test "a settled book's pins can be released, but not set or reordered" {
   )
   tab.click(role(:tab, "Order"))
   expect tab.count(css("[aria-label^='Add to']")) == 1 and tab.is_visible("Add to Left out")
-  tab.click("Pin Story 3")
+  tab.click("Place Story 3")
   expect tab.is_visible("Leave it out") and not tab.is_visible("Make it the opener")
   tab.press("escape")
   tab.drag(css(".pinned-title", text: "Story 2"), css(".pinned-title", text: "Story 1"))

@@ -141,7 +141,8 @@ view Estimate(words: Words?, votes: Votes?, original: Story?) {
       "Enter the votes in digits, from 0 to 9999."
     } else if words is some(count) {
       size = points(@chosen.type_size)
-      if original is some(seen) and pages_in_proofs(Story { ..seen, words: count }, @chosen) is some(pages) {
+      if original is some(seen)
+          and pages_in_proofs(Story { ..seen, words: count }, @chosen) is some(pages) {
         "{pages.with_noun("page", "pages")} at {size}, from proofs."
       } else {
         "About {Grid.of(@chosen).pages_for(count).with_noun("page", "pages")} at {size}."
