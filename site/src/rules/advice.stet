@@ -1,13 +1,17 @@
 // Works out what would happen if the editor chose differently.
 import ./anthology { Anthology }
 import ./book { Book }
+import ./by_hand { take_out }
 import ./format { Format, SignatureCount, TypeSize, points, type_sizes }
+import ./length { is_from_proofs }
 import ./selection { select }
+import ./settled { settled_order }
 import ./story { Story }
 
-// The book in another format. It isn't put in order, which takes time and changes no total.
+// The book in another format. Unless it's settled it isn't put in order, which takes time and
+// changes no total.
 pub fn trial(anthology: Anthology, format: Format) -> Book {
-  Book(select(anthology.stories, format, anthology.aim), format)
+  Book(settled_order(anthology) else select(anthology.stories, format, anthology.aim), format)
 }
 
 pub type Remedy =
@@ -16,15 +20,25 @@ pub type Remedy =
   | drop_foreword
   | release_pins
   | more_signatures(SignatureCount)
+  | take_out(Story)
 
-pub fn Remedy.label(self) -> Text {
+pub fn Remedy.label(self, anthology: Anthology) -> Text {
   match self {
-    :smaller_type(size) => "Set it in {points(size)}"
+    :smaller_type(size) => "Set it in {points(size)}{warning_of_counts(anthology, size)}"
     :start_anywhere => "Let stories start on the left"
     :drop_foreword => "Drop the foreword"
     :release_pins => "Release every pin"
     :more_signatures(count) => "Pay for {count} signatures"
+    :take_out(story) => "Take out “{story.title}”{anthology.title_suffix(story)}"
   }
+}
+
+// Of all that a remedy can change, a count only depends on the type size.
+fn warning_of_counts(anthology: Anthology, type_size: TypeSize) -> Text {
+  (present, next) = (anthology.format, Format { ..anthology.format, type_size })
+  lost = anthology.stories.count(it => is_from_proofs(it, present) and not is_from_proofs(it, next))
+  if lost == 0 { return "" }
+  ", which would put {lost.with_noun("proof count", "proof counts")} out of date"
 }
 
 pub fn Remedy.apply(self, edit anthology: Anthology) {
@@ -37,8 +51,11 @@ pub fn Remedy.apply(self, edit anthology: Anthology) {
     :drop_foreword => anthology.format.foreword_pages = 0
     :release_pins => anthology.release_pins()
     :more_signatures(count) => anthology.format.signatures = count
+    :take_out(story) => _ = take_out(edit anthology, story.id)
   }
 }
+
+const most_to_take_out = 3
 
 // The changes that would each, by itself, bring a book that's too long within its budget.
 pub fn remedies(anthology: Anthology) -> List<Remedy> {
@@ -50,11 +67,24 @@ pub fn remedies(anthology: Anthology) -> List<Remedy> {
   }
 
   for remedy in [Remedy.start_anywhere, :drop_foreword, :release_pins] {
+    if remedy == :release_pins and anthology.is_settled() { continue }
     if cures(remedy, anthology, present) { found.push(remedy) }
   }
 
   if SignatureCount.of(present.signatures()) is some(needed) {
     found.push(:more_signatures(needed))
+  }
+
+  if anthology.is_settled() { found.append(removals(anthology, present)) }
+  found
+}
+
+// A story that may not be taken out stays in, and so cures nothing.
+fn removals(anthology: Anthology, present: Book) -> List<Remedy> {
+  var found = List<Remedy>()
+  for story in present.stories().sorted_by(it => it.votes) {
+    if cures(:take_out(story), anthology, present) { found.push(:take_out(story)) }
+    if found.size == most_to_take_out { break }
   }
 
   found

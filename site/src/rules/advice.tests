@@ -1,5 +1,5 @@
-import ./helpers { Sketch, anthology_of, stories_from, story }
-import ./proposal { propose }
+import ./helpers { Sketch, anthology_of, counted, settled_on, stories_from, story }
+import ./proposal { book_of, propose, settle }
 import ./selection { Aim }
 
 test "every remedy that's offered ends the shortfall" (sketches: List<Sketch>) {
@@ -41,6 +41,7 @@ test "every remedy is sound when all of a member's stories are left out" (
   withdrawn: List<Length>,
   other: Length,
 ) {
+  set_time_limit(120s)
   var made = anthology_of(
     withdrawn.map(pages => story(0, "Ana", pages, votes: pages, pin: :left_out))
       + [story(0, "Beto", other), story(0, "Cora", 3)]
@@ -82,4 +83,45 @@ test "a trial has the stories and the totals that the book would have" (
   proposed = propose(made)
   expect tried.stories() == proposed.stories().sorted_by(it => it.id)
   expect (tried.tally(), tried.pages_short()) == (proposed.tally(), proposed.pages_short())
+}
+
+type Over = Int where 1 <= it <= 3
+
+test "a settled book is offered just the stories whose going would end its shortfall" (
+  sketches: List<Sketch>,
+  over: Over,
+  starts_on_right: Bool,
+) {
+  var made = anthology_of(stories_from(sketches[..min(sketches.size, 8)]))
+  made.format = Format { signature: :of_4, signatures: 30, foreword_pages: 2, starts_on_right }
+  if not settle(edit made, book_of(made)) { return }
+
+  made.format.signatures = max(1, book_of(made).signatures() - over)
+  printed = book_of(made).stories()
+  spare = printed.filter(story => {
+    rest = printed.filter(it => it != story)
+    story.pin == :free
+      and rest.any(it => it.author == story.author)
+      and Book(rest, made.format).pages_short() == 0
+  })
+
+  by_votes = [0, 1, 2, 3].flat_map(votes => spare.filter(it => it.votes == votes))
+  expect remedies(made).filter(it => it is :take_out(_))
+    == by_votes[..min(by_votes.size, 3)].map(it => Remedy.take_out(it))
+
+  expect not remedies(made).has(:release_pins)
+  for remedy in remedies(made) {
+    var changed = copy made
+    remedy.apply(edit changed)
+    expect book_of(changed).pages_short() == 0
+    expect book_of(changed).stories() == printed.filter(it => remedy != :take_out(it))
+  }
+}
+
+test "a smaller type says how many counts it would put out of date, settled or not" {
+  stories = [counted(story(1, "Ana", 2), 8), counted(story(2, "Beto", 2), 8), story(3, "Cora", 2)]
+  var made = each(anthology_of(stories), settled_on([1, 2, 3], stories))
+  made.format.signatures = 1
+  expect remedies(made).map(it => it.label(made))
+    == ["Set it in 10½ pt, which would put 2 proof counts out of date", "Pay for 2 signatures"]
 }

@@ -1,6 +1,6 @@
 // What the editor should know about the book before she sends it to the printer.
 import ../desk
-import ../rules/advice { remedies }
+import ../rules/advice { Remedy, remedies }
 
 pub view Notices() {
   live spare = desk.book.format.signatures - desk.book.signatures()
@@ -41,14 +41,25 @@ pub view Notices() {
 view Shortfall() {
   live offered = remedies(desk.current)
 
+  // A story goes out as it does by hand, so that a refusal is explained.
+  fn accept(remedy: Remedy) {
+    if remedy is :take_out(story) { return desk.take_out(story.id) }
+    desk.change(it => remedy.apply(edit it))
+  }
+
   <div class="shortfall">
     <p class="notice">
-      "A place for every member, with your pins, takes {desk.book.used_pages} pages, and the budget has {desk.book.format.budget()}. "
-      "No story has been cut: this is the slimmest book that has them all."
+      if desk.is_settled {
+        "The settled book takes {desk.book.used_pages} pages, and the budget has {desk.book.format.budget()}. "
+        "It keeps every story, and none has been cut."
+      } else {
+        "A place for every member, with your pins, takes {desk.book.used_pages} pages, and the budget has {desk.book.format.budget()}. "
+        "No story has been cut: this is the slimmest book that has them all."
+      }
     </p>
     <div class="row">
-      for remedy in @offered key remedy.label() {
-        <button on.click={desk.change(it => remedy.apply(edit it))}>{remedy.label()}</button>
+      for remedy in @offered key remedy {
+        <button on.click={accept(remedy)}>{remedy.label(desk.current)}</button>
       }
     </div>
   </div>

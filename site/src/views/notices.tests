@@ -1,5 +1,8 @@
 import test_tabs { css, open_tab, role }
-import ../pages { enter, open_section, open_with_saved, paste_rows, pin, row_of, sum, verdict }
+import ../pages {
+  enter, enter_count, open_section, open_settled, open_with_saved, paged_order, paste_rows, pin,
+  row_of, sum, verdict,
+}
 import ../rules/helpers { anthology_of, story }
 
 with test_tabs
@@ -106,4 +109,25 @@ test "a member is named in a notice just if another's name differs only by accen
     has_twin = few.any(other => other != name and other.bare == name.bare)
     expect notices.any(it => it.contains("“{name.text}”")) == has_twin
   }
+}
+
+test "a settled book that runs over keeps every story, and offers some to take out" {
+  set_time_limit(120s)
+  tab = open_settled("Submissions")
+  enter_count(tab, "Sudestada", "11")
+  expect paged_order(tab)[6..8] == ["Sudestada 47–57", "Dos medialunas 59–62"]
+  expect verdict(tab)
+    == ["The budget falls 2 pages short", "10 members · 14 of 20 stories · 105 votes"]
+  expect tab.texts(css(".shortfall button")) == [
+    "Set it in 10½ pt, which would put 1 proof count out of date",
+    "Let stories start on the left",
+    "Pay for 7 signatures",
+    "Take out “Manual para perder llaves”",
+    "Take out “Corte de luz”",
+    "Take out “Nadie baja en Pasco Sur”",
+  ]
+  tab.click("Take out “Manual para perder llaves”")
+  expect verdict(tab) == ["Every member has a place", "10 members · 13 of 20 stories · 99 votes"]
+  expect paged_order(tab).has("Sudestada 43–53")
+  expect sum(tab) == "84 of stories + 4 front matter + 8 blank = 96 pages, 6 × 16"
 }

@@ -14,19 +14,25 @@ data Row {
   votes: Int,
   blanks: Int,
   pages_short: Int,
+  pages_spare: Int,
   gained: List<Text>,
   lost: List<Text>,
 }
 
 pub Row is fields.Fields
 
-const columns = [
+live columns = [
   column("size", "Type size", width: 120),
   column("words_per_page", "Words a page", width: 130),
   column("stories", "Stories", width: 90),
   column("votes", "Votes", width: 80),
   column("blanks", "Blanks", width: 90),
-  column("difference", "Compared with now", cell_class: "wrap", has_data: false),
+  column(
+    "difference",
+    if desk.is_settled { "The settled book" } else { "Compared with now" },
+    cell_class: "wrap",
+    has_data: false,
+  ),
 ]
 
 fn row_for(size: TypeSize) -> Row {
@@ -38,6 +44,7 @@ fn row_for(size: TypeSize) -> Row {
     votes: tried.votes(),
     blanks: tried.tally().blanks,
     pages_short: tried.pages_short(),
+    pages_spare: tried.format.budget() - tried.used_pages,
     gained: titles_only_in(tried, desk.book),
     lost: titles_only_in(desk.book, tried),
   }
@@ -50,7 +57,7 @@ fn titles_only_in(one: Book, other: Book) -> List<Text> {
 
 pub view SizeTable() {
   live rows = type_sizes.map(size => row_for(size))
-  live table = data_table.table(@rows, row => "{row.size}", columns)
+  live table = data_table.table(@rows, row => "{row.size}", @columns)
 
   <data_table.Table table={@table} label="The book at each type size" class="sizes">
     view cell(row, field) {
@@ -78,6 +85,14 @@ view Difference(row: Row) {
   <div class="difference">
     if row.pages_short > 0 {
       <p><b class="danger">"{row.pages_short.with_noun("page", "pages")} over budget"</b></p>
+    } else if desk.is_settled {
+      <p>
+        if row.pages_spare == 0 {
+          "Exactly full"
+        } else {
+          "{row.pages_spare.with_noun("page", "pages")} under budget"
+        }
+      </p>
     } else if row.size == desk.current.format.type_size {
       <p><b>"The book as it stands"</b></p>
     } else if row.gained.is_empty() and row.lost.is_empty() {
