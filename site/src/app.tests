@@ -1,5 +1,5 @@
 import test_tabs { css, open_tab, role }
-import ./pages { enter, open_section, open_with_saved, sum, verdict }
+import ./pages { enter, enter_count, open_section, open_settled, open_with_saved, sum, verdict }
 import ./rules/helpers { anthology_of, story }
 
 with test_tabs
@@ -46,6 +46,13 @@ test "a budget that makes no sense is turned down" {
 test "every view fits a phone" {
   tab = open_tab("/")
   tab.resize(360, 800)
+  if each(false, true) {
+    // This brings out the longest of the remedies.
+    tab.click("Settle this book")
+    tab.click(role(:tab, "Order"))
+    enter_count(tab, "Sudestada", "11")
+  }
+
   for name in ["Book", "Order", "Submissions", "Type sizes"] {
     tab.click(role(:tab, name))
     expect not tab.overflows_horizontally(css("html"))
@@ -77,4 +84,9 @@ test "a workshop of 35 members and 150 stories fills 24 signatures" {
 test "no run of clicks and keys makes the page panic" {
   set_time_limit(120s)
   open_section(each("Book", "Order", "Submissions", "Type sizes")).run_random_steps(30)
+}
+
+test "no run of clicks and keys makes a settled book's page panic" {
+  set_time_limit(120s)
+  open_settled(each("Order", "Submissions")).run_random_steps(30)
 }

@@ -6,7 +6,7 @@
   background: var(--destructive-soft);
 }
 
-.shortfall button { border: 1px solid var(--input); background: var(--card); white-space: normal }
+.shortfall button { border: 1px solid var(--input); background: var(--card); max-width: 100%; white-space: normal }
 .shortfall button:hover { background: var(--accent) }
 
 .brought-in { display: flex; align-items: center; justify-content: space-between; gap: 0.75rem }

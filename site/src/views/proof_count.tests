@@ -1,5 +1,5 @@
 import test_tabs { css, role }
-import ../pages { enter_count, open_section, row_of, verdict }
+import ../pages { enter_count, open_section, open_settled, paged_order, row_of, verdict }
 
 with test_tabs
 
@@ -63,4 +63,19 @@ test "the pages beyond a story's estimate are drawn with text" {
   expect tab.attribute(css(".recto .prose"), "style") == "--lines: 30;"
   expect tab.count(css(".plan .lines[style='--lines: 30;']")) > 0
   expect tab.count(css(".plan .lines[style='--lines: 0;']")) == 0
+}
+
+test "counts are typed down a settled book's running order, and each is one Undo" {
+  set_time_limit(120s)
+  tab = open_settled("Order")
+  enter_count(tab, "Jacarandá", "7")
+  tab.focus("Proof count for El último subte")
+  for key in ["9", "enter", "4", "enter", "0", "enter"] { tab.press(key) }
+  expect tab.is_focused("Proof count for Turno noche")
+    and tab.value("Proof count for Turno noche") == ""
+  for key in ["1", "0", "enter"] { tab.press(key) }
+  expect paged_order(tab)[..3] == ["El último subte 7–15", "Jacarandá 17–20", "Turno noche 21–30"]
+  expect tab.texts(css(".order .proof-note")) == List.filled(3, "From proofs")
+  tab.click("Undo")
+  expect paged_order(tab)[..3] == ["El último subte 7–15", "Jacarandá 17–20", "Turno noche 21–28"]
 }

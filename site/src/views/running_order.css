@@ -5,7 +5,7 @@ h2 { font-size: 1.25rem }
 .order, .others { gap: 0; margin: 0 0 0 calc(var(--track) + 0.875rem); padding: 0; list-style: none }
 .others { min-height: 3rem }
 h3 { margin-top: 1.5rem; font-size: 1.1rem }
-h3 + p { margin-bottom: 0.5rem; font-size: 0.8rem }
+.hint { margin-bottom: 0.5rem; font-size: 0.8rem }
 
 :is(.order, .others) > :global(li) {
   position: relative;
@@ -26,6 +26,7 @@ h3 + p { margin-bottom: 0.5rem; font-size: 0.8rem }
   justify-items: end;
   gap: 0 0.5rem;
 }
+.settled { grid-template-columns: minmax(0, 1fr) auto auto auto }
 
 svg { position: absolute; top: -1px; right: calc(100% + 0.875rem); width: var(--track); height: calc(100% + 1px); overflow: visible }
 path { fill: none; stroke: var(--input); stroke-width: 1.5; vector-effect: non-scaling-stroke }
@@ -40,4 +41,6 @@ small { color: var(--muted-foreground) }
 @media (max-width: 34rem) {
   .line { grid-template-columns: minmax(0, 1fr) auto }
   .about { grid-row: span 2 }
+  .settled { grid-template-columns: 1fr auto auto; row-gap: 0.25rem }
+  .settled .about { grid-area: auto / 1 / auto / -1 }
 }

@@ -9,7 +9,7 @@ import ../rules/order { Echo }
 import ../rules/story { Story }
 import ./labels { MoodLabel }
 import ./pin_menu { PinMenu }
-import ./proof_count { ProofNote }
+import ./proof_count { ProofField, ProofNote }
 
 pub view RunningOrder() {
   <section aria-label="Running order">
@@ -19,6 +19,9 @@ pub view RunningOrder() {
         <Icon name={icons.shuffle}/>"Try another order"
       </button>
     </header>
+    if desk.is_settled {
+      <p class="hint muted">"Type the pages that each story took in the proofs. Enter goes on to the next."</p>
+    }
     <p class="scale muted" aria-hidden="true"><span>"light"</span><span>"heavy"</span></p>
     if desk.is_settled {
       <SettledOrder/>
@@ -55,7 +58,7 @@ view SettledOrder() {
     view row(story) { <Line story={story}/> }
   </sortable.Column>
   <h3>"Not in the settled book"</h3>
-  <p class="muted">"Drag a story between these lists by its handle, or use its menu."</p>
+  <p class="hint muted">"Drag a story between these lists by its handle, or use its menu."</p>
   <sortable.Column
     board={@board}
     index={1}
@@ -71,11 +74,10 @@ view SettledOrder() {
 view Line(story: Story) {
   live at = desk.book.contents.find_where(it => it.story.id == story.id)
   live previous = @at.map(it => desk.book.contents.get(it - 1)?.story) else none
+  live next = @at.map(it => desk.book.contents.get(it + 1)?.story) else none
 
-  <div class="line">
-    if @at is some(at) {
-      <MoodLine previous={@previous} story={story} next={desk.book.contents.get(at + 1)?.story}/>
-    }
+  <div class="line" class.settled={desk.is_settled}>
+    if @at is not none { <MoodLine previous={@previous} story={story} next={@next}/> }
     <div class="about">
       <b>{story.title}</b>
       <small>"{story.author} · {story.narrator.label} · " <MoodLabel mood={story.mood}/></small>
@@ -94,7 +96,8 @@ view Line(story: Story) {
     } else {
       <small class="pages">{length_of(story, desk.book.format).with_noun("page", "pages")}</small>
     }
-    <PinMenu story={story} shows_name/>
+    if desk.is_settled { <ProofField story={story} next={@next}/> }
+    <PinMenu story={story} shows_name={not desk.is_settled}/>
   </div>
 }
 

@@ -11,7 +11,7 @@
 
 .members b { color: var(--success) }
 .title { font: 600 1rem/1.2 var(--font-book) }
-.length { display: flex; align-items: center; justify-content: end; gap: 0.5rem }
+.length { display: inline-flex; align-items: center; gap: 0.5rem }
 .outside { display: block; white-space: normal }
 .actions { display: flex; justify-content: end }
 
