@@ -9,7 +9,7 @@ import ./rules/printers_plan { printers_plan }
 import ./sample
 
 pub fn download_plan() {
-  Files.download(File([printers_plan(desk.book, desk.title)], "{desk.title}.txt"))
+  Files.download(File([printers_plan(desk.book, desk.title, desk.is_settled)], "{desk.title}.txt"))
 }
 
 pub fn download_copy() {

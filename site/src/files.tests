@@ -1,7 +1,10 @@
 import json
 import test_tabs { BrowserTab, css, open_tab, role }
-import ./pages { enter, fill_in, open_with_saved, sum, verdict }
-import ./rules/helpers { anthology_of, story }
+import ./pages {
+  enter, enter_count, fill_in, open_settled, open_with_saved, paged_order, sum, verdict,
+}
+import ./rules/helpers { anthology_of, counted, story }
+import ./rules/proposal { book_of, settle }
 import ./rules/story as kinds { Story }
 
 with test_tabs
@@ -43,7 +46,20 @@ test "the editor's own work is only replaced if she agrees" {
   expect verdict(tab)[1] == "1 member · 1 of 1 story · 0 votes"
 }
 
-type Entered = nothing | title | workshop | budget | aim | order | votes | pin | deletion | story
+type Entered =
+  | nothing
+  | title
+  | workshop
+  | budget
+  | aim
+  | order
+  | votes
+  | pin
+  | deletion
+  | story
+  | count
+  | settling
+
 type Replacement = a_new_one | the_sample | a_copy
 
 fn make(entered: Entered, edit made: Anthology) {
@@ -58,6 +74,8 @@ fn make(entered: Entered, edit made: Anthology) {
     :pin => made.close_with(2)
     :deletion => made.remove(2)
     :story => made.add(story(0, "Zoe Paz", 2))
+    :count => made.set_proof_count(1, counted(made.stories[0], 8).proof_count)
+    :settling => expect settle(edit made, book_of(made))
   }
 }
 
@@ -65,8 +83,8 @@ test "she's asked just when a replacement would lose something that she has ente
   set_time_limit(120s)
   (entered, replacement) = (each(Entered.all), each(Replacement.all))
   var made = each(sample.anthology(), Anthology())
-  needs_story =
-    entered is :votes | :pin | :deletion or (replacement == :a_new_one and entered != :story)
+  needs_story = entered is :votes | :pin | :deletion | :count | :settling
+    or (replacement == :a_new_one and entered != :story)
   if made.stories.is_empty() and needs_story { return }
 
   make(entered, edit made)
@@ -128,4 +146,42 @@ test "a member whose name is spelled two ways in a file, or in the browser, gets
   expect verdict(tab) == ["Every member has a place", "2 members · 2 of 3 stories · 0 votes"]
   tab.click(role(:tab, "Submissions"))
   expect tab.texts(css(".members li")) == ["Ana Ruiz 1 of 2", "Anónimo 3 1 of 1"]
+}
+
+test "a settled book and its counts go to the printer, and into a saved copy" {
+  set_time_limit(120s)
+  home = open_settled("Order")
+  enter_count(home, "Reunión de consorcio", "6")
+  enter_count(home, "Jacarandá", "4")
+  home.reload()
+  order = paged_order(home)
+  expect [order[1], order[2], order[9], order[13]] == [
+    "Jacarandá 15–18",
+    "Turno noche 19–26",
+    "Reunión de consorcio 65–70",
+    "Penal sobre la hora 89–93",
+  ]
+  expect sum(home) == "86 of stories + 4 front matter + 6 blank = 96 pages, 6 × 16"
+
+  for item in ["Download the printer’s plan", "Save a copy"] {
+    home.click("File")
+    home.click(item)
+  }
+
+  plan = home.downloads()[0].body.utf8_lossy().lines()
+  expect plan[4..6] == [
+    "The book is settled.",
+    "2 of its 14 lengths are from proofs. The rest are estimated from word counts.",
+  ]
+  expect plan.filter(it => it.ends_with("(from proofs)")) == [
+    "15-18     Jacarandá, by Amparo Ledesma (from proofs)",
+    "65-70     Reunión de consorcio, by Celeste Okada (from proofs)",
+  ]
+  expect plan.has("19-26     Turno noche, by Bruno Szwarc")
+  expect plan.has("89-93     Penal sobre la hora, by Facundo Roldán")
+
+  away = open_tab("/", browser: "away")
+  open_file(away, home.downloads()[1].body)
+  expect paged_order(away) == order and away.is_visible("This book is settled.")
+  expect away.texts(css(".order li:has(.proof-note) b")) == ["Jacarandá", "Reunión de consorcio"]
 }

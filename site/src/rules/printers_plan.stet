@@ -1,11 +1,12 @@
 // The page-by-page plan that the editor hands to the printer.
 import ./book { Book, Page }
 import ./format { points }
+import ./length { is_from_proofs }
 
 // Neighboring pages that hold the same thing.
 data Stretch { first: Int, last: Int, holds: Text }
 
-pub fn printers_plan(book: Book, title: Str) -> Text {
+pub fn printers_plan(book: Book, title: Str, is_settled: Bool) -> Text {
   (format, tally) = (book.format, book.tally())
   var lines: List<Text> = [
     title,
@@ -17,7 +18,8 @@ pub fn printers_plan(book: Book, title: Str) -> Text {
     lines.push("OVER BUDGET: only {format.budget()} pages are paid for.")
   }
 
-  lines.extend(["Lengths are estimated from word counts.", ""])
+  lines.push(if is_settled { "The book is settled." } else { "The book isn’t settled yet." })
+  lines.extend([source_of_lengths(book), ""])
 
   for stretch in stretches(book) {
     numbers = if stretch.first == stretch.last {
@@ -30,6 +32,14 @@ pub fn printers_plan(book: Book, title: Str) -> Text {
   }
 
   lines.join("\n") + "\n"
+}
+
+fn source_of_lengths(book: Book) -> Text {
+  counted = book.contents.count(entry => is_from_proofs(entry.story, book.format))
+  lengths = book.contents.size.with_noun("length", "lengths")
+  said = "{counted} of its {lengths} {if counted == 1 { "is" } else { "are" }} from proofs."
+  if counted == book.contents.size { return said }
+  "{said} {if counted == 0 { "All" } else { "The rest" }} are estimated from word counts."
 }
 
 fn stretches(book: Book) -> List<Stretch> {
@@ -53,7 +63,11 @@ fn describe(page: Page, book: Book) -> Text {
     :credits => "Credits"
     :contents(_) => "Contents"
     :foreword(_) => "Foreword"
-    :story(entry, _) => "{book.contents[entry].story.title}, by {book.contents[entry].story.author}"
+    :story(entry, _) => {
+      story = book.contents[entry].story
+      mark = if is_from_proofs(story, book.format) { " (from proofs)" } else { "" }
+      "{story.title}, by {story.author}{mark}"
+    }
     :blank => "(blank)"
   }
 }
