@@ -44,6 +44,7 @@ fn warning_of_counts(anthology: Anthology, type_size: TypeSize) -> Text {
 pub fn Remedy.apply(self, edit anthology: Anthology) {
   // A story may have been left out because its author withdrew it.
   claim anthology.run(:left_out) == (old anthology).run(:left_out)
+  claim self is :take_out(_) or anthology.settled == (old anthology).settled
 
   match self {
     :smaller_type(size) => anthology.format.type_size = size

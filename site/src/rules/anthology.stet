@@ -60,6 +60,7 @@ pub Anthology is StandIn {
   // Names are put right, and not refused, so that no work that was saved is lost.
   fn from_stand_in(take saved: Saved) -> Anthology? {
     spec submitted = (old saved).stories
+    claim if result is some(opened) { opened.settled == (old saved).settled }
     claim (result is not none) == submitted.all_distinct(it => it.id)
     claim if result is some(opened) {
       opened.stories.size == submitted.size
@@ -145,6 +146,7 @@ pub fn Anthology.allows(self, pin: Pin) -> Bool { not @is_settled() or pin is :f
 // Gives the story an id of its own. If its author is already a member, their name keeps the
 // spelling that it had, so that "ana ruiz" doesn't get a second place beside "Ana Ruiz".
 pub fn Anthology.add(edit self, story: Story) {
+  claim @settled == old @settled
   claim @stories.last() is some(added)
     and @stories == old @stories + [added]
     and is_as_entered(added, story, story)
@@ -170,6 +172,7 @@ fn Anthology.spelling_of(self, name: Str) -> Text {
 // proof count. This is also how the spelling of a member's name is put right, so their other
 // stories take it too. Returns false, and changes nothing, if `original` is out of date.
 pub fn Anthology.revise(edit self, original: Story, story: Story) -> Bool {
+  claim @settled == old @settled
   claim result == not old @is_out_of_date(original)
   claim if (old @stories).has(original) { result }
   claim if not result { identical(self, old self) }
@@ -233,7 +236,7 @@ pub fn Anthology.update(edit self, newer: fn(Int) -> Story?) {
 
 // A story has one count, so this replaces any that it had.
 pub fn Anthology.set_proof_count(edit self, id: Int, proof_count: ProofCount?) {
-  claim @stories.size == old @stories.size
+  claim @settled == old @settled and @stories.size == old @stories.size
   claim every at, was in old @stories {
     @stories[at] == if was.id == id { Story { ..was, proof_count } } else { was }
   }
@@ -242,6 +245,7 @@ pub fn Anthology.set_proof_count(edit self, id: Int, proof_count: ProofCount?) {
 }
 
 pub fn Anthology.remove(edit self, id: Int) {
+  claim @settled == old @settled
   claim @stories == (old @stories).filter(it => it.id != id)
 
   _ = @stories.remove(@position_of(id) else return)
@@ -250,6 +254,7 @@ pub fn Anthology.remove(edit self, id: Int) {
 // Pins a story ahead of the one whose id is `before`, if that's in the run, or else at its end.
 pub fn Anthology.pin(edit self, id: Int, pin: Pin, before: Int? = none) {
   spec is_allowed = old @settled is none or pin is :free | :left_out
+  claim @settled == old @settled
   claim if not is_allowed { identical(self, old self) }
 
   // The story gets its pin. Every other stays as it was, and in the order that it had.

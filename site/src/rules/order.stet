@@ -28,19 +28,41 @@ pub fn arrange(stories: [Story], seed: Int) -> List<Story> {
   in_blocks(stories, mix(stories, seed))
 }
 
-// Puts the stories in the order of `model` as far as the pins allow, and the rest after those. A
+// Puts the stories in the order of `ids` as far as the pins allow, and the rest after those. A
 // story that's in the way of a run goes just outside it.
-pub fn arrange_like(stories: [Story], model: [Story]) -> List<Story> {
+pub fn arrange_like(stories: [Story], ids: [Int]) -> List<Story> {
   proved require stories.all_distinct(it => it.id)
   claim is_permutation(result, stories)
   claim keeps_pins(result, stories)
+  claim follows_ids(result, ids)
 
-  in_blocks(stories, (model + stories).map(it => block_of(it)))
+  queue = stories.sorted_by(it => place_in(ids, it))
+  blocks = queue.map(it => block_of(it))
+  order = in_blocks(stories, blocks)
+  proof follows_queue(order, queue, ids)
+  order
+}
+
+pub fn place_in(ids: [Int], story: Story) -> Size { ids.find(story.id) else ids.size }
+
+pub spec fn follows_ids(order: [Story], ids: [Int]) -> Bool {
+  every later in 0..order.size {
+    every earlier in 0..later { may_precede(order[earlier], order[later], order, ids) }
+  }
+}
+
+// A story only goes ahead of one that `ids` has before it if a pin takes it there.
+spec fn may_precede(a: Story, b: Story, order: [Story], ids: [Int]) -> Bool {
+  a.pin == :opening or b.pin == :closing or any other in order {
+    (other == a or (other.pin == a.pin and a.pin is :sequence(_)))
+      and place_in(ids, other) <= place_in(ids, b)
+  }
 }
 
 fn in_blocks(stories: [Story], blocks: [Block]) -> List<Story> {
   proved require stories.all_distinct(it => it.id)
   claim is_permutation(result, stories)
+  claim is_ranked(result, blocks)
   claim follows_pins(result)
   claim every pin: Pin {
     if pin.is_run() {
@@ -51,6 +73,49 @@ fn in_blocks(stories: [Story], blocks: [Block]) -> List<Story> {
   }
 
   stories.sorted_by(story => rank(block_of(story), blocks))
+}
+
+spec fn is_ranked(order: [Story], blocks: [Block]) -> Bool {
+  every later in 0..order.size {
+    every earlier in 0..later {
+      (a, b) = (order[earlier], order[later])
+      a.pin == :opening
+        or b.pin == :closing
+        or (blocks.find(block_of(a)) is some(first)
+          and blocks.find(block_of(b)) is some(second)
+          and first <= second)
+    }
+  }
+}
+
+// A block is ranked by its first story in the queue.
+proof fn follows_queue(order: [Story], queue: [Story], ids: [Int]) {
+  require is_permutation(order, queue) and order.all_distinct(it => it.id)
+  require follows_pins(order) and is_ranked(order, queue.map(it => block_of(it)))
+  require every later in 0..queue.size {
+    every earlier in 0..later { place_in(ids, queue[earlier]) <= place_in(ids, queue[later]) }
+  }
+
+  claim follows_ids(order, ids)
+
+  spec blocks = queue.map(it => block_of(it))
+  prove every later in 0..order.size {
+    every earlier in 0..later { may_precede(order[earlier], order[later], order, ids) }
+  } by {
+    spec a = order[earlier]
+    spec b = order[later]
+    if a.pin != :opening
+        and b.pin != :closing
+        and blocks.find(block_of(a)) is some(first)
+        and queue.find(b) is some(at) {
+      prove blocks[at] == block_of(b)
+      prove first <= at
+      prove order.has(queue[first]) and block_of(queue[first]) == block_of(a)
+      prove place_in(ids, queue[first]) <= place_in(ids, b)
+      prove a.pin != :closing
+      prove queue[first] == a or (queue[first].pin == a.pin and a.pin is :sequence(_))
+    }
+  }
 }
 
 // Each run is in its place and whole, in the order that the editor gave it among `stories`.

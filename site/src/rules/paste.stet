@@ -82,6 +82,7 @@ pub fn paste(edit anthology: Anthology, shown: [SortedRow], choice: Choice) -> B
   spec rows = shown.map(it => it.row)
   claim result == (sort_rows(rows, entered) == shown)
   claim if not result { identical(anthology, old anthology) }
+  claim anthology.settled == (old anthology).settled
 
   // An entered story keeps its place. It only changes if she chose to update, and then takes the
   // details of a row that could mean no other story, and that no other row disputes.
@@ -119,6 +120,7 @@ fn update_all(edit anthology: Anthology, shown: [SortedRow], choice: Choice) {
     has_its_namesakes(sorted, shown.map(it => it.row), anthology.stories)
   }
 
+  claim anthology.settled == (old anthology).settled
   claim anthology.stories.size == entered.size
   claim every at, was in entered {
     is_fair_update(was, anthology.stories[at], entered, rows, choice)
@@ -149,6 +151,7 @@ fn update_all(edit anthology: Anthology, shown: [SortedRow], choice: Choice) {
 fn add_all(edit anthology: Anthology, fresh: [SortedRow]) {
   spec entered = (old anthology).stories
   claim anthology.stories.size == entered.size + fresh.size
+  claim anthology.settled == (old anthology).settled
   claim entered.is_prefix_of(anthology.stories)
   claim every at, sorted in fresh {
     is_as_entered(anthology.stories[entered.size + at], sorted.row.story, sorted.row.story)

@@ -4,11 +4,19 @@ import ./book { Book }
 import ./order { arrange, follows_pins }
 import ./search { merit }
 import ./selection { could_replace, is_acceptable, respects_left_out, select }
-import ./settled { settled_order }
+import ./settled { is_settled_on, is_sound, settled_order, stays_put }
 import ./story { Pin }
 
 // The settled book if there is one, and otherwise the page's own proposal.
 pub fn book_of(anthology: Anthology) -> Book {
+  claim is_sound(result.stories(), anthology.stories)
+  claim result.format == anthology.format
+  claim if settled_order(anthology) is some(settled) {
+    result.stories() == settled
+  } else {
+    result == propose(anthology)
+  }
+
   order = settled_order(anthology) else return propose(anthology)
   Book(order, anthology.format)
 }
@@ -17,7 +25,18 @@ pub fn can_settle(book: Book) -> Bool { not book.contents.is_empty() and book.pa
 
 // Returns false, and changes nothing, if `shown` can't be settled or is no longer the book.
 pub fn settle(edit anthology: Anthology, shown: Book) -> Bool {
+  claim result
+    == (shown == book_of(old anthology)
+      and shown.contents.size > 0
+      and shown.pages.size <= shown.format.budget())
+  claim if result {
+    is_settled_on(shown.stories(), anthology, old anthology)
+  } else {
+    identical(anthology, old anthology)
+  }
+
   if not can_settle(shown) or book_of(anthology) != shown { return false }
+  proof stays_put(shown.stories(), anthology.stories, anthology.format)
   anthology.settle_on(shown.stories())
   true
 }

@@ -94,7 +94,7 @@ spec fn follows_the_editor(chosen: [Story], stories: [Story]) -> Bool {
 }
 
 // No story is there twice, and each run is whole and in the order that it had.
-spec fn is_in_order(chosen: [Story], stories: [Story]) -> Bool {
+pub spec fn is_in_order(chosen: [Story], stories: [Story]) -> Bool {
   chosen.all_distinct(it => it.id) and every pin: Pin {
     if pin.is_run() {
       chosen.filter(it => it.pin == pin) == stories.filter(it => it.pin == pin)
@@ -179,6 +179,15 @@ pub fn last_resort(author: Str, stories: [Story], format: Format) -> Story? {
         and if (story.pin == :left_out) == (other.pin == :left_out) {
           room_for(story, format) <= room_for(other, format)
         }
+    }
+  }
+
+  // Votes settle a tie.
+  claim every other in stories {
+    if result is some(story)
+        and other.author == author
+        and (story.pin == :left_out) == (other.pin == :left_out) {
+      room_for(story, format) < room_for(other, format) or story.votes >= other.votes
     }
   }
 

@@ -20,7 +20,9 @@ pub view RunningOrder() {
       </button>
     </header>
     if desk.is_settled {
-      <p class="hint muted">"Type the pages that each story took in the proofs. Enter goes on to the next."</p>
+      <p class="hint muted">
+        "Type the pages that each story took in the proofs. Enter goes on to the next."
+      </p>
     }
     <p class="scale muted" aria-hidden="true"><span>"light"</span><span>"heavy"</span></p>
     if desk.is_settled {
@@ -77,7 +79,9 @@ view Line(story: Story) {
   live next = @at.map(it => desk.book.contents.get(it + 1)?.story) else none
 
   <div class="line" class.settled={desk.is_settled}>
-    if @at is not none { <MoodLine previous={@previous} story={story} next={@next}/> }
+    if @at is not none {
+      <MoodLine previous={@previous} story={story} next={@next}/>
+    }
     <div class="about">
       <b>{story.title}</b>
       <small>"{story.author} · {story.narrator.label} · " <MoodLabel mood={story.mood}/></small>

@@ -1,6 +1,6 @@
 part of selection
 
-proof fn keeps_order(stories: [Story], is_chosen: fn(Story) -> Bool) {
+pub proof fn keeps_order(stories: [Story], is_chosen: fn(Story) -> Bool) {
   require stories.all_distinct(it => it.id)
   require every story in stories { not story.is_pinned() or is_chosen(story) }
   claim is_in_order(stories.filter(is_chosen), stories)
