@@ -5,7 +5,7 @@ import ./order { arrange, follows_pins }
 import ./search { merit }
 import ./selection { could_replace, is_acceptable, respects_left_out, select }
 import ./settled { is_settled_on, is_sound, settled_order, stays_put }
-import ./story { Pin }
+import ./story { Pin, Story }
 
 // The settled book if there is one, and otherwise the page's own proposal.
 pub fn book_of(anthology: Anthology) -> Book {
@@ -91,7 +91,16 @@ pub fn propose(anthology: Anthology) -> Book {
   }
 
   chosen = select(anthology.stories, anthology.format, anthology.aim)
-  Book(arrange(chosen, anthology.seed), anthology.format)
+  ordered = arrange(chosen, anthology.seed)
+  prove merit(ordered, anthology.format, anthology.aim)
+    == merit(chosen, anthology.format, anthology.aim)
+  prove every other: List<Story> {
+    if could_replace(other, ordered, anthology.stories) {
+      could_replace(other, chosen, anthology.stories)
+    }
+  }
+
+  Book(ordered, anthology.format)
 }
 
 const seeds_to_try = 12
