@@ -98,23 +98,8 @@ proof fn follows_queue(order: [Story], queue: [Story], ids: [Int]) {
 
   claim follows_ids(order, ids)
 
-  spec blocks = queue.map(it => block_of(it))
   prove every later in 0..order.size {
     every earlier in 0..later { may_precede(order[earlier], order[later], order, ids) }
-  } by {
-    spec a = order[earlier]
-    spec b = order[later]
-    if a.pin != :opening
-        and b.pin != :closing
-        and blocks.find(block_of(a)) is some(first)
-        and queue.find(b) is some(at) {
-      prove blocks[at] == block_of(b)
-      prove first <= at
-      prove order.has(queue[first]) and block_of(queue[first]) == block_of(a)
-      prove place_in(ids, queue[first]) <= place_in(ids, b)
-      prove a.pin != :closing
-      prove queue[first] == a or (queue[first].pin == a.pin and a.pin is :sequence(_))
-    }
   }
 }
 

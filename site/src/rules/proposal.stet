@@ -92,8 +92,6 @@ pub fn propose(anthology: Anthology) -> Book {
 
   chosen = select(anthology.stories, anthology.format, anthology.aim)
   ordered = arrange(chosen, anthology.seed)
-  prove merit(ordered, anthology.format, anthology.aim)
-    == merit(chosen, anthology.format, anthology.aim)
   prove every other: List<Story> {
     if could_replace(other, ordered, anthology.stories) {
       could_replace(other, chosen, anthology.stories)

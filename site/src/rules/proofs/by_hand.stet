@@ -18,7 +18,6 @@ proof fn stays_acceptable(order: [Story], story: Story, at: Int, stories: [Story
   claim is_acceptable(wanted, stories) and wanted.all_distinct(it => it.id)
 
   prove every it in order { it == story or others.has(it) }
-  prove every it in others { wanted.has(it) }
   prove every it in order { wanted.has(it) }
   prove every it in wanted { it == story or order.has(it) }
 }

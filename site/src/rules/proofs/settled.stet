@@ -46,10 +46,5 @@ proof fn pair_keeps_its_order(
   if a.pin.is_run() {
     prove order.filter(it => it.pin == a.pin) == others.filter(it => it.pin == a.pin)
     prove every it in order { it.pin != a.pin or others.has(it) }
-    if b.pin == a.pin {
-      prove others
-        .filter(it => it.pin == a.pin)
-        .strictly_sorted((x, y) => place_in(ids, x) < place_in(ids, y))
-    }
   }
 }
