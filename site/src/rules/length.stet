@@ -24,14 +24,13 @@ pub fn is_from_proofs(story: Story, format: Format) -> Bool {
 
 pub fn length_of(story: Story, format: Format) -> Size {
   claim result >= 1
-  claim result
-    == if story.proof_count is some(count)
-        and (count.trim, count.type_size, count.words)
-          == (format.trim, format.type_size, story.words) {
-            Int(count.pages)
-          } else {
-            Int(Grid.of(format).pages_for(story.words))
-          }
+  claim if story.proof_count is some(count)
+      and (count.trim, count.type_size) == (format.trim, format.type_size)
+      and count.words == story.words {
+    result == count.pages
+  } else {
+    result == Grid.of(format).pages_for(story.words)
+  }
 
   if pages_in_proofs(story, format) is some(pages) { return pages }
   Grid.of(format).pages_for(story.words)

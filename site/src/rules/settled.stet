@@ -12,7 +12,10 @@ part proofs/settled
 // This is none if the book isn't settled.
 pub fn settled_order(anthology: Anthology) -> List<Story>? {
   claim (result is none) == (anthology.settled is none)
-  claim if result is some(order) { is_sound(order, anthology.stories) }
+  claim if result is some(order) and anthology.settled is some(kept) {
+    is_sound(order, anthology.stories)
+      and order == mended(kept, anthology.stories, anthology.format)
+  }
 
   ids = try anthology.settled
   mended(ids, anthology.stories, anthology.format)
