@@ -1,6 +1,6 @@
 # Story Anthology Order
 
-A page for the editor of a writing workshop's yearly anthology. It estimates each submission's printed length, picks and orders stories to fill whole signatures with a place for every member, and shows the book as facing pages. It has no server, and saves your work in the browser.
+A page for the editor of a writing workshop's yearly anthology. It estimates each submission's printed length, picks and orders stories to fill whole signatures with a place for every member, and shows the book as facing pages. Once the workshop approves a book, she can settle it and enter its real lengths from the printer's proofs. It has no server, and saves your work in the browser.
 
 It's written in Stet, whose pages are experimental. It has only been tried in Chromium.
 
@@ -24,31 +24,34 @@ It opens on an invented workshop. Play with that, or press **Start your own**.
 - **Order:** pin the opener, the closer and any sequences, keep a story in or leave it out, or try another order. The trays and their Add menus give each story's author, and its words too where title and author are both shared.
 - **Type sizes:** see which stories each size would gain or lose.
 - **Settle this book** fixes its stories and their order, as shown. It's offered when the book has a story and fits the budget. **Reopen** asks first, and returns to the page's own proposal, with your pins and proof counts.
-- **While it's settled,** edits, pastes, the aim and the format only renumber the pages. You can move a story, put a submission in or take a story out, unless that would break a pin, put in a left-out story or take out a member's only one. You can release a pin or leave a story out, but not set or reorder other pins. A story that's deleted or left out leaves the book. If a member is left with no story in it, their shortest goes in last, before any closing, with a notice. The table of type sizes shows this same book at each size.
+- **While it's settled,** edits, pastes, the aim and the format only renumber the pages. You can move a story, put a submission in or take a story out, by its handle in the running order or from its menu, unless that would break a pin, put in a left-out story or take out a member's only one. You can release a pin or leave a story out, but not set or reorder other pins. A story that's deleted or left out leaves the book. If a member is left with no story in it, their shortest goes in last, before any closing, with a notice. The table of type sizes shows this same book at each size.
 - **If a settled book runs over,** it keeps every story. The usual remedies are offered, except **Release every pin**, and so are up to three stories whose going would alone end the shortfall, fewest votes first.
-- **Proof counts:** enter the pages that a story took in the proofs, from 1 to 999, and they replace its estimate everywhere. A count belongs to the page size, type size and word count at which you entered it. While any of those differs it's shown as out of date, and the estimate is used.
-- **File:** download a page-by-page plan for the printer, or save a copy to open in another browser.
+- **Proof counts:** enter the pages that a story took in the proofs, from 1 to 999, beside its length among the submissions, and they replace its estimate everywhere. Empty the field to clear it. A settled book's running order has the same fields, and Enter goes on to the next. A count belongs to the page size, type size and word count at which you entered it. While any of those differs it's shown as out of date, and the estimate is used. A remedy that would put counts out of date says so.
+- **File:** download a page-by-page plan for the printer, which says whether the book is settled and marks the lengths from proofs, or save a copy to open in another browser.
 - **A save that can't be read** is reported, and the page opens on the sample. It offers that save to download, exactly as it was stored, through later changes and reloads, until you discard it and confirm that. If there are several, each has its own offer.
 
 Ctrl+Z undoes a change and Ctrl+Shift+Z redoes it, until the page is closed or another tab makes a change.
 
 ## The rules, and how each is checked
 
-The rules are in `site/src/rules/`, which has no vars or views. Start at `proposal.stet`, whose claims are about the book that the page shows. They hold for every anthology and format.
+The rules are in `site/src/rules/`, which has no vars or views. Start at `proposal.stet`, whose claims are about the book that the page shows. They hold for every anthology and format. `settled.stet` and `by_hand.stet` have those of a settled book.
 
 | Rule | Proved | Only tested |
 |-|-|-|
-| Every member has a story, or the page reports that the budget falls short. | Every proposed book has a story by each author. It counts as short exactly when it has more pages than the budget. It's short only if no book with every member and every pin would fit, and then none is short by less. | That each remedy that's offered ends the shortfall. |
+| Every member has a story, or the page reports that the budget falls short. | Every book, settled or not, has a story by each author. It counts as short exactly when it has more pages than the budget. A book that isn't settled is short only if no book with every member and every pin would fit, and then none is short by less. | That each remedy that's offered ends the shortfall, and which stories are offered to take out. |
 | A member is one person, however their name is typed. | No story has a blank author, and names that count as the same have one spelling. That holds after any edit, and for whatever is read from a file or the browser. | Which names count as the same, and the notice of those that differ only by accents. |
 | Stories, front matter and blanks add up to whole signatures. | The three counts add up to a whole number of signatures. The book has the titles, the credits, the contents and the foreword's pages, and is no longer than those, its stories and its right-hand starts require. | That the foreword comes after the contents, and starts on the right. |
 | The contents match the page numbers. | Each story runs unbroken from the page that the contents give, in the contents' order, and no page of a story is anywhere else. If stories are to start on the right, they do. The pages of the contents list every story once and in order, with no more lines on each than the estimate allows. | That a full page of those lines fits as it's drawn, in each page size and type size. |
-| No story is cut to fit. | A story goes in as it was submitted, at most once, with pages enough for all its words by the estimate. | The estimate's count of lines and characters to a page. |
-| Pins hold. | A story that's pinned in is in the book. Nothing comes before the opening, after the closing or inside a sequence, and each of those is printed in the editor's order. Pinning a story puts it where it was asked to go, and changes no other. “Release every pin” leaves none pinned in. | Replacing the opener or the closer. |
+| No story is cut to fit. | A story goes in as it was submitted, at most once. The estimate gives it pages enough for all its words. | The estimate's count of lines and characters to a page. |
+| A story takes exactly its proof count while that applies, and otherwise its estimate. | That, in every book and in the choice of stories. A count applies just while the page size, type size and word count are those that it was entered at. Entering one changes no other story, and a correction or a paste keeps it. Each of a story's pages is given at least a line of text to draw. | Reading what's typed, and the marks on the page and in the printer's plan. |
+| In a settled book, a story enters, leaves or moves only by hand, or as the rules on members and left-out stories require. | Settling keeps the stories and the order that were shown, and no format then changes them. Adding, correcting, deleting, pasting, pinning and entering a count don't touch the settled list. When the book is read from that list, a story leaves only if it's deleted or left out. One enters only as its member's one story and their shortest, after all but the closing, or if it's pinned and the list lacks it. The rest keep their order so long as the pins hold in it. The function that reopens the book is only called after she has confirmed. | That these add up to the rule over a run of changes, which is compared with a plain list. Where a released story goes if it's in the way of a pin. The notice, and that each change is one Undo. |
+| A change by hand does what was asked, or nothing. | Moving or putting in is refused just if it would break a pin or put in a left-out story. Taking out is refused just if the story is pinned or is its author's only one. Otherwise that story alone moves, enters or leaves. | The reason that's given. |
+| Pins hold. | A story that's pinned in is in the book. Nothing comes before the opening, after the closing or inside a sequence, and each of those is printed in the editor's order. Those hold settled or not. Pinning a story puts it where it was asked to go, and changes no other. In a settled book it does nothing, unless it's to release the story or leave it out. “Release every pin” leaves none pinned in. | Replacing the opener or the closer, and that a settled book refuses that. |
 | A story that's left out stays out. | It's printed only if all of its author's are left out, and then it's the only one of theirs. No way out of a shortfall changes which stories are marked as left out. | That the one that comes back is the shortest, and that no way out that's offered would bring back a different one. |
 | Every pasted row is added, used as an update, counted as a repeat or named as skipped. | Once the rows are read, exactly which are repeats, which are new and which differ. Only a repeat or a row that differs can be passed over. Each row that's to be added or used as an update ends up in the anthology, and nothing else is added. | Reading the rows, that the form counts or names each one, and that each choice does what it says with the rows that differ. |
 | A paste changes an entered story only if the editor chose to update. | That, and that the story then takes only the words, votes, narrator and mood of a row with its title and author. No other story has those, and no unlike row does. Every story keeps its pin and its place. | That one Undo takes back a paste. |
 | A save that can't be read is kept until the editor discards it. | The function that erases one is only called after she has confirmed. | That nothing else loses one, that it's offered, and that the download is exactly what was stored. |
-| The rest of the budget is well spent. | No other book that fits, with every member and every pin, does better by the chosen aim. That doesn't count a book that brings back a different story from those left out. | That the table of type sizes gives the books that those sizes would. |
+| The rest of the budget is well spent. | Unless the book is settled, no other that fits, with every member and every pin, does better by the chosen aim. That doesn't count a book that brings back a different story from those left out. | That the table of type sizes gives the books that those sizes would. |
 | The order varies the mood. | Nothing. It comes from a random search, so a long book's may not be the very best. | That no order of up to six stories is better, with any pins and narrators, and that a book of 18 and a harder one of 31 repeat no author or mood. |
 
 It's also proved that adding, correcting or deleting a story loses no other, and that opening a copy loses none. A story is kept as it was entered, apart from its spaces and the spelling of its author. A correction replaces only the story that its form was opened on, as it was then, and respells no other member. That the page asks before it replaces her work is only tested.
@@ -56,7 +59,7 @@ It's also proved that adding, correcting or deleting a story loses no other, and
 The proofs stop at these points:
 
 - **They're about calls that return.** No number or index can go out of range while a copy is read or its stories are changed. Beyond that, it's only tested that the page never panics or hangs.
-- **Every length is the estimate's,** in the claims as in the code.
+- **Every length is the estimate's or a proof count,** in the claims as in the code.
 - **Nothing that's drawn or downloaded is proved,** nor how pasted text is read into rows, nor that a menu or a drag asks for the right change, nor that what's saved reads back the same. Tests read those back.
 
 Two things are checked as the page runs. A saved copy is refused if it has a number out of range, or two stories with one id. And the search's answer is used only if it fits and has every member. That's proved to pass whenever any book fits, and is there so that those two rules don't rest on the search's long proof.
@@ -68,7 +71,7 @@ Two things are checked as the page runs. A saved copy is refused if it has a num
 - **The contents give each title one line.** The page shortens a longer one with “…”.
 - **Ordinary browser storage is enough,** and a reload may lose what's still being typed.
 - **A saved story with no author opens as a member of its own,** such as “Anónimo 3”.
-- **The speed is enough for a slim book.** With 150 submissions and 384 pages, a change took about 0.4 seconds, and the table of type sizes repeats most of that work nine times. With 150 submissions and 1,584 pages, a test took about 7 seconds to open the page, and nearly a minute more to show that table.
+- **The speed is enough for a slim book.** With 150 submissions and 384 pages, a change took about 0.4 seconds, and the table of type sizes repeats most of that work nine times. With 150 submissions and 1,584 pages, a test took about 7 seconds to open the page, and nearly a minute more to show that table. A settled book needs no search, and with 150 stories in it a change took about 0.3 seconds.
 
 ## Where the brief was silent
 
@@ -80,7 +83,15 @@ Two things are checked as the page runs. A saved copy is refused if it has a num
 - **A pasted row that repeats an entered story still disputes an unlike row** with its title and author, since the sheet then has two such stories. Neither is an update.
 - **A paste does only what its list showed.** If another tab saves a moment before it's confirmed, and that changes the list, nothing is pasted until she confirms again.
 - **The page asks before it replaces anything that she has entered,** even a title or a change to the sample. A new anthology keeps the format.
-- **Lengths are estimates,** and haven't been compared with a printer's proofs. They allow 6.4 characters to a Spanish word, 0.45 em to a character, lines 1.35 em apart, and eight lines for a story's heading. The constants are in `grid.stet`.
+- **A member's shortest story takes the least room,** counting the blank after it if stories start on the right. Several members' stories that go into a settled book at once keep the submissions' order.
+- **The notice of a story that the rules put in** is shown in the tab that made the change, until it's dismissed, that story is changed or the page is reloaded.
+- **A left-out story that came back into a settled book stays,** in any format, until its author has one that isn't left out. Then it leaves, and their shortest goes in last.
+- **A settled book's pinned stories don't move one by one.** That's any in the opening, the closing or a sequence of two or more, so release them first. A kept story can be moved, but not taken out.
+- **A book stays settled even if all its stories are deleted.** A new anthology and the sample open unsettled.
+- **A settled order that was edited by hand is put right as it opens,** so that it has every member and every pin.
+- **A book is only settled as it was shown.** If another tab has just changed it, the page says so and settles nothing.
+- **A count's last page is drawn half full,** since the count doesn't say where the text ends. The field of a count that's out of date is empty, so that the same number can be entered afresh.
+- **Lengths without a count are estimates,** and haven't been compared with a printer's proofs. They allow 6.4 characters to a Spanish word, 0.45 em to a character, lines 1.35 em apart, and eight lines for a story's heading. The constants are in `grid.stet`.
 - **The budget is a ceiling.** If the stories need fewer signatures, the book is slimmer and the page says so.
 - **Once everyone is in,** the rest goes to the most votes, unless the editor aims for the most stories or the most pages of them.
 - **The order avoids** the same author twice in a row, the same mood, a similar mood and the same narrator. It weighs them at 16, 12, 2 and 1, and looks for the lowest total.
@@ -94,5 +105,5 @@ It uses the starter's look, data_table, sortable, undo, uploads, icons, dialog, 
 - **panes,** since the settings have one natural width, and move below the book on a phone.
 - **zoomable,** which is for pictures. The facing pages are text, with buttons in the contents, and the browser's zoom enlarges them.
 - **MultiSelect,** since pinned stories have an order and move between trays, which sortable does.
-- **data_table for the running order,** which is a list that mustn't be sorted, with a line drawn through its rows.
+- **data_table for the running order,** which is a list that mustn't be sorted, with a line drawn through its rows. A settled one uses sortable.
 - **data_table and diff_view for the pasted rows that differ,** which are a few sentences each, in the order of their lines. diff_view compares files or prose, and not a story's columns.
