@@ -9,10 +9,6 @@ It's written in Stet, whose pages are experimental. It has only been tried in Ch
     stet prove
     stet release        # writes the site to site/dist
 
-## A question for the owner
-
-**What should releasing a pin do in a settled book, if the story is then in the way of the other pins?** That's the first of two stories in the opening, the middle of a sequence, or the last of two in the closing. It can't both stay put and leave those pins whole. For now the release counts as your moving it: it goes just after the rest of its opening or sequence, or just before the closing, and the page says so. No other story changes its order.
-
 ## Using it
 
 It opens on an invented workshop. Play with that, or press **Start your own**.
@@ -71,6 +67,7 @@ Two things are checked as the page runs. A saved copy is refused if it has a num
 - **The contents give each title one line.** The page shortens a longer one with “…”.
 - **Ordinary browser storage is enough,** and a reload may lose what's still being typed.
 - **A saved story with no author opens as a member of its own,** such as “Anónimo 3”.
+- **In a settled book, a released story that's in the way of the other pins goes just outside its opening, sequence or closing,** and the page says so. That's the first of two stories in the opening, the middle of a sequence, or the last of two in the closing. No other story changes its order.
 - **The speed is enough for a slim book.** With 150 submissions and 384 pages, a change took about 0.4 seconds, and the table of type sizes repeats most of that work nine times. With 150 submissions and 1,584 pages, a test took about 7 seconds to open the page, and nearly a minute more to show that table. A settled book needs no search, and with 150 stories in it a change took about 0.3 seconds.
 
 ## Where the brief was silent
