@@ -9,6 +9,14 @@ It's written in Stet, whose pages are experimental. It has only been tried in Ch
     stet prove
     stet release        # writes the site to site/dist
 
+## Questions for the owner
+
+“Fewest votes” can clash with older rules: every member has a story, the page reports a shortfall only if no book fits, pins hold, and a settled book stays put. Each of those wins.
+
+1. **Which story should a member get if none of theirs has enough votes?** For now it's their shortest, with a notice, as when all of theirs are left out. It could be their most voted instead.
+2. **What if the budget only fits with a story that has too few votes,** because its author's others are longer? For now it goes in, with a notice, so the setting never makes the workshop pay for more. The page could report a shortfall instead.
+3. **Should the setting count when a member's story has to go into a settled book?** For now it doesn't, so that's still their shortest, whatever its votes.
+
 ## Using it
 
 It opens on an invented workshop. Play with that, or press **Start your own**.
@@ -16,11 +24,12 @@ It opens on an invented workshop. Play with that, or press **Start your own**.
 - **Submissions:** enter each story's title, author, words, votes, narrator and mood, or paste rows from a spreadsheet in English or Spanish.
 - **Paste rows:** a row that's the same in all six columns as an entered story, or as an earlier row, is a repeat, and is skipped and counted. Any other is new if no story entered before the paste has its title and author. The rest differ, and are listed with their old and new values before anything is added. One choice covers them all: skip them, which is the default, update the stories, or add them as new stories. An update takes the row's words, votes, narrator and mood, and keeps the story's spelling, its pin and its place among the pins. If several entered stories have that title and author, or several unlike rows do, none is updated, and the list says so. One Undo takes back a whole paste.
 - **Budget and type:** set the signatures, the page size and the type size. The book follows at once. If the budget falls short, the page says by how much, and offers changes that would make it fit. One is **Release every pin**, which releases the opening, the closing, the sequences and the kept stories, and leaves out what's left out.
+- **Fewest votes,** from 0 to 9,999, has the page pass over stories with fewer votes than that, even if pages stay blank. They say “Too few votes” among the submissions, unless they're left out. A pinned story goes in whatever its votes. Otherwise such a story goes in only to give its author a place: if they have no other that may go in, or there's no room for one. It's then their shortest and their only one, and a notice names it. As few go in as can, and if the budget falls short, the page still shows the slimmest book. The setting is saved, and starts at 0 in the sample, a new anthology and an older save.
 - **Book:** leaf through it with the arrows, or jump from the contents or the plan of the whole book.
 - **Order:** pin the opener, the closer and any sequences, keep a story in or leave it out, or try another order. The trays and their Add menus give each story's author, and its words too where title and author are both shared.
 - **Type sizes:** see which stories each size would gain or lose.
 - **Settle this book** fixes its stories and their order, as shown. It's offered when the book has a story and fits the budget. **Reopen** asks first, and returns to the page's own proposal, with your pins and proof counts.
-- **While it's settled,** edits, pastes, the aim and the format only renumber the pages. You can move a story, put a submission in or take a story out, by its handle in the running order or from its menu, unless that would break a pin, put in a left-out story or take out a member's only one. You can release a pin or leave a story out, but not set or reorder other pins. A story that's deleted or left out leaves the book. If a member is left with no story in it, their shortest goes in last, before any closing, with a notice. The table of type sizes shows this same book at each size.
+- **While it's settled,** edits, pastes, the aim, the fewest votes and the format only renumber the pages. You can move a story, put a submission in or take a story out, by its handle in the running order or from its menu, unless that would break a pin, put in a left-out story or take out a member's only one. You can release a pin or leave a story out, but not set or reorder other pins. A story that's deleted or left out leaves the book. If a member is left with no story in it, their shortest goes in last, before any closing, with a notice. The table of type sizes shows this same book at each size.
 - **If a settled book runs over,** it keeps every story. The usual remedies are offered, except **Release every pin**, and so are up to three stories whose going would alone end the shortfall, fewest votes first.
 - **Proof counts:** enter the pages that a story took in the proofs, from 1 to 999, beside its length among the submissions, and they replace its estimate everywhere. Empty the field to clear it. A settled book's running order has the same fields, and Enter goes on to the next. A count belongs to the page size, type size and word count at which you entered it. While any of those differs it's shown as out of date, and the estimate is used. A remedy that would put counts out of date says so.
 - **File:** download a page-by-page plan for the printer, which says whether the book is settled and marks the lengths from proofs, or save a copy to open in another browser.
