@@ -11,7 +11,7 @@ import ./story { Story }
 // The book in another format. Unless it's settled it isn't put in order, which takes time and
 // changes no total.
 pub fn trial(anthology: Anthology, format: Format) -> Book {
-  Book(settled_order(anthology) else select(anthology.stories, format, anthology.aim), format)
+  Book(settled_order(anthology) else select(anthology.stories, format, anthology.goal()), format)
 }
 
 pub type Remedy =

@@ -1,4 +1,4 @@
-import ./helpers { Sketch, anthology_of, counted, settled_on, stories_from, story }
+import ./helpers { Few, Sketch, anthology_of, counted, settled_on, stories_from, story }
 import ./proposal { book_of, propose, settle }
 import ./selection { Aim }
 
@@ -29,9 +29,11 @@ test "every remedy ends the shortfall in any format" (
   format: Format,
   signatures: Slim,
   aim: Aim,
+  fewest_votes: Few,
 ) {
   var made = anthology_of(stories_from(sketches[..min(sketches.size, 8)]))
   (made.format, made.aim) = (Format { ..format, signatures }, aim)
+  made.fewest_votes = each(0, fewest_votes)
   expect_remedies_work(made)
 }
 
@@ -75,9 +77,10 @@ test "a trial has the stories and the totals that the book would have" (
   format: Format,
   signatures: Slim,
   aim: Aim,
+  fewest_votes: Few,
 ) {
   var made = anthology_of(stories_from(sketches[..min(sketches.size, 8)]))
-  made.aim = aim
+  (made.aim, made.fewest_votes) = (aim, each(0, fewest_votes))
   tried = trial(made, Format { ..format, signatures })
   made.format = tried.format
   proposed = propose(made)

@@ -5,14 +5,15 @@ import json { Json }
 import text_search
 import unicode
 import ./format { Format }
-import ./selection { Aim }
-import ./story { Pin, ProofCount, Story, members }
+import ./selection { Aim, Goal }
+import ./story { Pin, ProofCount, Story, Votes, members }
 
 pub type Anthology {
   pub title: Text = "",
   pub workshop: Text = "",
   pub format: Format = Format {},
   pub aim: Aim = :votes,
+  pub fewest_votes: Votes = 0,
   pub seed: Int = 0,
   pub readonly stories: List<Story>,
   // The ids of a settled book's stories, in their order. settled.stet says how they're read.
@@ -34,6 +35,7 @@ data Saved {
   workshop: Text = "",
   format: Format = Format {},
   aim: Aim = :votes,
+  fewest_votes: Votes = 0,
   seed: Int = 0,
   // With no default, JSON from elsewhere can't pass for an anthology.
   stories: List<Story>,
@@ -49,6 +51,7 @@ pub Anthology is StandIn {
       workshop: @workshop,
       format: @format,
       aim: @aim,
+      fewest_votes: @fewest_votes,
       seed: @seed,
       stories: @stories,
       settled: @settled,
@@ -67,12 +70,21 @@ pub Anthology is StandIn {
         and every at, story in opened.stories { is_respelled(story, submitted[at]) }
     }
 
-    Saved { title, workshop, format, aim, seed, stories, settled } = take saved
+    Saved { title, workshop, format, aim, fewest_votes, seed, stories, settled } = take saved
     for later, story in stories {
       if stories[..later].any(it => it.id == story.id) { return none }
     }
 
-    Anthology { title, workshop, format, aim, seed, stories: with_one_spelling(stories), settled }
+    Anthology {
+      title,
+      workshop,
+      format,
+      aim,
+      fewest_votes,
+      seed,
+      stories: with_one_spelling(stories),
+      settled,
+    }
   }
 }
 
@@ -129,6 +141,8 @@ fn signed_name(story: Story) -> Text {
 pub fn Anthology.new() -> Anthology { Anthology { stories: [] } }
 
 pub fn Anthology.with_format(self, format: Format) -> Anthology { Anthology { ..self, format } }
+
+pub fn Anthology.goal(self) -> Goal { Goal { aim: @aim, fewest_votes: @fewest_votes } }
 
 pub fn Anthology.is_settled(self) -> Bool { @settled is not none }
 

@@ -125,6 +125,7 @@ test "a copy from the first release still opens" {
   expect (opened.title, opened.workshop, opened.aim, opened.seed)
     == ("Sobremesa", "Taller", :stories, 3)
   expect opened.format == Format { signatures: 2 } and not opened.is_settled()
+  expect opened.fewest_votes == 0
   expect opened.stories == [story(7, "Ana Ruiz", 2, pin: :sequence(2))]
 }
 
@@ -134,11 +135,12 @@ test "what's saved reads back the same" (
   workshop: Text,
   format: Format,
   aim: Aim,
+  fewest_votes: Votes,
   seed: Int,
 ) {
   var made = anthology_of(stories)
-  (made.title, made.workshop, made.format, made.aim, made.seed) =
-    (title, workshop, format, aim, seed)
+  (made.title, made.workshop, made.format, made.aim, made.fewest_votes, made.seed) =
+    (title, workshop, format, aim, fewest_votes, seed)
   expect json.try_decode<Anthology>(json.encode(made)) == made
 }
 

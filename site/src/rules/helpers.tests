@@ -36,7 +36,7 @@ pub fn settled_on(order: [Int], stories: [Story]) -> Anthology {
   made
 }
 
-type Few = Int where 0 <= it <= 3
+pub type Few = Int where 0 <= it <= 3
 type Length = Int where 1 <= it <= 9
 
 // A generated story. There are few authors and sequences, so that stories often share them.

@@ -1,6 +1,6 @@
 import ./book { Book }
 import ./helpers { counted, ids, story }
-import ./selection { select }
+import ./selection { Goal, select }
 
 test "a story gets exactly the pages of its count, lower or higher, and each has some text" {
   pages = each(1, 4, 5, 6, 999)
@@ -23,7 +23,7 @@ test "a count belongs to a page size, a type size and a word count, and to nothi
 test "the stories are chosen by their counts" {
   (long, short) = (story(1, "Ana", 12, votes: 9), story(2, "Ana", 8, votes: 1))
   slim = Format { signatures: 1 }
-  expect ids(select([long, short], slim, :votes)) == [2]
-  expect ids(select([counted(long, 10), short], slim, :votes)) == [1]
-  expect ids(select([counted(long, 7), short], slim, :full_pages)) == [2]
+  expect ids(select([long, short], slim, Goal { aim: :votes })) == [2]
+  expect ids(select([counted(long, 10), short], slim, Goal { aim: :votes })) == [1]
+  expect ids(select([counted(long, 7), short], slim, Goal { aim: :full_pages })) == [2]
 }

@@ -85,12 +85,12 @@ pub fn propose(anthology: Anthology) -> Book {
     if other.format == anthology.format
         and other.pages_short() == 0
         and could_replace(other.stories(), printed, anthology.stories) {
-      merit(other.stories(), anthology.format, anthology.aim)
-        <= merit(printed, anthology.format, anthology.aim)
+      merit(other.stories(), anthology.format, anthology.goal())
+        <= merit(printed, anthology.format, anthology.goal())
     }
   }
 
-  chosen = select(anthology.stories, anthology.format, anthology.aim)
+  chosen = select(anthology.stories, anthology.format, anthology.goal())
   ordered = arrange(chosen, anthology.seed)
   prove every other: List<Story> {
     if could_replace(other, ordered, anthology.stories) {
@@ -105,7 +105,7 @@ const seeds_to_try = 12
 
 // Looks for a seed that puts the same stories in a different order.
 pub fn another_seed(anthology: Anthology) -> Int? {
-  chosen = select(anthology.stories, anthology.format, anthology.aim)
+  chosen = select(anthology.stories, anthology.format, anthology.goal())
   present = arrange(chosen, anthology.seed)
   for step in 1..=seeds_to_try {
     seed = anthology.seed +% step

@@ -20,3 +20,10 @@ test "there's no other order once the pins leave no choice" {
   made.open_with(1)
   expect another_seed(made) is none
 }
+
+test "another order is looked for among the stories that have enough votes" {
+  var made = anthology_of([story(1, "Ana", 2, votes: 1), story(2, "Ana", 2), story(3, "Ana", 2)])
+  expect another_seed(made) is not none
+  made.fewest_votes = 1
+  expect another_seed(made) is none
+}

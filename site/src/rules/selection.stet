@@ -3,7 +3,7 @@
 import ./book { front_matter, pages_needed, room_for, story_pages }
 import ./format { Format }
 import ./search { is_choice, merit, search }
-import ./story { Pin, Story, members }
+import ./story { Pin, Story, Votes, members }
 
 part proofs/selection
 
@@ -14,8 +14,11 @@ pub table Aim | label: Str {
   full_pages  | "The most pages of stories"
 }
 
+// What the editor asks of the selection, apart from her pins.
+pub data Goal { aim: Aim, fewest_votes: Votes = 0 }
+
 // If nothing fits the budget, this returns the selection that goes over it by the least.
-pub fn select(stories: [Story], format: Format, aim: Aim) -> List<Story> {
+pub fn select(stories: [Story], format: Format, goal: Goal) -> List<Story> {
   proved require stories.all_distinct(it => it.id)
   claim is_acceptable(result, stories)
   claim is_in_order(result, stories)
@@ -27,24 +30,24 @@ pub fn select(stories: [Story], format: Format, aim: Aim) -> List<Story> {
 
   claim every other: List<Story> {
     if could_replace(other, result, stories) and pages_needed(other, format) <= format.budget() {
-      merit(other, format, aim) <= merit(result, format, aim)
+      merit(other, format, goal) <= merit(result, format, goal)
     }
   }
 
-  candidates = stories.filter(it => is_allowed_in(it, stories, format))
+  candidates = stories.filter(it => is_allowed_in(it, stories, format, goal))
   authors = members(stories)
-  ids = search(candidates, authors, format, aim)
-  best = with_pins(ids, stories, format)
+  ids = search(candidates, authors, format, goal)
+  best = with_pins(ids, stories, format, goal)
   has_everyone = stories.all(story => best.any(it => it.author == story.author))
   is_sound = has_everyone and fits(best, format)
 
   // If the search found anything, that's taken as it is.
   prove every found: List<Story> {
     if found.map(it => it.id) == ids and is_choice(found, candidates, authors, format) {
-      is_sound and merit(best, format, aim) == merit(found, format, aim)
+      is_sound and merit(best, format, goal) == merit(found, format, goal)
     }
   } by {
-    is_taken_whole(found, best, stories, format)
+    is_taken_whole(found, best, stories, format, goal)
     prove every story in stories { best.any(it => it.author == story.author) }
     prove has_everyone
     prove pages_needed(best, format) == pages_needed(found, format)
@@ -52,7 +55,7 @@ pub fn select(stories: [Story], format: Format, aim: Aim) -> List<Story> {
 
   prove every other: List<Story> {
     if is_choice(other, candidates, authors, format) {
-      is_sound and merit(other, format, aim) <= merit(best, format, aim)
+      is_sound and merit(other, format, goal) <= merit(best, format, goal)
     }
   }
 
@@ -64,7 +67,7 @@ pub fn select(stories: [Story], format: Format, aim: Aim) -> List<Story> {
       is_choice(other, candidates, authors, format)
     }
   } by {
-    was_open_to_search(other, chosen, stories, authors, format)
+    was_open_to_search(other, chosen, stories, authors, format, goal)
   }
 
   chosen
@@ -122,23 +125,26 @@ fn fits(stories: [Story], format: Format) -> Bool {
 }
 
 // The pinned stories, and those among `ids` that are allowed in.
-fn with_pins(ids: [Int], stories: [Story], format: Format) -> List<Story> {
+fn with_pins(ids: [Int], stories: [Story], format: Format, goal: Goal) -> List<Story> {
   proved require stories.all_distinct(it => it.id)
   claim follows_the_editor(result, stories)
   claim is_in_order(result, stories)
-  claim every story in result { is_allowed_in(story, stories, format) }
-  claim has_just(result, ids, stories, format)
+  claim every story in result { is_allowed_in(story, stories, format, goal) }
+  claim has_just(result, ids, stories, format, goal)
 
   proof keeps_order(
     stories,
-    it => it.is_pinned() or (ids.has(it.id) and is_allowed_in(it, stories, format)),
+    it => it.is_pinned() or (ids.has(it.id) and is_allowed_in(it, stories, format, goal)),
   )
-  stories.filter(it => it.is_pinned() or (ids.has(it.id) and is_allowed_in(it, stories, format)))
+  stories.filter(
+    it => it.is_pinned() or (ids.has(it.id) and is_allowed_in(it, stories, format, goal))
+  )
 }
 
-// A member's place comes first, so if all that they wrote is left out, the shortest is let back in.
-fn is_allowed_in(story: Story, stories: [Story], format: Format) -> Bool {
-  story.pin != :left_out or story == last_resort(story.author, stories, format)
+// A member's place comes first, so their last resort may go in though it's left out or lacks votes.
+fn is_allowed_in(story: Story, stories: [Story], format: Format, goal: Goal) -> Bool {
+  (story.pin != :left_out and not story.lacks_votes(goal.fewest_votes))
+    or story == last_resort(story.author, stories, format)
 }
 
 // The pinned stories, and one by each member who has none pinned.
@@ -146,7 +152,7 @@ fn slimmest(stories: [Story], format: Format) -> List<Story> {
   proved require stories.all_distinct(it => it.id)
   claim is_acceptable(result, stories)
   claim is_in_order(result, stories)
-  claim every story in result { is_allowed_in(story, stories, format) }
+  claim every story in result { story.is_pinned() or is_only_place(story, stories, format) }
   claim every other: List<Story> {
     if is_acceptable(other, stories) { pages_needed(result, format) <= pages_needed(other, format) }
   } by {

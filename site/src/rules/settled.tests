@@ -5,7 +5,7 @@ import ./story as kinds { Pin }
 
 fn printed(made: Anthology) -> List<Int> { ids(book_of(made).stories()) }
 
-test "settling changes no page, and no format or aim then changes the stories" (
+test "settling changes no page, and no format, aim or fewest votes then changes the stories" (
   sketches: List<Sketch>,
   format: Format,
 ) {
@@ -14,6 +14,7 @@ test "settling changes no page, and no format or aim then changes the stories" (
   expect settle(edit made, shown) == not made.stories.is_empty()
   expect book_of(made) == shown
   expect change(edit made, it => (it.format, it.aim, it.seed) = (format, :stories, 9)) == []
+  expect change(edit made, it => it.fewest_votes = 2) == []
   expect book_of(made).stories() == shown.stories()
   expect json.try_decode<Anthology>(json.encode(made)) == made
 }
@@ -28,6 +29,7 @@ test "a book isn't settled if it's over budget, or is no longer the one that was
 
 test "a newcomer's shortest goes in before the closing, and votes settle a tie" {
   var made = settled_on([2, 1], [story(1, "Ana", 2, pin: :closing), story(2, "Beto", 2)])
+  made.fewest_votes = each(0, 5)
   brought_in = change(edit made, it => {
     it.add(story(3, "Zoe", 6, votes: 9))
     it.add(story(4, "Zoe", 2, votes: 1))

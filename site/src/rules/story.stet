@@ -60,6 +60,11 @@ pub data Story {
 // Whether the editor has asked for this story to be in the book.
 pub fn Story.is_pinned(self) -> Bool { @pin is not (:free | :left_out) }
 
+// Whether its votes count against it. They don't once the editor has pinned it or left it out.
+pub fn Story.lacks_votes(self, fewest_votes: Votes) -> Bool {
+  @pin == :free and @votes < fewest_votes
+}
+
 // The workshop's members are the people who have submitted something.
 pub fn members(stories: [Story]) -> List<Text> {
   claim result.all_distinct(it => it)

@@ -57,31 +57,54 @@ proof fn was_open_to_search(
   stories: [Story],
   authors: [Text],
   format: Format,
+  goal: Goal,
 ) {
   require could_replace(other, chosen, stories) and pages_needed(other, format) <= format.budget()
-  require every story in chosen { is_allowed_in(story, stories, format) }
+  require every story in chosen { is_allowed_in(story, stories, format, goal) }
   require every story in stories { authors.has(story.author) }
   require every author in authors { stories.any(it => it.author == author) }
-  claim is_choice(other, stories.filter(it => is_allowed_in(it, stories, format)), authors, format)
+  claim is_choice(
+    other,
+    stories.filter(it => is_allowed_in(it, stories, format, goal)),
+    authors,
+    format,
+  )
 
-  prove every story in other { stories.has(story) and is_allowed_in(story, stories, format) }
+  prove every story in other {
+    stories.has(story) and is_allowed_in(story, stories, format, goal)
+  }
 }
 
-spec fn has_just(chosen: [Story], ids: [Int], stories: [Story], format: Format) -> Bool {
+spec fn has_just(
+  chosen: [Story],
+  ids: [Int],
+  stories: [Story],
+  format: Format,
+  goal: Goal,
+) -> Bool {
   (every story in chosen {
     stories.has(story) and (story.is_pinned() or ids.has(story.id))
   })
     and every story in stories {
-      if ids.has(story.id) and is_allowed_in(story, stories, format) { chosen.has(story) }
+      if ids.has(story.id) and is_allowed_in(story, stories, format, goal) { chosen.has(story) }
     }
 }
 
-proof fn is_taken_whole(found: [Story], best: [Story], stories: [Story], format: Format) {
+proof fn is_taken_whole(
+  found: [Story],
+  best: [Story],
+  stories: [Story],
+  format: Format,
+  goal: Goal,
+) {
   require stories.all_distinct(it => it.id)
     and found.all_distinct(it => it.id)
     and best.all_distinct(it => it.id)
-  require has_just(best, found.map(it => it.id), stories, format)
-  require every story in found { stories.has(story) and is_allowed_in(story, stories, format) }
+  require has_just(best, found.map(it => it.id), stories, format, goal)
+  require every story in found {
+    stories.has(story) and is_allowed_in(story, stories, format, goal)
+  }
+
   require every story in stories { not story.is_pinned() or found.has(story) }
   claim is_permutation(best, found)
 
