@@ -1,7 +1,7 @@
 import json
 import test_tabs { BrowserTab, css, open_tab, role }
 import ./pages {
-  enter, enter_count, fill_in, open_settled, open_with_saved, paged_order, sum, verdict,
+  enter, enter_count, fill_in, open_file, open_settled, open_with_saved, paged_order, sum, verdict,
 }
 import ./rules/helpers { anthology_of, counted, story }
 import ./rules/proposal { book_of, settle }
@@ -17,11 +17,6 @@ fn with_one_story() -> BrowserTab {
   fill_in(tab, "Bondi", "Zoe Paz", "1000")
   tab.click("Save")
   tab
-}
-
-fn open_file(tab: BrowserTab, bytes: [u8]) {
-  tab.add_file("copy.json", "application/json", bytes)
-  tab.type(css("input[type=file]"), "copy.json")
 }
 
 test "an anthology is started from nothing, and goes to the printer" {
@@ -52,6 +47,7 @@ type Entered =
   | workshop
   | budget
   | aim
+  | fewest_votes
   | order
   | votes
   | pin
@@ -69,6 +65,7 @@ fn make(entered: Entered, edit made: Anthology) {
     :workshop => made.workshop = "Taller del Sur"
     :budget => made.format.signatures = 5
     :aim => made.aim = :stories
+    :fewest_votes => made.fewest_votes = 3
     :order => made.seed = 1
     :votes => _ = made.revise(made.stories[0], Story { ..made.stories[0], votes: 99 })
     :pin => made.close_with(2)

@@ -11,6 +11,11 @@ pub fn open_with_saved(saved: Anthology) -> BrowserTab {
   tab
 }
 
+pub fn open_file(tab: BrowserTab, bytes: [u8]) {
+  tab.add_file("copy.json", "application/json", bytes)
+  tab.type(css("input[type=file]"), "copy.json")
+}
+
 pub fn verdict(tab: BrowserTab) -> List<Text> { tab.texts(css("#verdict > *")) }
 
 pub fn sum(tab: BrowserTab) -> Text { tab.texts(css(".sum")).join("") }

@@ -48,6 +48,16 @@ view Paper() {
         for aim in Aim.all { <option value={aim.name}>{aim.label}</option> }
       </select>
     </label>
+    <label>
+      "Fewest votes"
+      <input
+        type="number"
+        min="0"
+        max="9999"
+        value={desk.current.fewest_votes}
+        on.change={desk.change(it => it.fewest_votes = value)}
+      />
+    </label>
   </section>
 }
 

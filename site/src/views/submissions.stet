@@ -93,7 +93,13 @@ view Outcome(row: Row) {
     if row.story.pin == :left_out { <small class="muted outside">"Left out"</small> }
   } else {
     <span class="muted">
-      if row.story.pin == :left_out { "Left out" } else { "No room" }
+      if row.story.pin == :left_out {
+        "Left out"
+      } else if row.story.lacks_votes(desk.current.fewest_votes) {
+        "Too few votes"
+      } else {
+        "No room"
+      }
     </span>
   }
 }
