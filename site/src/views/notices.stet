@@ -1,6 +1,7 @@
 // What the editor should know about the book before she sends it to the printer.
 import ../desk
 import ../rules/advice { Remedy, remedies }
+import ../rules/story { Story }
 
 pub view Notices() {
   live spare = desk.book.format.signatures - desk.book.signatures()
@@ -30,12 +31,46 @@ pub view Notices() {
       "You left out “{printed.title}”, but it’s in the book so that {printed.author} has a place."
     </p>
   }
+  if not desk.is_settled { <TooFewVotes/> }
   for names in desk.current.look_alikes() key names[0] {
     <p class="alert warning notice">
       "“{names.join("” and “")}” differ only by accents, and each gets a place. "
       "If they’re one person, go to Submissions and edit the author of each misspelled story to the right spelling."
     </p>
   }
+}
+
+// A high setting can affect every member, so their stories share a notice.
+view TooFewVotes() {
+  live lacking = desk.book.stories().filter(it => it.lacks_votes(desk.current.fewest_votes))
+
+  <LetIn
+    stories={@lacking.filter(it => not has_alternative(it))}
+    reason="so that every member has a place"
+  />
+  <LetIn
+    stories={@lacking.filter(it => has_alternative(it))}
+    reason="since there’s no room for a longer story by the same member"
+  />
+}
+
+// Whether its author has a story with enough votes that isn't left out.
+fn has_alternative(story: Story) -> Bool {
+  desk.current.stories.any(
+    it => it.author == story.author
+      and it.pin != :left_out
+      and it.votes >= desk.current.fewest_votes
+  )
+}
+
+view LetIn(stories: [Story], reason: Str) {
+  if stories.is_empty() { return }
+
+  named = stories.map(it => "“{it.title}” by {it.author}")
+
+  <p class="alert warning notice">
+    "In the book with too few votes, {reason}: {named.join(", ")}."
+  </p>
 }
 
 view Shortfall() {

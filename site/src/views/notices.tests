@@ -67,6 +67,43 @@ test "a story that was left out comes back when its author's other is deleted" {
     == ["You left out “Turno noche”, but it’s in the book so that Bruno Szwarc has a place."]
 }
 
+test "a member with too few votes keeps a place, and a notice names the story" {
+  set_time_limit(120s)
+  tab = open_section("Submissions")
+  start = "In the book with too few votes, so that every member has a place:"
+  enter(tab, "Fewest votes", "2")
+  expect tab.texts(css(".notice")) == []
+  enter(tab, "Fewest votes", "3")
+  expect tab.texts(css(".notice")) == ["{start} “Un bandoneón prestado” by Osvaldo Pereyra."]
+  expect row_of(tab, "Un bandoneón prestado")[7].starts_with("Page ")
+
+  // Leaving out Facundo's only story with enough votes lets his other in.
+  enter(tab, "Fewest votes", "5")
+  pin(tab, "Penal sobre la hora", "Leave it out")
+  pin(tab, "Un bandoneón prestado", "Keep it in, anywhere")
+  expect tab.texts(css(".notice")) == ["{start} “Chacarita, martes” by Facundo Roldán."]
+  expect verdict(tab)[0] == "Every member has a place"
+}
+
+test "the fewest votes cause no shortfall, and a notice names the stories that go in instead" {
+  var made = anthology_of([
+    story(1, "Ana", 8, votes: 5),
+    story(2, "Ana", 2, votes: 1),
+    story(3, "Beto", 2, votes: 1, pin: :opening),
+    story(4, "Cora", 2),
+  ])
+  (made.format.signatures, made.fewest_votes) = (1, 5)
+  tab = open_with_saved(made)
+  expect verdict(tab) == ["Every member has a place", "3 members · 3 of 4 stories · 2 votes"]
+  expect tab.texts(css(".notice")) == [
+    "In the book with too few votes, so that every member has a place: “Story 4” by Cora.",
+    "In the book with too few votes, since there’s no room for a longer story by the same member: “Story 2” by Ana.",
+  ]
+  enter(tab, "Signatures", "2")
+  expect verdict(tab)[1] == "3 members · 3 of 4 stories · 6 votes"
+    and tab.count(css(".notice")) == 1
+}
+
 test "names that differ only by an accent are pointed out, until they're made one" {
   tab = open_section("Submissions")
   paste_rows(tab, ["Otro,Ines Barreiro,2500,0,third,tense"])
