@@ -1,9 +1,12 @@
 // Turns the editor's anthology into a book. The page shows nothing but what `book_of` returns.
 import ./anthology { Anthology }
-import ./book { Book }
+import ./book { Book, pages_needed }
 import ./order { arrange, follows_pins }
-import ./search { merit }
-import ./selection { could_replace, is_acceptable, respects_left_out, select }
+import ./search { count_lacking, merit }
+import ./selection {
+  Goal, could_replace, is_acceptable, lacking_are_alone, lacking_are_shortest, none_lacks_fewer,
+  respects_left_out, select,
+}
 import ./settled { is_settled_on, is_sound, settled_order, stays_put }
 import ./story { Pin, Story }
 
@@ -80,13 +83,27 @@ pub fn propose(anthology: Anthology) -> Book {
     }
   }
 
-  // No other book that fits does better by the editor's aim.
+  // A story with too few votes is printed only if it's pinned, or to give its author a place.
+  spec goal = Goal { aim: anthology.aim, fewest_votes: anthology.fewest_votes }
+  claim lacking_are_alone(printed, goal)
+  claim lacking_are_shortest(printed, anthology.stories, anthology.format, goal)
+
+  // No other book that fits has fewer such stories, so there are none if any can do without them.
   claim every other: Book {
     if other.format == anthology.format
         and other.pages_short() == 0
         and could_replace(other.stories(), printed, anthology.stories) {
-      merit(other.stories(), anthology.format, anthology.goal())
-        <= merit(printed, anthology.format, anthology.goal())
+      count_lacking(printed, goal) <= count_lacking(other.stories(), goal)
+    }
+  }
+
+  // Of those that have as few, each its author's shortest, none does better by the editor's aim.
+  claim every other: Book {
+    if other.format == anthology.format
+        and other.pages_short() == 0
+        and could_replace(other.stories(), printed, anthology.stories)
+        and lacking_are_shortest(other.stories(), anthology.stories, anthology.format, goal) {
+      merit(other.stories(), anthology.format, goal) <= merit(printed, anthology.format, goal)
     }
   }
 
@@ -96,6 +113,15 @@ pub fn propose(anthology: Anthology) -> Book {
     if could_replace(other, ordered, anthology.stories) {
       could_replace(other, chosen, anthology.stories)
     }
+  }
+
+  prove every other: List<Story> {
+    if could_replace(other, chosen, anthology.stories)
+        and pages_needed(other, anthology.format) <= anthology.format.budget() {
+      count_lacking(chosen, goal) <= count_lacking(other, goal)
+    }
+  } by {
+    none_lacks_fewer(other, chosen, anthology.stories, anthology.format, goal)
   }
 
   Book(ordered, anthology.format)

@@ -13,7 +13,7 @@ type Score = (Int, Int, Int)
 // It matters most to have few stories with too few votes. Then comes what the aim asks for the most
 // of, and then what breaks a tie.
 pub spec fn merit(chosen: [Story], format: Format, goal: Goal) -> (Int, Int, Int) {
-  lacking = chosen.count(story => story.lacks_votes(goal.fewest_votes))
+  lacking = count_lacking(chosen, goal)
   votes = chosen.sum(story => Int(story.votes))
   pages = chosen.sum(story => Int(length_of(story, format)))
   match goal.aim {
@@ -21,6 +21,11 @@ pub spec fn merit(chosen: [Story], format: Format, goal: Goal) -> (Int, Int, Int
     :stories => (-lacking, chosen.size, votes)
     :full_pages => (-lacking, pages, votes)
   }
+}
+
+// The stories that have too few votes, and are neither pinned nor left out.
+pub spec fn count_lacking(chosen: [Story], goal: Goal) -> Int {
+  chosen.count(story => story.pin == :free and story.votes < goal.fewest_votes)
 }
 
 // Some of `stories`, with all the pinned ones, that fit the budget and are by just these authors.
@@ -164,7 +169,8 @@ fn grow(shortlists: [Shortlist], addition: Shortlist, limits: [Int]) -> List<Sho
   for it in shortlists {
     room = it.room + addition.room
     if room > limits[it.ids.size + addition.ids.size] { continue }
-    score = (it.score.0 + addition.score.0, it.score.1 + addition.score.1, it.score.2 + addition.score.2)
+    score =
+      (it.score.0 + addition.score.0, it.score.1 + addition.score.1, it.score.2 + addition.score.2)
     spec stories = it.stories + addition.stories
     grown.push(Shortlist { ids: it.ids + addition.ids, room, score, stories: proof_only(stories) })
   }

@@ -2,7 +2,7 @@
 // only the claim that they're the best depends on the search being right.
 import ./book { front_matter, pages_needed, room_for, story_pages }
 import ./format { Format }
-import ./search { is_choice, merit, search }
+import ./search { count_lacking, is_choice, merit, search }
 import ./story { Pin, Story, Votes, members }
 
 part proofs/selection
@@ -28,11 +28,9 @@ pub fn select(stories: [Story], format: Format, goal: Goal) -> List<Story> {
     }
   }
 
-  claim every other: List<Story> {
-    if could_replace(other, result, stories) and pages_needed(other, format) <= format.budget() {
-      merit(other, format, goal) <= merit(result, format, goal)
-    }
-  }
+  claim lacking_are_shortest(result, stories, format, goal)
+  claim lacking_are_alone(result, goal)
+  claim is_best(result, stories, format, goal)
 
   candidates = stories.filter(it => is_allowed_in(it, stories, format, goal))
   authors = members(stories)
@@ -63,14 +61,54 @@ pub fn select(stories: [Story], format: Format, goal: Goal) -> List<Story> {
 
   // Any selection that could take its place was open to the search.
   prove every other: List<Story> {
-    if could_replace(other, chosen, stories) and pages_needed(other, format) <= format.budget() {
+    if could_replace(other, chosen, stories)
+        and lacking_are_shortest(other, stories, format, goal)
+        and pages_needed(other, format) <= format.budget() {
       is_choice(other, candidates, authors, format)
     }
   } by {
     was_open_to_search(other, chosen, stories, authors, format, goal)
   }
 
+  prove is_best(chosen, stories, format, goal)
+  prove if is_sound { lacking_are_alone(chosen, goal) } by {
+    none_could_be_spared(chosen, stories, format, goal)
+  }
+
   chosen
+}
+
+pub spec fn is_best(chosen: [Story], stories: [Story], format: Format, goal: Goal) -> Bool {
+  every other: List<Story> {
+    if could_replace(other, chosen, stories)
+        and lacking_are_shortest(other, stories, format, goal)
+        and pages_needed(other, format) <= format.budget() {
+      merit(other, format, goal) <= merit(chosen, format, goal)
+    }
+  }
+}
+
+// Any story in it that has too few votes, and isn't pinned or left out, is its author's shortest.
+pub spec fn lacking_are_shortest(
+  chosen: [Story],
+  stories: [Story],
+  format: Format,
+  goal: Goal,
+) -> Bool {
+  every story in chosen {
+    if story.pin == :free and story.votes < goal.fewest_votes {
+      story == last_resort(story.author, stories, format)
+    }
+  }
+}
+
+// Any such story is its author's only one.
+pub spec fn lacking_are_alone(chosen: [Story], goal: Goal) -> Bool {
+  every story in chosen {
+    if story.pin == :free and story.votes < goal.fewest_votes {
+      every other in chosen { other.author != story.author or other == story }
+    }
+  }
 }
 
 // It's acceptable too, has no story twice, and lets no more of those that were left out back in.
