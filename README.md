@@ -53,7 +53,7 @@ The rules are in `site/src/rules/`, which has no vars or views. Start at `propos
 | A change by hand does what was asked, or nothing. | Moving or putting in is refused just if it would break a pin or put in a left-out story. Taking out is refused just if the story is pinned or is its author's only one. Otherwise that story alone moves, enters or leaves. | The reason that's given. |
 | Pins hold. | A story that's pinned in is in the book. Nothing comes before the opening, after the closing or inside a sequence, and each of those is printed in the editor's order. Those hold settled or not. Pinning a story puts it where it was asked to go, and changes no other. In a settled book it does nothing, unless it's to release the story or leave it out. “Release every pin” leaves none pinned in. | Replacing the opener or the closer, and that a settled book refuses that. |
 | A story that's left out stays out. | It's printed only if all of its author's are left out, and then it's the only one of theirs. No way out of a shortfall changes which stories are marked as left out. | That the one that comes back is the shortest, and that no way out that's offered would bring back a different one. |
-| A story with too few votes is passed over. | Unless the book is settled, one that isn't pinned or left out is printed only as its author's one story, and their shortest that isn't left out. No other book that fits, with every member and every pin, has fewer such stories, so there are none if any book can do without them. That doesn't count a book that brings back a different story from those left out. | The field, “Too few votes”, the notices and Undo. That putting the setting back gives the same book, and that at 0 the order and the choice among equals are as they were before there was a setting. |
+| A story with too few votes is passed over. | Unless the book is settled, one that isn't pinned or left out is printed only as its author's one story, and their shortest that isn't left out. No other book that fits, with every member and every pin, has fewer such stories, so there are none if a book that fits can do without them. That doesn't count a book that brings back a different story from those left out. | The field, “Too few votes”, the notices and Undo. That putting the setting back gives the same book, and that at 0 the order and the choice among equals are as they were before there was a setting. |
 | Every pasted row is added, used as an update, counted as a repeat or named as skipped. | Once the rows are read, exactly which are repeats, which are new and which differ. Only a repeat or a row that differs can be passed over. Each row that's to be added or used as an update ends up in the anthology, and nothing else is added. | Reading the rows, that the form counts or names each one, and that each choice does what it says with the rows that differ. |
 | A paste changes an entered story only if the editor chose to update. | That, and that the story then takes only the words, votes, narrator and mood of a row with its title and author. No other story has those, and no unlike row does. Every story keeps its pin and its place. | That one Undo takes back a paste. |
 | A save that can't be read is kept until the editor discards it. | The function that erases one is only called after she has confirmed. | That nothing else loses one, that it's offered, and that the download is exactly what was stored. |

@@ -1,5 +1,5 @@
 // Chooses the stories. A search proposes the best that fit, and `select` has the last word, so
-// only the claim that they're the best depends on the search being right.
+// the claims on members and pins don't depend on the search being right.
 import ./book { front_matter, pages_needed, room_for, story_pages }
 import ./format { Format }
 import ./search { count_lacking, is_choice, merit, search }
