@@ -39,36 +39,39 @@ Ctrl+Z undoes a change and Ctrl+Shift+Z redoes it, until the page is closed or a
 
 ## The rules, and how each is checked
 
-The rules are in `site/src/rules/`, which has no vars or views. Start at `proposal.stet`, whose claims are about the book that the page shows. They hold for every anthology and format. `settled.stet` and `by_hand.stet` have those of a settled book.
+The rules are in `site/src/rules/`. Start at `proposal.stet`, whose claims are about the book that the page shows. `settled.stet` and `by_hand.stet` have those of a settled book. What's proved holds for every anthology and format, within the limits that follow the table.
+
+Three rules compare the page's book with **other books**. Those are in the same format, have every member and every pinned story, and keep the rule on left-out stories. A member's **shortest** story is the one that takes the least room. One that's left out counts only if all of theirs are.
 
 | Rule | Proved | Only tested |
 |-|-|-|
-| Every member has a story, or the page reports that the budget falls short. | Every book, settled or not, has a story by each author. It counts as short exactly when it has more pages than the budget. A book that isn't settled is short only if no book with every member and every pin would fit, and then none is short by less. | That each remedy that's offered ends the shortfall, and which stories are offered to take out. |
-| A member is one person, however their name is typed. | No story has a blank author, and names that count as the same have one spelling. That holds after any edit, and for whatever is read from a file or the browser. | Which names count as the same, and the notice of those that differ only by accents. |
-| Stories, front matter and blanks add up to whole signatures. | The three counts add up to a whole number of signatures. The book has the titles, the credits, the contents and the foreword's pages, and is no longer than those, its stories and its right-hand starts require. | That the foreword comes after the contents, and starts on the right. |
-| The contents match the page numbers. | Each story runs unbroken from the page that the contents give, in the contents' order, and no page of a story is anywhere else. If stories are to start on the right, they do. The pages of the contents list every story once and in order, with no more lines on each than the estimate allows. | That a full page of those lines fits as it's drawn, in each page size and type size. |
+| Every member has a story, or the page reports that the budget falls short. | Every book, settled or not, has a story by each member. It falls short exactly when it has more pages than the budget. Unless it's settled, it falls short only if every other book would, and none by less. | That each remedy that's offered ends the shortfall, and which stories are offered to take out. |
+| A member is one person, however their name is typed. | No story has a blank author, and names that count as the same have one spelling. That holds after any edit, and for whatever is read from a file or the browser. | The notice of names that differ only by accents. |
+| Stories, front matter and blanks add up to whole signatures. | The three counts add up to whole signatures. The book has its title pages, credits, contents and foreword. It has no more blanks than its right-hand starts and its last signature need. | That each page is counted under the right one of the three. That the foreword comes after the contents, and starts on the right. |
+| The contents match the page numbers. | The contents list every story once, in the book's order. Each story runs unbroken from the page that they give, and appears nowhere else. If stories are to start on the right, they do. No page of the contents has more lines than the estimate allows. | That a full page of those lines fits as it's drawn, in each page size and type size. |
 | No story is cut to fit. | A story goes in as it was submitted, at most once. The estimate gives it pages enough for all its words. | The estimate's count of lines and characters to a page. |
-| A story takes exactly its proof count while that applies, and otherwise its estimate. | That, in every book and in the choice of stories. A count applies just while the page size, type size and word count are those that it was entered at. Entering one changes no other story, and a correction or a paste keeps it. Each of a story's pages is given at least a line of text to draw. | Reading what's typed, and the marks on the page and in the printer's plan. |
-| In a settled book, a story enters, leaves or moves only by hand, or as the rules on members and left-out stories require. | Settling keeps the stories and the order that were shown, and no format then changes them. Adding, correcting, deleting, pasting, pinning and entering a count don't touch the settled list. When the book is read from that list, a story leaves only if it's deleted or left out. One enters only as its member's one story and their shortest, after all but the closing, or if it's pinned and the list lacks it. The rest keep their order so long as the pins hold in it. The function that reopens the book is only called after she has confirmed. | That these add up to the rule over a run of changes, which is compared with a plain list. Where a released story goes if it's in the way of a pin. The notice, and that each change is one Undo. |
-| A change by hand does what was asked, or nothing. | Moving or putting in is refused just if it would break a pin or put in a left-out story. Taking out is refused just if the story is pinned or is its author's only one. Otherwise that story alone moves, enters or leaves. | The reason that's given. |
-| Pins hold. | A story that's pinned in is in the book. Nothing comes before the opening, after the closing or inside a sequence, and each of those is printed in the editor's order. Those hold settled or not. Pinning a story puts it where it was asked to go, and changes no other. In a settled book it does nothing, unless it's to release the story or leave it out. “Release every pin” leaves none pinned in. | Replacing the opener or the closer, and that a settled book refuses that. |
-| A story that's left out stays out. | It's printed only if all of its author's are left out, and then it's the only one of theirs. No way out of a shortfall changes which stories are marked as left out. | That the one that comes back is the shortest, and that no way out that's offered would bring back a different one. |
-| A story with too few votes is passed over. | Unless the book is settled, one that isn't pinned or left out is printed only as its author's one story, and their shortest that isn't left out. No other book that fits, with every member and every pin, has fewer such stories, so there are none if a book that fits can do without them. That doesn't count a book that brings back a different story from those left out. | The field, “Too few votes”, the notices and Undo. That putting the setting back gives the same book, and that at 0 the order and the choice among equals are as they were before there was a setting. |
-| Every pasted row is added, used as an update, counted as a repeat or named as skipped. | Once the rows are read, exactly which are repeats, which are new and which differ. Only a repeat or a row that differs can be passed over. Each row that's to be added or used as an update ends up in the anthology, and nothing else is added. | Reading the rows, that the form counts or names each one, and that each choice does what it says with the rows that differ. |
-| A paste changes an entered story only if the editor chose to update. | That, and that the story then takes only the words, votes, narrator and mood of a row with its title and author. No other story has those, and no unlike row does. Every story keeps its pin and its place. | That one Undo takes back a paste. |
-| A save that can't be read is kept until the editor discards it. | The function that erases one is only called after she has confirmed. | That nothing else loses one, that it's offered, and that the download is exactly what was stored. |
-| The rest of the budget is well spent. | Unless the book is settled, no other that fits, with every member and every pin, does better by the chosen aim. That doesn't count a book that brings back a different story from those left out, or that has more stories with too few votes, or one of those that isn't its author's shortest. | That the table of type sizes gives the books that those sizes would. |
+| A story takes exactly its proof count while that applies, and otherwise its estimate. | The rule holds in every book, and in the choice of stories. A count applies just while the page size, type size and word count are those that it was entered at. Entering one changes no other story, and a correction or a paste keeps it. Each of a story's pages is given at least a line of text to draw. | The marks on the page and in the printer's plan. |
+| In a settled book, a story enters, leaves or moves only by hand, or as the rules on members and left-out stories require. | Settling keeps the stories and the order that were shown, in any format. Other than by hand, a story leaves only if it's deleted or left out. An unpinned one enters only as the shortest of a member who has none in the book, and goes last, before any closing. The rest keep their order, unless that would break a pin. **Reopen** does nothing until she confirms. | That the book is carried from each change to the next, so that the rule holds over a run of them. Where a released story goes if it's in the way of a pin. |
+| A change by hand does what was asked, or nothing. | Moving or putting in is refused just if it would break a pin or put in a left-out story. Taking out is refused just if the story is pinned or is its author's only one in the book. Otherwise that story alone moves, enters or leaves. | The reason that's given. |
+| Pins hold. | Settled or not, a pinned story is in the book. Nothing comes before the opening, after the closing or inside a sequence, and each of those is in the editor's order. Pinning a story puts it where she asked, and changes no other. In a settled book, she can only release a story or leave it out. Releasing every pin leaves none pinned in. | Replacing the opener or the closer, and that a settled book refuses that. |
+| A story that's left out stays out. | It's printed only if all of its author's are left out, and then it's the only one of theirs. No remedy changes which stories are marked as left out. | That the one that comes back is the shortest, and that no remedy that's offered would bring back a different one. |
+| A story with too few votes is passed over. | This is proved for a book that isn't settled, and for stories that aren't pinned or left out. Such a story is printed only as its author's one story, and is their shortest. No other book that fits has fewer such stories. | That putting the setting back gives the same book. That at 0, the order and the choice among equals are as they were before there was a setting. |
+| The rest of the budget is well spent. | Unless the book is settled, no other book that fits does better by the chosen aim. The rule on too few votes comes first, so a book doesn't count if it has more such stories, or if any of them isn't its author's shortest. | That the table of type sizes gives the books that those sizes would. |
+| Every pasted row is added, used as an update, counted as a repeat or named as skipped. | Rows are rightly sorted into repeats, new stories and rows that differ. Only a repeat or a row that differs can be skipped. Each row that's to be added or used as an update ends up in the anthology, and nothing else is added. | That the form counts or names each row, and that each choice does what it says with the rows that differ. |
+| A paste changes an entered story only if the editor chose to update. | The rule holds, and the story then takes only the row's words, votes, narrator and mood. No other story has the row's title and author, and no row that has them disagrees with it. Every story keeps its pin and its place. | That one Undo takes back a paste. |
+| Changing one story loses no other. | Adding, correcting or deleting a story loses no other. A story keeps the words, votes, narrator and mood that it was given. A correction is refused if its story has been corrected or replaced since the form was opened, and it respells no other member. | That a story keeps its title and its author's name, apart from spaces and the member's spelling. |
+| Saved work isn't lost without a question. | Every story that's read from a saved copy is kept. **Discard it** erases a save that can't be read only after she confirms. | That the page asks before it replaces her work. That a save that can't be read is offered, downloads exactly as it was stored, and is lost in no other way. |
 | The order varies the mood. | Nothing. It comes from a random search, so a long book's may not be the very best. | That no order of up to six stories is better, with any pins and narrators, and that a book of 18 and a harder one of 31 repeat no author or mood. |
-
-It's also proved that adding, correcting or deleting a story loses no other, and that opening a copy loses none. A story is kept as it was entered, apart from its spaces and the spelling of its author. A correction replaces only the story that its form was opened on, as it was then, and respells no other member. That the page asks before it replaces her work is only tested.
 
 The proofs stop at these points:
 
-- **They're about calls that return.** No number or index can go out of range while a copy is read or its stories are changed. Beyond that, it's only tested that the page never panics or hangs.
-- **Every length is the estimate's or a proof count,** in the claims as in the code.
-- **Nothing that's drawn or downloaded is proved,** nor how pasted text is read into rows, nor that a menu or a drag asks for the right change, nor that what's saved reads back the same. Tests read those back.
+- **What goes in and comes out is only tested.** That's reading what's typed or pasted, that a button, menu or drag asks for the right change, and all that's drawn or downloaded, including the notices. So are Undo, and that what's saved reads back the same.
+- **Which names and titles count as the same is only tested.** The rules on members, corrections and pastes all rest on that.
+- **Lengths are estimates or proof counts,** so nothing is proved of the pages that the printer will really need.
+- **The rules on too few votes and on the budget's best use take the left-out stories that came back as given.** Bringing back a different one might give a better book.
+- **That the page never panics or hangs is only tested.** Just the code in `anthology.stet`, which changes and pins the stories, is proved free of numbers and indexes out of range. That doesn't cover sorting a paste, or working out a book.
 
-Two things are checked as the page runs. A saved copy is refused if it has a number out of range, or two stories with one id. And the search's answer is used only if it fits and has every member. That's proved to pass whenever any book fits, and is there so that those two rules don't rest on the search's long proof.
+Two things are checked as the page runs. A saved copy is refused if it has a number out of range, or two stories with one id. And the stories that the search picks are used only if they fit and include every member, which is proved to be so whenever any book fits.
 
 ## The owner's decisions
 
