@@ -38,3 +38,42 @@ All of it was on the built page, in Chromium.
 - **Saved work:** replacing it and getting it back, opening a copy twice, a copy that's cut short or out of range, two unreadable saves, full storage, and two tabs changing one book.
 - **The page:** dragging by mouse and keys, a phone's width, a very long title and name, and contents of several pages in nine formats.
 - **Size:** with 150 submissions and 1,584 pages, a change took about 2 seconds, and the table of type sizes 15. With 400 very short stories in 320 pages, they took 10 and 58. The owner has accepted the speed.
+
+## 2027-01-08, a second look at the same code (e7305d7)
+
+Two more bugs, one of which can hide a shortfall. The code hasn't changed since the review above, so its bugs and questions are still open.
+
+### Bugs
+
+**1. A proof count is saved under the wrong type size if she goes straight from its field to the type slider.**
+
+- **Input:** on the sample, at 11 pt, settle the book and go to Order. Type 13 as the proof count of “Sudestada”, and don't press Enter. Click the slider's track one step to the left, at 10½ pt. Then click it back at 11 pt.
+- **Right answer:** the count belongs to 11 pt, where she typed it, as README.md says. So at 10½ pt it's out of date and the book fits, and at 11 pt the budget falls 4 pages short. That's what happens if she presses Enter first, or drags the slider's knob with the mouse.
+- **What it did:** the reverse. At 10½ pt it said “From proofs” and fell 4 pages short, and the printer's plan had “47-59 Sudestada, by Tomás Quiroga (from proofs)”, for a size that has no proofs. Back at 11 pt the count was “Out of date: 13 pages at 10½ pt”, and the page said “Every member has a place” in 96 pages, though the book takes 100. A reload kept that.
+- **Also:** it happens in Submissions too, and when the knob is dragged by touch, in Chromium's emulation. If she was correcting a count, the story is left with none for 11 pt.
+
+**2. The search among the submissions doesn't find words that the table shows.** This one is small.
+
+- **Input:** on the sample, set “Fewest votes” to 5, go to Submissions, and search for `First person`, and then for `Too few votes`.
+- **Right answer:** the seven rows that say “First person”, and then the three that say “Too few votes”.
+- **What it did:** it found no row for either, though `first` finds the seven. `Second person`, `No room` and `Page 7` find nothing either.
+
+### For the owner to decide
+
+Each of these follows the rules as they're written, but could hurt.
+
+1. **Should titles that differ only by accents get a notice, as names do?** On the sample, paste `Jacaranda,Amparo Ledesma,1500,12,third,tender`. It's “1 new story.”, and the book prints both “Jacarandá” and “Jacaranda”, with no notice. So pasting a sheet again after its accents were corrected can print a story twice.
+2. **Should a paste say when it would put proof counts out of date?** Settle the sample, and enter 13 for “Sudestada”, so that it falls 4 pages short. Paste `Sudestada,Tomás Quiroga,2601,10,third,tense` as an update. The list says only “Words from 2600 to 2601”, and the shortfall goes, since the estimate is back. The story's row then says “Out of date”, but the story's form and the remedies warn beforehand.
+3. **Should a replaced anthology outlast a change in another tab?** Start a new anthology, and confirm “Undo can bring that back, but only until you close this page”. Type a book title in a second tab. Undo is now disabled in the first, which is still open, and the old anthology is gone. README.md gives this limit, but the question doesn't.
+4. **Should making a sequence's first story the opener bring the sequence along?** On the sample, start a sequence with “Jacarandá”, put “Sudestada” after it, and make “Jacarandá” the opener. It leaves the sequence with no message, and “Sudestada” is printed 13th.
+
+### What was tried
+
+All of it was on the built page, in Chromium. Apart from the above, it found nothing that matters.
+
+- **The ticket's “same as today's”:** 120 random anthologies with many ties, saved without the setting, gave the same stories, order, sums and notices as a build from before it (e6473fd).
+- **240 random pins from the menus,** in 20 books, including replacing the opener and the closer. The final orders kept the pins of a separate model, and each downloaded printer's plan matched its running order and covered every page once.
+- **The mood:** 24 shuffled books of 9 to 61 stories, just over half of them bleak, each built to have an order that repeats no mood or author. The page found one every time, and again on four presses of “Try another order”.
+- **Half-finished entries:** going from a typed field straight to a button, a tab, a switch or the slider, refused values, dead-key accents, a browser set to es-AR, Escape and Ctrl+Z in the form, and a double click on Delete.
+- **The table:** searching, sorting, and filtering by a name that has a comma or is then corrected. The list of members above it puts “Álvaro” after “Zoe”, though the table doesn't.
+- **Saved work:** storage that's blocked, coming Back to the page after another tab's change, 130 Undos, and odd book titles as file names. With a title of 240 characters, “Save a copy” gave no file.
