@@ -1,5 +1,5 @@
-import test_tabs { css, role }
-import ../pages { enter_count, open_section, open_settled, paged_order, row_of, verdict }
+import test_tabs { BrowserTab, css, role }
+import ../pages { enter_count, open_section, open_settled, paged_order, row_of, sum, verdict }
 
 with test_tabs
 
@@ -78,4 +78,35 @@ test "counts are typed down a settled book's running order, and each is one Undo
   expect tab.texts(css(".order .proof-note")) == List.filled(3, "From proofs")
   tab.click("Undo")
   expect paged_order(tab)[..3] == ["El último subte 7–15", "Jacarandá 17–20", "Turno noche 21–28"]
+}
+
+// How far along the slider a type size is, allowing for the width of the knob.
+fn along_slider(tab: BrowserTab, type_size: Int) -> F64 {
+  8.0 + (tab.bounding_box("Type size").width - 16.0) * F64(type_size - 18) / 8.0
+}
+
+fn click_track(tab: BrowserTab, type_size: Int) {
+  tab.point_at("Type size", along_slider(tab, type_size), 12.0)
+  tab.pointer_down()
+  tab.pointer_up()
+}
+
+fn drag_knob_by_touch(tab: BrowserTab, from: Int, to: Int) {
+  tab.finger_down("Type size", along_slider(tab, from), 12.0)
+  tab.finger_move("Type size", along_slider(tab, to), 12.0)
+  tab.finger_up()
+}
+
+test "a count that's left for the type slider belongs to the size that it was typed at" {
+  set_time_limit(120s)
+  tab = open_settled(each("Order", "Submissions"))
+  tab.type("Proof count for Sudestada", "13")
+  if each(true, false) { click_track(tab, 21) } else { drag_knob_by_touch(tab, 22, 21) }
+  expect tab.texts(css("#type-size, .proof-note")).sorted()
+    == ["10½ pt", "Out of date: 13 pages at 11 pt, 14 × 20 cm, 2600 words Clear"]
+  expect tab.value("Proof count for Sudestada") == ""
+  expect sum(tab) == "84 of stories + 4 front matter + 8 blank = 96 pages, 6 × 16"
+  click_track(tab, 22)
+  expect tab.texts(css(".proof-note")) == ["From proofs"]
+  expect verdict(tab)[0] == "The budget falls 4 pages short"
 }
