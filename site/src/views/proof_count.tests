@@ -1,5 +1,12 @@
+import json
 import test_tabs { BrowserTab, css, role }
-import ../pages { enter_count, open_section, open_settled, paged_order, row_of, sum, verdict }
+import ../pages {
+  enter_count, open_section, open_settled, open_with_saved, paged_order, place, row_of, sum,
+  verdict,
+}
+import ../rules/anthology { Anthology }
+import ../rules/format { Format }
+import ../rules/helpers { counted, settled_on, story }
 
 with test_tabs
 
@@ -109,4 +116,71 @@ test "a count that's left for the type slider belongs to the size that it was ty
   click_track(tab, 22)
   expect tab.texts(css(".proof-note")) == ["From proofs"]
   expect verdict(tab)[0] == "The budget falls 4 pages short"
+}
+
+fn saved(tab: BrowserTab) -> Anthology {
+  json.decode<Anthology>(tab.stored(:local, "anthology") else "")
+}
+
+// The second story has a count of 5, or none.
+fn small_book(has_count: Bool) -> Anthology {
+  var made = settled_on([1, 2], [story(1, "Ana", 2), story(2, "Ana", 2)])
+  if has_count {
+    made.set_proof_count(2, counted(made.stories[1], 5).proof_count)
+  }
+
+  made
+}
+
+fn open_and_type_7(made: Anthology) -> BrowserTab {
+  tab = open_with_saved(made)
+  tab.click(role(:tab, "Order"))
+  tab.type("Proof count for Story 2", "7")
+  tab
+}
+
+type Exit = keys | track | knob_by_touch | tap | page_size | take_out
+
+test "however a count's field is left, the count is stored as typed, ahead of the next change" {
+  set_time_limit(120s)
+  before = small_book(each(false, true))
+  tab = open_and_type_7(before)
+  match each(Exit.all) {
+    :keys => tab.press_in("Type size", "left")
+    :track => click_track(tab, 19)
+    :knob_by_touch => drag_knob_by_touch(tab, 22, 23)
+    :tap => tab.tap("Start stories on the right")
+    :page_size => tab.type("Page size", "11 × 17 cm")
+    :take_out => place(tab, "Story 2", ["Take it out of the book"])
+  }
+
+  typed = [before.stories[0], counted(before.stories[1], 7)]
+  expect saved(tab).stories == typed
+  tab.click("Undo")
+  expect saved(tab).stories == typed
+  expect saved(tab).format == before.format and saved(tab).settled == before.settled
+  tab.click("Undo")
+  expect saved(tab) == before and tab.is_disabled("Undo")
+}
+
+test "whatever another tab does meanwhile, a count goes to no other story or format" {
+  set_time_limit(120s)
+  before = small_book(each(false, true))
+  (other, is_same_story) = each(
+    (before.with_format(Format { type_size: 20 }), true),
+    (before.with_format(Format { trim: :large }), true),
+    (settled_on([1, 2], [story(1, "Ana", 2), story(2, "Ana", 9)]), false),
+    (settled_on([1, 2], [story(1, "Ana", 2), story(2, "Zoe", 2)]), false),
+    (settled_on([1], [story(1, "Ana", 2)]), false),
+  )
+  tab = open_and_type_7(before)
+  tab.store(:local, "anthology", json.encode(other), is_heard: each(true, false))
+  tab.press(each("enter", "tab"))
+
+  var wanted = copy other
+  if is_same_story {
+    wanted.set_proof_count(2, counted(before.stories[1], 7).proof_count)
+  }
+
+  expect saved(tab) == wanted
 }
