@@ -31,7 +31,7 @@ It opens on an invented workshop. Play with that, or press **Start your own**.
 - **Settle this book** fixes its stories and their order, as shown. It's offered when the book has a story and fits the budget. **Reopen** asks first, and returns to the page's own proposal, with your pins and proof counts.
 - **While it's settled,** edits, pastes, the aim, the fewest votes and the format only renumber the pages. You can move a story, put a submission in or take a story out, by its handle in the running order or from its menu, unless that would break a pin, put in a left-out story or take out a member's only one. You can release a pin or leave a story out, but not set or reorder other pins. A story that's deleted or left out leaves the book. If a member is left with no story in it, their shortest goes in last, before any closing, with a notice. The table of type sizes shows this same book at each size.
 - **If a settled book runs over,** it keeps every story. The usual remedies are offered, except **Release every pin**, and so are up to three stories whose going would alone end the shortfall, fewest votes first.
-- **Proof counts:** enter the pages that a story took in the proofs, from 1 to 999, beside its length among the submissions, and they replace its estimate everywhere. Empty the field to clear it. A settled book's running order has the same fields, and Enter goes on to the next. A count belongs to the page size, type size and word count at which you entered it. While any of those differs it's shown as out of date, and the estimate is used. A remedy that would put counts out of date says so.
+- **Proof counts:** enter the pages that a story took in the proofs, from 1 to 999, beside its length among the submissions, and they replace its estimate everywhere. Empty the field to clear it. A settled book's running order has the same fields, and Enter goes on to the next. A count belongs to the page size, type size and word count that were showing when you typed it, however you leave its field. While any of those differs it's shown as out of date, and the estimate is used. A remedy that would put counts out of date says so.
 - **File:** download a page-by-page plan for the printer, which says whether the book is settled and marks the lengths from proofs, or save a copy to open in another browser.
 - **A save that can't be read** is reported, and the page opens on the sample. It offers that save to download, exactly as it was stored, through later changes and reloads, until you discard it and confirm that. If there are several, each has its own offer.
 
@@ -50,7 +50,7 @@ Three rules compare the page's book with **other books**. Those are in the same 
 | Stories, front matter and blanks add up to whole signatures. | The three counts add up to whole signatures. The book has its title pages, credits, contents and foreword. It has no more blanks than its right-hand starts and its last signature need. | That each page is counted under the right one of the three. That the foreword comes after the contents, and starts on the right. |
 | The contents match the page numbers. | The contents list every story once, in the book's order. Each story runs unbroken from the page that they give, and appears nowhere else. If stories are to start on the right, they do. No page of the contents has more lines than the estimate allows. | That a full page of those lines fits as it's drawn, in each page size and type size. |
 | No story is cut to fit. | A story goes in as it was submitted, at most once. The estimate gives it pages enough for all its words. | The estimate's count of lines and characters to a page. |
-| A story takes exactly its proof count while that applies, and otherwise its estimate. | The rule holds in every book, and in the choice of stories. A count applies just while the page size, type size and word count are those that it was entered at. Entering one changes no other story, and a correction or a paste keeps it. Each of a story's pages is given at least a line of text to draw. | The marks on the page and in the printer's plan. |
+| A story takes exactly its proof count while that applies, and otherwise its estimate. | The rule holds in every book, and in the choice of stories. A count applies just while the page size, type size and word count are those that it was entered at. Entering one changes only the story that she saw, and nothing if that has been corrected or replaced since. A correction or a paste keeps it. Each of a story's pages is given at least a line of text to draw. | That a count gets the story and the format that were showing when she typed it. The marks on the page and in the printer's plan. |
 | In a settled book, a story enters, leaves or moves only by hand, or as the rules on members and left-out stories require. | Settling keeps the stories and the order that were shown, in any format. Other than by hand, a story leaves only if it's deleted or left out. An unpinned one enters only as the shortest of a member who has none in the book, and goes last, before any closing. The rest keep their order, unless that would break a pin. **Reopen** does nothing until she confirms. | That the book is carried from each change to the next, so that the rule holds over a run of them. Where a released story goes if it's in the way of a pin. |
 | A change by hand does what was asked, or nothing. | Moving or putting in is refused just if it would break a pin or put in a left-out story. Taking out is refused just if the story is pinned or is its author's only one in the book. Otherwise that story alone moves, enters or leaves. | The reason that's given. |
 | Pins hold. | Settled or not, a pinned story is in the book. Nothing comes before the opening, after the closing or inside a sequence, and each of those is in the editor's order. Pinning a story puts it where she asked, and changes no other. In a settled book, she can only release a story or leave it out. Releasing every pin leaves none pinned in. | Replacing the opener or the closer, and that a settled book refuses that. |
@@ -101,6 +101,7 @@ Two things are checked as the page runs. A saved copy is refused if it has a num
 - **A book stays settled even if all its stories are deleted.** A new anthology and the sample open unsettled.
 - **A settled order that was edited by hand is put right as it opens,** so that it has every member and every pin.
 - **A book is only settled as it was shown.** If another tab has just changed it, the page says so and settles nothing.
+- **A count that's being typed is entered before any other change,** as an Undo of its own. If another tab has corrected, replaced or deleted its story meanwhile, it isn't entered, and the page says so.
 - **A count's last page is drawn half full,** since the count doesn't say where the text ends. The field of a count that's out of date is empty, so that the same number can be entered afresh.
 - **Lengths without a count are estimates,** and haven't been compared with a printer's proofs. They allow 6.4 characters to a Spanish word, 0.45 em to a character, lines 1.35 em apart, and eight lines for a story's heading. The constants are in `grid.stet`.
 - **The budget is a ceiling.** If the stories need fewer signatures, the book is slimmer and the page says so.

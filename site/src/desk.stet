@@ -5,9 +5,11 @@ import widgets/dialog
 import widgets/toasts
 import ./rules/anthology { Anthology, work_key }
 import ./rules/by_hand
+import ./rules/format { Format }
+import ./rules/length { count_at, count_text, is_refused, read_pages }
 import ./rules/proposal { another_seed, book_of, settle }
 import ./rules/settled
-import ./rules/story { Pin, Story }
+import ./rules/story { Pin, ProofCount, Story }
 import ./sample
 
 pub const save_key = "anthology"
@@ -47,12 +49,56 @@ pub fn dismiss_notice(story: Story) { @to_announce.retain(it => it != story) }
 
 // Every change comes through here, so that it's saved and can be undone.
 pub fn change(make_change: fn(edit Anthology)) {
+  // Some controls act while a count's field still has the focus, as a slider does under a finger.
+  finish_count()
+  record(make_change)
+}
+
+fn record(make_change: fn(edit Anthology)) {
   var next = newest()
   added = settled.change(edit next, make_change)
   if next == @current { return }
   @to_announce = @brought_in + added
   @history.record(@current)
   @saved.set(next)
+}
+
+// What she's typing as a count, and the story and the format that were showing as she typed it.
+pub data TypedCount { text: Text, story: Story, format: Format }
+
+pub var typed_count: TypedCount? = none
+
+pub fn type_count(story: Story, text: Str) {
+  if @typed_count?.story.id != story.id { finish_count() }
+  format = @book.format
+  is_changed = text != count_text(story, format)
+  @typed_count = if is_changed { TypedCount { text, story, format } } else { none }
+}
+
+// An empty field clears the count.
+pub fn finish_count() {
+  typed = @typed_count.take() else return
+  if is_refused(typed.text) {
+    return toasts.show("Enter a whole number of pages, from 1 to 999.", kind: :warning)
+  }
+
+  set_count(typed.story, read_pages(typed.text).map(it => count_at(typed.story, typed.format, it)))
+}
+
+pub fn clear_count(story: Story) {
+  finish_count()
+  set_count(story, none)
+}
+
+fn set_count(seen: Story, count: ProofCount?) {
+  var is_done = false
+  record(it => is_done = it.set_proof_count(seen, count))
+  if not is_done {
+    toasts.show(
+      "Another tab has changed “{seen.title}”, so its proof count was left as it is.",
+      kind: :warning,
+    )
+  }
 }
 
 pub fn pin(id: Int, wanted: Pin, before: Int? = none) {

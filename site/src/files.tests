@@ -71,7 +71,10 @@ fn make(entered: Entered, edit made: Anthology) {
     :pin => made.close_with(2)
     :deletion => made.remove(2)
     :story => made.add(story(0, "Zoe Paz", 2))
-    :count => made.set_proof_count(1, counted(made.stories[0], 8).proof_count)
+    :count => {
+      opener = copy made.stories[0]
+      expect made.set_proof_count(opener, counted(opener, 8).proof_count)
+    }
     :settling => expect settle(edit made, book_of(made))
   }
 }

@@ -248,14 +248,23 @@ pub fn Anthology.update(edit self, newer: fn(Int) -> Story?) {
   })
 }
 
-// A story has one count, so this replaces any that it had.
-pub fn Anthology.set_proof_count(edit self, id: Int, proof_count: ProofCount?) {
+// A story has one count, so this replaces any that it had. Returns false, and changes nothing, if
+// the story that the editor saw has since been corrected, replaced or deleted.
+pub fn Anthology.set_proof_count(edit self, seen: Story, proof_count: ProofCount?) -> Bool {
   claim @settled == old @settled and @stories.size == old @stories.size
+  claim result == (old @stories).any(it => is_as_seen(it, seen))
   claim every at, was in old @stories {
-    @stories[at] == if was.id == id { Story { ..was, proof_count } } else { was }
+    @stories[at] == if is_as_seen(was, seen) { Story { ..was, proof_count } } else { was }
   }
 
-  @stories = @stories.map(it => if it.id == id { Story { ..it, proof_count } } else { it })
+  if @is_out_of_date(seen) or @position_of(seen.id) is none { return false }
+  @stories = @stories.map(it => if it.id == seen.id { Story { ..it, proof_count } } else { it })
+  true
+}
+
+// It's the same in all but its pin and its count.
+spec fn is_as_seen(story: Story, seen: Story) -> Bool {
+  story == Story { ..seen, pin: story.pin, proof_count: story.proof_count }
 }
 
 pub fn Anthology.remove(edit self, id: Int) {

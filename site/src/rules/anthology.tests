@@ -252,7 +252,7 @@ fn unpin(edit model: List<List<Int>>, id: Int) {
 test "a correction keeps a proof count, even one that was entered while its form was open" {
   var made = four()
   count = counted(made.stories[2], 7).proof_count
-  made.set_proof_count(3, count)
+  expect made.set_proof_count(made.stories[2], count)
   expect made.revise(four().stories[2], story(3, "Beto", 4))
   expect made.stories.map(it => it.proof_count) == [none, none, count, none]
 }

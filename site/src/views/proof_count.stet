@@ -1,25 +1,20 @@
 // Where a story's proof count is typed, and what the page says of it.
 import browser
-import unicode
-import widgets/toasts
 import ../desk
 import ../rules/format { points }
-import ../rules/length { count_at, is_from_proofs, pages_in_proofs }
-import ../rules/story { ProofPages, Story }
+import ../rules/length { count_text, is_from_proofs, is_refused }
+import ../rules/story { Story }
 
-// It's empty while the count is out of date, so that the same number can be entered afresh. Enter
-// goes on to the field of `next`.
+// Enter goes on to the field of `next`.
 pub view ProofField(story: Story, next: Story? = none) {
-  fn enter(typed: Str) {
-    if is_refused(typed) {
-      return toasts.show("Enter a whole number of pages, from 1 to 999.", kind: :warning)
-    }
-
-    count = read_pages(typed).map(it => count_at(story, desk.book.format, it))
-    desk.change(it => it.set_proof_count(story.id, count))
+  live text = if desk.typed_count is some(typed) and typed.story.id == story.id {
+    typed.text
+  } else {
+    count_text(story, desk.book.format)
   }
 
-  fn go_on(typed: Str) {
+  fn enter(typed: Str) {
+    desk.finish_count()
     if next is some(below) and not is_refused(typed) { Window.focus("proof-count-{below.id}") }
   }
 
@@ -29,9 +24,11 @@ pub view ProofField(story: Story, next: Story? = none) {
     autocomplete="off"
     placeholder="proof"
     aria-label="Proof count for {story.title}{desk.current.title_suffix(story)}"
-    value={if pages_in_proofs(story, desk.book.format) is some(pages) { "{pages}" } else { "" }}
-    on.change={enter(value)}
-    on.keydown.enter={go_on(value)}
+    value={@text}
+    on.input={desk.type_count(story, value)}
+    on.change={desk.finish_count()}
+    on.blur={desk.finish_count()}
+    on.keydown.enter={enter(value)}
     on.focus={select_text(event.handle)}
   />
 }
@@ -40,13 +37,6 @@ pub view ProofField(story: Story, next: Story? = none) {
 fn select_text(focus: EventHandle) {
   if browser.event_of(focus)?.target?.as<HTMLInputElement>() is some(field) { field.select() }
 }
-
-// An empty field clears the count.
-fn is_refused(typed: Str) -> Bool {
-  read_pages(typed) is none and not unicode.trim(typed).is_empty()
-}
-
-fn read_pages(typed: Str) -> ProofPages? { ProofPages.of(try unicode.trim(typed).to_int()) }
 
 pub view ProofNote(story: Story) {
   count = story.proof_count else return
@@ -59,7 +49,7 @@ pub view ProofNote(story: Story) {
       <button
         class="link"
         aria-label="Clear the proof count for {story.title}{desk.current.title_suffix(story)}"
-        on.click={desk.change(it => it.set_proof_count(story.id, none))}
+        on.click={desk.clear_count(story)}
       >
         "Clear"
       </button>

@@ -7,6 +7,7 @@ import ../pages {
 import ../rules/anthology { Anthology }
 import ../rules/format { Format }
 import ../rules/helpers { counted, settled_on, story }
+import ../rules/story as kinds { ProofPages }
 
 with test_tabs
 
@@ -124,11 +125,14 @@ fn saved(tab: BrowserTab) -> Anthology {
 
 // The second story has a count of 5, or none.
 fn small_book(has_count: Bool) -> Anthology {
-  var made = settled_on([1, 2], [story(1, "Ana", 2), story(2, "Ana", 2)])
-  if has_count {
-    made.set_proof_count(2, counted(made.stories[1], 5).proof_count)
-  }
+  made = settled_on([1, 2], [story(1, "Ana", 2), story(2, "Ana", 2)])
+  if has_count { with_count(made, 5) } else { made }
+}
 
+// Gives the second story a count that was entered in the default format.
+fn with_count(take made: Anthology, pages: ProofPages) -> Anthology {
+  second = copy made.stories[1]
+  expect made.set_proof_count(second, counted(second, pages).proof_count)
   made
 }
 
@@ -176,11 +180,20 @@ test "whatever another tab does meanwhile, a count goes to no other story or for
   tab = open_and_type_7(before)
   tab.store(:local, "anthology", json.encode(other), is_heard: each(true, false))
   tab.press(each("enter", "tab"))
+  expect saved(tab) == if is_same_story { with_count(other, 7) } else { other }
+}
 
-  var wanted = copy other
-  if is_same_story {
-    wanted.set_proof_count(2, counted(before.stories[1], 7).proof_count)
-  }
+test "she's told if a count isn't entered because another tab has replaced its story" {
+  tab = open_and_type_7(small_book(false))
+  other = settled_on([1, 2], [story(1, "Ana", 2), story(2, "Zoe", 2)])
+  tab.store(:local, "anthology", json.encode(other), is_heard: false)
+  tab.press("enter")
+  expect tab.is_visible("Another tab has changed “Story 2”, so its proof count was left as it is.")
+}
 
-  expect saved(tab) == wanted
+test "typing that's rubbed out again doesn't clear a count that's out of date" {
+  before = small_book(true).with_format(Format { type_size: 20 })
+  tab = open_and_type_7(before)
+  for key in ["backspace", "enter", "tab"] { tab.press(key) }
+  expect saved(tab) == before
 }
