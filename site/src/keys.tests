@@ -1,5 +1,11 @@
-import test_tabs { browser_only, css, open_tab, role }
-import ./pages { enter, enter_count, open_settled, place, running_order, sum, verdict }
+import json
+import random
+import test_tabs { BrowserTab, becomes_true, css, open_tab, role }
+import ./pages {
+  enter, enter_count, open_settled, open_with_saved, place, running_order, sum, verdict,
+}
+import ./rules/anthology { Anthology }
+import ./rules/helpers { settled_on, story }
 
 with test_tabs
 
@@ -39,4 +45,124 @@ test "a setting that has just been entered is undone and redone from its own fie
   tab.press("ctrl+shift+z")
   expect tab.value("Fewest votes") == "7" and verdict(tab)[1].ends_with(" 95 votes")
   expect tab.is_focused("Fewest votes")
+}
+
+fn open_small_book() -> BrowserTab {
+  tab = open_with_saved(settled_on([1, 2], [story(1, "Ana", 2), story(2, "Ana", 2)]))
+  tab.click(role(:tab, "Submissions"))
+  tab
+}
+
+// The last of these isn't part of the anthology.
+const text_fields: List<Text> = [
+  "Signatures", "Fewest votes", "Book title", "Workshop", "Pages of foreword",
+  "Proof count for Story 1", "Proof count for Story 2", "Search",
+]
+
+// What's saved for each of the others.
+fn saved_texts(tab: BrowserTab) -> List<Text> {
+  saved = json.decode<Anthology>(tab.stored(:local, "anthology") else "")
+  settings: List<Text> = [
+    "{saved.format.signatures}",
+    "{saved.fewest_votes}",
+    saved.title,
+    saved.workshop,
+    "{saved.format.foreword_pages}",
+  ]
+  settings + saved.stories.map(it => it.proof_count.map(count => "{count.pages}") else "")
+}
+
+// What has been entered in each field, and what the one with the focus shows.
+data Model {
+  entered: List<Text>,
+  past: List<List<Text>> = [],
+  future: List<List<Text>> = [],
+  at: Int = 0,
+  text: Text,
+  taken_back: Text? = none,
+}
+
+fn Model.finish(edit self) {
+  @taken_back = none
+  if @text == @entered[@at] { return }
+  @past.push(@entered)
+  @future = []
+  @entered[@at] = @text
+}
+
+fn Model.go_to(edit self, at: Int) {
+  if at == @at { return }
+  @finish()
+  (@at, @text) = (at, @entered[at])
+}
+
+fn Model.undo(edit self) {
+  @taken_back = if @text != @entered[@at] { @text } else { none }
+  if @taken_back is none and @past.pop() is some(earlier) {
+    @future.push(replace(edit @entered, earlier))
+  }
+
+  @text = @entered[@at]
+}
+
+fn Model.redo(edit self) {
+  if @taken_back.take() is some(typed) {
+    @text = typed
+  } else if @text == @entered[@at] and @future.pop() is some(later) {
+    @past.push(replace(edit @entered, later))
+    @text = @entered[@at]
+  }
+}
+
+test "in any field, the keys change just the unfinished typing, or else just the last change" {
+  set_time_limit(120s)
+  tab = open_small_book()
+  expect tab.count(css("input:not([type=checkbox], [type=range], [type=file])")) == text_fields.size
+  fields = text_fields[..text_fields.size - 1]
+  var draws = random.new(each(1, 2, 3, 4)), model = Model { entered: saved_texts(tab), text: "6" }
+  tab.click(fields[0])
+  for _ in 0..60 {
+    match draws.below(8) {
+      0 => {
+        model.go_to(draws.below(fields.size))
+        tab.click(fields[model.at])
+      }
+      1 | 2 => {
+        (model.text, model.taken_back) = ("{1 + draws.below(3)}", none)
+        tab.type(fields[model.at], model.text)
+      }
+      3 => {
+        model.finish()
+        tab.press("enter")
+      }
+      4 | 5 => {
+        model.undo()
+        tab.press("ctrl+z")
+      }
+      else => {
+        model.redo()
+        tab.press("ctrl+shift+z")
+      }
+    }
+
+    expect saved_texts(tab) == model.entered
+    for at, field in fields {
+      expect tab.value(field) == if at == model.at { model.text } else { model.entered[at] }
+    }
+  }
+}
+
+test "the search box gives up its typing first, and then the last change" {
+  set_time_limit(120s)
+  tab = open_small_book()
+  enter_count(tab, "Story 1", "4")
+  enter(tab, "Signatures", "7")
+  entered = saved_texts(tab)
+  tab.type("Search", "q")
+  expect not tab.is_visible("Edit Story 1")
+  tab.press("ctrl+z")
+  expect tab.value("Search") == "" and saved_texts(tab) == entered
+  expect becomes_true(1s, () => tab.is_visible("Edit Story 1"))
+  tab.press("ctrl+z")
+  expect saved_texts(tab) == ["6", "0", "", "", "0", "4", ""]
 }
