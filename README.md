@@ -35,7 +35,7 @@ It opens on an invented workshop. Play with that, or press **Start your own**.
 - **File:** download a page-by-page plan for the printer, which says whether the book is settled and marks the lengths from proofs, or save a copy to open in another browser.
 - **A save that can't be read** is reported, and the page opens on the sample. It offers that save to download, exactly as it was stored, through later changes and reloads, until you discard it and confirm that. If there are several, each has its own offer.
 
-Ctrl+Z undoes a change and Ctrl+Shift+Z redoes it, until the page is closed or another tab makes a change.
+Ctrl+Z undoes a change and Ctrl+Shift+Z redoes it, until the page is closed or another tab makes a change. They do so in a field too, unless it has unfinished typing, which is text that you haven't yet entered or left. Then Ctrl+Z takes back all of that typing, Ctrl+Shift+Z brings it back, and nothing else changes. In a dialog they only edit its text, as the browser does.
 
 ## The rules, and how each is checked
 
@@ -65,7 +65,7 @@ Three rules compare the page's book with **other books**. Those are in the same 
 
 The proofs stop at these points:
 
-- **What goes in and comes out is only tested.** That's reading what's typed or pasted, that a button, menu or drag asks for the right change, and all that's drawn or downloaded, including the notices. So are Undo, and that what's saved reads back the same.
+- **What goes in and comes out is only tested.** That's reading what's typed or pasted, that a button, menu or drag asks for the right change, and all that's drawn or downloaded, including the notices. So are Undo and its keys, and that what's saved reads back the same.
 - **Which names and titles count as the same is only tested.** The rules on members, corrections and pastes all rest on that.
 - **Lengths are estimates or proof counts,** so nothing is proved of the pages that the printer will really need.
 - **The rules on too few votes and on the budget's best use take the left-out stories that came back as given.** Bringing back a different one might give a better book.

@@ -6,6 +6,7 @@ import ./desk
 import ./keys
 import ./place
 import ./rules/anthology { Anthology }
+import ./typing
 import ./unread
 import ./views/budget { Budget }
 import ./views/paste_form { PasteForm }
@@ -21,7 +22,14 @@ claim before unread.erase(_) { dialog.confirm returned true }
 claim before Anthology.reopen(_) { dialog.confirm returned true }
 
 view Page() {
-  <div class="app" on.keydown={keys.press(event)}>
+  <div
+    class="app"
+    on.keydown={keys.press(event)}
+    on.beforeinput={typing.prepare(event.handle)}
+    on.input={typing.follow(event.handle)}
+    on.change={typing.finish(event.handle)}
+    on.focusout={typing.end()}
+  >
     <header>
       <h1><Icon name={icons.book_open}/>"Story Anthology Order"</h1>
       <button class="link to-settings" on.click={Window.scroll_to("settings")}>

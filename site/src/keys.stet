@@ -2,6 +2,7 @@
 import widgets/shortcuts { Command }
 import ./desk
 import ./place
+import ./typing
 
 type Shortcut = undo | redo | previous_pages | next_pages
 
@@ -24,10 +25,21 @@ live commands: List<Command<Shortcut>> = if place.section == :book {
 var listener = shortcuts.Listener()
 
 pub fn press(event: KeyEvent) {
-  shortcut = @listener.press(event, @commands) else return
+  if event.key == "Enter" { return typing.end_if_taken_back() }
+
+  // The listener would leave a text field its Ctrl+Z, as it does its arrows.
+  shortcut = @listener.press(KeyEvent { ..event, in_text_field: false }, everywhere)
+    else @listener.press(event, @commands)
+    else return
   match shortcut {
-    :undo => desk.step_back()
-    :redo => desk.step_forward()
+    :undo => if not typing.undo(event.handle) {
+      typing.end()
+      desk.step_back()
+    }
+    :redo => if not typing.redo(event.handle) {
+      typing.end()
+      desk.step_forward()
+    }
     :previous_pages => place.turn(-1)
     :next_pages => place.turn(1)
   }

@@ -50,6 +50,10 @@ test "a setting that has just been entered is undone and redone from its own fie
 fn open_small_book() -> BrowserTab {
   tab = open_with_saved(settled_on([1, 2], [story(1, "Ana", 2), story(2, "Ana", 2)]))
   tab.click(role(:tab, "Submissions"))
+
+  // This moves the test to Chromium. The simulated browser sends no change for text that's typed
+  // again after the page has replaced it, where a real one does.
+  _ = tab.bounding_box("Search")
   tab
 }
 
@@ -165,4 +169,32 @@ test "the search box gives up its typing first, and then the last change" {
   expect becomes_true(1s, () => tab.is_visible("Edit Story 1"))
   tab.press("ctrl+z")
   expect saved_texts(tab) == ["6", "0", "", "", "0", "4", ""]
+}
+
+test "text that a field has turned down is still unfinished" {
+  set_time_limit(120s)
+  tab = open_small_book()
+  enter(tab, "Fewest votes", "7")
+  for key in each("backspace", "home -", ". 5").split(' ') { tab.press(key) }
+  for key in ["enter", "ctrl+z"] { tab.press(key) }
+  expect tab.value("Fewest votes") == "7" and saved_texts(tab)[1] == "7"
+}
+
+test "in a dialog, the keys change its own text and nothing behind it" {
+  set_time_limit(120s)
+  tab = open_small_book()
+  enter_count(tab, "Story 1", "4")
+  entered = saved_texts(tab)
+  tab.click("Edit Story 2")
+  for key in ["end", "x"] { tab.press(key) }
+  for (key, title) in [("ctrl+z", "Story 2"), ("ctrl+shift+z", "Story 2x")] {
+    tab.press(key)
+    expect tab.value(role(:field, "Title")) == title
+  }
+
+  for _ in 0..3 { tab.press("ctrl+z") }
+  tab.click("Cancel")
+  tab.click("Proof count for Story 1")
+  tab.press("tab")
+  expect tab.value("Proof count for Story 1") == "4" and saved_texts(tab) == entered
 }
