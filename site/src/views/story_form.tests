@@ -1,5 +1,10 @@
+import json
 import test_tabs { BrowserTab, css, role }
-import ../pages { open_section, open_settled, paged_order, paste_rows, row_of, verdict }
+import ../pages {
+  open_section, open_settled, open_with_saved, paged_order, paste_rows, row_of, verdict,
+}
+import ../rules/anthology { Anthology }
+import ../rules/helpers { counted, settled_on, story }
 
 with test_tabs
 
@@ -58,4 +63,35 @@ test "a name that's corrected to another member's joins the two, with that membe
   expect authors_of(tab, ["Uno", "Dos", "El último subte"]) == List.filled(3, "Inés Barreiro")
   expect verdict(tab)[1].starts_with("10 members · 15 of 22 stories")
   expect paged_order(tab) == settled and tab.count(css(".notice")) == 0
+}
+
+// Ana has stories in the book and out of it, and Cora's are all left out, so one has come back.
+fn pinned_book(order: [Int]) -> Anthology {
+  settled_on(order, [
+    story(1, "Ana", 2, pin: :opening),
+    counted(story(2, "Ana", 4), 3),
+    counted(story(3, "Ana", 1), 2),
+    story(4, "Ana", 1, pin: :left_out),
+    story(5, "Beto", 2, pin: :closing),
+    story(6, "Cora", 2, pin: :left_out),
+    story(7, "Cora", 4, pin: :left_out),
+  ])
+}
+
+test "from any of a member's stories, a correction changes their name in what's saved, and no more" {
+  set_time_limit(120s)
+  before = pinned_book([1, 6, 2, 5])
+  edited = before.stories[each(0, 1, 2, 3, 5, 6)]
+  (typed, name) = each((" Zoe  Paz", "Zoe Paz"), ("BETO", "Beto"))
+  tab = open_with_saved(before)
+  credit(tab, edited.title, typed)
+  tab.click(css(offer))
+  tab.click("Save")
+
+  // Once Cora is Beto, she has a story that isn't left out.
+  wanted = if (edited.author, name) == ("Cora", "Beto") { pinned_book([1, 2, 5]) } else { before }
+  expect tab.stored(:local, "anthology") == json.encode(wanted).replace(edited.author, name)
+  expect tab.count(css(".brought-in")) == 0
+  tab.click("Undo")
+  expect tab.stored(:local, "anthology") == json.encode(before) and tab.is_disabled("Undo")
 }
