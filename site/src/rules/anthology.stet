@@ -231,6 +231,37 @@ pub fn Anthology.revise(edit self, original: Story, story: Story) -> Bool {
   true
 }
 
+// Revises the story, and gives the rest of its author's the name that it then has. If that's
+// another member's, the two become one, with that member's spelling.
+pub fn Anthology.revise_and_rename(edit self, original: Story, story: Story) -> Bool {
+  claim @settled == old @settled and @format == old @format
+  claim result == not old @is_out_of_date(original)
+  claim if not result { identical(self, old self) }
+
+  // The member's other stories take the corrected one's name, and nothing else changes.
+  claim every edited, seen in old @stories {
+    if result and seen.id == original.id {
+      corrected = @stories[edited]
+      @stories.size == old @stories.size
+        and corrected.id == seen.id
+        and is_as_entered(corrected, story, seen)
+        and every at, was in old @stories {
+          author = if was.author == seen.author { corrected.author } else { was.author }
+          at == edited or @stories[at] == Story { ..was, author }
+        }
+    }
+  }
+
+  if not @revise(original, story) { return false }
+
+  // A story that had been deleted has come back last.
+  author = copy @stories[@position_of(original.id) else @stories.size - 1].author
+  @stories = @stories.map(
+    it => if is_same_name(it.author, original.author) { Story { ..it, author } } else { it }
+  )
+  true
+}
+
 // Whether the story has been corrected since it was seen, or its id has passed to another. An id is
 // only unique at one time, since a deletion, an undo or a new anthology frees it.
 pub fn Anthology.is_out_of_date(self, seen: Story) -> Bool {

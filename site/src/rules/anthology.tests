@@ -165,6 +165,16 @@ test "revising a story that has been deleted meanwhile brings it back" {
   expect ids(made.stories) == [1, 2, 4, 5]
 }
 
+test "a name that's corrected on all a member's stories keeps the rest of the correction" {
+  var made = four()
+  is_deleted = each(false, true)
+  if is_deleted { made.remove(2) }
+  expect made.revise_and_rename(four().stories[1], story(2, "Ana Ríos", 5))
+  expect authors(made).sorted() == ["Ana Ríos", "Ana Ríos", "Beto", "Cora"]
+  expect made.stories[0] == Story { ..four().stories[0], author: "Ana Ríos" }
+  expect made.stories[if is_deleted { 3 } else { 1 }].words == story(2, "", 5).words
+}
+
 test "a new opener or closer replaces the old one, and the rest of the run stays" {
   var made = four()
   made.open_with(2)

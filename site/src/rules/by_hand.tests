@@ -58,6 +58,7 @@ type Step =
   | take_out(Pick)
   | paste(List<(Member, Pages, Pick)>)
   | revise(Pick, Member, Pages)
+  | rename(Pick, Member)
   | delete(Pick)
   | pin(Pick, Pin)
   | release(Pick)
@@ -108,6 +109,12 @@ fn take_step(step: Step, edit made: Anthology, edit model: List<Int>) {
     }
     :revise(pick, member, pages) => {
       expect made.revise(stories[pick % stories.size], story(0, "Member {member}", pages))
+    }
+    :rename(pick, member) => {
+      (seen, author) = (stories[pick % stories.size], "Member {member}")
+      expect made.revise_and_rename(seen, Story { ..seen, author })
+      expect made.stories
+        == stories.map(it => if it.author == seen.author { Story { ..it, author } } else { it })
     }
     :delete(pick) => made.remove(stories[pick % stories.size].id)
     :pin(pick, pin) => if pin is not (:free | :left_out) {

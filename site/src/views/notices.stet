@@ -35,7 +35,8 @@ pub view Notices() {
   for names in desk.current.look_alikes() key names[0] {
     <p class="alert warning notice">
       "“{names.join("” and “")}” differ only by accents, and each gets a place. "
-      "If they’re one person, go to Submissions and edit the author of each misspelled story to the right spelling."
+      "If they’re one person, go to Submissions and correct the author of a misspelled story. "
+      "If there are others, tick the offer to change the name on all of them."
     </p>
   }
 }

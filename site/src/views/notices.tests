@@ -110,7 +110,7 @@ test "names that differ only by an accent are pointed out, until they're made on
   tab.click("Add them")
   expect verdict(tab)[1].starts_with("11 members") and verdict(tab)[1].ends_with(" 92 votes")
   expect tab.texts(css(".notice")) == [
-    "“Inés Barreiro” and “Ines Barreiro” differ only by accents, and each gets a place. If they’re one person, go to Submissions and edit the author of each misspelled story to the right spelling.",
+    "“Inés Barreiro” and “Ines Barreiro” differ only by accents, and each gets a place. If they’re one person, go to Submissions and correct the author of a misspelled story. If there are others, tick the offer to change the name on all of them.",
   ]
   tab.click("Edit Otro")
   tab.type(role(:field, "Author"), "Inés Barreiro")

@@ -21,8 +21,22 @@ pub view StoryForm(original: Story?, on.close) {
   var narrator = original?.narrator else Narrator.first
   var mood = original?.mood else Mood.comic
 
+  var wants_rename = false
+
   live heading = if original is none { "Add a story" } else { "Edit the story" }
   live is_out_of_date = original is some(seen) and desk.current.is_out_of_date(seen)
+
+  // The present author's other stories, once she has typed a different author.
+  live others = if original is some(seen)
+      and not @is_out_of_date
+      and not unicode.trim(@author).is_empty()
+      and not is_same_name(@author, seen.author) {
+    desk.current.stories.count(it => it.id != seen.id and is_same_name(it.author, seen.author))
+  } else {
+    0
+  }
+
+  live renames = @wants_rename and @others > 0
 
   fn entered() -> Story? {
     if unicode.trim(@title).is_empty() or unicode.trim(@author).is_empty() { return none }
@@ -42,7 +56,9 @@ pub view StoryForm(original: Story?, on.close) {
     var is_saved = true
     if original is some(seen) and not @is_out_of_date {
       // This is refused if another tab has only just saved, and the form then says so.
-      desk.change(it => is_saved = it.revise(seen, made))
+      desk.change(it => {
+        is_saved = if @renames { it.revise_and_rename(seen, made) } else { it.revise(seen, made) }
+      })
     } else {
       desk.change(it => it.add(made))
     }
@@ -64,7 +80,7 @@ pub view StoryForm(original: Story?, on.close) {
       <label>
         "Title" <input id="story-title" autofocus autocomplete="off" value={edit @title}/>
       </label>
-      <AuthorField author={edit @author}/>
+      <AuthorField author={edit @author} renames={@renames}/>
       <div class="three">
         <label>"Words" <input inputmode="numeric" value={edit @words}/></label>
         <label>"Votes" <input inputmode="numeric" value={edit @votes}/></label>
@@ -77,6 +93,13 @@ pub view StoryForm(original: Story?, on.close) {
       </div>
       <MoodField mood={edit @mood}/>
       <Estimate words={@words} votes={@votes} original={original}/>
+      // Just under the author, this would be hidden by the suggested names.
+      if original is some(seen) and @others > 0 {
+        <label>
+          <input type="checkbox" name="rename" checked={edit @wants_rename}/>
+          "Change the name on all {@others + 1} stories by {seen.author}"
+        </label>
+      }
       if @is_out_of_date {
         <p class="alert warning" role="alert">
           "Another tab has changed this story, or put a different one in its place. "
@@ -98,7 +121,7 @@ pub view StoryForm(original: Story?, on.close) {
   </AlertDialog>
 }
 
-view AuthorField(edit author: Text) {
+view AuthorField(edit author: Text, renames: Bool) {
   live known = members(desk.current.stories)
 
   <label>
@@ -113,7 +136,13 @@ view AuthorField(edit author: Text) {
       view row(name) { {name} }
     </Combobox>
     if not @author.is_blank() and not @known.any(name => is_same_name(name, @author)) {
-      <small>"This is a new member, who will get a place."</small>
+      <small>
+        if renames {
+          "This is the same member, under a new name."
+        } else {
+          "This is a new member, who will get a place."
+        }
+      </small>
     }
   </label>
 }

@@ -95,3 +95,36 @@ test "from any of a member's stories, a correction changes their name in what's 
   tab.click("Undo")
   expect tab.stored(:local, "anthology") == json.encode(before) and tab.is_disabled("Undo")
 }
+
+test "the offer is made just for a different author, and only if the present one has others" {
+  set_time_limit(120s)
+  tab = open_section("Submissions")
+  for (title, author, offers) in [
+    ("Un bandoneón prestado", "Osvaldo Pereira", 0),
+    ("Turno noche", "bruno  SZWARC", 0),
+    ("Turno noche", " ", 0),
+    ("Turno noche", "Celeste Okada", 1),
+  ] {
+    credit(tab, title, author)
+    expect tab.count(css(offer)) == offers
+    tab.press("tab")
+    tab.click("Cancel")
+  }
+
+  credit(tab, "Ñoquis del 29", "Lucía Ferrari")
+  expect tab.is_visible("This is a new member, who will get a place.")
+  tab.click("Change the name on all 3 stories by Lucía Ferraro")
+  expect not tab.is_visible("This is a new member, who will get a place.")
+}
+
+test "no story is renamed if another tab has just changed the one in the form" {
+  set_time_limit(120s)
+  tab = open_with_saved(pinned_book([1, 6, 2, 5]))
+  credit(tab, "Story 2", "Zoe Paz")
+  tab.click(css(offer))
+  other = json.encode(settled_on([1, 2], [story(1, "Ana", 2), story(2, "Ana", 9)]))
+  tab.store(:local, "anthology", other, is_heard: false)
+  tab.click("Save")
+  expect tab.stored(:local, "anthology") == other
+  expect tab.is_visible("Add as a new story") and tab.count(css(offer)) == 0
+}
