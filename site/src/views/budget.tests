@@ -1,6 +1,6 @@
 import test_tabs { BrowserTab, css, open_tab, role }
 import ../pages {
-  enter, open_file, open_settled, paged_order, paste_rows, pin, row_of, sum, verdict,
+  enter, open_file, open_section, open_settled, paged_order, paste_rows, pin, row_of, sum, verdict,
 }
 
 with test_tabs
@@ -111,6 +111,56 @@ test "the fewest votes can make the book slimmer, and that's one Undo" {
   expect tab.texts(css(".notice")) == ["This book needs only 3 of the 4 signatures in the budget."]
   tab.click("Undo")
   expect paged_order(tab) == all_seven and tab.value("Fewest votes") == "0"
+}
+
+// The titles in the book, in the order of the rows.
+fn inside(tab: BrowserTab) -> List<Text> {
+  titles = rows.map(row => Text(row.cut(',').0))
+  titles.filter(title => row_of(tab, title)[7].starts_with("Page "))
+}
+
+test "raising the fewest votes doesn't swap a member's story for a worse one" {
+  set_time_limit(120s)
+  tab = open_workshop("7")
+  start = "In the book with too few votes, so that every member has a place:"
+  for (fewest_votes, named) in [
+    ("8", "“El andén” by Beto Sosa"),
+    ("10", "“El andén” by Beto Sosa, “La siesta” by Ana Ruiz, “Vidrios” by Cora Vidal"),
+  ] {
+    enter(tab, "Fewest votes", fewest_votes)
+    expect inside(tab) == ["La siesta", "El andén", "Vidrios"]
+    expect verdict(tab)[1].ends_with(" 24 votes")
+    expect sum(tab) == "32 of stories + 4 front matter + 12 blank = 48 pages, 3 × 16"
+    expect tab.texts(css(".notice")) == ["{start} {named}."]
+  }
+
+  pin(tab, "Vidrios", "Leave it out")
+  expect inside(tab) == ["La siesta", "El andén", "La mudanza"]
+}
+
+test "on the sample, a member with too few votes keeps her better story" {
+  set_time_limit(120s)
+  tab = open_section("Submissions")
+  enter(tab, "Fewest votes", "8")
+  expect row_of(tab, "Lo que trajo el río")[7].starts_with("Page ")
+  expect row_of(tab, "Corte de luz")[7] == "Too few votes"
+  expect verdict(tab)[1].ends_with(" 88 votes")
+  expect sum(tab) == "76 of stories + 4 front matter + 16 blank = 96 pages, 6 × 16"
+}
+
+test "stories with too few votes are chosen together, by the aim and within the budget" {
+  set_time_limit(120s)
+  tab = open_workshop("10")
+  enter(tab, "Signatures", "2")
+  expect inside(tab) == ["La siesta", "Apuntes", "Vidrios"]
+  expect verdict(tab)[1].ends_with(" 19 votes")
+  expect sum(tab) == "24 of stories + 4 front matter + 4 blank = 32 pages, 2 × 16"
+  tab.type("Once everyone is in, aim for", "The most pages of stories")
+  expect inside(tab) == ["La siesta", "El andén", "Gorriones"]
+  expect sum(tab) == "26 of stories + 4 front matter + 2 blank = 32 pages, 2 × 16"
+  enter(tab, "Signatures", "1")
+  expect inside(tab) == ["Borrador", "Apuntes", "Gorriones"]
+  expect verdict(tab)[0] == "Every member has a place"
 }
 
 test "the table of type sizes passes over the same stories" {
