@@ -86,7 +86,6 @@ pub fn propose(anthology: Anthology) -> Book {
   // A story with too few votes is printed only if it's pinned, or to give its author a place.
   spec goal = Goal { aim: anthology.aim, fewest_votes: anthology.fewest_votes }
   claim lacking_are_alone(printed, goal)
-  claim lacking_are_shortest(printed, anthology.stories, anthology.format, goal)
 
   // No other book that fits has fewer such stories, so there are none if any can do without them.
   claim every other: Book {
@@ -97,12 +96,11 @@ pub fn propose(anthology: Anthology) -> Book {
     }
   }
 
-  // Of those that have as few, each its author's shortest, none does better by the editor's aim.
+  // Of those that have as few, whichever they are, none does better by the editor's aim.
   claim every other: Book {
     if other.format == anthology.format
         and other.pages_short() == 0
-        and could_replace(other.stories(), printed, anthology.stories)
-        and lacking_are_shortest(other.stories(), anthology.stories, anthology.format, goal) {
+        and could_replace(other.stories(), printed, anthology.stories) {
       merit(other.stories(), anthology.format, goal) <= merit(printed, anthology.format, goal)
     }
   }

@@ -115,10 +115,7 @@ fn expect_the_best(kept: [Story], stories: [Story], format: Format, goal: Goal) 
   expect is_allowed(chosen, kept + stories, format)
 
   made = Book(chosen, format)
-  for it in too_few(made, goal) {
-    expect it == shortest(it.author, stories, format)
-    expect chosen.count(other => other.author == it.author) == 1
-  }
+  for it in too_few(made, goal) { expect chosen.count(other => other.author == it.author) == 1 }
 
   books = subsets(stories)
     .filter(it => is_allowed(it, stories, format))
@@ -130,21 +127,13 @@ fn expect_the_best(kept: [Story], stories: [Story], format: Format, goal: Goal) 
     expect made.signatures() <= format.signatures
     fewest = too_few(made, goal).size
     expect fewest == affordable.map(it => too_few(it, goal).size).min()
-    rivals = affordable.filter(
-      book => too_few(book, goal).size == fewest
-        and too_few(book, goal).all(it => it == shortest(it.author, stories, format))
-    )
+    rivals = affordable.filter(book => too_few(book, goal).size == fewest)
     expect worth(made, goal.aim) == rivals.map(it => worth(it, goal.aim)).max()
   }
 }
 
 fn too_few(made: Book, goal: Goal) -> List<Story> {
   made.stories().filter(it => it.pin == :free and not (it.votes >= goal.fewest_votes))
-}
-
-fn shortest(author: Str, stories: [Story], format: Format) -> Story {
-  written = stories.filter(it => it.author == author and it.pin != :left_out)
-  written.sorted_by(it => (room_for(it, format), -it.votes))[0]
 }
 
 fn subsets(stories: [Story]) -> List<List<Story>> {
