@@ -9,14 +9,6 @@ It's written in Stet, whose pages are experimental. It has only been tried in Ch
     stet prove
     stet release        # writes the site to site/dist
 
-## Questions for the owner
-
-“Fewest votes” can clash with older rules: every member has a story, the page reports a shortfall only if no book fits, pins hold, and a settled book stays put. Each of those wins.
-
-1. **Which story should a member get if none of theirs has enough votes?** For now it's their shortest, with a notice, as when all of theirs are left out. It could be their most voted instead.
-2. **What if the budget only fits with a story that has too few votes,** because its author's others are longer? For now it goes in, with a notice, so the setting never makes the workshop pay for more. The page could report a shortfall instead.
-3. **Should the setting count when a member's story has to go into a settled book?** For now it doesn't, so that's still their shortest, whatever its votes.
-
 ## Using it
 
 It opens on an invented workshop. Play with that, or press **Start your own**.
@@ -25,7 +17,7 @@ It opens on an invented workshop. Play with that, or press **Start your own**.
 - **Correcting a name:** when you give a story a different author, and its present one has other stories, the form offers to change the name on all of them, and says how many. Unticked, just that story passes to the other author. Ticked, it's one change and one Undo, and pins and proof counts stay. If the name is another member's, the two become one, with that member's spelling, and the rule on left-out stories still applies.
 - **Paste rows:** a row that's the same in all six columns as an entered story, or as an earlier row, is a repeat, and is skipped and counted. Any other is new if no story entered before the paste has its title and author. The rest differ, and are listed with their old and new values before anything is added. One choice covers them all: skip them, which is the default, update the stories, or add them as new stories. An update takes the row's words, votes, narrator and mood, and keeps the story's spelling, its pin and its place among the pins. If several entered stories have that title and author, or several unlike rows do, none is updated, and the list says so. One Undo takes back a whole paste.
 - **Budget and type:** set the signatures, the page size and the type size. The book follows at once. If the budget falls short, the page says by how much, and offers changes that would make it fit. One is **Release every pin**, which releases the opening, the closing, the sequences and the kept stories, and leaves out what's left out.
-- **Fewest votes,** from 0 to 9,999, has the page pass over stories with fewer votes than that, even if pages stay blank. They say “Too few votes” among the submissions, unless they're left out. A pinned story goes in whatever its votes. Otherwise such a story goes in only to give its author a place: if they have no other that may go in, or there's no room for one. It's then their shortest and their only one, and a notice names it. As few go in as can, and if the budget falls short, the page still shows the slimmest book. The setting is saved, and starts at 0 in the sample, a new anthology and an older save.
+- **Fewest votes,** from 0 to 9,999, has the page pass over stories with fewer votes than that, even if pages stay blank. They say “Too few votes” among the submissions, unless they're left out. A pinned story goes in whatever its votes. Otherwise such a story goes in only to give its author a place: if they have no other that may go in, or there's no room for one. It's then their only one, and a notice names it. As few go in as can. Each may be any of its author's that isn't left out, and is chosen by the aim together with the rest of the book. If the budget falls short, the page still shows the slimmest book. The setting is saved, and starts at 0 in the sample, a new anthology and an older save.
 - **Book:** leaf through it with the arrows, or jump from the contents or the plan of the whole book.
 - **Order:** pin the opener, the closer and any sequences, keep a story in or leave it out, or try another order. The trays and their Add menus give each story's author, and its words too where title and author are both shared.
 - **Type sizes:** see which stories each size would gain or lose.
@@ -56,8 +48,8 @@ Three rules compare the page's book with **other books**. Those are in the same 
 | A change by hand does what was asked, or nothing. | Moving or putting in is refused just if it would break a pin or put in a left-out story. Taking out is refused just if the story is pinned or is its author's only one in the book. Otherwise that story alone moves, enters or leaves. | The reason that's given. |
 | Pins hold. | Settled or not, a pinned story is in the book. Nothing comes before the opening, after the closing or inside a sequence, and each of those is in the editor's order. Pinning a story puts it where she asked, and changes no other. In a settled book, she can only release a story or leave it out. Releasing every pin leaves none pinned in. | Replacing the opener or the closer, and that a settled book refuses that. |
 | A story that's left out stays out. | It's printed only if all of its author's are left out, and then it's the only one of theirs. No remedy changes which stories are marked as left out. | That the one that comes back is the shortest, and that no remedy that's offered would bring back a different one. |
-| A story with too few votes is passed over. | This is proved for a book that isn't settled, and for stories that aren't pinned or left out. Such a story is printed only as its author's one story, and is their shortest. No other book that fits has fewer such stories. | That putting the setting back gives the same book. That at 0, the order and the choice among equals are as they were before there was a setting. |
-| The rest of the budget is well spent. | Unless the book is settled, no other book that fits does better by the chosen aim. The rule on too few votes comes first, so a book doesn't count if it has more such stories, or if any of them isn't its author's shortest. | That the table of type sizes gives the books that those sizes would. |
+| A story with too few votes is passed over. | This is proved for a book that isn't settled, and for stories that aren't pinned or left out. Such a story is printed only as its author's one story. No other book that fits has fewer such stories. | That putting the setting back gives the same book. That at 0, the order and the choice among equals are as they were before there was a setting. |
+| The rest of the budget is well spent. | Unless the book is settled, no other book that fits does better by the chosen aim. The rule on too few votes comes first, so a book doesn't count if it has more such stories. | That the table of type sizes gives the books that those sizes would. |
 | Every pasted row is added, used as an update, counted as a repeat or named as skipped. | Rows are rightly sorted into repeats, new stories and rows that differ. Only a repeat or a row that differs can be skipped. Each row that's to be added or used as an update ends up in the anthology, and nothing else is added. | That the form counts or names each row, and that each choice does what it says with the rows that differ. |
 | A paste changes an entered story only if the editor chose to update. | The rule holds, and the story then takes only the row's words, votes, narrator and mood. No other story has the row's title and author, and no row that has them disagrees with it. Every story keeps its pin and its place. | That one Undo takes back a paste. |
 | Changing one story loses no other. | Adding, correcting or deleting a story loses no other. A story keeps the words, votes, narrator and mood that it was given. A correction is refused if its story has been corrected or replaced since the form was opened, and it respells no other member. | That a story keeps its title and its author's name, apart from spaces and the member's spelling. |
@@ -77,6 +69,8 @@ Two things are checked as the page runs. A saved copy is refused if it has a num
 ## The owner's decisions
 
 - **If all of a member's stories are left out, the shortest comes back,** with a notice.
+- **“Fewest votes” never causes a shortfall.** If the budget only fits with a story that has too few votes, that goes in, with a notice.
+- **A settled book ignores “Fewest votes”.** If a member's story has to go into one, it's their shortest, whatever its votes.
 - **Mood affects only the order,** and not which stories are chosen.
 - **The contents give each title one line.** The page shortens a longer one with “…”.
 - **Ordinary browser storage is enough,** and a reload may lose what's still being typed.

@@ -1,10 +1,10 @@
 // Turns the editor's anthology into a book. The page shows nothing but what `book_of` returns.
 import ./anthology { Anthology }
-import ./book { Book, pages_needed }
+import ./book { Book }
 import ./order { arrange, follows_pins }
 import ./search { count_lacking, merit }
 import ./selection {
-  Goal, could_replace, is_acceptable, lacking_are_alone, lacking_are_shortest, none_lacks_fewer,
+  Goal, could_replace, is_acceptable, lacking_are_alone, 
   respects_left_out, select,
 }
 import ./settled { is_settled_on, is_sound, settled_order, stays_put }
@@ -111,15 +111,6 @@ pub fn propose(anthology: Anthology) -> Book {
     if could_replace(other, ordered, anthology.stories) {
       could_replace(other, chosen, anthology.stories)
     }
-  }
-
-  prove every other: List<Story> {
-    if could_replace(other, chosen, anthology.stories)
-        and pages_needed(other, anthology.format) <= anthology.format.budget() {
-      count_lacking(chosen, goal) <= count_lacking(other, goal)
-    }
-  } by {
-    none_lacks_fewer(other, chosen, anthology.stories, anthology.format, goal)
   }
 
   Book(ordered, anthology.format)

@@ -28,14 +28,13 @@ pub fn select(stories: [Story], format: Format, goal: Goal) -> List<Story> {
     }
   }
 
-  claim lacking_are_shortest(result, stories, format, goal)
   claim lacking_are_alone(result, goal)
   claim is_best(result, stories, format, goal)
 
-  candidates = stories.filter(it => is_allowed_in(it, stories, format, goal))
+  candidates = stories.filter(it => is_allowed_in(it, stories, format))
   authors = members(stories)
   ids = search(candidates, authors, format, goal)
-  best = with_pins(ids, stories, format, goal)
+  best = with_pins(ids, stories, format)
   has_everyone = stories.all(story => best.any(it => it.author == story.author))
   is_sound = has_everyone and fits(best, format)
 
@@ -45,7 +44,7 @@ pub fn select(stories: [Story], format: Format, goal: Goal) -> List<Story> {
       is_sound and merit(best, format, goal) == merit(found, format, goal)
     }
   } by {
-    is_taken_whole(found, best, stories, format, goal)
+    is_taken_whole(found, best, stories, format)
     prove every story in stories { best.any(it => it.author == story.author) }
     prove has_everyone
     prove pages_needed(best, format) == pages_needed(found, format)
@@ -61,13 +60,11 @@ pub fn select(stories: [Story], format: Format, goal: Goal) -> List<Story> {
 
   // Any selection that could take its place was open to the search.
   prove every other: List<Story> {
-    if could_replace(other, chosen, stories)
-        and lacking_are_shortest(other, stories, format, goal)
-        and pages_needed(other, format) <= format.budget() {
+    if could_replace(other, chosen, stories) and pages_needed(other, format) <= format.budget() {
       is_choice(other, candidates, authors, format)
     }
   } by {
-    was_open_to_search(other, chosen, stories, authors, format, goal)
+    was_open_to_search(other, chosen, stories, authors, format)
   }
 
   prove is_best(chosen, stories, format, goal)
@@ -80,29 +77,13 @@ pub fn select(stories: [Story], format: Format, goal: Goal) -> List<Story> {
 
 pub spec fn is_best(chosen: [Story], stories: [Story], format: Format, goal: Goal) -> Bool {
   every other: List<Story> {
-    if could_replace(other, chosen, stories)
-        and lacking_are_shortest(other, stories, format, goal)
-        and pages_needed(other, format) <= format.budget() {
+    if could_replace(other, chosen, stories) and pages_needed(other, format) <= format.budget() {
       merit(other, format, goal) <= merit(chosen, format, goal)
     }
   }
 }
 
-// Any story in it that has too few votes, and isn't pinned or left out, is its author's shortest.
-pub spec fn lacking_are_shortest(
-  chosen: [Story],
-  stories: [Story],
-  format: Format,
-  goal: Goal,
-) -> Bool {
-  every story in chosen {
-    if story.pin == :free and story.votes < goal.fewest_votes {
-      story == last_resort(story.author, stories, format)
-    }
-  }
-}
-
-// Any such story is its author's only one.
+// Any story in it that has too few votes, and isn't pinned or left out, is its author's only one.
 pub spec fn lacking_are_alone(chosen: [Story], goal: Goal) -> Bool {
   every story in chosen {
     if story.pin == :free and story.votes < goal.fewest_votes {
@@ -163,26 +144,24 @@ fn fits(stories: [Story], format: Format) -> Bool {
 }
 
 // The pinned stories, and those among `ids` that are allowed in.
-fn with_pins(ids: [Int], stories: [Story], format: Format, goal: Goal) -> List<Story> {
+fn with_pins(ids: [Int], stories: [Story], format: Format) -> List<Story> {
   proved require stories.all_distinct(it => it.id)
   claim follows_the_editor(result, stories)
   claim is_in_order(result, stories)
-  claim every story in result { is_allowed_in(story, stories, format, goal) }
-  claim has_just(result, ids, stories, format, goal)
+  claim every story in result { is_allowed_in(story, stories, format) }
+  claim has_just(result, ids, stories, format)
 
   proof keeps_order(
     stories,
-    it => it.is_pinned() or (ids.has(it.id) and is_allowed_in(it, stories, format, goal)),
+    it => it.is_pinned() or (ids.has(it.id) and is_allowed_in(it, stories, format)),
   )
-  stories.filter(
-    it => it.is_pinned() or (ids.has(it.id) and is_allowed_in(it, stories, format, goal))
-  )
+  stories.filter(it => it.is_pinned() or (ids.has(it.id) and is_allowed_in(it, stories, format)))
 }
 
-// A member's place comes first, so their last resort may go in though it's left out or lacks votes.
-fn is_allowed_in(story: Story, stories: [Story], format: Format, goal: Goal) -> Bool {
-  (story.pin != :left_out and not story.lacks_votes(goal.fewest_votes))
-    or story == last_resort(story.author, stories, format)
+// A member's place comes first, so their last resort may go in though it's left out. A story with
+// too few votes is allowed too, and the search takes as few of those as it can.
+fn is_allowed_in(story: Story, stories: [Story], format: Format) -> Bool {
+  story.pin != :left_out or story == last_resort(story.author, stories, format)
 }
 
 // The pinned stories, and one by each member who has none pinned.

@@ -56,14 +56,19 @@ test "a story with too few votes is passed over though there's room, unless it's
   expect with_fewest(9_999, stories) == [3]
 }
 
-test "a member who has no story with enough votes gets their shortest that isn't left out" {
+test "a member who has no story with enough votes gets their best that isn't left out" {
   stories = [
     story(1, "Ana", 6, votes: 4),
     story(2, "Ana", 4, votes: 1),
     story(3, "Ana", 3, votes: 2),
     story(4, "Ana", 2, votes: 9, pin: :left_out),
   ]
-  expect with_fewest(5, stories) == [3]
+  expect with_fewest(5, stories) == [1]
+}
+
+test "if the budget falls short, a member with too few votes gets their shortest" {
+  stories = [story(1, "Ana", 4, votes: 4), story(2, "Ana", 2, votes: 1), story(3, "Beto", 12)]
+  expect with_fewest(5, stories) == [2, 3]
 }
 
 test "a story with too few votes goes in if there's no room for its author's others" {

@@ -125,7 +125,7 @@ test "raising the fewest votes doesn't swap a member's story for a worse one" {
   start = "In the book with too few votes, so that every member has a place:"
   for (fewest_votes, named) in [
     ("8", "“El andén” by Beto Sosa"),
-    ("10", "“El andén” by Beto Sosa, “La siesta” by Ana Ruiz, “Vidrios” by Cora Vidal"),
+    ("10", "“Vidrios” by Cora Vidal, “La siesta” by Ana Ruiz, “El andén” by Beto Sosa"),
   ] {
     enter(tab, "Fewest votes", fewest_votes)
     expect inside(tab) == ["La siesta", "El andén", "Vidrios"]
@@ -229,6 +229,7 @@ test "the fewest votes don't touch a settled book, until it's reopened" {
   expect row_of(tab, "El ascensorista").last() == "Not in the settled book"
   tab.click("Reopen")
   tab.click("Reopen it")
-  expect row_of(tab, "El ascensorista").last() == "Too few votes"
+  expect row_of(tab, "El ascensorista")[7].starts_with("Page ")
+  expect row_of(tab, "Turno noche").last() == "Too few votes"
   expect verdict(tab)[1].starts_with("10 members · 10 of 20 stories")
 }

@@ -57,54 +57,31 @@ proof fn was_open_to_search(
   stories: [Story],
   authors: [Text],
   format: Format,
-  goal: Goal,
 ) {
   require could_replace(other, chosen, stories) and pages_needed(other, format) <= format.budget()
-  require lacking_are_shortest(other, stories, format, goal)
-  require every story in chosen { is_allowed_in(story, stories, format, goal) }
+  require every story in chosen { is_allowed_in(story, stories, format) }
   require every story in stories { authors.has(story.author) }
   require every author in authors { stories.any(it => it.author == author) }
-  claim is_choice(
-    other,
-    stories.filter(it => is_allowed_in(it, stories, format, goal)),
-    authors,
-    format,
-  )
+  claim is_choice(other, stories.filter(it => is_allowed_in(it, stories, format)), authors, format)
 
-  prove every story in other {
-    stories.has(story) and is_allowed_in(story, stories, format, goal)
-  }
+  prove every story in other { stories.has(story) and is_allowed_in(story, stories, format) }
 }
 
-spec fn has_just(
-  chosen: [Story],
-  ids: [Int],
-  stories: [Story],
-  format: Format,
-  goal: Goal,
-) -> Bool {
+spec fn has_just(chosen: [Story], ids: [Int], stories: [Story], format: Format) -> Bool {
   (every story in chosen {
     stories.has(story) and (story.is_pinned() or ids.has(story.id))
   })
     and every story in stories {
-      if ids.has(story.id) and is_allowed_in(story, stories, format, goal) { chosen.has(story) }
+      if ids.has(story.id) and is_allowed_in(story, stories, format) { chosen.has(story) }
     }
 }
 
-proof fn is_taken_whole(
-  found: [Story],
-  best: [Story],
-  stories: [Story],
-  format: Format,
-  goal: Goal,
-) {
+proof fn is_taken_whole(found: [Story], best: [Story], stories: [Story], format: Format) {
   require stories.all_distinct(it => it.id)
     and found.all_distinct(it => it.id)
     and best.all_distinct(it => it.id)
-  require has_just(best, found.map(it => it.id), stories, format, goal)
-  require every story in found {
-    stories.has(story) and is_allowed_in(story, stories, format, goal)
-  }
+  require has_just(best, found.map(it => it.id), stories, format)
+  require every story in found { stories.has(story) and is_allowed_in(story, stories, format) }
 
   require every story in stories { not story.is_pinned() or found.has(story) }
   claim is_permutation(best, found)
@@ -116,7 +93,6 @@ proof fn is_taken_whole(
 // votes.
 proof fn none_could_be_spared(chosen: [Story], stories: [Story], format: Format, goal: Goal) {
   require could_replace(chosen, chosen, stories) and pages_needed(chosen, format) <= format.budget()
-  require lacking_are_shortest(chosen, stories, format, goal)
   require is_best(chosen, stories, format, goal)
   claim lacking_are_alone(chosen, goal)
 
@@ -129,59 +105,6 @@ proof fn none_could_be_spared(chosen: [Story], stories: [Story], format: Format,
     prove follows_the_editor(rest, stories)
     prove pages_needed(rest, format) <= format.budget()
     prove merit(rest, format, goal) > merit(chosen, format, goal)
-    prove lacking_are_shortest(rest, stories, format, goal)
     prove not could_replace(rest, chosen, stories)
   }
-}
-
-// Swapping each story that lacks votes for its author's shortest takes no more room, and makes no
-// more of them lack votes. So the best selection has the fewest of all.
-pub proof fn none_lacks_fewer(
-  other: [Story],
-  chosen: [Story],
-  stories: [Story],
-  format: Format,
-  goal: Goal,
-) {
-  require stories.all_distinct(it => it.id) and is_best(chosen, stories, format, goal)
-  require could_replace(other, chosen, stories) and pages_needed(other, format) <= format.budget()
-  claim count_lacking(chosen, goal) <= count_lacking(other, goal)
-
-  spec swapped =
-    stories.filter(it => other.any(from => shortened(from, stories, format, goal) == it))
-  prove every it in other { swapped.has(shortened(it, stories, format, goal)) }
-  prove every it in swapped { it.pin != :left_out or other.has(it) }
-  prove respects_left_out(swapped, stories)
-  prove could_replace(swapped, chosen, stories)
-  prove lacking_are_shortest(swapped, stories, format, goal)
-  shortening_adds_nothing(swapped, other, stories, format, goal)
-  prove pages_needed(swapped, format) <= pages_needed(other, format)
-}
-
-proof fn shortening_adds_nothing(
-  swapped: [Story],
-  other: [Story],
-  stories: [Story],
-  format: Format,
-  goal: Goal,
-) {
-  require swapped.all_distinct(it => it.id) and every it in other { stories.has(it) }
-  require every it in swapped {
-    any from in other { shortened(from, stories, format, goal) == it }
-  }
-
-  claim swapped.size <= other.size
-  claim swapped.sum(it => story_pages(it, format)) <= other.sum(it => story_pages(it, format))
-  claim count_lacking(swapped, goal) <= count_lacking(other, goal)
-
-  if swapped.last() is some(last)
-      and other.find_where(it => shortened(it, stories, format, goal) == last) is some(at) {
-    prove story_pages(last, format) <= story_pages(other[at], format)
-    shortening_adds_nothing(swapped[..swapped.size - 1], other.without(at), stories, format, goal)
-  }
-}
-
-spec fn shortened(story: Story, stories: [Story], format: Format, goal: Goal) -> Story {
-  if not story.lacks_votes(goal.fewest_votes) { return story }
-  last_resort(story.author, stories, format) else story
 }
