@@ -32,6 +32,21 @@ test "one bad row holds back all of them" {
   expect tab.is_disabled("Add them")
 }
 
+test "a fraction isn't read as thousands" {
+  set_time_limit(120s)
+  tab = open_section("Submissions")
+  tab.click("Paste rows")
+  for numbers in ["2.600;0,750", "2.600;7,333", "2.600;,750", "2.600;1.000", "0.750;7", ".750;7"] {
+    tab.type("Rows", "Nuevo;Tomás Quiroga;{numbers};tercera;tenso")
+    expect tab.texts(css("#pasted"))[0].starts_with("Line 1 can’t be read: ")
+    expect tab.is_disabled("Add them")
+  }
+
+  tab.type("Rows", "Nuevo;Tomás Quiroga;{each("2.600", "2,600")};1000;tercera;tenso")
+  tab.click("Add them")
+  expect row_of(tab, "Nuevo")[2] == "2600" and row_of(tab, "Nuevo")[4] == "1000"
+}
+
 test "a member whose apostrophe is typed in two ways gets one place" {
   tab = open_section("Submissions")
   paste_rows(tab, ["Uno,Pía D'Amico,900,3,first,comic", "Dos,Pía D’Amico,2500,0,third,tense"])
