@@ -96,3 +96,35 @@ test "a row has the number of the line that it starts on" {
 }
 
 test "any text is either read or refused" (row: Text) { expect not complaint(row).is_empty() }
+
+// Every run of up to five of these digits, which are enough to tell a leading 0 from the rest.
+fn runs_of_digits() -> List<Text> {
+  var runs: List<Text> = [""]
+  for size in 0..5 {
+    runs.append(runs.filter(it => it.size == size).flat_map(it => ["{it}0", "{it}1"]))
+  }
+
+  runs
+}
+
+fn read_numbers(words: Str, votes: Str) -> (Int, Int)? {
+  read = read_stories("A\tB\t1\t0\tfirst\tcomic\nA\tB\t{words}\t{votes}\tfirst\tcomic") catch e {
+    expect e.line == 2
+    return none
+  }
+
+  (read[1].words, read[1].votes)
+}
+
+test "a cell with a mark is never votes, and is words just if that's how their number is written" {
+  (sign, mark) = (each("", "+"), each(".", ","))
+  thousands = List.filled_by(49_001, at => 1_000 + at)
+  written = Map.of(thousands, it => (it.with_commas().replace(",", mark), it))
+  for whole in runs_of_digits() {
+    for rest in runs_of_digits() + ["000{mark}000", "001{mark}000"] {
+      cell = "{sign}{whole}{mark}{rest}"
+      expect read_numbers("1", cell) is none
+      expect read_numbers(cell, "0")?.0 == written.get(cell)
+    }
+  }
+}
