@@ -16,6 +16,7 @@ It opens on an invented workshop. Play with that, or press **Start your own**.
 - **Submissions:** enter each story's title, author, words, votes, narrator and mood, or paste rows from a spreadsheet in English or Spanish.
 - **Correcting a name:** when you give a story a different author, and its present one has other stories, the form offers to change the name on all of them, and says how many. Unticked, just that story passes to the other author. Ticked, it's one change and one Undo, and pins and proof counts stay. If the name is another member's, the two become one, with that member's spelling, and the rule on left-out stories still applies.
 - **Paste rows:** a row that's the same in all six columns as an entered story, or as an earlier row, is a repeat, and is skipped and counted. Any other is new if no story entered before the paste has its title and author. The rest differ, and are listed with their old and new values before anything is added. One choice covers them all: skip them, which is the default, update the stories, or add them as new stories. An update takes the row's words, votes, narrator and mood, and keeps the story's spelling, its pin and its place among the pins. If several entered stories have that title and author, or several unlike rows do, none is updated, and the list says so. One Undo takes back a whole paste.
+- **Pasted numbers** are whole. A votes cell can't have a point or a comma. Words may mark thousands with either, as in 2.600 or 2,600, but only after one to three digits that don't begin with 0, and with three digits after the mark. Any other row is refused by its line, and nothing is pasted until it's mended.
 - **Budget and type:** set the signatures, the page size and the type size. The book follows at once. If the budget falls short, the page says by how much, and offers changes that would make it fit. One is **Release every pin**, which releases the opening, the closing, the sequences and the kept stories, and leaves out what's left out.
 - **Fewest votes,** from 0 to 9,999, has the page pass over stories with fewer votes than that, even if pages stay blank. They say “Too few votes” among the submissions, unless they're left out. A pinned story goes in whatever its votes. Otherwise such a story goes in only to give its author a place: if they have no other that may go in, or there's no room for one. It's then their only one, and a notice names it. As few go in as can. Each may be any of its author's that isn't left out, and is chosen by the aim together with the rest of the book. If the budget falls short, the page still shows the slimmest book. The setting is saved, and starts at 0 in the sample, a new anthology and an older save.
 - **Book:** leaf through it with the arrows, or jump from the contents or the plan of the whole book.

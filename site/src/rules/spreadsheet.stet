@@ -82,9 +82,9 @@ fn read_story(cells: [Text], line: Int) -> Story {
     id: 0,
     title,
     author,
-    words: Words.of(read_number(words, line))
+    words: Words.of(read_words(words, line))
       else fail BadRow { line, reason: "a story has from 1 to 50000 words" },
-    votes: Votes.of(read_number(votes, line))
+    votes: Votes.of(read_votes(votes, line))
       else fail BadRow { line, reason: "a story has from 0 to 9999 votes" },
     narrator: read_narrator(first_word(narrator))
       else fail BadRow { line, reason: "“{narrator}” isn’t one of the narrators" },
@@ -94,14 +94,24 @@ fn read_story(cells: [Text], line: Int) -> Story {
 }
 
 // Thousands may be marked by a point, as they are in Argentina, or by a comma.
-fn read_number(cell: Str, line: Int) -> Int {
+fn read_words(cell: Str, line: Int) -> Int {
   marked = cell.replace(",", ".")
   groups = marked.split('.').list()
-  if groups[1..].all(group => group.size == 3) and groups.join("").to_int() is some(number) {
-    return number
+  is_whole = groups.size == 1
+    or (can_lead_thousands(groups[0]) and groups[1..].all(group => group.size == 3))
+  if is_whole and groups.join("").to_int() is some(number) { return number }
+  fail BadRow { line, reason: "“{cell}” isn’t a whole number" }
+}
+
+fn can_lead_thousands(digits: Str) -> Bool { 1 <= digits.size <= 3 and digits[0] is '1'..='9' }
+
+// A sheet may average its votes, and then 7,333 can't be told from thousands.
+fn read_votes(cell: Str, line: Int) -> Int {
+  if cell.has('.') or cell.has(',') {
+    fail BadRow { line, reason: "votes can’t have a point or a comma, as “{cell}” does" }
   }
 
-  fail BadRow { line, reason: "“{cell}” isn’t a whole number" }
+  cell.to_int() else fail BadRow { line, reason: "“{cell}” isn’t a whole number" }
 }
 
 fn read_narrator(word: Str) -> Narrator? { Narrator.from_name(word) else narrator_in_spanish(word) }

@@ -46,6 +46,9 @@ test "a row that can't be read is named, with the reason" {
   expect complaint("A,B,1") == "2: it needs six columns"
   expect complaint("A, ,1,0,first,comic") == "2: it needs a title and an author"
   expect complaint("A,B,1.5,0,first,comic") == "2: “1.5” isn’t a whole number"
+  expect complaint("A,B,1,1.000,first,comic")
+    == "2: votes can’t have a point or a comma, as “1.000” does"
+  expect complaint("A,B,1,many,first,comic") == "2: “many” isn’t a whole number"
   expect complaint("A,B,,0,first,comic") == "2: “” isn’t a whole number"
   expect complaint("A,B,0,0,first,comic") == "2: a story has from 1 to 50000 words"
   expect complaint("A,B,1,-1,first,comic") == "2: a story has from 0 to 9999 votes"
