@@ -41,6 +41,7 @@ Three rules compare the page's book with **other books**. Those are in the same 
 |-|-|-|
 | Every member has a story, or the page reports that the budget falls short. | Every book, settled or not, has a story by each member. It falls short exactly when it has more pages than the budget. Unless it's settled, it falls short only if every other book would, and none by less. | That each remedy that's offered ends the shortfall, and which stories are offered to take out. |
 | A member is one person, however their name is typed. | No story has a blank author, and names that count as the same have one spelling. That holds after any edit, and for whatever is read from a file or the browser. | The notice of names that differ only by accents. |
+| Correcting a member's name on all their stories changes nothing else. | Their other stories take the corrected one's name, and are otherwise as they were. Nobody else's change. Unless it joins two members, no story enters, leaves or moves in a settled book. | When the offer is made, its count, and that it's one Undo. The case where another tab has deleted the story in the form. |
 | Stories, front matter and blanks add up to whole signatures. | The three counts add up to whole signatures. The book has its title pages, credits, contents and foreword. It has no more blanks than its right-hand starts and its last signature need. | That each page is counted under the right one of the three. That the foreword comes after the contents, and starts on the right. |
 | The contents match the page numbers. | The contents list every story once, in the book's order. Each story runs unbroken from the page that they give, and appears nowhere else. If stories are to start on the right, they do. No page of the contents has more lines than the estimate allows. | That a full page of those lines fits as it's drawn, in each page size and type size. |
 | No story is cut to fit. | A story goes in as it was submitted, at most once. The estimate gives it pages enough for all its words. | The estimate's count of lines and characters to a page. |

@@ -238,17 +238,9 @@ pub fn Anthology.revise_and_rename(edit self, original: Story, story: Story) -> 
   claim result == not old @is_out_of_date(original)
   claim if not result { identical(self, old self) }
 
-  // The member's other stories take the corrected one's name, and nothing else changes.
   claim every edited, seen in old @stories {
     if result and seen.id == original.id {
-      corrected = @stories[edited]
-      @stories.size == old @stories.size
-        and corrected.id == seen.id
-        and is_as_entered(corrected, story, seen)
-        and every at, was in old @stories {
-          author = if was.author == seen.author { corrected.author } else { was.author }
-          at == edited or @stories[at] == Story { ..was, author }
-        }
+      is_renamed(@stories, old @stories, edited) and is_as_entered(@stories[edited], story, seen)
     }
   }
 
@@ -256,10 +248,26 @@ pub fn Anthology.revise_and_rename(edit self, original: Story, story: Story) -> 
 
   // A story that had been deleted has come back last.
   author = copy @stories[@position_of(original.id) else @stories.size - 1].author
-  @stories = @stories.map(
-    it => if is_same_name(it.author, original.author) { Story { ..it, author } } else { it }
-  )
+  @stories = @stories.map(it => if is_same_name(it.author, original.author) {
+    Story { ..it, author }
+  } else {
+    it
+  })
+
   true
+}
+
+// The edited story keeps its id and its pin. Its author's others take its new name, and nothing
+// else changes.
+pub spec fn is_renamed(now: [Story], was: [Story], edited: Int) -> Bool {
+  0 <= edited < was.size and now.size == was.size and every at, story in was {
+    author = if story.author == was[edited].author { now[edited].author } else { story.author }
+    if at == edited {
+      now[at].id == story.id and now[at].pin == story.pin
+    } else {
+      now[at] == Story { ..story, author }
+    }
+  }
 }
 
 // Whether the story has been corrected since it was seen, or its id has passed to another. An id is

@@ -4,8 +4,7 @@ import ./book { Book }
 import ./order { arrange, follows_pins }
 import ./search { count_lacking, merit }
 import ./selection {
-  Goal, could_replace, is_acceptable, lacking_are_alone, 
-  respects_left_out, select,
+  Goal, could_replace, is_acceptable, lacking_are_alone, respects_left_out, select,
 }
 import ./settled { is_settled_on, is_sound, settled_order, stays_put }
 import ./story { Pin, Story }

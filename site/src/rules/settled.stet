@@ -1,6 +1,6 @@
 // The stories of a settled book. Only their ids are kept, so whatever has happened to the
 // submissions, or to a file that was edited by hand, is made good here.
-import ./anthology { Anthology }
+import ./anthology { Anthology, is_renamed }
 import ./book { story_pages }
 import ./format { Format }
 import ./order { arrange_like, follows_ids, keeps_pins, place_in }
@@ -191,4 +191,21 @@ pub proof fn stays_put(order: [Story], stories: [Story], format: Format) {
   prove every story in stories { ids.has(story.id) == order.has(story) }
   prove every story in order { now.has(story) }
   prove every story in now { order.has(story) }
+}
+
+// Unless it joins two members, correcting a name on all their stories leaves a settled book's
+// stories just where they were.
+pub proof fn renaming_moves_nothing(order: [Story], was: Anthology, now: Anthology, edited: Int) {
+  require is_settled_on(order, was, was) and now.settled == was.settled
+  require is_renamed(now.stories, was.stories, edited)
+  require every other in was.stories {
+    other.author == was.stories[edited].author or other.author != now.stories[edited].author
+  }
+
+  claim settled_order(now) is some(shown) and shown.map(it => it.id) == order.map(it => it.id)
+
+  prove are_counterparts(was.stories, now.stories)
+
+  counterparts_are_sound(order, was.stories, now.stories)
+  stays_put(order.map(it => counterpart(it, was.stories, now.stories)), now.stories, now.format)
 }

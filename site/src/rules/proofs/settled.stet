@@ -48,3 +48,46 @@ proof fn pair_keeps_its_order(
     prove every it in order { it.pin != a.pin or others.has(it) }
   }
 }
+
+// They have the same ids and pins, and the same stories share an author.
+spec fn are_counterparts(was: [Story], now: [Story]) -> Bool {
+  now.size == was.size and every a in 0..was.size {
+    now[a].id == was[a].id and now[a].pin == was[a].pin and every b in 0..was.size {
+      (now[a].author == now[b].author) == (was[a].author == was[b].author)
+    }
+  }
+}
+
+spec fn counterpart(story: Story, was: [Story], now: [Story]) -> Story {
+  at = was.find(story) else return story
+  now.get(at) else story
+}
+
+proof fn counterparts_are_sound(order: [Story], was: [Story], now: [Story]) {
+  require was.all_distinct(it => it.id) and are_counterparts(was, now) and is_sound(order, was)
+
+  spec after = order.map(it => counterpart(it, was, now))
+  claim is_sound(after, now)
+  claim after.map(it => it.id) == order.map(it => it.id)
+
+  prove every at, story in was { counterpart(story, was, now) == now[at] }
+  prove now == was.map(it => counterpart(it, was, now))
+  prove every at, story in order { after[at].id == story.id and after[at].pin == story.pin }
+  prove every at, story in was { order.has(story) == after.has(now[at]) }
+  prove respects_left_out(after, now)
+  prove is_acceptable(after, now)
+  prove every pin: Pin {
+    if pin.is_run() {
+      after.filter(it => it.pin == pin) == now.filter(it => it.pin == pin)
+    }
+  } by {
+    runs_follow(order, pin, it => counterpart(it, was, now))
+    runs_follow(was, pin, it => counterpart(it, was, now))
+  }
+}
+
+proof fn runs_follow(stories: [Story], pin: Pin, changed: fn(Story) -> Story) {
+  require every story in stories { changed(story).pin == story.pin }
+  claim stories.map(changed).filter(it => it.pin == pin)
+    == stories.filter(it => it.pin == pin).map(changed)
+}
