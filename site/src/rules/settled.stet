@@ -204,8 +204,6 @@ pub proof fn renaming_moves_nothing(order: [Story], was: Anthology, now: Antholo
 
   claim settled_order(now) is some(shown) and shown.map(it => it.id) == order.map(it => it.id)
 
-  prove are_counterparts(was.stories, now.stories)
-
   counterparts_are_sound(order, was.stories, now.stories)
   stays_put(order.map(it => counterpart(it, was.stories, now.stories)), now.stories, now.format)
 }

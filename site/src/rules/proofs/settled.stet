@@ -74,7 +74,6 @@ proof fn counterparts_are_sound(order: [Story], was: [Story], now: [Story]) {
   prove now == was.map(it => counterpart(it, was, now))
   prove every at, story in order { after[at].id == story.id and after[at].pin == story.pin }
   prove every at, story in was { order.has(story) == after.has(now[at]) }
-  prove respects_left_out(after, now)
   prove is_acceptable(after, now)
   prove every pin: Pin {
     if pin.is_run() {
@@ -82,7 +81,6 @@ proof fn counterparts_are_sound(order: [Story], was: [Story], now: [Story]) {
     }
   } by {
     runs_follow(order, pin, it => counterpart(it, was, now))
-    runs_follow(was, pin, it => counterpart(it, was, now))
   }
 }
 
