@@ -31,6 +31,17 @@ It opens on an invented workshop. Play with that, or press **Start your own**.
 
 Ctrl+Z undoes a change and Ctrl+Shift+Z redoes it, until the page is closed or another tab makes a change. They do so in a field too, unless it has unfinished typing, which is text that you haven't yet entered or left. Then Ctrl+Z takes back all of that typing, Ctrl+Shift+Z brings it back, and nothing else changes. In a dialog they only edit its text, as the browser does.
 
+## Limits
+
+- **A paste ignores cells past the sixth,** without a word, so a sheet can have a column of notes.
+- **Titles that differ only by accents are different stories,** with no notice. Pasting a sheet again after its accents were corrected can print a story twice.
+- **A paste doesn't warn that it will put proof counts out of date.** The story's row says so afterward.
+- **The search among the submissions misses some words that the table shows,** such as “First person”, “Too few votes”, “No room” and “Page 7”.
+- **A change in another tab ends Undo,** even for a replaced anthology, though the question before replacing it doesn't say so.
+- **Making a sequence's story the opener takes it out of the sequence,** with no message.
+- **The list of members puts a name that begins with an accent last,** so “Álvaro” comes after “Zoe”.
+- **“Save a copy” may give no file if the book's title is very long,** as with 240 characters.
+
 ## The rules, and how each is checked
 
 The rules are in `site/src/rules/`. Start at `proposal.stet`, whose claims are about the book that the page shows. `settled.stet` and `by_hand.stet` have those of a settled book. What's proved holds for every anthology and format, within the limits that follow the table.
@@ -98,6 +109,7 @@ Two things are checked as the page runs. A saved copy is refused if it has a num
 - **A book stays settled even if all its stories are deleted.** A new anthology and the sample open unsettled.
 - **A settled order that was edited by hand is put right as it opens,** so that it has every member and every pin.
 - **A book is only settled as it was shown.** If another tab has just changed it, the page says so and settles nothing.
+- **The story's form reads numbers by the browser's language,** and not by the rule for pastes. In English, 7,333 typed there is 7333 votes.
 - **A count that's being typed is entered before any other change,** as an Undo of its own. If another tab has corrected, replaced or deleted its story meanwhile, it isn't entered, and the page says so.
 - **A count's last page is drawn half full,** since the count doesn't say where the text ends. The field of a count that's out of date is empty, so that the same number can be entered afresh.
 - **Lengths without a count are estimates,** and haven't been compared with a printer's proofs. They allow 6.4 characters to a Spanish word, 0.45 em to a character, lines 1.35 em apart, and eight lines for a story's heading. The constants are in `grid.stet`.
