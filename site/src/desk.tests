@@ -1,5 +1,5 @@
-import test_tabs { css, open_blank_tab, open_tab, role, wait }
-import ./pages { enter, verdict }
+import test_tabs { css, open_tab, role, wait }
+import ./pages { enter, open_with_stored, verdict }
 
 with test_tabs
 
@@ -27,9 +27,7 @@ test "two tabs keep each other's changes, and neither can undo the other's" {
 }
 
 test "a save that can't be read is reported" {
-  tab = open_blank_tab()
-  tab.store(:local, "anthology", `{"format": {"type_size": 0}}`)
-  tab.visit("/")
+  tab = open_with_stored(`{"format": {"type_size": 0}}`)
   expect tab.has_text(role(:alert), "couldn’t be read")
 }
 

@@ -1,7 +1,8 @@
 import json
 import test_tabs { BrowserTab, css, open_tab, role }
 import ./pages {
-  enter, enter_count, fill_in, open_file, open_settled, open_with_saved, paged_order, sum, verdict,
+  enter, enter_count, fill_in, open_file, open_settled, open_with_saved, paged_order,
+  save_elsewhere, store_elsewhere, stored, sum, verdict,
 }
 import ./rules/helpers { anthology_of, counted, story }
 import ./rules/proposal { book_of, settle }
@@ -99,7 +100,7 @@ test "she's asked just when a replacement would lose something that she has ente
   // A new anthology keeps the budget.
   is_lost = entered != :nothing and (entered, replacement) != (:budget, :a_new_one)
   expect tab.is_visible("Replace") == is_lost
-  if is_lost { expect tab.stored(:local, "anthology") == json.encode(made) }
+  if is_lost { expect stored(tab) == json.encode(made) }
 }
 
 test "a title that was entered before any story is only replaced if she agrees" {
@@ -113,7 +114,7 @@ test "a title that was entered before any story is only replaced if she agrees" 
 
 test "a tab that still shows the sample asks before it replaces another tab's work" {
   tab = open_tab("/")
-  tab.store(:local, "anthology", json.encode(anthology_of([story(1, "Ana", 2)])), is_heard: false)
+  save_elsewhere(tab, anthology_of([story(1, "Ana", 2)]), is_heard: false)
   tab.click("Start your own")
   expect tab.is_visible("Replace")
 }
@@ -138,9 +139,9 @@ test "a file that isn't a saved copy changes nothing" {
 test "a member whose name is spelled two ways in a file, or in the browser, gets one place" {
   var made = anthology_of(["Ana Ruiz", "Beto", "Cora"].map(name => story(0, name, 4)))
   made.format.signatures = 1
-  saved = json.encode(made).replace("Beto", "ana ruiz").replace("Cora", "")
+  edited = json.encode(made).replace("Beto", "ana ruiz").replace("Cora", "")
   tab = open_tab("/")
-  if each(true, false) { open_file(tab, saved) } else { tab.store(:local, "anthology", saved) }
+  if each(true, false) { open_file(tab, edited) } else { store_elsewhere(tab, edited) }
 
   // The budget has room for two of the three stories.
   expect verdict(tab) == ["Every member has a place", "2 members · 2 of 3 stories · 0 votes"]

@@ -1,11 +1,9 @@
-import json
 import random
 import test_tabs { BrowserTab, becomes_true, css, open_tab, role }
 import ./pages {
-  enter, enter_count, open_settled, open_with_saved, place, running_order, sum, verdict,
+  enter, enter_count, open_settled, open_with_saved, place, running_order, saved, small_book, sum,
+  verdict,
 }
-import ./rules/anthology { Anthology }
-import ./rules/helpers { settled_on, story }
 
 with test_tabs
 
@@ -47,8 +45,8 @@ test "a setting that has just been entered is undone and redone from its own fie
   expect tab.is_focused("Fewest votes")
 }
 
-fn open_small_book() -> BrowserTab {
-  tab = open_with_saved(settled_on([1, 2], [story(1, "Ana", 2), story(2, "Ana", 2)]))
+fn open_in_chromium() -> BrowserTab {
+  tab = open_with_saved(small_book())
   tab.click(role(:tab, "Submissions"))
 
   // This moves the test to Chromium. The simulated browser sends no change for text that's typed
@@ -65,15 +63,15 @@ const text_fields: List<Text> = [
 
 // What's saved for each of the others.
 fn saved_texts(tab: BrowserTab) -> List<Text> {
-  saved = json.decode<Anthology>(tab.stored(:local, "anthology") else "")
+  kept = saved(tab)
   settings: List<Text> = [
-    "{saved.format.signatures}",
-    "{saved.fewest_votes}",
-    saved.title,
-    saved.workshop,
-    "{saved.format.foreword_pages}",
+    "{kept.format.signatures}",
+    "{kept.fewest_votes}",
+    kept.title,
+    kept.workshop,
+    "{kept.format.foreword_pages}",
   ]
-  settings + saved.stories.map(it => it.proof_count.map(count => "{count.pages}") else "")
+  settings + kept.stories.map(it => it.proof_count.map(count => "{count.pages}") else "")
 }
 
 // What has been entered in each field, and what the one with the focus shows.
@@ -120,7 +118,7 @@ fn Model.redo(edit self) {
 
 test "in any field, the keys change just the unfinished typing, or else just the last change" {
   set_time_limit(120s)
-  tab = open_small_book()
+  tab = open_in_chromium()
   expect tab.count(css("input:not([type=checkbox], [type=range], [type=file])")) == text_fields.size
   fields = text_fields[..text_fields.size - 1]
   var draws = random.new(each(1, 2, 3, 4)), model = Model { entered: saved_texts(tab), text: "6" }
@@ -158,7 +156,7 @@ test "in any field, the keys change just the unfinished typing, or else just the
 
 test "the search box gives up its typing first, and then the last change" {
   set_time_limit(120s)
-  tab = open_small_book()
+  tab = open_in_chromium()
   enter_count(tab, "Story 1", "4")
   enter(tab, "Signatures", "7")
   entered = saved_texts(tab)
@@ -173,7 +171,7 @@ test "the search box gives up its typing first, and then the last change" {
 
 test "text that a field has turned down is still unfinished" {
   set_time_limit(120s)
-  tab = open_small_book()
+  tab = open_in_chromium()
   enter(tab, "Fewest votes", "7")
   for key in each("backspace", "home -", ". 5").split(' ') { tab.press(key) }
   for key in ["enter", "ctrl+z"] { tab.press(key) }
@@ -182,7 +180,7 @@ test "text that a field has turned down is still unfinished" {
 
 test "in a dialog, the keys change its own text and nothing behind it" {
   set_time_limit(120s)
-  tab = open_small_book()
+  tab = open_in_chromium()
   enter_count(tab, "Story 1", "4")
   entered = saved_texts(tab)
   tab.click("Edit Story 2")

@@ -2,14 +2,37 @@
 import json
 import test_tabs { BrowserTab, css, open_blank_tab, open_tab, role }
 import ./rules/anthology { Anthology }
+import ./rules/helpers { settled_on, story }
 
-// Opens the page in a browser that has this anthology saved.
-pub fn open_with_saved(saved: Anthology) -> BrowserTab {
+// This is spelled out apart from the page's own, since saved work is lost if that ever changes.
+pub const storage_key = "anthology"
+
+// What the browser has stored, exactly.
+pub fn stored(tab: BrowserTab) -> Text? { tab.stored(:local, storage_key) }
+
+pub fn saved(tab: BrowserTab) -> Anthology { json.decode<Anthology>(stored(tab) else "") }
+
+// Plays another tab's write. Unless it's heard, this tab only comes upon it at its next change.
+pub fn store_elsewhere(tab: BrowserTab, text: Str, is_heard: Bool = true) {
+  tab.store(:local, storage_key, text, is_heard: is_heard)
+}
+
+pub fn save_elsewhere(tab: BrowserTab, other: Anthology, is_heard: Bool = true) {
+  store_elsewhere(tab, json.encode(other), is_heard: is_heard)
+}
+
+// Opens the page in a browser that has this text stored.
+pub fn open_with_stored(text: Str) -> BrowserTab {
   tab = open_blank_tab()
-  tab.store(:local, "anthology", json.encode(saved))
+  store_elsewhere(tab, text)
   tab.visit("/")
   tab
 }
+
+pub fn open_with_saved(made: Anthology) -> BrowserTab { open_with_stored(json.encode(made)) }
+
+// A settled book of two stories by one member, which is quick to draw.
+pub fn small_book() -> Anthology { settled_on([1, 2], [story(1, "Ana", 2), story(2, "Ana", 2)]) }
 
 pub fn open_file(tab: BrowserTab, bytes: [u8]) {
   tab.add_file("copy.json", "application/json", bytes)

@@ -1,20 +1,14 @@
 import random
-import test_tabs { BrowserTab, css, open_blank_tab, open_tab, role, wait }
-import ./pages { enter, verdict }
+import test_tabs { BrowserTab, css, open_tab, role, wait }
+import ./pages { enter, open_with_stored, storage_key, store_elsewhere, verdict }
 
 with test_tabs
 
+const set_aside_key = "{storage_key}.unread"
 const broken = `{"title":"Mía","stories":[{"id":1`
 
-fn open_with(saved: Str) -> BrowserTab {
-  tab = open_blank_tab()
-  tab.store(:local, "anthology", saved)
-  tab.visit("/")
-  tab
-}
-
 test "a save that can't be read is offered through changes and reloads, until it's discarded" {
-  tab = open_with(broken)
+  tab = open_with_stored(broken)
   expect tab.has_text(role(:alert), "couldn’t be read, so this is the sample")
   expect verdict(tab)[1] == "10 members · 14 of 20 stories · 105 votes"
   expect tab.is_visible("Download it")
@@ -53,7 +47,7 @@ fn download_all(tab: BrowserTab) -> List<Text> {
 test "every save that couldn't be read is offered as it was stored, and only she can discard it" {
   set_time_limit(120s)
   var rng = random.new(each(0..4)), expected: List<Text> = [broken]
-  tab = open_with(broken)
+  tab = open_with_stored(broken)
   for _ in 0..20 {
     offered = download_all(tab)
     expect offered.sorted() == expected.sorted()
@@ -63,7 +57,7 @@ test "every save that couldn't be read is offered as it was stored, and only she
         // The page has no say in what others overwrite, so it saves first.
         tab.click("Start stories on the right")
         text = spoiled[rng.below(spoiled.size)]
-        tab.store(:local, "anthology", text)
+        store_elsewhere(tab, text)
         wait(1s)
         if not expected.has(text) { expected.push(text) }
       }
@@ -86,40 +80,40 @@ test "every save that couldn't be read is offered as it was stored, and only she
 }
 
 test "a save that an earlier visit set aside is offered, even with no stories entered" {
-  tab = open_with(`{"stories": []}`)
-  tab.store(:local, "anthology.unread", broken)
+  tab = open_with_stored(`{"stories": []}`)
+  tab.store(:local, set_aside_key, broken)
   tab.reload()
   expect tab.is_visible("No stories yet") and download_all(tab) == [broken]
 }
 
 test "a save that's discarded before any change doesn't come back with the first" {
-  (one, two) = (open_with(broken), open_tab("/"))
+  (one, two) = (open_with_stored(broken), open_tab("/"))
   one.click("Discard it")
   one.click("Discard for good")
   wait(1s)
   for tab in [one, two] { expect tab.count(css(".unread, .alert")) == 0 }
   enter(two, "Signatures", "7")
-  expect two.stored_keys(:local) == ["anthology"]
+  expect two.stored_keys(:local) == [storage_key]
 }
 
 test "a save that was spoiled unheard is offered once a change has set it aside" {
   tab = open_tab("/")
-  tab.store(:local, "anthology", broken, is_heard: false)
+  store_elsewhere(tab, broken, is_heard: false)
   enter(tab, "Signatures", "7")
   expect download_all(tab) == [broken]
 }
 
 test "discarding a save leaves her work alone, even if it's the same text" {
   good = `{"title": "Mía", "stories": []}`
-  tab = open_with(good)
-  tab.store(:local, "anthology.unread", good)
+  tab = open_with_stored(good)
+  tab.store(:local, set_aside_key, good)
   tab.click("Discard it")
   tab.click("Discard for good")
-  expect tab.stored_keys(:local) == ["anthology"] and tab.value("Book title") == "Mía"
+  expect tab.stored_keys(:local) == [storage_key] and tab.value("Book title") == "Mía"
 }
 
 test "changes that had no room beside a bad save are kept when it's discarded" {
-  tab = open_with(broken)
+  tab = open_with_stored(broken)
   tab.set_storage_full(true)
   enter(tab, "Signatures", "7")
   expect download_all(tab) == [broken]

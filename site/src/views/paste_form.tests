@@ -1,6 +1,8 @@
 import json
 import test_tabs { BrowserTab, css, role }
-import ../pages { open_section, open_with_saved, paste_rows, row_of, verdict }
+import ../pages {
+  open_section, open_with_saved, paste_rows, row_of, save_elsewhere, stored, verdict,
+}
 import ../rules/helpers { anthology_of, story }
 import ../sample
 
@@ -119,14 +121,14 @@ test "one Undo takes back a paste that both adds and updates" {
   expect tab.count(css("tbody tr")) == 21
   expect row_of(tab, "Sudestada")[2..7] == ["2000", "8", "1", "Chorus", "Bleak"]
   tab.click("Undo")
-  expect tab.stored(:local, "anthology") == json.encode(sample.anthology())
+  expect stored(tab) == json.encode(sample.anthology())
 }
 
 test "a row that could mean either of two stories updates neither" {
   tab = open_section("Submissions")
   paste_rows(tab, [untitled, second_untitled])
   tab.click("Add them")
-  before = tab.stored(:local, "anthology")
+  before = stored(tab)
   paste_rows(tab, ["Sin título,Zoe Paz,900,5,first,comic"])
   choose(tab, "Update the stories")
   expect tab.texts(css(".differing li > *")) == [
@@ -135,7 +137,7 @@ test "a row that could mean either of two stories updates neither" {
     "Story 2 of 2: Words from 1400 to 900 · Votes from 8 to 5 · Narrator from Third person to First person · Mood from Tense to Comic",
     "The page can’t tell which story is meant, since 2 entered stories have this title and author. It will be skipped.",
   ]
-  expect tab.is_disabled("Add them") and tab.stored(:local, "anthology") == before
+  expect tab.is_disabled("Add them") and stored(tab) == before
 }
 
 test "a row updates nothing if an unlike row has its title and author, even one that's a repeat" {
@@ -156,10 +158,10 @@ test "a story that another tab has only just saved isn't updated before it's bee
   choose(tab, "Update the stories")
   var others = sample.anthology()
   others.add(story(1, "Zoe Paz", 2))
-  tab.store(:local, "anthology", json.encode(others), is_heard: false)
+  save_elsewhere(tab, others, is_heard: false)
   tab.click("Add and update")
   expect tab.has_text(role(:alert), "nothing was pasted") and tab.count(css(".differing li")) == 2
-  expect tab.stored(:local, "anthology") == json.encode(others)
+  expect stored(tab) == json.encode(others)
   tab.click("Update them")
   expect row_of(tab, "Story 1")[2] == "900"
 }

@@ -1,8 +1,7 @@
-import json
 import test_tabs { BrowserTab, css, role }
 import ../pages {
-  enter_count, open_section, open_settled, open_with_saved, paged_order, place, row_of, sum,
-  verdict,
+  enter_count, open_section, open_settled, open_with_saved, paged_order, place, row_of,
+  save_elsewhere, saved, small_book, sum, verdict,
 }
 import ../rules/anthology { Anthology }
 import ../rules/format { Format }
@@ -119,16 +118,6 @@ test "a count that's left for the type slider belongs to the size that it was ty
   expect verdict(tab)[0] == "The budget falls 4 pages short"
 }
 
-fn saved(tab: BrowserTab) -> Anthology {
-  json.decode<Anthology>(tab.stored(:local, "anthology") else "")
-}
-
-// The second story has a count of 5, or none.
-fn small_book(has_count: Bool) -> Anthology {
-  made = settled_on([1, 2], [story(1, "Ana", 2), story(2, "Ana", 2)])
-  if has_count { with_count(made, 5) } else { made }
-}
-
 // Gives the second story a count that was entered in the default format.
 fn with_count(take made: Anthology, pages: ProofPages) -> Anthology {
   second = copy made.stories[1]
@@ -147,7 +136,7 @@ type Exit = keys | track | knob_by_touch | tap | page_size | take_out
 
 test "however a count's field is left, the count is stored as typed, ahead of the next change" {
   set_time_limit(120s)
-  before = small_book(each(false, true))
+  before = each(small_book(), with_count(small_book(), 5))
   tab = open_and_type_7(before)
   match each(Exit.all) {
     :keys => tab.press_in("Type size", "left")
@@ -169,7 +158,7 @@ test "however a count's field is left, the count is stored as typed, ahead of th
 
 test "whatever another tab does meanwhile, a count goes to no other story or format" {
   set_time_limit(120s)
-  before = small_book(each(false, true))
+  before = each(small_book(), with_count(small_book(), 5))
   (other, is_same_story) = each(
     (before.with_format(Format { type_size: 20 }), true),
     (before.with_format(Format { trim: :large }), true),
@@ -178,21 +167,21 @@ test "whatever another tab does meanwhile, a count goes to no other story or for
     (settled_on([1], [story(1, "Ana", 2)]), false),
   )
   tab = open_and_type_7(before)
-  tab.store(:local, "anthology", json.encode(other), is_heard: each(true, false))
+  save_elsewhere(tab, other, is_heard: each(true, false))
   tab.press(each("enter", "tab"))
   expect saved(tab) == if is_same_story { with_count(other, 7) } else { other }
 }
 
 test "she's told if a count isn't entered because another tab has replaced its story" {
-  tab = open_and_type_7(small_book(false))
+  tab = open_and_type_7(small_book())
   other = settled_on([1, 2], [story(1, "Ana", 2), story(2, "Zoe", 2)])
-  tab.store(:local, "anthology", json.encode(other), is_heard: false)
+  save_elsewhere(tab, other, is_heard: false)
   tab.press("enter")
   expect tab.is_visible("Another tab has changed “Story 2”, so its proof count was left as it is.")
 }
 
 test "typing that's rubbed out again doesn't clear a count that's out of date" {
-  before = small_book(true).with_format(Format { type_size: 20 })
+  before = with_count(small_book(), 5).with_format(Format { type_size: 20 })
   tab = open_and_type_7(before)
   for key in ["backspace", "enter", "tab"] { tab.press(key) }
   expect saved(tab) == before

@@ -2,7 +2,7 @@ import json
 import test_tabs { BrowserTab, css, open_tab, role, wait }
 import ../pages {
   enter, open_section, open_settled, open_with_saved, paged_order, paste_rows, place, row_of,
-  running_order, sum, verdict,
+  running_order, save_elsewhere, stored, sum, verdict,
 }
 import ../rules/helpers { anthology_of, settled_on, story }
 
@@ -126,11 +126,11 @@ test "a book that has lost all its stories can still be reopened" {
 
 test "a book that another tab has just changed isn't settled unseen" {
   tab = open_tab("/")
-  other = json.encode(anthology_of([story(1, "Ana", 2)]))
-  tab.store(:local, "anthology", other, is_heard: false)
+  other = anthology_of([story(1, "Ana", 2)])
+  save_elsewhere(tab, other, is_heard: false)
   tab.click("Settle this book")
   expect tab.is_visible("Another tab has just changed the book, so it wasn’t settled.")
-  expect tab.stored(:local, "anthology") == other
+  expect stored(tab) == json.encode(other)
 }
 
 test "a tab that hasn't heard that the book is settled can't pin a story" {
@@ -138,7 +138,7 @@ test "a tab that hasn't heard that the book is settled can't pin a story" {
   tab = open_with_saved(anthology_of(stories))
   tab.click(role(:tab, "Order"))
   tab.click("Pin Story 2")
-  tab.store(:local, "anthology", json.encode(settled_on([1, 2], stories)), is_heard: false)
+  save_elsewhere(tab, settled_on([1, 2], stories), is_heard: false)
   tab.click("Make it the opener")
   expect tab.is_visible("The book is settled. Reopen it to set or reorder pins.")
   expect running_order(tab) == ["Story 1", "Story 2"]

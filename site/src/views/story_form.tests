@@ -1,7 +1,8 @@
 import json
 import test_tabs { BrowserTab, css, role }
 import ../pages {
-  open_section, open_settled, open_with_saved, paged_order, paste_rows, row_of, verdict,
+  open_section, open_settled, open_with_saved, paged_order, paste_rows, row_of, save_elsewhere,
+  stored, verdict,
 }
 import ../rules/anthology { Anthology }
 import ../rules/helpers { counted, settled_on, story }
@@ -90,10 +91,10 @@ test "from any of a member's stories, a correction changes their name in what's 
 
   // Once Cora is Beto, she has a story that isn't left out.
   wanted = if (edited.author, name) == ("Cora", "Beto") { pinned_book([1, 2, 5]) } else { before }
-  expect tab.stored(:local, "anthology") == json.encode(wanted).replace(edited.author, name)
+  expect stored(tab) == json.encode(wanted).replace(edited.author, name)
   expect tab.count(css(".brought-in")) == 0
   tab.click("Undo")
-  expect tab.stored(:local, "anthology") == json.encode(before) and tab.is_disabled("Undo")
+  expect stored(tab) == json.encode(before) and tab.is_disabled("Undo")
 }
 
 test "the offer is made just for a different author, and only if the present one has others" {
@@ -122,9 +123,9 @@ test "no story is renamed if another tab has just changed the one in the form" {
   tab = open_with_saved(pinned_book([1, 6, 2, 5]))
   credit(tab, "Story 2", "Zoe Paz")
   tab.click(css(offer))
-  other = json.encode(settled_on([1, 2], [story(1, "Ana", 2), story(2, "Ana", 9)]))
-  tab.store(:local, "anthology", other, is_heard: false)
+  other = settled_on([1, 2], [story(1, "Ana", 2), story(2, "Ana", 9)])
+  save_elsewhere(tab, other, is_heard: false)
   tab.click("Save")
-  expect tab.stored(:local, "anthology") == other
+  expect stored(tab) == json.encode(other)
   expect tab.is_visible("Add as a new story") and tab.count(css(offer)) == 0
 }

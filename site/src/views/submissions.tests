@@ -1,6 +1,6 @@
 import json
 import test_tabs { BrowserTab, css, in_row, open_tab, role, wait }
-import ../pages { fill_in, open_section, open_with_saved, row_of, verdict }
+import ../pages { fill_in, open_section, open_with_saved, row_of, save_elsewhere, stored, verdict }
 import ../rules/helpers { anthology_of, story }
 
 with test_tabs
@@ -116,8 +116,8 @@ test "a form stays open, with what was typed, if another tab saves just before i
   set_time_limit(120s)
   (one, _) = with_form_left_open()
   others = anthology_of([story(1, "Cora", 2), story(2, "Zoe Paz", 2)])
-  one.store(:local, "anthology", json.encode(others), is_heard: false)
+  save_elsewhere(one, others, is_heard: false)
   one.click("Save")
   expect one.is_visible("Add as a new story") and one.value(role(:field, "Votes")) == "20"
-  expect one.stored(:local, "anthology") == json.encode(others)
+  expect stored(one) == json.encode(others)
 }
