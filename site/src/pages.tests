@@ -55,9 +55,49 @@ pub fn fill_in(tab: BrowserTab, title: Str, author: Str, words: Str) {
   tab.type(role(:field, "Words"), words)
 }
 
-// The cells of a story's row in the table of submissions, apart from its buttons.
-pub fn row_of(tab: BrowserTab, title: Str) -> List<Text> {
-  tab.texts(css("tr:has([aria-label='Edit {title}']) > :not(:last-child)"))
+// What the table of submissions shows of a story, apart from its buttons.
+pub data Row {
+  title: Text,
+  author: Text,
+  words: Text,
+  pages: Text,
+  votes: Text,
+  narrator: Text,
+  mood: Text,
+  outcome: Text,
+}
+
+pub fn row_of(tab: BrowserTab, title: Str) -> Row { row_with(tab, "[aria-label='Edit {title}']") }
+
+// The one row that has an element which matches this selector.
+pub fn row_with(tab: BrowserTab, selector: Str) -> Row {
+  cells = tab.texts(css("tr:has({selector}) > :not(:last-child)"))
+  [title, author, words, pages, votes, narrator, mood, outcome] =
+    cells else panic("there isn't just one such row")
+  Row { title, author, words, pages, votes, narrator, mood, outcome }
+}
+
+// What the table of type sizes shows of one size.
+pub data SizeRow {
+  size: Text,
+  words_per_page: Text,
+  stories: Text,
+  votes: Text,
+  blanks: Text,
+  difference: Text,
+}
+
+pub fn size_rows(tab: BrowserTab) -> List<SizeRow> {
+  List.filled_by(tab.count(css("tbody tr")), at => {
+    cells = tab.texts(css("tbody tr:nth-child({at + 1}) > *"))
+    [size, words_per_page, stories, votes, blanks, difference] =
+      cells else panic("the table's columns have changed")
+    SizeRow { size, words_per_page, stories, votes, blanks, difference }
+  })
+}
+
+pub fn size_row(tab: BrowserTab, size: Str) -> SizeRow {
+  size_rows(tab).first_where(it => it.size == size) else panic("that size has no row")
 }
 
 pub fn open_section(name: Str) -> BrowserTab {

@@ -1,6 +1,7 @@
 import test_tabs { BrowserTab, css, open_tab, role }
 import ../pages {
-  enter, open_file, open_section, open_settled, paged_order, paste_rows, pin, row_of, sum, verdict,
+  SizeRow, enter, open_file, open_section, open_settled, paged_order, paste_rows, pin, row_of,
+  size_row, sum, verdict,
 }
 
 with test_tabs
@@ -30,7 +31,9 @@ fn open_workshop(fewest_votes: Str) -> BrowserTab {
 // What's said of each story that isn't in the book.
 fn outside(tab: BrowserTab) -> List<Text> {
   titles = rows.map(row => Text(row.cut(',').0))
-  titles.map(title => "{title}: {row_of(tab, title)[7]}").filter(it => not it.contains(": Page "))
+  titles
+    .map(title => "{title}: {row_of(tab, title).outcome}")
+    .filter(it => not it.contains(": Page "))
 }
 
 // The book as it was before there was a setting for the fewest votes.
@@ -116,7 +119,7 @@ test "the fewest votes can make the book slimmer, and that's one Undo" {
 // The titles in the book, in the order of the rows.
 fn inside(tab: BrowserTab) -> List<Text> {
   titles = rows.map(row => Text(row.cut(',').0))
-  titles.filter(title => row_of(tab, title)[7].starts_with("Page "))
+  titles.filter(title => row_of(tab, title).outcome.starts_with("Page "))
 }
 
 test "raising the fewest votes doesn't swap a member's story for a worse one" {
@@ -142,8 +145,8 @@ test "on the sample, a member with too few votes keeps her better story" {
   set_time_limit(120s)
   tab = open_section("Submissions")
   enter(tab, "Fewest votes", "8")
-  expect row_of(tab, "Lo que trajo el río")[7].starts_with("Page ")
-  expect row_of(tab, "Corte de luz")[7] == "Too few votes"
+  expect row_of(tab, "Lo que trajo el río").outcome.starts_with("Page ")
+  expect row_of(tab, "Corte de luz").outcome == "Too few votes"
   expect verdict(tab)[1].ends_with(" 88 votes")
   expect sum(tab) == "76 of stories + 4 front matter + 16 blank = 96 pages, 6 × 16"
 }
@@ -167,10 +170,10 @@ test "the table of type sizes passes over the same stories" {
   set_time_limit(120s)
   tab = open_workshop("3")
   tab.click(role(:tab, "Type sizes"))
-  (at_9, at_11_and_a_half) =
-    (tab.texts(css("tbody tr:nth-child(1) > *")), tab.texts(css("tbody tr:nth-child(6) > *")))
-  expect [0, 2, 3, 5].map(at => at_9[at]) == ["9 pt", "4", "27", "The same stories"]
-  expect [0, 2, 3, 5].map(at => at_11_and_a_half[at]) == ["11½ pt", "3", "24", "Loses La mudanza"]
+  expect size_row(tab, "9 pt")
+    is SizeRow { stories: "4", votes: "27", difference: "The same stories", .. }
+  expect size_row(tab, "11½ pt")
+    is SizeRow { stories: "3", votes: "24", difference: "Loses La mudanza", .. }
 }
 
 test "the fewest votes outlast a reload, and go in a saved copy" {
@@ -226,10 +229,10 @@ test "the fewest votes don't touch a settled book, until it's reopened" {
   enter(tab, "Fewest votes", "9999")
   expect paged_order(tab) == settled and tab.count(css(".notice")) == 0
   tab.click(role(:tab, "Submissions"))
-  expect row_of(tab, "El ascensorista").last() == "Not in the settled book"
+  expect row_of(tab, "El ascensorista").outcome == "Not in the settled book"
   tab.click("Reopen")
   tab.click("Reopen it")
-  expect row_of(tab, "El ascensorista")[7].starts_with("Page ")
-  expect row_of(tab, "Turno noche").last() == "Too few votes"
+  expect row_of(tab, "El ascensorista").outcome.starts_with("Page ")
+  expect row_of(tab, "Turno noche").outcome == "Too few votes"
   expect verdict(tab)[1].starts_with("10 members · 10 of 20 stories")
 }

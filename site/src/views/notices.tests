@@ -35,7 +35,7 @@ test "releasing every pin doesn't bring back a story that was withdrawn" {
   pin(tab, "Cartas desde Once", "Make it the closer")
   expect verdict(tab)[0] == "The budget falls 8 pages short"
   tab.click("Release every pin")
-  expect row_of(tab, "Jacarandá").last() == "Left out"
+  expect row_of(tab, "Jacarandá").outcome == "Left out"
   expect verdict(tab)[0] == "Every member has a place" and verdict(tab)[1].ends_with(" 80 votes")
   expect sum(tab).starts_with("71 of stories")
 }
@@ -75,7 +75,7 @@ test "a member with too few votes keeps a place, and a notice names the story" {
   expect tab.texts(css(".notice")) == []
   enter(tab, "Fewest votes", "3")
   expect tab.texts(css(".notice")) == ["{start} “Un bandoneón prestado” by Osvaldo Pereyra."]
-  expect row_of(tab, "Un bandoneón prestado")[7].starts_with("Page ")
+  expect row_of(tab, "Un bandoneón prestado").outcome.starts_with("Page ")
 
   // Leaving out Facundo's only story with enough votes lets his other in.
   enter(tab, "Fewest votes", "5")

@@ -1,7 +1,7 @@
 import json
 import test_tabs { BrowserTab, css, role }
 import ../pages {
-  open_section, open_with_saved, paste_rows, row_of, save_elsewhere, stored, verdict,
+  Row, open_section, open_with_saved, paste_rows, row_of, row_with, save_elsewhere, stored, verdict,
 }
 import ../rules/helpers { anthology_of, story }
 import ../sample
@@ -19,7 +19,16 @@ test "pasted rows are added in one step, without the repeats" {
   )
   expect tab.texts(css("#pasted")) == ["2 new stories. 1 repeat will be skipped. 1 row differs."]
   tab.click("Add them")
-  expect row_of(tab, "Bondi")[1..7] == ["Zoe Paz", "1000", "4", "3", "Chorus", "Tense"]
+  expect row_of(tab, "Bondi") is Row {
+    author: "Zoe Paz",
+    words: "1000",
+    pages: "4",
+    votes: "3",
+    narrator: "Chorus",
+    mood: "Tense",
+    ..,
+  }
+
   expect tab.count(css("tbody tr")) == 22
   tab.click("Undo")
   expect tab.count(css("tbody tr")) == 20
@@ -46,7 +55,7 @@ test "a fraction isn't read as thousands" {
 
   tab.type("Rows", "Nuevo;Tomás Quiroga;{each("2.600", "2,600")};1000;tercera;tenso")
   tab.click("Add them")
-  expect row_of(tab, "Nuevo")[2] == "2600" and row_of(tab, "Nuevo")[4] == "1000"
+  expect row_of(tab, "Nuevo").words == "2600" and row_of(tab, "Nuevo").votes == "1000"
 }
 
 test "a member whose apostrophe is typed in two ways gets one place" {
@@ -54,8 +63,8 @@ test "a member whose apostrophe is typed in two ways gets one place" {
   paste_rows(tab, ["Uno,Pía D'Amico,900,3,first,comic", "Dos,Pía D’Amico,2500,0,third,tense"])
   tab.click("Add them")
   expect verdict(tab)[1].starts_with("11 members") and verdict(tab)[1].ends_with(" 102 votes")
-  expect (row_of(tab, "Uno")[1], row_of(tab, "Dos")[1]) == ("Pía D'Amico", "Pía D'Amico")
-  expect row_of(tab, "Uno")[7].starts_with("Page ") and row_of(tab, "Dos")[7] == "No room"
+  expect (row_of(tab, "Uno").author, row_of(tab, "Dos").author) == ("Pía D'Amico", "Pía D'Amico")
+  expect row_of(tab, "Uno").outcome.starts_with("Page ") and row_of(tab, "Dos").outcome == "No room"
 }
 
 const untitled = "Sin título,Zoe Paz,900,3,first,comic"
@@ -78,14 +87,12 @@ test "a row that differs from its story is listed, and is skipped unless she say
   expect tab.texts(css(".differing li > *"))
     == ["Line 1: “el último subte”, by Inés Barreiro", "Votes from 11 to 15", "It will be skipped."]
   tab.click("Add them")
-  expect tab.count(css("tbody tr")) == 21 and row_of(tab, "El último subte")[4] == "11"
+  expect tab.count(css("tbody tr")) == 21 and row_of(tab, "El último subte").votes == "11"
 }
 
 fn choose(tab: BrowserTab, label: Str) { tab.click(role(:radio, label)) }
 
-fn opener(tab: BrowserTab) -> List<Text> {
-  tab.texts(css("tr:has([data-tip=Opener]) > :not(:last-child)"))[..5]
-}
+fn opener(tab: BrowserTab) -> Row { row_with(tab, "[data-tip=Opener]") }
 
 test "an update keeps the story's spelling and its pin, and one Undo takes it back" {
   tab = open_section("Submissions")
@@ -95,7 +102,15 @@ test "an update keeps the story's spelling and its pin, and one Undo takes it ba
   expect tab.texts(css(".differing small")) == ["It will update the story."]
   tab.click("Update them")
   expect verdict(tab)[1].ends_with(" of 20 stories · 109 votes")
-  expect opener(tab) == ["El último subte", "Inés Barreiro", "1950", "8", "15"]
+  expect opener(tab) is Row {
+    title: "El último subte",
+    author: "Inés Barreiro",
+    words: "1950",
+    pages: "8",
+    votes: "15",
+    ..,
+  }
+
   tab.click("Undo")
   expect verdict(tab)[1].ends_with(" of 20 stories · 105 votes")
 }
@@ -106,8 +121,15 @@ test "a row that differs can be added as a new story" {
   choose(tab, "Add them as new stories")
   expect tab.texts(css(".differing small")) == ["It will be added as a new story."]
   tab.click("Add them")
-  expect tab.count(css("tbody tr")) == 21 and row_of(tab, "el último subte")[4] == "15"
-  expect opener(tab) == ["El último subte", "Inés Barreiro", "1950", "8", "11"]
+  expect tab.count(css("tbody tr")) == 21 and row_of(tab, "el último subte").votes == "15"
+  expect opener(tab) is Row {
+    title: "El último subte",
+    author: "Inés Barreiro",
+    words: "1950",
+    pages: "8",
+    votes: "11",
+    ..,
+  }
 }
 
 test "one Undo takes back a paste that both adds and updates" {
@@ -119,7 +141,8 @@ test "one Undo takes back a paste that both adds and updates" {
   choose(tab, "Update the stories")
   tab.click("Add and update")
   expect tab.count(css("tbody tr")) == 21
-  expect row_of(tab, "Sudestada")[2..7] == ["2000", "8", "1", "Chorus", "Bleak"]
+  expect row_of(tab, "Sudestada")
+    is Row { words: "2000", pages: "8", votes: "1", narrator: "Chorus", mood: "Bleak", .. }
   tab.click("Undo")
   expect stored(tab) == json.encode(sample.anthology())
 }
@@ -149,7 +172,7 @@ test "a row updates nothing if an unlike row has its title and author, even one 
     "It will update the story.",
   ]
   tab.click("Update them")
-  expect row_of(tab, "Sudestada")[2] == "2600" and opener(tab)[4] == "15"
+  expect row_of(tab, "Sudestada").words == "2600" and opener(tab).votes == "15"
 }
 
 test "a story that another tab has only just saved isn't updated before it's been listed" {
@@ -163,7 +186,7 @@ test "a story that another tab has only just saved isn't updated before it's bee
   expect tab.has_text(role(:alert), "nothing was pasted") and tab.count(css(".differing li")) == 2
   expect stored(tab) == json.encode(others)
   tab.click("Update them")
-  expect row_of(tab, "Story 1")[2] == "900"
+  expect row_of(tab, "Story 1").words == "900"
 }
 
 const like_headings = "Pan, vino, palabras sueltas, Ana Ruiz, 900, 3, first, glum"

@@ -15,13 +15,13 @@ test "a count that makes no sense is refused" {
   enter_count(tab, "El ascensorista", each("0", "1000", "2.5", "2,5", "-1", "ocho"))
   tab.press("tab")
   expect tab.screen().contains("Enter a whole number of pages, from 1 to 999.")
-  expect row_of(tab, "El ascensorista")[3] == "13" and tab.is_disabled("Undo")
+  expect row_of(tab, "El ascensorista").pages == "13" and tab.is_disabled("Undo")
 }
 
 test "a count changes the choice of stories, until it's cleared" {
   tab = open_section("Submissions")
   enter_count(tab, "El ascensorista", "8")
-  expect row_of(tab, "El ascensorista")[3] == "8 From proofs"
+  expect row_of(tab, "El ascensorista").pages == "8 From proofs"
   expect verdict(tab)[1].ends_with(" 107 votes")
   tab.click(role(:tab, "Order"))
   expect tab.texts(css(".order li:has(.proof-note) b")) == ["El ascensorista"]
@@ -37,15 +37,15 @@ test "a count that's out of date is shown as such, and can be entered afresh or 
   tab = open_section("Submissions")
   enter_count(tab, "Sudestada", "11")
   tab.type("Type size", "21")
-  expect row_of(tab, "Sudestada")[3]
+  expect row_of(tab, "Sudestada").pages
     == "9 Out of date: 11 pages at 11 pt, 14 × 20 cm, 2600 words Clear"
   expect tab.value("Proof count for Sudestada") == ""
   enter_count(tab, "Sudestada", "11")
-  expect row_of(tab, "Sudestada")[3] == "11 From proofs"
+  expect row_of(tab, "Sudestada").pages == "11 From proofs"
   tab.type("Type size", "22")
-  expect row_of(tab, "Sudestada")[3].starts_with("10 Out of date: 11 pages at 10½ pt")
+  expect row_of(tab, "Sudestada").pages.starts_with("10 Out of date: 11 pages at 10½ pt")
   tab.click("Clear the proof count for Sudestada")
-  expect row_of(tab, "Sudestada")[3] == "10"
+  expect row_of(tab, "Sudestada").pages == "10"
 }
 
 test "a story's form gives its count while that applies, and saving it keeps the count" {
@@ -59,7 +59,7 @@ test "a story's form gives its count while that applies, and saving it keeps the
   tab.click("Edit Sudestada")
   tab.type(role(:field, "Words"), "2600")
   tab.click("Save")
-  expect row_of(tab, "Sudestada")[3] == "11 From proofs"
+  expect row_of(tab, "Sudestada").pages == "11 From proofs"
 }
 
 test "the pages beyond a story's estimate are drawn with text" {

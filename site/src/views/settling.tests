@@ -47,14 +47,14 @@ test "a settled book stays put through edits and a reload, until it's reopened" 
   expect is_settled(tab) and paged_order(tab) == settled
   expect tab.texts(css(".notice")) == ["This book needs only 6 of the 7 signatures in the budget."]
   tab.click(role(:tab, "Submissions"))
-  expect row_of(tab, "El ascensorista").last() == "Not in the settled book"
+  expect row_of(tab, "El ascensorista").outcome == "Not in the settled book"
 
   tab.click("Reopen")
   tab.click("Cancel")
   expect is_settled(tab)
   tab.click("Reopen")
   tab.click("Reopen it")
-  expect row_of(tab, "El ascensorista")[7].starts_with("Page ")
+  expect row_of(tab, "El ascensorista").outcome.starts_with("Page ")
   expect not is_settled(tab) and verdict(tab)[1].ends_with(" 155 votes")
   tab.click("Undo")
   expect is_settled(tab) and paged_order(tab) == settled

@@ -1,21 +1,38 @@
-import test_tabs { BrowserTab, css, role }
-import ../pages { enter, enter_count, open_section, open_settled, paged_order, paste_rows, verdict }
+import test_tabs { css, role }
+import ../pages {
+  SizeRow, enter, enter_count, open_section, open_settled, paged_order, paste_rows, size_row,
+  size_rows, verdict,
+}
 
 with test_tabs
 
-fn cells(tab: BrowserTab, row: Int) -> List<Text> {
-  tab.texts(css("tbody tr:nth-child({row}) > *"))
-}
-
 test "each type size is compared with the present one, and can be taken" {
   tab = open_section("Type sizes")
-  expect tab.texts(css("tbody tr > :nth-child(4)"))
+  expect size_rows(tab).map(it => it.size)
+    == ["9", "9½", "10", "10½", "11", "11½", "12", "12½", "13"].map(it => "{it} pt")
+  expect size_rows(tab).map(it => it.votes)
     == ["120", "113", "110", "105", "105", "91", "86", "77", "70"]
-  expect cells(tab, 4) == ["10½ pt", "305", "14", "105", "8", "The same stories"]
+  expect size_row(tab, "10½ pt") is SizeRow {
+    words_per_page: "305",
+    stories: "14",
+    votes: "105",
+    blanks: "8",
+    difference: "The same stories",
+    ..,
+  }
+
   expect tab.texts(css("tbody tr:nth-child(2) p"))
     == ["Gains El ascensorista · Cartas desde Once", "Loses Turno noche"]
   tab.click(role(:button, "9½ pt"))
-  expect cells(tab, 2) == ["9½ pt", "366", "15", "113", "10", "The book as it stands"]
+  expect size_row(tab, "9½ pt") is SizeRow {
+    words_per_page: "366",
+    stories: "15",
+    votes: "113",
+    blanks: "10",
+    difference: "The book as it stands",
+    ..,
+  }
+
   expect verdict(tab)[1] == "10 members · 15 of 20 stories · 113 votes"
 }
 
@@ -30,7 +47,7 @@ test "a settled book is shown at each size, where a count applies only as it was
   tab = open_settled("Submissions")
   enter_count(tab, "Sudestada", "11")
   tab.click(role(:tab, "Type sizes"))
-  expect tab.texts(css("tbody tr > :nth-child(4)")) == List.filled(9, "105")
+  expect size_rows(tab).map(it => it.votes) == List.filled(9, "105")
   expect tab.texts(css(".difference"))[2..6]
     == ["8 pages under budget", "Exactly full", "2 pages over budget", "18 pages over budget"]
 

@@ -20,7 +20,7 @@ fn credit(tab: BrowserTab, title: Str, author: Str) {
 
 fn authors_of(tab: BrowserTab, titles: [Str]) -> List<Text> {
   tab.click(role(:tab, "Submissions"))
-  titles.map(title => row_of(tab, title)[1])
+  titles.map(title => row_of(tab, title).author)
 }
 
 test "a name is corrected on all a member's stories, as one change that leaves the book alone" {

@@ -1,16 +1,36 @@
 import json
 import test_tabs { BrowserTab, css, in_row, open_tab, role, wait }
-import ../pages { fill_in, open_section, open_with_saved, row_of, save_elsewhere, stored, verdict }
+import ../pages {
+  Row, fill_in, open_section, open_with_saved, row_of, save_elsewhere, stored, verdict,
+}
 import ../rules/helpers { anthology_of, story }
 
 with test_tabs
 
 test "each row gives a story's length and what became of it" {
   tab = open_section("Submissions")
-  expect row_of(tab, "El último subte")[1..]
-    == ["Inés Barreiro", "1950", "8", "11", "First person", "Uncanny", "Page 7"]
-  expect row_of(tab, "El ascensorista")[1..]
-    == ["Bruno Szwarc", "3400", "13", "8", "Third person", "Wistful", "No room"]
+  expect row_of(tab, "El último subte") is Row {
+    author: "Inés Barreiro",
+    words: "1950",
+    pages: "8",
+    votes: "11",
+    narrator: "First person",
+    mood: "Uncanny",
+    outcome: "Page 7",
+    ..,
+  }
+
+  expect row_of(tab, "El ascensorista") is Row {
+    author: "Bruno Szwarc",
+    words: "3400",
+    pages: "13",
+    votes: "8",
+    narrator: "Third person",
+    mood: "Wistful",
+    outcome: "No room",
+    ..,
+  }
+
   expect tab.texts(css(".members li"))[..2] == ["Amparo Ledesma 2 of 2", "Bruno Szwarc 1 of 2"]
   tab.click(in_row("El último subte", "Page 7"))
   expect tab.texts(css(".recto h3")) == ["El último subte"]
@@ -25,7 +45,17 @@ test "a new member gets a place, even with no votes" {
   expect tab.texts(css(".estimate")) == ["About 4 pages at 11 pt."]
   expect tab.is_visible("This is a new member, who will get a place.")
   tab.click("Save")
-  expect row_of(tab, "Bondi")[..7] == ["Bondi", "Zoe Paz", "1000", "4", "0", "Chorus", "Bleak"]
+  expect row_of(tab, "Bondi") is Row {
+    title: "Bondi",
+    author: "Zoe Paz",
+    words: "1000",
+    pages: "4",
+    votes: "0",
+    narrator: "Chorus",
+    mood: "Bleak",
+    ..,
+  }
+
   expect tab.texts(css(".members li")).last() == "Zoe Paz 1 of 1"
 }
 
@@ -65,15 +95,24 @@ test "a story that grows too long is reported, and isn't cut" {
   tab.click("Edit Un bandoneón prestado")
   tab.type(role(:field, "Words"), "9900")
   tab.click("Save")
-  expect row_of(tab, "Un bandoneón prestado")[1..7]
-    == ["Osvaldo Pereyra", "9900", "36", "2", "Third person", "Wistful"]
+  expect row_of(tab, "Un bandoneón prestado") is Row {
+    author: "Osvaldo Pereyra",
+    words: "9900",
+    pages: "36",
+    votes: "2",
+    narrator: "Third person",
+    mood: "Wistful",
+    ..,
+  }
+
   expect verdict(tab)[0] == "The budget falls 4 pages short"
 }
 
 test "deleting a member's last story removes the member, until it's undone" {
   tab = open_section("Submissions")
   tab.click("Delete Un bandoneón prestado")
-  expect tab.count(css(".members li")) == 9 and row_of(tab, "Un bandoneón prestado") == []
+  expect tab.count(css(".members li")) == 9
+  expect tab.count(css("[aria-label='Edit Un bandoneón prestado']")) == 0
   tab.click("Undo")
   expect tab.count(css(".members li")) == 10
 }
