@@ -3,7 +3,7 @@ import ./proposal { book_of, propose, settle }
 import ./selection { Aim }
 
 test "every remedy that's offered ends the shortfall" (sketches: List<Sketch>) {
-  var made = anthology_of(stories_from(sketches[..min(sketches.size, 8)]))
+  var made = anthology_of(stories_from(sketches.first_items(8)))
   made.format = Format { signatures: 1, foreword_pages: 2 }
   expect_remedies_work(made)
 }
@@ -31,7 +31,7 @@ test "every remedy ends the shortfall in any format" (
   aim: Aim,
   fewest_votes: Few,
 ) {
-  var made = anthology_of(stories_from(sketches[..min(sketches.size, 8)]))
+  var made = anthology_of(stories_from(sketches.first_items(8)))
   (made.format, made.aim) = (Format { ..format, signatures }, aim)
   made.fewest_votes = each(0, fewest_votes)
   expect_remedies_work(made)
@@ -79,7 +79,7 @@ test "a trial has the stories and the totals that the book would have" (
   aim: Aim,
   fewest_votes: Few,
 ) {
-  var made = anthology_of(stories_from(sketches[..min(sketches.size, 8)]))
+  var made = anthology_of(stories_from(sketches.first_items(8)))
   (made.aim, made.fewest_votes) = (aim, each(0, fewest_votes))
   tried = trial(made, Format { ..format, signatures })
   made.format = tried.format
@@ -95,7 +95,7 @@ test "a settled book is offered just the stories whose going would end its short
   over: Over,
   starts_on_right: Bool,
 ) {
-  var made = anthology_of(stories_from(sketches[..min(sketches.size, 8)]))
+  var made = anthology_of(stories_from(sketches.first_items(8)))
   made.format = Format { signature: :of_4, signatures: 30, foreword_pages: 2, starts_on_right }
   if not settle(edit made, book_of(made)) { return }
 
@@ -110,7 +110,7 @@ test "a settled book is offered just the stories whose going would end its short
 
   by_votes = [0, 1, 2, 3].flat_map(votes => spare.filter(it => it.votes == votes))
   expect remedies(made).filter(it => it is :take_out(_))
-    == by_votes[..min(by_votes.size, 3)].map(it => Remedy.take_out(it))
+    == by_votes.first_items(3).map(it => Remedy.take_out(it))
 
   expect not remedies(made).has(:release_pins)
   for remedy in remedies(made) {

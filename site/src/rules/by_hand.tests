@@ -70,7 +70,7 @@ test "a settled book agrees with a plain list that follows the ticket" (
   steps: List<Step>,
 ) {
   set_time_limit(120s)
-  var made = anthology_of(stories_from(sketches[..min(sketches.size, 8)]))
+  var made = anthology_of(stories_from(sketches.first_items(8)))
   if not settle(edit made, book_of(made)) { return }
 
   var model = ids(book_of(made).stories())
@@ -104,7 +104,7 @@ fn take_step(step: Step, edit made: Anthology, edit model: List<Int>) {
       expect (take_out(edit made, taken.id) is none) == is_allowed
       if is_allowed { model.retain(id => id != taken.id) }
     }
-    :paste(rows) => for (member, pages, votes) in rows[..min(rows.size, 3)] {
+    :paste(rows) => for (member, pages, votes) in rows.first_items(3) {
       made.add(story(0, "Member {member}", pages, votes: votes))
     }
     :revise(pick, member, pages) => {

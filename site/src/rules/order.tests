@@ -53,12 +53,12 @@ test "another seed gives another order" {
 }
 
 test "no order of a few stories has fewer echoes" (sketches: List<Sketch>, seed: Int) {
-  stories = stories_from(sketches[..min(sketches.size, 5)]).map(it => Story { ..it, pin: :free })
+  stories = stories_from(sketches.first_items(5)).map(it => Story { ..it, pin: :free })
   expect echoes(arrange(stories, seed)) == orders(stories).map(it => echoes(it)).min()
 }
 
 test "no order that keeps the pins has fewer echoes" (sketches: List<Sketch>, seed: Int) {
-  stories = stories_from(sketches[..min(sketches.size, 6)])
+  stories = stories_from(sketches.first_items(6))
   allowed = orders(stories).filter(it => keeps_pins(it, stories))
   arranged = arrange(stories, seed)
   expect allowed.has(arranged)

@@ -52,7 +52,7 @@ fn expected_fate(at: Int, pasted: [Line], entered: [Line], choice: Choice) -> Fa
 
 test "a paste agrees with a plain model" (stories: List<(Line, Pin)>, lines: List<Line>) {
   choice = each(Choice.all)
-  (entered, pasted) = (stories[..min(stories.size, 4)], lines[..min(lines.size, 5)])
+  (entered, pasted) = (stories.first_items(4), lines.first_items(5))
   var made = anthology_of(entered.map(((line, pin)) => Story { ..line.story(), pin }))
   var expected = copy made.stories
   rows = List.filled_by(pasted.size, at => Row { line: at + 1, story: pasted[at].story() })

@@ -87,7 +87,7 @@ test "no selection is better than the one that's made" (
   aim: Aim,
   fewest_votes: Few,
 ) {
-  stories = stories_from(sketches[..min(sketches.size, 8)])
+  stories = stories_from(sketches.first_items(8))
   format = Format { signature: :of_4, signatures, starts_on_right }
   expect_the_best([], stories, format, Goal { aim, fewest_votes: each(0, fewest_votes) })
 }
@@ -109,7 +109,7 @@ test "no selection is better in any format, where the contents are about to need
   count = 2 * Grid.of(drawn).entries_per_page() - gap
   kept = List.filled_by(count, at => story(100 + at, "Ana", 1, pin: :kept))
   signatures = (Book(kept, drawn).used_pages + spare).ceil_div(drawn.signature.pages)
-  stories = stories_from(sketches[..min(sketches.size, 7)])
+  stories = stories_from(sketches.first_items(7))
   goal = Goal { aim, fewest_votes: each(0, fewest_votes) }
   expect_the_best(kept, stories, Format { ..drawn, signatures }, goal)
 }

@@ -9,7 +9,7 @@ test "settling changes no page, and no format, aim or fewest votes then changes 
   sketches: List<Sketch>,
   format: Format,
 ) {
-  var made = anthology_of(stories_from(sketches[..min(sketches.size, 8)]))
+  var made = anthology_of(stories_from(sketches.first_items(8)))
   shown = book_of(made)
   expect settle(edit made, shown) == not made.stories.is_empty()
   expect book_of(made) == shown

@@ -73,7 +73,7 @@ table Scribble | text: Str {
 // A spreadsheet copies such titles and notes as they are, and a person types them so too.
 test "every row's author is read, or else the rows are refused" (rows: List<(Scribble, Scribble)>) {
   separator = each("\t", ",", ";")
-  few = rows[..min(rows.size, 4)]
+  few = rows.first_items(4)
   authors = List.filled_by(few.size, at => "Member {at}")
   lines = List.filled_by(few.size, at => {
     (title, note) = few[at]

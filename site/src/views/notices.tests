@@ -133,7 +133,7 @@ test "a member is named in a notice just if another's name differs only by accen
   names: List<Name>,
 ) {
   set_time_limit(120s)
-  few = names[..min(names.size, 5)]
+  few = names.first_items(5)
   var made = anthology_of(few.map(name => story(0, name.text, 1)))
   made.format.signatures = 1
   notices = open_with_saved(made).texts(css(".warning.notice"))

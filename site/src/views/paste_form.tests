@@ -208,7 +208,7 @@ table Line | text: Str {
 
 test "the form counts or names every row, just once" (lines: List<Line>) {
   set_time_limit(120s)
-  few = lines[..min(lines.size, 5)]
+  few = lines.first_items(5)
   var made = anthology_of([story(1, "Ana", 1)])
   made.format.signatures = 1
   tab = open_with_saved(made)
