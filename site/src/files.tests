@@ -1,9 +1,6 @@
 import json
 import test_tabs { BrowserTab, css, open_tab, role }
-import ./pages {
-  enter, enter_count, fill_in, open_file, open_settled, open_with_saved, paged_order,
-  save_elsewhere, store_elsewhere, stored, sum, verdict,
-}
+import ./pages { enter, enter_count, fill_in, open_file, open_settled, open_with_saved, paged_order, save_elsewhere, store_elsewhere, stored, sum, verdict }
 import ./rules/helpers { anthology_of, counted, story }
 import ./rules/proposal { book_of, settle }
 import ./rules/story as kinds { Story }

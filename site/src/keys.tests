@@ -1,9 +1,6 @@
 import random
 import test_tabs { BrowserTab, becomes_true, css, open_tab, role }
-import ./pages {
-  enter, enter_count, open_settled, open_with_saved, place, running_order, saved, small_book, sum,
-  verdict,
-}
+import ./pages { enter, enter_count, open_settled, open_with_saved, place, running_order, saved, small_book, sum, verdict }
 
 with test_tabs
 

@@ -1,8 +1,6 @@
 import json
 import test_tabs { BrowserTab, css, role }
-import ../pages {
-  Row, open_section, open_with_saved, paste_rows, row_of, row_with, save_elsewhere, stored, verdict,
-}
+import ../pages { Row, open_section, open_with_saved, paste_rows, row_of, row_with, save_elsewhere, stored, verdict }
 import ../rules/helpers { anthology_of, story }
 import ../sample
 

@@ -1,8 +1,5 @@
 import test_tabs { BrowserTab, css, role }
-import ../pages {
-  enter_count, open_section, open_settled, open_with_saved, paged_order, place, row_of,
-  save_elsewhere, saved, small_book, sum, verdict,
-}
+import ../pages { enter_count, open_section, open_settled, open_with_saved, paged_order, place, row_of, save_elsewhere, saved, small_book, sum, verdict }
 import ../rules/anthology { Anthology }
 import ../rules/format { Format }
 import ../rules/helpers { counted, settled_on, story }

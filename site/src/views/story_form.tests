@@ -1,9 +1,6 @@
 import json
 import test_tabs { BrowserTab, css, role }
-import ../pages {
-  open_section, open_settled, open_with_saved, paged_order, paste_rows, row_of, save_elsewhere,
-  stored, verdict,
-}
+import ../pages { open_section, open_settled, open_with_saved, paged_order, paste_rows, row_of, save_elsewhere, stored, verdict }
 import ../rules/anthology { Anthology }
 import ../rules/helpers { counted, settled_on, story }
 

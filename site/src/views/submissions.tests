@@ -1,8 +1,6 @@
 import json
 import test_tabs { BrowserTab, css, in_row, open_tab, role, wait }
-import ../pages {
-  Row, fill_in, open_section, open_with_saved, row_of, save_elsewhere, stored, verdict,
-}
+import ../pages { Row, fill_in, open_section, open_with_saved, row_of, save_elsewhere, stored, verdict }
 import ../rules/helpers { anthology_of, story }
 
 with test_tabs
