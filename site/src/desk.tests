@@ -1,5 +1,5 @@
-import test_tabs { css, open_tab, role, wait }
-import ./pages { enter, open_with_stored, verdict }
+import test_tabs { open_tab, wait }
+import ./pages { enter, verdict }
 
 with test_tabs
 
@@ -24,17 +24,4 @@ test "two tabs keep each other's changes, and neither can undo the other's" {
   wait(1s)
   expect (one.value("Book title"), two.value("Signatures")) == ("Sobremesa", "7")
   expect one.is_disabled("Undo")
-}
-
-test "a save that can't be read is reported" {
-  tab = open_with_stored(`{"format": {"type_size": 0}}`)
-  expect tab.has_text(role(:alert), "couldn’t be read")
-}
-
-test "the arrow keys turn the pages, unless they're needed in a field" {
-  tab = open_tab("/")
-  tab.press("right")
-  tab.press_in("Book title", "left")
-  tab.press_in("Type size", "left")
-  expect tab.texts(css("#open-at, #type-size")) == ["Pages 6–7 of 96", "10½ pt"]
 }

@@ -1,8 +1,19 @@
 import random
 import test_tabs { BrowserTab, becomes_true, css, open_tab, role }
-import ./pages { enter, enter_count, open_settled, open_with_saved, place, running_order, saved, small_book, sum, verdict }
+import ./pages {
+  enter, enter_count, open_settled, open_with_saved, place, running_order, saved, small_book, sum,
+  verdict,
+}
 
 with test_tabs
+
+test "the arrow keys turn the pages, unless they're needed in a field" {
+  tab = open_tab("/")
+  tab.press("right")
+  tab.press_in("Book title", "left")
+  tab.press_in("Type size", "left")
+  expect tab.texts(css("#open-at, #type-size")) == ["Pages 6–7 of 96", "10½ pt"]
+}
 
 test "Ctrl+Z in an empty proof field undoes the last change, and erases no count" {
   set_time_limit(120s)

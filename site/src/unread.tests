@@ -7,6 +7,11 @@ with test_tabs
 const set_aside_key = "{storage_key}.unread"
 const broken = `{"title":"Mía","stories":[{"id":1`
 
+test "a save that can't be read is reported" {
+  tab = open_with_stored(`{"format": {"type_size": 0}}`)
+  expect tab.has_text(role(:alert), "couldn’t be read")
+}
+
 test "a save that can't be read is offered through changes and reloads, until it's discarded" {
   tab = open_with_stored(broken)
   expect tab.has_text(role(:alert), "couldn’t be read, so this is the sample")

@@ -118,7 +118,7 @@ test "a sequence can be started in a saved copy that has the largest number for 
   expect with_the_largest_numbers().sequences() == [1, Int.max_value(), 2]
 }
 
-test "a copy from the first release still opens" {
+test "a copy that leaves out the optional fields opens with their defaults" {
   opened = json.decode<Anthology>(
     `{"title":"Sobremesa","workshop":"Taller","format":{"signatures":2},"aim":"stories","seed":3,"stories":[{"id":7,"title":"Story 7","author":"Ana Ruiz","words":412,"votes":0,"narrator":"first","mood":"comic","pin":{"sequence":2}}]}`
   )

@@ -65,7 +65,7 @@ type Step =
   | leave_out(Pick)
   | reformat(Format)
 
-test "a settled book agrees with a plain list that follows the ticket" (
+test "through any run of changes, a settled book agrees with a plain list of ids" (
   sketches: List<Sketch>,
   steps: List<Step>,
 ) {

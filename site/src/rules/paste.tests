@@ -36,7 +36,7 @@ fn Line.shares_names(self, other: Line) -> Bool {
 
 fn Line.repeats(self, other: Line) -> Bool { @shares_names(other) and @details == other.details }
 
-// The ticket's rules, for the line at `at`. The entered stories have ids from 1.
+// What should become of the line at `at`. The entered stories have ids from 1.
 fn expected_fate(at: Int, pasted: [Line], entered: [Line], choice: Choice) -> Fate {
   line = pasted[at]
   if (entered + pasted[..at]).any(it => it.repeats(line)) { return :counted }
