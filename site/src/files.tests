@@ -1,6 +1,9 @@
 import json
 import test_tabs { BrowserTab, css, open_tab, role }
-import ./pages { enter, enter_count, fill_in, open_file, open_settled, open_with_saved, paged_order, save_elsewhere, store_elsewhere, stored, sum, verdict }
+import ./pages {
+  enter, enter_count, fill_in, open_file, open_settled, open_with_saved, paged_order,
+  save_elsewhere, store_elsewhere, stored, sum, verdict,
+}
 import ./rules/helpers { anthology_of, counted, story }
 import ./rules/proposal { book_of, settle }
 import ./rules/story as kinds { Story }
@@ -37,6 +40,25 @@ test "the editor's own work is only replaced if she agrees" {
 
   tab.click("Undo")
   expect verdict(tab)[1] == "1 member · 1 of 1 story · 0 votes"
+}
+
+test "a new anthology keeps the format and no other setting, and is one Undo" {
+  set_time_limit(120s)
+  aim = "Once everyone is in, aim for"
+  tab = open_tab("/")
+  enter(tab, "Signatures", "5")
+  tab.type("Type size", "20")
+  tab.type(aim, "The most stories")
+  enter(tab, "Fewest votes", "3")
+  expect verdict(tab)[1] == "10 members · 13 of 20 stories · 98 votes"
+  tab.click("File")
+  tab.click("Start a new anthology")
+  tab.click("Replace")
+  expect tab.value("Signatures") == "5" and tab.texts(css("#type-size")) == ["10 pt"]
+  expect ["Book title", aim, "Fewest votes"].map(it => tab.value(it)) == ["", "votes", "0"]
+  tab.click("Undo")
+  expect tab.value(aim) == "stories" and tab.value("Fewest votes") == "3"
+  expect verdict(tab)[1] == "10 members · 13 of 20 stories · 98 votes"
 }
 
 type Entered =

@@ -53,13 +53,31 @@ test "a setting that has just been entered is undone and redone from its own fie
   expect tab.is_focused("Fewest votes")
 }
 
+test "text that's typed a key at a time is taken back at once, and is one Undo when it's entered" {
+  set_time_limit(120s)
+  (before, after) = ("La otra vereda", "La otra vereda 2027")
+  tab = open_tab("/")
+  move_to_chromium(tab)
+  tab.click("Book title")
+  for key in ["end", "space", "2", "0", "2", "7", "ctrl+z"] { tab.press(key) }
+  expect tab.value("Book title") == before
+  tab.press("ctrl+shift+z")
+  expect tab.value("Book title") == after
+  for key in ["enter", "ctrl+z"] { tab.press(key) }
+  expect tab.value("Book title") == before and tab.is_disabled("Undo")
+  tab.press("ctrl+shift+z")
+  tab.reload()
+  expect tab.value("Book title") == after
+}
+
+// Asking for a size does that. The simulated browser sends no change for text that's typed again
+// after the page has replaced it, where a real one does.
+fn move_to_chromium(tab: BrowserTab) { _ = tab.bounding_box("Book title") }
+
 fn open_in_chromium() -> BrowserTab {
   tab = open_with_saved(small_book())
   tab.click(role(:tab, "Submissions"))
-
-  // This moves the test to Chromium. The simulated browser sends no change for text that's typed
-  // again after the page has replaced it, where a real one does.
-  _ = tab.bounding_box("Search")
+  move_to_chromium(tab)
   tab
 }
 

@@ -1,6 +1,9 @@
 import json
 import test_tabs { BrowserTab, css, role }
-import ../pages { Row, open_section, open_with_saved, paste_rows, row_of, row_with, save_elsewhere, stored, verdict }
+import ../pages {
+  Row, open_section, open_with_saved, paste_rows, row_of, row_with, save_elsewhere, stored, sum,
+  verdict,
+}
 import ../rules/helpers { anthology_of, story }
 import ../sample
 
@@ -39,6 +42,15 @@ test "one bad row holds back all of them" {
   tab.paste("Rows", "{bondi}\nOtro\tZoe Paz\tmany\t3\tcoral\ttenso")
   expect tab.texts(css("#pasted")) == ["Line 2 can’t be read: “many” isn’t a whole number."]
   expect tab.is_disabled("Add them")
+}
+
+test "cells past the sixth are ignored, without a word" {
+  tab = open_section("Submissions")
+  paste_rows(tab, ["Bondi,Zoe Paz,1000,3,chorus,tense,llegó tarde"])
+  expect tab.texts(css("#pasted")) == ["1 new story."]
+  tab.click("Add them")
+  expect verdict(tab)[1] == "11 members · 14 of 21 stories · 102 votes"
+  expect sum(tab) == "87 of stories + 4 front matter + 5 blank = 96 pages, 6 × 16"
 }
 
 test "a fraction isn't read as thousands" {

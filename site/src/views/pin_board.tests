@@ -1,5 +1,5 @@
 import test_tabs { BrowserTab, css, role }
-import ../pages { open_section, open_with_saved, paste_rows, running_order }
+import ../pages { open_section, open_with_saved, paste_rows, pin, running_order }
 import ../rules/helpers { anthology_of, story }
 import ../rules/story as kinds { Story }
 import ../rules/anthology { name_key }
@@ -39,6 +39,19 @@ test "there's always one empty sequence to fill" {
   expect tab.texts(css(".tray h3"))[1..4] == ["Sequence 1", "Sequence 2", "Closing"]
   tab.click("Unpin Sudestada")
   expect tab.texts(css(".tray h3")) == ["Opening", "Sequence 1", "Closing", "Kept in", "Left out"]
+}
+
+test "a sequence's story leaves it to become the opener, and the old opener is released" {
+  set_time_limit(120s)
+  tab = open_section("Order")
+  pin(tab, "Corte de luz", "Start a sequence with it")
+  pin(tab, "Sudestada", "Put it after “Corte de luz”")
+  pin(tab, "Corte de luz", "Make it the opener")
+  expect (tray(tab, "Opening"), tray(tab, "Sequence 1")) == (["Corte de luz"], ["Sudestada"])
+  expect running_order(tab).has("El último subte") and tab.count(card("El último subte")) == 0
+  tab.click("Undo")
+  expect tray(tab, "Opening") == ["El último subte"]
+  expect tray(tab, "Sequence 1") == ["Corte de luz", "Sudestada"]
 }
 
 fn with_untitled_stories() -> BrowserTab {

@@ -1,5 +1,5 @@
 import test_tabs { css, role }
-import ../pages { open_section, pin, running_order }
+import ../pages { open_section, open_settled, pin, place, running_order, verdict }
 
 with test_tabs
 
@@ -36,4 +36,16 @@ test "a story that had no room can be kept in from the table" {
   pin(tab, "Chacarita, martes", "Keep it in, anywhere")
   tab.click(role(:tab, "Book"))
   expect tab.texts(css(".entry-title")).has("Chacarita, martes")
+}
+
+test "a member's only story can't be left out of a settled book, and trying is no change" {
+  set_time_limit(120s)
+  tab = open_settled("Order")
+  place(tab, "Un bandoneón prestado", ["Leave it out"])
+  expect tab.is_visible(
+    "“Un bandoneón prestado” has to stay, or Osvaldo Pereyra would have no place."
+  )
+  expect verdict(tab)[1] == "10 members · 14 of 20 stories · 105 votes"
+  tab.click("Undo")
+  expect tab.is_visible("Settle this book") and tab.is_disabled("Undo")
 }

@@ -1,5 +1,8 @@
 import test_tabs { BrowserTab, css, role }
-import ../pages { enter_count, open_section, open_settled, open_with_saved, paged_order, place, row_of, save_elsewhere, saved, small_book, sum, verdict }
+import ../pages {
+  enter, enter_count, open_section, open_settled, open_with_saved, paged_order, place, row_of,
+  save_elsewhere, saved, small_book, sum, verdict,
+}
 import ../rules/anthology { Anthology }
 import ../rules/format { Format }
 import ../rules/helpers { counted, settled_on, story }
@@ -182,4 +185,17 @@ test "typing that's rubbed out again doesn't clear a count that's out of date" {
   tab = open_and_type_7(before)
   for key in ["backspace", "enter", "tab"] { tab.press(key) }
   expect saved(tab) == before
+}
+
+test "a count that's left for the Undo button is what's undone, and Redo brings it back" {
+  set_time_limit(120s)
+  tab = open_settled("Order")
+  enter(tab, "Signatures", "7")
+  tab.type("Proof count for Sudestada", "13")
+  tab.click("Undo")
+  expect tab.value("Proof count for Sudestada") == "" and tab.value("Signatures") == "7"
+  expect sum(tab) == "87 of stories + 4 front matter + 5 blank = 96 pages, 6 × 16"
+  tab.click("Redo")
+  expect tab.value("Proof count for Sudestada") == "13"
+  expect sum(tab) == "90 of stories + 4 front matter + 18 blank = 112 pages, 7 × 16"
 }

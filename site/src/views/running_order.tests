@@ -1,5 +1,7 @@
-import test_tabs { css, role }
-import ../pages { open_section, open_settled, paged_order, place, running_order, verdict }
+import test_tabs { css, open_tab, role }
+import ../pages {
+  open_section, open_settled, paged_order, paste_rows, place, running_order, verdict,
+}
 
 with test_tabs
 
@@ -10,6 +12,19 @@ test "the order gives each story's pages, and never repeats a mood" {
   moods = tab.texts(css(".order .mood"))
   expect moods.size == 14 and tab.count(css(".echo")) == 0
   for at in 1..moods.size { expect moods[at] != moods[at - 1] }
+}
+
+test "if there's no other order, the page says so and changes nothing" {
+  tab = open_tab("/")
+  tab.click("Start your own")
+  paste_rows(tab, ["Bondi,Zoe Paz,1000,3,chorus,tense"])
+  tab.click("Add them")
+  tab.click(role(:tab, "Order"))
+  tab.click("Try another order")
+  expect tab.is_visible("No other order was found that’s as good as this one.")
+  expect paged_order(tab) == ["Bondi 7–10"]
+  tab.click("Undo")
+  expect tab.is_visible("No stories yet")
 }
 
 test "a settled book's stories are moved, put in and taken out, unless that breaks a rule" {

@@ -1,8 +1,8 @@
 import json
 import test_tabs { BrowserTab, css, open_tab, role, wait }
 import ../pages {
-  Row, fill_in, open_section, open_settled, open_with_saved, paged_order, paste_rows, row_of,
-  save_elsewhere, stored, verdict,
+  Row, enter_count, fill_in, open_section, open_settled, open_with_saved, paged_order, paste_rows,
+  row_of, save_elsewhere, stored, sum, verdict,
 }
 import ../rules/anthology { Anthology }
 import ../rules/helpers { anthology_of, counted, settled_on, story }
@@ -244,4 +244,25 @@ test "no story is renamed if another tab has just changed the one in the form" {
   tab.click("Save")
   expect stored(tab) == json.encode(other)
   expect tab.is_visible("Add as a new story") and tab.count(css(offer)) == 0
+}
+
+test "a correction of a name and the words puts just that story's count out of date, as one Undo" {
+  set_time_limit(120s)
+  titles: List<Str> = ["Turno noche", "El ascensorista"]
+  tab = open_settled("Submissions")
+  enter_count(tab, "Turno noche", "7")
+  enter_count(tab, "El ascensorista", "12")
+  credit(tab, "Turno noche", "Bruno Schwarz")
+  tab.type(role(:field, "Words"), "2100")
+  tab.click(css(offer))
+  tab.click("Save")
+  expect authors_of(tab, titles) == List.filled(2, "Bruno Schwarz")
+  expect row_of(tab, "Turno noche").pages
+    == "8 Out of date: 7 pages at 11 pt, 14 × 20 cm, 2150 words Clear"
+  expect row_of(tab, "El ascensorista").pages == "12 From proofs"
+  expect sum(tab) == "87 of stories + 4 front matter + 5 blank = 96 pages, 6 × 16"
+  tab.click("Undo")
+  expect authors_of(tab, titles) == List.filled(2, "Bruno Szwarc")
+  expect row_of(tab, "Turno noche") is Row { words: "2150", pages: "7 From proofs", .. }
+  expect sum(tab) == "86 of stories + 4 front matter + 6 blank = 96 pages, 6 × 16"
 }
