@@ -3,10 +3,11 @@ import storage
 import extra/undo { History }
 import widgets/dialog
 import widgets/toasts
-import ./rules/anthology { Anthology, work_key }
+import ./rules/anthology { Anthology }
 import ./rules/by_hand
 import ./rules/format { Format }
 import ./rules/length { count_at, count_text, is_refused, read_pages }
+import ./rules/names { work_key }
 import ./rules/proposal { another_seed, book_of, settle }
 import ./rules/settled
 import ./rules/story { Pin, ProofCount, Story }

@@ -2,11 +2,12 @@
 must only panic explicitly
 
 import json { Json }
-import text_search
-import unicode
 import ./format { Format }
+import ./names { is_same_name, name_key, signed_name, tidy }
 import ./selection { Aim, Goal }
-import ./story { Pin, ProofCount, Story, Votes, members }
+import ./story { Pin, ProofCount, Story, Votes }
+
+part anthology/saves
 
 pub type Anthology {
   pub title: Text = "",
@@ -28,115 +29,6 @@ pub type Anthology {
       if is_same_name(a.author, b.author) { a.author == b.author }
     }
   }
-
-// An anthology as the browser or a file has it, which may have been edited by hand.
-data Saved {
-  title: Text = "",
-  workshop: Text = "",
-  format: Format = Format {},
-  aim: Aim = :votes,
-  fewest_votes: Votes = 0,
-  seed: Int = 0,
-  // With no default, JSON from elsewhere can't pass for an anthology.
-  stories: List<Story>,
-  settled: List<Int>? = none,
-}
-
-pub Saved is Json
-
-pub Anthology is StandIn {
-  fn stand_in(self) -> Saved {
-    Saved {
-      title: @title,
-      workshop: @workshop,
-      format: @format,
-      aim: @aim,
-      fewest_votes: @fewest_votes,
-      seed: @seed,
-      stories: @stories,
-      settled: @settled,
-    }
-  }
-
-  rejection = "must give each story an id of its own"
-
-  // Names are put right, and not refused, so that no work that was saved is lost.
-  fn from_stand_in(take saved: Saved) -> Anthology? {
-    spec submitted = (old saved).stories
-    claim if result is some(opened) { opened.settled == (old saved).settled }
-    claim (result is not none) == submitted.all_distinct(it => it.id)
-    claim if result is some(opened) {
-      opened.stories.size == submitted.size
-        and every at, story in opened.stories { is_respelled(story, submitted[at]) }
-    }
-
-    Saved { title, workshop, format, aim, fewest_votes, seed, stories, settled } = take saved
-    for later, story in stories {
-      if stories[..later].any(it => it.id == story.id) { return none }
-    }
-
-    Anthology {
-      title,
-      workshop,
-      format,
-      aim,
-      fewest_votes,
-      seed,
-      stories: with_one_spelling(stories),
-      settled,
-    }
-  }
-}
-
-pub Anthology is Json
-
-// Gives each member's stories the spelling that their first one has.
-fn with_one_spelling(stories: [Story]) -> List<Story> {
-  claim result.size == stories.size
-  claim every at, story in result { is_respelled(story, stories[at]) }
-  claim every a in result {
-    every b in result {
-      if is_same_name(a.author, b.author) { a.author == b.author }
-    }
-  }
-
-  var spellings = Map<Text, Text>(), respelled = List<Story>()
-  for at, story in stories {
-    invariant every key, name in spellings { key == name_key(name) and not name.is_blank() }
-    invariant respelled.size == at
-    invariant every done, it in respelled {
-      is_respelled(it, stories[done]) and spellings.get(name_key(it.author)) == it.author
-    }
-
-    name = signed_name(story)
-    author = spellings.get_or_insert(name_key(name), name)
-    respelled.push(Story { ..story, author })
-  }
-
-  prove every it in respelled { spellings.get(name_key(it.author)) == it.author }
-  prove every a in respelled {
-    every b in respelled {
-      if name_key(a.author) == name_key(b.author) { a.author == b.author }
-    }
-  }
-
-  respelled
-}
-
-// It's the same story, by the same member.
-spec fn is_respelled(story: Story, original: Story) -> Bool {
-  story == Story { ..original, author: story.author }
-    and not story.author.is_blank()
-    and is_same_name(story.author, signed_name(original))
-}
-
-// Nothing says that two unsigned stories are by one person, so each keeps a place of its own.
-fn signed_name(story: Story) -> Text {
-  claim not result.is_blank()
-
-  name = tidy(story.author)
-  if name.is_blank() or name_key(name).is_empty() { "Anónimo {story.id}" } else { name }
-}
 
 pub fn Anthology.new() -> Anthology { Anthology { stories: [] } }
 
@@ -420,30 +312,4 @@ pub fn Anthology.is_only_chance(self, story: Story) -> Bool {
   @stories.all(it => it.author != story.author or it.id == story.id or it.pin == :left_out)
 }
 
-// Groups of members whose names differ only by accents. Each may be one person or several.
-pub fn Anthology.look_alikes(self) -> List<List<Text>> {
-  var groups = Map<Text, List<Text>>()
-  for name in members(@stories) {
-    groups.get_or_insert(text_search.fold(name_key(name)), []).push(name)
-  }
-
-  groups.values().filter(names => names.size > 1)
-}
-
 fn Anthology.position_of(self, id: Int) -> Size? { @stories.find_where(it => it.id == id) }
-
-pub fn is_same_name(a: Str, b: Str) -> Bool { name_key(a) == name_key(b) }
-
-// It's the same for stories that have the same title and author.
-pub fn work_key(story: Story) -> (Text, Text) { (name_key(story.title), name_key(story.author)) }
-
-// What a name or a title is compared by. One that's copied from a chat or a web page can have marks
-// in it that don't show, and its apostrophes depend on the keyboard.
-pub fn name_key(name: Str) -> Text {
-  visible = unicode.split_where(tidy(name), unicode.is_default_ignorable).join("")
-  key = unicode.name_key(tidy(visible))
-  unicode.split_where(key, mark => mark is '’' | '‘' | '´' | '`').join("'")
-}
-
-// Text from a spreadsheet or a word processor often has no-break spaces.
-fn tidy(text: Str) -> Text { unicode.words(text).join(" ") }

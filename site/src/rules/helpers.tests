@@ -23,6 +23,8 @@ pub fn counted(story: Story, pages: ProofPages) -> Story {
 
 pub fn ids(stories: [Story]) -> List<Int> { stories.map(it => it.id) }
 
+pub fn authors(made: Anthology) -> List<Text> { made.stories.map(it => it.author) }
+
 // The stories get ids from 1.
 pub fn anthology_of(stories: [Story]) -> Anthology {
   var made = Anthology()

@@ -1,5 +1,6 @@
 // What becomes of each row that's pasted.
-import ./anthology { Anthology, is_as_entered, is_same_name, work_key }
+import ./anthology { Anthology, is_as_entered }
+import ./names { is_same_name, work_key }
 import ./spreadsheet { Row }
 import ./story { Mood, Narrator, Story, Votes, Words }
 

@@ -1,6 +1,7 @@
 // What the editor should know about the book before she sends it to the printer.
 import ../desk
 import ../rules/advice { Remedy, remedies }
+import ../rules/names { look_alikes }
 import ../rules/story { Story }
 
 pub view Notices() {
@@ -32,7 +33,7 @@ pub view Notices() {
     </p>
   }
   if not desk.is_settled { <TooFewVotes/> }
-  for names in desk.current.look_alikes() key names[0] {
+  for names in look_alikes(desk.current.stories) key names[0] {
     <p class="alert warning notice">
       "“{names.join("” and “")}” differ only by accents, and each gets a place. "
       "If they’re one person, go to Submissions and correct the author of a misspelled story. "

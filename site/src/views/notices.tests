@@ -1,5 +1,8 @@
 import test_tabs { css, open_tab, role }
-import ../pages { enter, enter_count, open_section, open_settled, open_with_saved, paged_order, paste_rows, pin, row_of, sum, verdict }
+import ../pages {
+  enter, enter_count, open_section, open_settled, open_with_saved, paged_order, paste_rows, pin,
+  row_of, sum, verdict,
+}
 import ../rules/helpers { anthology_of, story }
 
 with test_tabs

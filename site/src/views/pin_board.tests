@@ -1,8 +1,8 @@
 import test_tabs { BrowserTab, css, role }
 import ../pages { open_section, open_with_saved, paste_rows, pin, running_order }
 import ../rules/helpers { anthology_of, story }
+import ../rules/names { name_key }
 import ../rules/story as kinds { Story }
-import ../rules/anthology { name_key }
 
 with test_tabs
 

@@ -1,6 +1,9 @@
 import json
 import test_tabs { BrowserTab, css, open_tab, role, wait }
-import ../pages { enter, open_section, open_settled, open_with_saved, paged_order, paste_rows, place, row_of, running_order, save_elsewhere, stored, sum, verdict }
+import ../pages {
+  enter, open_section, open_settled, open_with_saved, paged_order, paste_rows, place, row_of,
+  running_order, save_elsewhere, stored, sum, verdict,
+}
 import ../rules/helpers { anthology_of, settled_on, story }
 
 with test_tabs

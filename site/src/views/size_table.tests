@@ -1,5 +1,8 @@
 import test_tabs { css, role }
-import ../pages { SizeRow, enter, enter_count, open_section, open_settled, paged_order, paste_rows, size_row, size_rows, verdict }
+import ../pages {
+  SizeRow, enter, enter_count, open_section, open_settled, paged_order, paste_rows, size_row,
+  size_rows, verdict,
+}
 
 with test_tabs
 

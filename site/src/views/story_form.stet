@@ -5,10 +5,10 @@ import widgets/combobox { Combobox }
 import widgets/dialog { AlertDialog }
 import widgets/toasts
 import ../desk
-import ../rules/anthology { is_same_name, name_key }
 import ../rules/format { points }
 import ../rules/grid { Grid }
 import ../rules/length { pages_in_proofs }
+import ../rules/names { is_same_name, name_key }
 import ../rules/story { Mood, Narrator, Story, Votes, Words, members }
 import ./labels { MoodLabel }
 
