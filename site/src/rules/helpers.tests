@@ -32,6 +32,11 @@ pub fn anthology_of(stories: [Story]) -> Anthology {
   made
 }
 
+// Two stories by one member, and one each by two others.
+pub fn four_stories() -> Anthology {
+  anthology_of(["Ana Ruiz", "Ana Ruiz", "Beto", "Cora"].map(name => story(0, name, 2)))
+}
+
 pub fn settled_on(order: [Int], stories: [Story]) -> Anthology {
   var made = anthology_of(stories)
   made.settle_on(order.map(id => made.stories[id - 1]))

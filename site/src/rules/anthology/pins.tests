@@ -1,48 +1,7 @@
-import ./helpers { anthology_of, authors, counted, ids, story }
-
-fn four() -> Anthology {
-  anthology_of(["Ana Ruiz", "Ana Ruiz", "Beto", "Cora"].map(name => story(0, name, 2)))
-}
-
-test "a name that's typed carelessly is still the same member" {
-  var made = four()
-  made.add(story(0, " ana  RUIZ ", 2))
-  expect (made.stories[4].id, made.stories[4].author) == (5, "Ana Ruiz")
-}
-
-test "revising a story keeps its pin, and respells its author everywhere" {
-  var made = four()
-  made.pin(2, :kept)
-  expect made.revise(four().stories[1], story(2, "Ana RUIZ ", 3))
-  expect made.stories[1] == story(2, "Ana RUIZ", 3, pin: :kept)
-  expect made.stories.map(it => it.author) == ["Ana RUIZ", "Ana RUIZ", "Beto", "Cora"]
-}
-
-test "a story that passes to another member takes her spelling, however it's typed" {
-  var made = four()
-  expect made.revise(made.stories[2], story(3, "ana ruiz", 2))
-  expect authors(made) == ["Ana Ruiz", "Ana Ruiz", "Ana Ruiz", "Cora"]
-}
-
-test "revising a story that has been deleted meanwhile brings it back" {
-  var made = four()
-  made.remove(3)
-  expect made.revise(four().stories[2], story(3, "Beto", 2))
-  expect ids(made.stories) == [1, 2, 4, 5]
-}
-
-test "a name that's corrected on all a member's stories keeps the rest of the correction" {
-  var made = four()
-  is_deleted = each(false, true)
-  if is_deleted { made.remove(2) }
-  expect made.revise_and_rename(four().stories[1], story(2, "Ana Ríos", 5))
-  expect authors(made).sorted() == ["Ana Ríos", "Ana Ríos", "Beto", "Cora"]
-  expect made.stories[0] == Story { ..four().stories[0], author: "Ana Ríos" }
-  expect made.stories[if is_deleted { 3 } else { 1 }].words == story(2, "", 5).words
-}
+import ../helpers { four_stories, ids }
 
 test "a new opener or closer replaces the old one, and the rest of the run stays" {
-  var made = four()
+  var made = four_stories()
   made.open_with(2)
   made.pin(1, :opening)
   expect ids(made.run(:opening)) == [2, 1]
@@ -55,7 +14,7 @@ test "a new opener or closer replaces the old one, and the rest of the run stays
 }
 
 test "a story joins a sequence where it's put" {
-  var made = four()
+  var made = four_stories()
   expect made.sequences() == [1]
   made.pin(3, :sequence(1))
   made.pin(1, :sequence(1))
@@ -65,14 +24,14 @@ test "a story joins a sequence where it's put" {
 }
 
 test "a story goes at the end of a sequence if the one it was put before has left it" {
-  var made = four()
+  var made = four_stories()
   made.pin(2, :sequence(1))
   made.pin(1, :sequence(1), before: 3)
   expect ids(made.run(:sequence(1))) == [2, 1]
 }
 
 test "a story is its author's only chance once their others are left out" {
-  var made = four()
+  var made = four_stories()
   expect not made.is_only_chance(made.stories[0])
   made.pin(2, :left_out)
   expect made.is_only_chance(made.stories[0])
@@ -85,7 +44,7 @@ type Step = drop(Id, Tray, Id?) | open_with(Id) | close_with(Id) | release
 const trays: List<Pin> = [:opening, :closing, :sequence(1), :sequence(2), :kept, :left_out]
 
 test "the pins agree with plain trays of ids" (steps: List<Step>) {
-  var made = four(), model = trays.map(_ => List<Int>())
+  var made = four_stories(), model = trays.map(_ => List<Int>())
   for step in steps {
     match step {
       :drop(id, tray, before) => {
@@ -123,12 +82,4 @@ test "the pins agree with plain trays of ids" (steps: List<Step>) {
 
 fn unpin(edit model: List<List<Int>>, id: Int) {
   for edit tray in model { tray.retain(it => it != id) }
-}
-
-test "a correction keeps a proof count, even one that was entered while its form was open" {
-  var made = four()
-  count = counted(made.stories[2], 7).proof_count
-  expect made.set_proof_count(made.stories[2], count)
-  expect made.revise(four().stories[2], story(3, "Beto", 4))
-  expect made.stories.map(it => it.proof_count) == [none, none, count, none]
 }
