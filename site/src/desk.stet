@@ -11,6 +11,7 @@ import ./rules/names { work_key }
 import ./rules/proposal { another_seed, book_of, settle }
 import ./rules/settled
 import ./rules/story { Pin, ProofCount, Story }
+import ./rules/wording { has_to_stay }
 import ./sample
 
 pub const save_key = "anthology"
@@ -106,11 +107,7 @@ pub fn pin(id: Int, wanted: Pin, before: Int? = none) {
   if not may_pin(wanted) { return }
   pinned = @current.stories.first_where(it => it.id == id) else return
   if wanted == :left_out and @current.is_only_chance(pinned) {
-    toasts.show(
-      "“{pinned.title}” has to stay, or {pinned.author} would have no place.",
-      kind: :warning,
-    )
-    return
+    return toasts.show(has_to_stay(pinned), kind: :warning)
   }
 
   place = place_of(id)

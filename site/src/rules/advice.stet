@@ -7,6 +7,7 @@ import ./length { is_from_proofs }
 import ./selection { select }
 import ./settled { settled_order }
 import ./story { Story }
+import ./wording { title_suffix }
 
 // The book in another format. Unless it's settled it isn't put in order, which takes time and
 // changes no total.
@@ -29,7 +30,7 @@ pub fn Remedy.label(self, anthology: Anthology) -> Text {
     :drop_foreword => "Drop the foreword"
     :release_pins => "Release every pin"
     :more_signatures(count) => "Pay for {count} signatures"
-    :take_out(story) => "Take out “{story.title}”{anthology.title_suffix(story)}"
+    :take_out(story) => "Take out “{story.title}”{title_suffix(story, anthology)}"
   }
 }
 

@@ -47,27 +47,6 @@ pub fn Anthology.reopen(edit self) {
   @settled = none
 }
 
-pub fn Anthology.pin_name(self, story: Story) -> Text {
-  if @run(:opening).first() == story { return "Opener" }
-  if @run(:closing).last() == story { return "Closer" }
-  story.pin.label()
-}
-
-// The story's author, and its words too if they have another with its title.
-pub fn Anthology.byline(self, story: Story) -> Text {
-  has_twin = @stories.any(
-    it => it.id != story.id and it.author == story.author and is_same_name(it.title, story.title)
-  )
-  if has_twin { "{story.author}, {story.words} words" } else { story.author }
-}
-
-// What has to follow the story's title in a label, which is nothing unless another has that title.
-pub fn Anthology.title_suffix(self, story: Story) -> Text {
-  title = name_key(story.title)
-  is_shared = @stories.any(it => it.id != story.id and name_key(it.title) == title)
-  if is_shared { " ({@byline(story)})" } else { "" }
-}
-
 // One more than the largest. If a file that was edited by hand leaves no room there, it's the
 // first from 1 that's free.
 fn unused_number(taken: [Int]) -> Int {

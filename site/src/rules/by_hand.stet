@@ -4,6 +4,7 @@ import ./order { follows_pins, keeps_pins }
 import ./selection { is_acceptable }
 import ./settled { is_settled_on, is_sound, mended, settled_order, stays_put }
 import ./story { Pin, Story }
+import ./wording { has_to_stay }
 
 part proofs/by_hand
 
@@ -21,7 +22,7 @@ pub fn Refusal.reason(self) -> Text {
   match self {
     :overtaken => "Another tab has just changed the book, so nothing was done."
     :left_out(story) => "“{story.title}” is left out. Unpin it before you put it in."
-    :only_story(story) => "“{story.title}” has to stay, or {story.author} would have no place."
+    :only_story(story) => has_to_stay(story)
     :pinned(story) => "“{story.title}” is pinned ({story.pin.label()}). Unpin it first."
     :ahead_of_opening(first) =>
       "“{first.title}” is pinned to open the book, so nothing can go ahead of it."

@@ -5,6 +5,7 @@ import extra/sortable
 import widgets/menus { Menu, MenuItem }
 import ../desk
 import ../rules/story { Pin, Story }
+import ../rules/wording { byline, title_suffix }
 
 pub view PinBoard() {
   live pins = [Pin.opening]
@@ -14,7 +15,7 @@ pub view PinBoard() {
   live board = sortable.board(
     @runs,
     it => it.id,
-    it => it.title + desk.current.title_suffix(it),
+    it => it.title + title_suffix(it, desk.current),
     on.move: desk.pin(value.id, @pins[value.to.list], before: value.before),
   )
 
@@ -45,7 +46,7 @@ view PinnedStory(story: Story) {
   </span>
   <button
     class="ghost icon small"
-    aria-label="Unpin {story.title}{desk.current.title_suffix(story)}"
+    aria-label="Unpin {story.title}{title_suffix(story, desk.current)}"
     on.click={desk.pin(story.id, :free)}
   >
     <Icon name={icons.x}/>
@@ -67,5 +68,5 @@ view Picker(pin: Pin) {
 }
 
 view Byline(story: Story) {
-  <small class="byline muted">{desk.current.byline(story)}</small>
+  <small class="byline muted">{byline(story, desk.current)}</small>
 }

@@ -3,9 +3,10 @@ import icons { Icon }
 import widgets/menus { Menu, MenuItem, Submenu }
 import ../desk
 import ../rules/story { Story }
+import ../rules/wording { pin_name, title_suffix }
 
 pub view PinMenu(story: Story, shows_name: Bool = false) {
-  live name = desk.current.pin_name(story)
+  live name = pin_name(story, desk.current)
 
   <Menu
     aria-label={if desk.is_settled { "Place {story.title}" } else { "Pin {story.title}" }}
@@ -35,7 +36,7 @@ view PinItems(story: Story) {
   for number in desk.current.sequences() if story.pin != :sequence(number) {
     <MenuItem on.click={desk.pin(story.id, :sequence(number))}>
       if desk.current.run(:sequence(number)).last() is some(last) {
-        "Put it after “{last.title}”{desk.current.title_suffix(last)}"
+        "Put it after “{last.title}”{title_suffix(last, desk.current)}"
       } else {
         "Start a sequence with it"
       }
@@ -57,7 +58,7 @@ view PlaceItems(story: Story) {
     for at in 1..@others.size {
       previous = @others[at - 1]
       <MenuItem on.click={desk.put(story.id, @others[at].id)}>
-        "After “{previous.title}”{desk.current.title_suffix(previous)}"
+        "After “{previous.title}”{title_suffix(previous, desk.current)}"
       </MenuItem>
     }
     <MenuItem on.click={desk.put(story.id, none)}>"Last"</MenuItem>

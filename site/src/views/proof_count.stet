@@ -4,6 +4,7 @@ import ../desk
 import ../rules/format { points }
 import ../rules/length { count_text, is_from_proofs, is_refused }
 import ../rules/story { Story }
+import ../rules/wording { title_suffix }
 
 // Enter goes on to the field of `next`.
 pub view ProofField(story: Story, next: Story? = none) {
@@ -23,7 +24,7 @@ pub view ProofField(story: Story, next: Story? = none) {
     inputmode="numeric"
     autocomplete="off"
     placeholder="proof"
-    aria-label="Proof count for {story.title}{desk.current.title_suffix(story)}"
+    aria-label="Proof count for {story.title}{title_suffix(story, desk.current)}"
     value={@text}
     on.input={desk.type_count(story, value)}
     on.change={desk.finish_count()}
@@ -48,7 +49,7 @@ pub view ProofNote(story: Story) {
       "Out of date: {count.pages.with_noun("page", "pages")} at {points(count.type_size)}, {count.trim.label}, {count.words} words "
       <button
         class="link"
-        aria-label="Clear the proof count for {story.title}{desk.current.title_suffix(story)}"
+        aria-label="Clear the proof count for {story.title}{title_suffix(story, desk.current)}"
         on.click={desk.clear_count(story)}
       >
         "Clear"

@@ -7,6 +7,7 @@ import ../place
 import ../rules/length { length_of }
 import ../rules/order { Echo }
 import ../rules/story { Story }
+import ../rules/wording { title_suffix }
 import ./labels { MoodLabel }
 import ./pin_menu { PinMenu }
 import ./proof_count { ProofField, ProofNote }
@@ -44,7 +45,7 @@ view SettledOrder() {
   live board = sortable.board(
     [@printed, @others],
     it => it.id,
-    it => it.title + desk.current.title_suffix(it),
+    it => it.title + title_suffix(it, desk.current),
     on.move: move(value),
   )
 
