@@ -146,7 +146,9 @@ fn update_all(edit anthology: Anthology, shown: [SortedRow], choice: Choice) {
     }
   }
 
-  anthology.update(id => shown.first_where(it => it.fate(choice) == :updates(id))?.row.story)
+  anthology.take_pasted_details(
+    id => shown.first_where(it => it.fate(choice) == :updates(id))?.row.story
+  )
 }
 
 fn add_all(edit anthology: Anthology, fresh: [SortedRow]) {

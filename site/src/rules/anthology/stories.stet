@@ -70,8 +70,7 @@ pub fn Anthology.revise(edit self, original: Story, story: Story) -> Bool {
   typed = signed_name(Story { ..story, id })
   author = if is_same_name(typed, original.author) { typed } else { @spelling_of(typed) }
   @stories[at] = Story { ..story, id, title: tidy(story.title), author, pin, proof_count }
-  @stories =
-    @stories.map(it => if is_same_name(it.author, author) { Story { ..it, author } } else { it })
+  @stories = with_author_renamed(@stories, author, author)
   true
 }
 
@@ -92,13 +91,13 @@ pub fn Anthology.revise_and_rename(edit self, original: Story, story: Story) -> 
 
   // A story that had been deleted has come back last.
   author = copy @stories[@position_of(original.id) else @stories.size - 1].author
-  @stories = @stories.map(it => if is_same_name(it.author, original.author) {
-    Story { ..it, author }
-  } else {
-    it
-  })
-
+  @stories = with_author_renamed(@stories, original.author, author)
   true
+}
+
+// Gives `author`, spelled just so, to each story by the member whose name is `member`.
+fn with_author_renamed(stories: [Story], member: Str, author: Str) -> List<Story> {
+  stories.map(it => if is_same_name(it.author, member) { Story { ..it, author } } else { it })
 }
 
 // The edited story keeps its id and its pin. Its author's others take its new name, and nothing
@@ -122,11 +121,11 @@ pub fn Anthology.is_out_of_date(self, seen: Story) -> Bool {
   )
 }
 
-// If `newer` gives a story for an id, the one with that id takes its words, votes, narrator and
-// mood, and keeps all else.
-pub fn Anthology.update(edit self, newer: fn(Int) -> Story?) {
+// If `row_for` gives a pasted row for a story's id, the story takes that row's words, votes,
+// narrator and mood, and keeps all else.
+pub fn Anthology.take_pasted_details(edit self, row_for: fn(Int) -> Story?) {
   @stories = @stories.map(it => {
-    row = newer(it.id) else it
+    row = row_for(it.id) else it
     Story { ..it, words: row.words, votes: row.votes, narrator: row.narrator, mood: row.mood }
   })
 }
