@@ -4,7 +4,7 @@ import widgets/toasts
 import widgets/tooltips
 import ./desk
 import ./keys
-import ./place
+import ./navigation
 import ./rules/anthology { Anthology }
 import ./typing
 import ./unread
@@ -47,15 +47,15 @@ view Page() {
       <Workspace/>
     </main>
     <aside id="settings" aria-label="Settings"><Budget/></aside>
-    match place.form {
+    match navigation.form {
       :closed => {}
-      :adding => <StoryForm key="new" original={none} on.close={place.close_form()}/>
+      :adding => <StoryForm key="new" original={none} on.close={navigation.close_form()}/>
       :editing(original) => <StoryForm
         key={original.id}
         original={original}
-        on.close={place.close_form()}
+        on.close={navigation.close_form()}
       />
-      :pasting => <PasteForm on.close={place.close_form()}/>
+      :pasting => <PasteForm on.close={navigation.close_form()}/>
     }
     <dialog.ConfirmDialog/>
     <toasts.ToastList/>

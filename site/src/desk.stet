@@ -110,14 +110,14 @@ pub fn pin(id: Int, wanted: Pin, before: Int? = none) {
     return toasts.show(has_to_stay(pinned), kind: :warning)
   }
 
-  place = place_of(id)
+  position = position_of(id)
   change(it => it.pin(id, wanted, before: before))
-  if @is_settled and wanted == :free and pinned.pin.is_run() and place_of(id) != place {
+  if @is_settled and wanted == :free and pinned.pin.is_run() and position_of(id) != position {
     toasts.show("“{pinned.title}” has moved aside, so that the other pins still hold.")
   }
 }
 
-fn place_of(id: Int) -> Size? { @book.contents.find_where(it => it.story.id == id) }
+fn position_of(id: Int) -> Size? { @book.contents.find_where(it => it.story.id == id) }
 
 pub fn open_with(id: Int) {
   if may_pin(:opening) { change(it => it.open_with(id)) }

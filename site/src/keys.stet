@@ -1,7 +1,7 @@
 // The keyboard's shortcuts.
 import widgets/shortcuts { Command }
 import ./desk
-import ./place
+import ./navigation
 import ./typing
 
 type Shortcut = undo | redo | previous_pages | next_pages
@@ -16,7 +16,7 @@ const in_the_book = [
   Command { id: Shortcut.next_pages, label: "Next pages", keys: "right" },
 ]
 
-live commands: List<Command<Shortcut>> = if place.section == :book {
+live commands: List<Command<Shortcut>> = if navigation.section == :book {
   everywhere[..] + in_the_book
 } else {
   everywhere
@@ -40,8 +40,8 @@ pub fn press(event: KeyEvent) {
       typing.end()
       desk.step_forward()
     }
-    :previous_pages => place.turn(-1)
-    :next_pages => place.turn(1)
+    :previous_pages => navigation.turn(-1)
+    :next_pages => navigation.turn(1)
   }
 }
 

@@ -43,9 +43,9 @@ pub fn put(edit anthology: Anthology, id: Int, before: Int?) -> Refusal? {
   claim every story in stories {
     if story.id == id and settled_order(old anthology) is some(was) {
       rest = was.filter(it => it.id != id)
-      every place in 0..=rest.size {
-        if rest.get(place)?.id == before {
-          asked = rest[..place] + [story] + rest[place..]
+      every position in 0..=rest.size {
+        if rest.get(position)?.id == before {
+          asked = rest[..position] + [story] + rest[position..]
           (result is none)
               == (keeps_pins(asked, stories) and (story.pin != :left_out or was.has(story)))
             and (result is not none or is_settled_on(asked, anthology, old anthology))
@@ -63,7 +63,7 @@ pub fn put(edit anthology: Anthology, id: Int, before: Int?) -> Refusal? {
   if before is not none and at == others.size { return :overtaken }
 
   wanted = others[..at] + [story] + others[at..]
-  proof is_only_place(others, before, at)
+  proof has_one_position(others, before, at)
   proof stays_acceptable(order, story, at, anthology.stories)
   if not try_order(edit anthology, wanted) { return pin_in_the_way(story, others, at) }
   none
@@ -90,7 +90,7 @@ fn try_order(edit anthology: Anthology, wanted: [Story]) -> Bool {
   true
 }
 
-// Says which pin would be broken by putting the story at this place among the others.
+// Says which pin would be broken by putting the story at this position among the others.
 fn pin_in_the_way(story: Story, others: [Story], at: Size) -> Refusal {
   has_company = story.pin.is_run() and others.any(it => it.pin == story.pin)
   if has_company or story.pin is :opening | :closing { return :pinned(story) }

@@ -87,10 +87,10 @@ test "through any run of changes, a settled book agrees with a plain list of ids
 fn take_step(step: Step, edit made: Anthology, edit model: List<Int>) {
   stories = copy made.stories
   match step {
-    :put(pick, place) => {
+    :put(pick, position) => {
       moved = stories[pick % stories.size]
       var wanted = model.filter(id => id != moved.id)
-      at = min(place else wanted.size, wanted.size)
+      at = min(position else wanted.size, wanted.size)
       refusal = put(edit made, moved.id, wanted.get(at))
       wanted.insert(at, moved.id)
       is_allowed = pins_hold(wanted, made) and (moved.pin != :left_out or model.has(moved.id))

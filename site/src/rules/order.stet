@@ -36,14 +36,14 @@ pub fn arrange_like(stories: [Story], ids: [Int]) -> List<Story> {
   claim keeps_pins(result, stories)
   claim follows_ids(result, ids)
 
-  queue = stories.sorted_by(it => place_in(ids, it))
+  queue = stories.sorted_by(it => position_in(ids, it))
   blocks = queue.map(it => block_of(it))
   order = in_blocks(stories, blocks)
   proof follows_queue(order, queue, ids)
   order
 }
 
-pub fn place_in(ids: [Int], story: Story) -> Size { ids.find(story.id) else ids.size }
+pub fn position_in(ids: [Int], story: Story) -> Size { ids.find(story.id) else ids.size }
 
 pub spec fn follows_ids(order: [Story], ids: [Int]) -> Bool {
   every later in 0..order.size {
@@ -55,7 +55,7 @@ pub spec fn follows_ids(order: [Story], ids: [Int]) -> Bool {
 spec fn may_precede(a: Story, b: Story, order: [Story], ids: [Int]) -> Bool {
   a.pin == :opening or b.pin == :closing or any other in order {
     (other == a or (other.pin == a.pin and a.pin is :sequence(_)))
-      and place_in(ids, other) <= place_in(ids, b)
+      and position_in(ids, other) <= position_in(ids, b)
   }
 }
 
@@ -93,7 +93,9 @@ proof fn follows_queue(order: [Story], queue: [Story], ids: [Int]) {
   require is_permutation(order, queue) and order.all_distinct(it => it.id)
   require follows_pins(order) and is_ranked(order, queue.map(it => block_of(it)))
   require every later in 0..queue.size {
-    every earlier in 0..later { place_in(ids, queue[earlier]) <= place_in(ids, queue[later]) }
+    every earlier in 0..later {
+      position_in(ids, queue[earlier]) <= position_in(ids, queue[later])
+    }
   }
 
   claim follows_ids(order, ids)

@@ -36,12 +36,12 @@ pub fn select(stories: [Story], format: Format, goal: Goal) -> List<Story> {
   ids = search(candidates, authors, format, goal)
   best = with_pins(ids, stories, format)
   has_everyone = stories.all(story => best.any(it => it.author == story.author))
-  is_sound = has_everyone and fits(best, format)
+  is_usable = has_everyone and fits(best, format)
 
   // If the search found anything, that's taken as it is.
   prove every found: List<Story> {
     if found.map(it => it.id) == ids and is_choice(found, candidates, authors, format) {
-      is_sound and merit(best, format, goal) == merit(found, format, goal)
+      is_usable and merit(best, format, goal) == merit(found, format, goal)
     }
   } by {
     is_taken_whole(found, best, stories, format)
@@ -52,11 +52,11 @@ pub fn select(stories: [Story], format: Format, goal: Goal) -> List<Story> {
 
   prove every other: List<Story> {
     if is_choice(other, candidates, authors, format) {
-      is_sound and merit(other, format, goal) <= merit(best, format, goal)
+      is_usable and merit(other, format, goal) <= merit(best, format, goal)
     }
   }
 
-  chosen = if is_sound { best } else { slimmest(stories, format) }
+  chosen = if is_usable { best } else { slimmest(stories, format) }
 
   // Any selection that could take its place was open to the search.
   prove every other: List<Story> {
@@ -68,7 +68,7 @@ pub fn select(stories: [Story], format: Format, goal: Goal) -> List<Story> {
   }
 
   prove is_best(chosen, stories, format, goal)
-  prove if is_sound { lacking_are_alone(chosen, goal) } by {
+  prove if is_usable { lacking_are_alone(chosen, goal) } by {
     none_could_be_spared(chosen, stories, format, goal)
   }
 
@@ -158,10 +158,10 @@ fn with_pins(ids: [Int], stories: [Story], format: Format) -> List<Story> {
   stories.filter(it => it.is_pinned() or (ids.has(it.id) and is_allowed_in(it, stories, format)))
 }
 
-// A member's place comes first, so their last resort may go in though it's left out. A story with
+// A member's place comes first, so their shortest may go in though it's left out. A story with
 // too few votes is allowed too, and the search takes as few of those as it can.
 fn is_allowed_in(story: Story, stories: [Story], format: Format) -> Bool {
-  story.pin != :left_out or story == last_resort(story.author, stories, format)
+  story.pin != :left_out or story == shortest_by(story.author, stories, format)
 }
 
 // The pinned stories, and one by each member who has none pinned.
@@ -169,31 +169,32 @@ fn slimmest(stories: [Story], format: Format) -> List<Story> {
   proved require stories.all_distinct(it => it.id)
   claim is_acceptable(result, stories)
   claim is_in_order(result, stories)
-  claim every story in result { story.is_pinned() or is_only_place(story, stories, format) }
+  claim every story in result { story.is_pinned() or is_sole_story(story, stories, format) }
   claim every other: List<Story> {
     if is_acceptable(other, stories) { pages_needed(result, format) <= pages_needed(other, format) }
   } by {
     nothing_is_slimmer(result, other, stories, format)
   }
 
-  proof keeps_order(stories, it => it.is_pinned() or is_only_place(it, stories, format))
-  needed = stories.filter(it => it.is_pinned() or is_only_place(it, stories, format))
+  proof keeps_order(stories, it => it.is_pinned() or is_sole_story(it, stories, format))
+  needed = stories.filter(it => it.is_pinned() or is_sole_story(it, stories, format))
   prove every story in stories {
-    if last_resort(story.author, stories, format) is some(resort) {
-      needed.has(resort) or stories.any(it => it.author == story.author and it.is_pinned())
+    if shortest_by(story.author, stories, format) is some(shortest) {
+      needed.has(shortest) or stories.any(it => it.author == story.author and it.is_pinned())
     }
   }
 
   needed
 }
 
-fn is_only_place(story: Story, stories: [Story], format: Format) -> Bool {
+// It's the one story that a member with none pinned has in the slimmest book.
+fn is_sole_story(story: Story, stories: [Story], format: Format) -> Bool {
   not stories.any(it => it.author == story.author and it.is_pinned())
-    and story == last_resort(story.author, stories, format)
+    and story == shortest_by(story.author, stories, format)
 }
 
 // A member's shortest story, which is one that's left out only if all of theirs are.
-pub fn last_resort(author: Str, stories: [Story], format: Format) -> Story? {
+pub fn shortest_by(author: Str, stories: [Story], format: Format) -> Story? {
   claim (result is none) == stories.all(it => it.author != author)
   claim if result is some(story) { stories.has(story) and story.author == author }
   claim every other in stories {

@@ -150,11 +150,11 @@ fn subsets(stories: [Story]) -> List<List<Story>> {
 fn is_allowed(chosen: [Story], stories: [Story], format: Format) -> Bool {
   stories.all(it => {
     written = stories.filter(other => other.author == it.author)
-    is_last_resort = written.all(other => other.pin == :left_out)
+    is_their_shortest = written.all(other => other.pin == :left_out)
       and written.sorted_by(other => (room_for(other, format), -other.votes))[0] == it
     written.any(other => chosen.has(other)) and match it.pin {
       :free => true
-      :left_out => chosen.has(it) == is_last_resort
+      :left_out => chosen.has(it) == is_their_shortest
       else => chosen.has(it)
     }
   })

@@ -3,8 +3,8 @@
 import ./anthology { Anthology, is_renamed }
 import ./book { story_pages }
 import ./format { Format }
-import ./order { arrange_like, follows_ids, keeps_pins, place_in }
-import ./selection { is_acceptable, is_in_order, keeps_order, last_resort, respects_left_out }
+import ./order { arrange_like, follows_ids, keeps_pins, position_in }
+import ./selection { is_acceptable, is_in_order, keeps_order, respects_left_out, shortest_by }
 import ./story { Pin, Story }
 
 part proofs/settled
@@ -85,8 +85,8 @@ fn contents_of(ids: [Int], stories: [Story], format: Format) -> List<Story> {
   proof keeps_order(stories, it => staying.has(it) or is_needed(it, staying, stories, format))
   chosen = stories.filter(it => staying.has(it) or is_needed(it, staying, stories, format))
   prove every story in stories {
-    if last_resort(story.author, stories, format) is some(resort) {
-      chosen.has(resort) or staying.any(it => it.author == story.author)
+    if shortest_by(story.author, stories, format) is some(shortest) {
+      chosen.has(shortest) or staying.any(it => it.author == story.author)
     }
   }
 
@@ -111,14 +111,14 @@ fn those_staying(ids: [Int], stories: [Story], format: Format) -> List<Story> {
 fn may_stay(story: Story, listed: [Story], stories: [Story], format: Format) -> Bool {
   story.pin != :left_out
     or (stories.all(it => it.author != story.author or it.pin == :left_out)
-      and story == last_resort(story.author, listed, format))
+      and story == shortest_by(story.author, listed, format))
 }
 
 fn is_needed(story: Story, staying: [Story], stories: [Story], format: Format) -> Bool {
   claim if result { is_shortest(story, stories, format) }
 
   staying.all(it => it.author != story.author)
-    and story == last_resort(story.author, stories, format)
+    and story == shortest_by(story.author, stories, format)
 }
 
 // What every book has to be: it has every member and every pin, and no story that should stay out.
@@ -138,7 +138,9 @@ pub spec fn is_settled_on(order: [Story], now: Anthology, was: Anthology) -> Boo
 
 spec fn is_in_order_of(ids: [Int], order: [Story]) -> Bool {
   (every story in order { ids.has(story.id) }) and every later in 0..order.size {
-    every earlier in 0..later { place_in(ids, order[earlier]) < place_in(ids, order[later]) }
+    every earlier in 0..later {
+      position_in(ids, order[earlier]) < position_in(ids, order[later])
+    }
   }
 }
 
@@ -187,7 +189,7 @@ pub proof fn stays_put(order: [Story], stories: [Story], format: Format) {
 
   spec ids = order.map(it => it.id)
   spec now = mended(ids, stories, format)
-  prove every at, story in order { place_in(ids, story) == at }
+  prove every at, story in order { position_in(ids, story) == at }
   prove every story in stories { ids.has(story.id) == order.has(story) }
   prove every story in order { now.has(story) }
   prove every story in now { order.has(story) }

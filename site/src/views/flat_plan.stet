@@ -1,6 +1,6 @@
 // Every pair of facing pages at a glance, which printers call a flat plan.
 import ../desk
-import ../place
+import ../navigation
 import ../rules/grid { Grid, heading_lines }
 import ../rules/length { lines_on }
 import ../rules/story { Mood }
@@ -21,20 +21,24 @@ pub view FlatPlan() {
       style.--page-lines="{Grid.of(desk.book.format).lines}"
       style.--heading-lines="{heading_lines}"
     >
-      for spread in 0..=place.last_spread { <li><SmallSpread spread={spread}/></li> }
+      for spread in 0..=navigation.last_spread { <li><SmallSpread spread={spread}/></li> }
     </ol>
   </section>
 }
 
 view SmallSpread(spread: Int) {
-  live numbers = place.pages_of(spread)
+  live numbers = navigation.pages_of(spread)
   live starting = desk.book.contents.filter(entry => entry.first_page / 2 == spread)
 
-  <button class="plain" aria-current={spread == place.spread} on.click={place.open_at(spread * 2)}>
+  <button
+    class="plain"
+    aria-current={spread == navigation.spread}
+    on.click={navigation.open_at(spread * 2)}
+  >
     <span class="pair">
       for number in @numbers { <SmallPage number={number}/> }
     </span>
-    <small class="numbers">{place.name_of(spread)}</small>
+    <small class="numbers">{navigation.name_of(spread)}</small>
     for entry in @starting key entry.story.id { <small class="starts">{entry.story.title}</small> }
   </button>
 }

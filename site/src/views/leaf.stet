@@ -1,6 +1,6 @@
 // One page of the book, as it would be printed.
 import ../desk
-import ../place
+import ../navigation
 import ../rules/book { Entry }
 import ../rules/grid { Grid, heading_lines }
 import ../rules/length { lines_on }
@@ -51,7 +51,7 @@ view Contents(part: Size) {
   <ol class="contents">
     for entry in desk.book.entries_on(part) key entry.story.id {
       <li>
-        <button class="plain" on.click={place.open_at(entry.first_page)}>
+        <button class="plain" on.click={navigation.open_at(entry.first_page)}>
           <span class="entry-title">{entry.story.title}</span>
           <span class="entry-page">"{entry.first_page}"</span>
           <i>{entry.story.author}</i>

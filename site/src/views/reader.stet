@@ -1,20 +1,20 @@
 // The book, lying open at two facing pages.
 import icons { Icon }
 import ../desk
-import ../place
+import ../navigation
 import ../rules/format { points }
 import ../rules/grid { Grid, heading_lines, leading_percent }
 import ./leaf { Leaf }
 
 pub view Reader() {
-  live numbers = place.pages_of(place.spread)
+  live numbers = navigation.pages_of(navigation.spread)
 
   <section id="reader" class="baize" aria-label="Facing pages">
     <button
       class="icon back"
       aria-label="Previous pages"
-      disabled={place.spread == 0}
-      on.click={place.turn(-1)}
+      disabled={navigation.spread == 0}
+      on.click={navigation.turn(-1)}
     >
       <Icon name={icons.chevron_left}/>
     </button>
@@ -22,15 +22,15 @@ pub view Reader() {
     <button
       class="icon forward"
       aria-label="Next pages"
-      disabled={place.spread == place.last_spread}
-      on.click={place.turn(1)}
+      disabled={navigation.spread == navigation.last_spread}
+      on.click={navigation.turn(1)}
     >
       <Icon name={icons.chevron_right}/>
     </button>
     <p class="caption">
       <span id="open-at" role="status">
         if @numbers.size == 1 { "Page " } else { "Pages " }
-        "{place.name_of(place.spread)} of {desk.book.pages.size}"
+        "{navigation.name_of(navigation.spread)} of {desk.book.pages.size}"
       </span>
       <small>
         "The stories’ text is a stand-in, drawn to scale at {points(desk.book.format.type_size)}."

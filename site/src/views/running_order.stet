@@ -3,7 +3,7 @@ import icons { Icon }
 import text_search
 import extra/sortable
 import ../desk
-import ../place
+import ../navigation
 import ../rules/length { length_of }
 import ../rules/order { Echo }
 import ../rules/story { Story }
@@ -95,7 +95,7 @@ view Line(story: Story) {
     </div>
     if @at is some(at) {
       entry = desk.book.contents[at]
-      <button class="link pages" on.click={place.open_at(entry.first_page)}>
+      <button class="link pages" on.click={navigation.open_at(entry.first_page)}>
         {entry.page_range()}
       </button>
     } else {

@@ -24,11 +24,13 @@ pub view StoryForm(original: Story?, on.close) {
   var wants_rename = false
 
   live heading = if original is none { "Add a story" } else { "Edit the story" }
-  live is_out_of_date = original is some(seen) and desk.current.is_out_of_date(seen)
+
+  // Another tab has changed the story since the form was opened.
+  live is_overtaken = original is some(seen) and desk.current.has_changed_since(seen)
 
   // The present author's other stories, once she has typed a different author.
   live others = if original is some(seen)
-      and not @is_out_of_date
+      and not @is_overtaken
       and not unicode.trim(@author).is_empty()
       and not is_same_name(@author, seen.author) {
     desk.current.stories.count(it => it.id != seen.id and is_same_name(it.author, seen.author))
@@ -54,7 +56,7 @@ pub view StoryForm(original: Story?, on.close) {
   fn save() {
     made = entered() else return
     var is_saved = true
-    if original is some(seen) and not @is_out_of_date {
+    if original is some(seen) and not @is_overtaken {
       // This is refused if another tab has only just saved, and the form then says so.
       desk.change(it => {
         is_saved = if @renames { it.revise_and_rename(seen, made) } else { it.revise(seen, made) }
@@ -100,7 +102,7 @@ pub view StoryForm(original: Story?, on.close) {
           "Change the name on all {@others + 1} stories by {seen.author}"
         </label>
       }
-      if @is_out_of_date {
+      if @is_overtaken {
         <p class="alert warning" role="alert">
           "Another tab has changed this story, or put a different one in its place. "
           "Cancel to see what’s there now, or add yours beside it."
@@ -114,7 +116,7 @@ pub view StoryForm(original: Story?, on.close) {
           </button>
         }
         <button class="primary" disabled={entered() is none}>
-          if @is_out_of_date { "Add as a new story" } else { "Save" }
+          if @is_overtaken { "Add as a new story" } else { "Save" }
         </button>
       </footer>
     </form>

@@ -4,7 +4,7 @@ import icons { Icon }
 import extra/data_table { DataTable, actions_column, column }
 import widgets/toasts
 import ../desk
-import ../place
+import ../navigation
 import ../rules/length { length_of }
 import ../rules/story { Mood, Narrator, Story, members }
 import ./labels { MoodLabel }
@@ -62,10 +62,10 @@ pub view Submissions() {
 }
 
 pub view AddButtons() {
-  <button on.click={place.open_form(:pasting)}>
+  <button on.click={navigation.open_form(:pasting)}>
     <Icon name={icons.clipboard_paste}/>"Paste rows"
   </button>
-  <button class="primary" on.click={place.open_form(:adding)}>
+  <button class="primary" on.click={navigation.open_form(:adding)}>
     <Icon name={icons.plus}/>"Add a story"
   </button>
 }
@@ -87,7 +87,7 @@ view Length(row: Row) {
 
 view Outcome(row: Row) {
   if row.first_page is some(number) {
-    <button class="link" on.click={place.open_at(number)}>"Page {number}"</button>
+    <button class="link" on.click={navigation.open_at(number)}>"Page {number}"</button>
   } else if desk.is_settled {
     <span class="muted outside">"Not in the settled book"</span>
     if row.story.pin == :left_out { <small class="muted outside">"Left out"</small> }
@@ -116,7 +116,7 @@ view Actions(story: Story) {
       class="ghost icon small"
       aria-label="Edit {story.title}"
       data-tip="Edit"
-      on.click={place.open_form(:editing(story))}
+      on.click={navigation.open_form(:editing(story))}
     >
       <Icon name={icons.pencil}/>
     </button>

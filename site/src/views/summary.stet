@@ -1,7 +1,7 @@
 // Whether everyone fits, and how the pages add up.
 import icons { Icon }
 import ../desk
-import ../place
+import ../navigation
 import ../rules/story { members }
 
 pub view Summary() {
@@ -65,8 +65,8 @@ view Signatures() {
           for number in first..=last {
             <span
               role="presentation"
-              class.open={number / 2 == place.spread}
-              on.click={place.open_at(number)}
+              class.open={number / 2 == navigation.spread}
+              on.click={navigation.open_at(number)}
             >
               <Sliver number={number}/>
             </span>

@@ -3,7 +3,7 @@ import icons { Icon }
 import widgets/tabs
 import ../desk
 import ../keys
-import ../place { Section }
+import ../navigation { Section }
 import ./flat_plan { FlatPlan }
 import ./notices { Notices }
 import ./pin_board { PinBoard }
@@ -29,14 +29,14 @@ pub view Workspace() {
       id="sections"
       aria-label="Views"
       items={Section.all}
-      selected={place.section}
-      on.select={place.show(value)}
+      selected={navigation.section}
+      on.select={navigation.show(value)}
     >
       view label(section) { {section.label} }
     </tabs.Tabs>
   </div>
   <tabs.Panel id="sections">
-    match place.section {
+    match navigation.section {
       :book => {
         <Reader/>
         <FlatPlan/>

@@ -28,10 +28,10 @@ fn Anthology.spelling_of(self, name: Str) -> Text {
 
 // Replaces `original`, which is the story as the editor saw it, apart from its id, its pin and its
 // proof count. This is also how the spelling of a member's name is put right, so their other
-// stories take it too. Returns false, and changes nothing, if `original` is out of date.
+// stories take it too. Returns false, and changes nothing, if the story has changed since.
 pub fn Anthology.revise(edit self, original: Story, story: Story) -> Bool {
   claim @settled == old @settled
-  claim result == not old @is_out_of_date(original)
+  claim result == not old @has_changed_since(original)
   claim if (old @stories).has(original) { result }
   claim if not result { identical(self, old self) }
 
@@ -60,7 +60,7 @@ pub fn Anthology.revise(edit self, original: Story, story: Story) -> Bool {
     }
   }
 
-  if @is_out_of_date(original) { return false }
+  if @has_changed_since(original) { return false }
   at = @position_of(original.id) else {
     @add(story)
     return true
@@ -78,7 +78,7 @@ pub fn Anthology.revise(edit self, original: Story, story: Story) -> Bool {
 // another member's, the two become one, with that member's spelling.
 pub fn Anthology.revise_and_rename(edit self, original: Story, story: Story) -> Bool {
   claim @settled == old @settled and @format == old @format
-  claim result == not old @is_out_of_date(original)
+  claim result == not old @has_changed_since(original)
   claim if not result { identical(self, old self) }
 
   claim every edited, seen in old @stories {
@@ -115,7 +115,7 @@ pub spec fn is_renamed(now: [Story], was: [Story], edited: Int) -> Bool {
 
 // Whether the story has been corrected since it was seen, or its id has passed to another. An id is
 // only unique at one time, since a deletion, an undo or a new anthology frees it.
-pub fn Anthology.is_out_of_date(self, seen: Story) -> Bool {
+pub fn Anthology.has_changed_since(self, seen: Story) -> Bool {
   @stories.any(
     it => it.id == seen.id and it != Story { ..seen, pin: it.pin, proof_count: it.proof_count }
   )
@@ -139,7 +139,7 @@ pub fn Anthology.set_proof_count(edit self, seen: Story, proof_count: ProofCount
     @stories[at] == if is_as_seen(was, seen) { Story { ..was, proof_count } } else { was }
   }
 
-  if @is_out_of_date(seen) or @position_of(seen.id) is none { return false }
+  if @has_changed_since(seen) or @position_of(seen.id) is none { return false }
   @stories = @stories.map(it => if it.id == seen.id { Story { ..it, proof_count } } else { it })
   true
 }

@@ -1,10 +1,10 @@
 part of by_hand
 
-// There's just one place that's ahead of a given story, or last.
-proof fn is_only_place(others: [Story], before: Int?, at: Int) {
+// There's just one position that's ahead of a given story, or last.
+proof fn has_one_position(others: [Story], before: Int?, at: Int) {
   require others.all_distinct(it => it.id) and 0 <= at <= others.size
   require others.get(at)?.id == before
-  claim every place in 0..=others.size { place == at or others.get(place)?.id != before }
+  claim every position in 0..=others.size { position == at or others.get(position)?.id != before }
 }
 
 proof fn stays_acceptable(order: [Story], story: Story, at: Int, stories: [Story]) {

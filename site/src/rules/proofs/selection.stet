@@ -11,7 +11,7 @@ pub proof fn keeps_order(stories: [Story], is_chosen: fn(Story) -> Bool) {
 proof fn nothing_is_slimmer(needed: [Story], other: [Story], stories: [Story], format: Format) {
   require is_acceptable(other, stories) and needed.all_distinct(it => it.id)
   require every story in needed {
-    stories.has(story) and (story.is_pinned() or is_only_place(story, stories, format))
+    stories.has(story) and (story.is_pinned() or is_sole_story(story, stories, format))
   }
 
   claim pages_needed(needed, format) <= pages_needed(other, format)

@@ -10,7 +10,7 @@ proof fn keep_their_order(others: [Story], order: [Story], ids: [Int], stories: 
   prove every later in 0..order.size {
     every earlier in 0..later {
       if others.has(order[earlier]) and others.has(order[later]) {
-        place_in(ids, order[earlier]) < place_in(ids, order[later])
+        position_in(ids, order[earlier]) < position_in(ids, order[later])
       }
     }
   } by {
@@ -20,7 +20,7 @@ proof fn keep_their_order(others: [Story], order: [Story], ids: [Int], stories: 
   same_members_sorted(
     order.filter(it => others.has(it)),
     others,
-    (a, b) => place_in(ids, a) < place_in(ids, b),
+    (a, b) => position_in(ids, a) < position_in(ids, b),
   )
 }
 
@@ -41,7 +41,7 @@ proof fn pair_keeps_its_order(
 
   require others.has(a) and others.has(b)
 
-  claim place_in(ids, a) < place_in(ids, b)
+  claim position_in(ids, a) < position_in(ids, b)
 
   if a.pin.is_run() {
     prove order.filter(it => it.pin == a.pin) == others.filter(it => it.pin == a.pin)
