@@ -49,20 +49,25 @@ pub live brought_in = if @is_settled {
 
 pub fn dismiss_notice(story: Story) { @to_announce.retain(it => it != story) }
 
-// Every change comes through here, so that it's saved and can be undone.
-pub fn change(make_change: fn(edit Anthology)) {
+// Every change comes through here, so that it's saved and can be undone. It returns what
+// `make_change` does, which is how a rule says that it refused.
+pub fn change<T>(make_change: fn(edit Anthology) -> T) -> T {
   // Some controls act while a count's field still has the focus, as a slider does under a finger.
   finish_count()
-  record(make_change)
+  change_without_entering_count(make_change)
 }
 
-fn record(make_change: fn(edit Anthology)) {
+// Only the change that enters the count skips that step.
+fn change_without_entering_count<T>(make_change: fn(edit Anthology) -> T) -> T {
   var next = newest()
-  added = settled.change(edit next, make_change)
-  if next == @current { return }
-  @to_announce = @brought_in + added
-  @history.record(@current)
-  @saved.set(next)
+  changed = settled.change(edit next, make_change)
+  if next != @current {
+    @to_announce = @brought_in + changed.brought_in
+    @history.record(@current)
+    @saved.set(next)
+  }
+
+  changed.outcome
 }
 
 // What she's typing as a count, and the story and the format that were showing as she typed it.
@@ -93,9 +98,7 @@ pub fn clear_count(story: Story) {
 }
 
 fn set_count(seen: Story, count: ProofCount?) {
-  var is_done = false
-  record(it => is_done = it.set_proof_count(seen, count))
-  if not is_done {
+  if not change_without_entering_count(it => it.set_proof_count(seen, count)) {
     toasts.show(
       "Another tab has changed “{seen.title}”, so its proof count was left as it is.",
       kind: :warning,
@@ -135,9 +138,7 @@ fn may_pin(wanted: Pin) -> Bool {
 
 pub fn settle_book() {
   shown = copy @book
-  var is_done = false
-  change(it => is_done = settle(edit it, shown))
-  if not is_done {
+  if not change(it => settle(edit it, shown)) {
     toasts.show("Another tab has just changed the book, so it wasn’t settled.", kind: :warning)
   }
 }
@@ -159,9 +160,7 @@ pub fn put(id: Int, before: Int?) { change_by_hand(it => by_hand.put(edit it, id
 pub fn take_out(id: Int) { change_by_hand(it => by_hand.take_out(edit it, id)) }
 
 fn change_by_hand(attempt: fn(edit Anthology) -> by_hand.Refusal?) {
-  var refusal: by_hand.Refusal? = none
-  change(it => refusal = attempt(edit it))
-  if refusal is some(why) { toasts.show(why.reason(), kind: :warning) }
+  if change(attempt) is some(refusal) { toasts.show(refusal.reason(), kind: :warning) }
 }
 
 pub fn try_another_order() {

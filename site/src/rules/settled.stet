@@ -21,12 +21,15 @@ pub fn settled_order(anthology: Anthology) -> List<Story>? {
   mended(ids, anthology.stories, anthology.format)
 }
 
+// What a change returned, and the stories that the rules then had to put in.
+pub data Changed<T> { outcome: T, brought_in: List<Story> }
+
 // Makes one whole change, such as a paste of many rows, and only then settles any stories that the
-// rules had to put in. Returns those.
-pub fn change(edit anthology: Anthology, make_change: fn(edit Anthology)) -> List<Story> {
+// rules had to put in.
+pub fn change<T>(edit anthology: Anthology, make_change: fn(edit Anthology) -> T) -> Changed<T> {
   _ = keep_settled(edit anthology)
-  make_change(edit anthology)
-  keep_settled(edit anthology)
+  outcome = make_change(edit anthology)
+  Changed { outcome, brought_in: keep_settled(edit anthology) }
 }
 
 fn keep_settled(edit anthology: Anthology) -> List<Story> {

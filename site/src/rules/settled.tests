@@ -13,8 +13,9 @@ test "settling changes no page, and no format, aim or fewest votes then changes 
   shown = book_of(made)
   expect settle(edit made, shown) == not made.stories.is_empty()
   expect book_of(made) == shown
-  expect change(edit made, it => (it.format, it.aim, it.seed) = (format, :stories, 9)) == []
-  expect change(edit made, it => it.fewest_votes = 2) == []
+  expect change(edit made, it => (it.format, it.aim, it.seed) = (format, :stories, 9)).brought_in
+    == []
+  expect change(edit made, it => it.fewest_votes = 2).brought_in == []
   expect book_of(made).stories() == shown.stories()
   expect json.try_decode<Anthology>(json.encode(made)) == made
 }
@@ -30,17 +31,17 @@ test "a book isn't settled if it's over budget, or is no longer the one that was
 test "a newcomer's shortest goes in before the closing, and votes settle a tie" {
   var made = settled_on([2, 1], [story(1, "Ana", 2, pin: :closing), story(2, "Beto", 2)])
   made.fewest_votes = each(0, 5)
-  brought_in = change(edit made, it => {
+  changed = change(edit made, it => {
     it.add(story(3, "Zoe", 6, votes: 9))
     it.add(story(4, "Zoe", 2, votes: 1))
     it.add(story(5, "Zoe", 2, votes: 2))
     it.add(story(6, "Ana", 1, votes: 9))
   })
 
-  expect ids(brought_in) == [5] and printed(made) == [2, 5, 1]
+  expect ids(changed.brought_in) == [5] and printed(made) == [2, 5, 1]
 
   // It's then settled like the rest.
-  expect change(edit made, it => it.add(story(7, "Zoe", 1, votes: 9))) == []
+  expect change(edit made, it => it.add(story(7, "Zoe", 1, votes: 9))).brought_in == []
   expect printed(made) == [2, 5, 1]
 }
 
@@ -54,9 +55,10 @@ test "a left-out story comes back only while its author has no other, and no for
       story(4, "Beto", 2),
     ],
   )
-  expect ids(change(edit made, it => it.remove(1))) == [3] and printed(made) == [4, 3]
-  expect change(edit made, it => it.format.starts_on_right = false) == []
-  expect ids(change(edit made, it => it.pin(2, :free))) == [2] and printed(made) == [4, 2]
+  expect ids(change(edit made, it => it.remove(1)).brought_in) == [3] and printed(made) == [4, 3]
+  expect change(edit made, it => it.format.starts_on_right = false).brought_in == []
+  expect ids(change(edit made, it => it.pin(2, :free)).brought_in) == [2]
+    and printed(made) == [4, 2]
 }
 
 test "a new story doesn't take the place of a deleted one whose id it gets" {
@@ -79,7 +81,8 @@ test "a released story stays put, unless it's in the way of the rest of its run"
     (Pin.closing, 3, [3, 1, 2]),
   )
   var made = settled_on([1, 2, 3], [1, 2, 3].map(id => story(id, "Ana", 2, pin: pin)))
-  expect change(edit made, it => it.pin(released, :free)) == [] and printed(made) == order
+  expect change(edit made, it => it.pin(released, :free)).brought_in == []
+    and printed(made) == order
 }
 
 test "no pin can be set or reordered, and reopening keeps them" {

@@ -24,8 +24,7 @@ pub view PasteForm(on.close) {
 
   fn confirm() {
     (shown, chosen) = (@rows, @choice)
-    var is_done = false
-    desk.change(it => is_done = paste(edit it, shown, chosen))
+    is_done = desk.change(it => paste(edit it, shown, chosen))
     if is_done { on.close() } else { @was_overtaken = true }
   }
 

@@ -55,17 +55,20 @@ pub view StoryForm(original: Story?, on.close) {
 
   fn save() {
     made = entered() else return
-    var is_saved = true
     if original is some(seen) and not @is_overtaken {
       // This is refused if another tab has only just saved, and the form then says so.
-      desk.change(it => {
-        is_saved = if @renames { it.revise_and_rename(seen, made) } else { it.revise(seen, made) }
+      is_saved = desk.change(it => if @renames {
+        it.revise_and_rename(seen, made)
+      } else {
+        it.revise(seen, made)
       })
+
+      if not is_saved { return }
     } else {
       desk.change(it => it.add(made))
     }
 
-    if is_saved { on.close() }
+    on.close()
   }
 
   fn save_and_go_on() {
