@@ -3,14 +3,13 @@ import storage
 import extra/undo { History }
 import widgets/dialog
 import widgets/toasts
+import ./count_field
 import ./rules/anthology { Anthology }
 import ./rules/by_hand
-import ./rules/format { Format }
-import ./rules/length { count_at, count_text, is_refused, read_pages }
 import ./rules/names { work_key }
 import ./rules/proposal { another_seed, book_of, settle }
 import ./rules/settled
-import ./rules/story { Pin, ProofCount, Story }
+import ./rules/story { Pin, Story }
 import ./rules/wording { has_to_stay }
 import ./sample
 
@@ -53,12 +52,12 @@ pub fn dismiss_notice(story: Story) { @to_announce.retain(it => it != story) }
 // `make_change` does, which is how a rule says that it refused.
 pub fn change<T>(make_change: fn(edit Anthology) -> T) -> T {
   // Some controls act while a count's field still has the focus, as a slider does under a finger.
-  finish_count()
+  count_field.finish()
   change_without_entering_count(make_change)
 }
 
 // Only the change that enters the count skips that step.
-fn change_without_entering_count<T>(make_change: fn(edit Anthology) -> T) -> T {
+pub fn change_without_entering_count<T>(make_change: fn(edit Anthology) -> T) -> T {
   var next = newest()
   changed = settled.change(edit next, make_change)
   if next != @current {
@@ -68,42 +67,6 @@ fn change_without_entering_count<T>(make_change: fn(edit Anthology) -> T) -> T {
   }
 
   changed.outcome
-}
-
-// What she's typing as a count, and the story and the format that were showing as she typed it.
-pub data TypedCount { text: Text, story: Story, format: Format }
-
-pub var typed_count: TypedCount? = none
-
-pub fn type_count(story: Story, text: Str) {
-  if @typed_count?.story.id != story.id { finish_count() }
-  format = @book.format
-  is_changed = text != count_text(story, format)
-  @typed_count = if is_changed { TypedCount { text, story, format } } else { none }
-}
-
-// An empty field clears the count.
-pub fn finish_count() {
-  typed = @typed_count.take() else return
-  if is_refused(typed.text) {
-    return toasts.show("Enter a whole number of pages, from 1 to 999.", kind: :warning)
-  }
-
-  set_count(typed.story, read_pages(typed.text).map(it => count_at(typed.story, typed.format, it)))
-}
-
-pub fn clear_count(story: Story) {
-  finish_count()
-  set_count(story, none)
-}
-
-fn set_count(seen: Story, count: ProofCount?) {
-  if not change_without_entering_count(it => it.set_proof_count(seen, count)) {
-    toasts.show(
-      "Another tab has changed “{seen.title}”, so its proof count was left as it is.",
-      kind: :warning,
-    )
-  }
 }
 
 pub fn pin(id: Int, wanted: Pin, before: Int? = none) {

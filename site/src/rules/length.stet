@@ -1,5 +1,4 @@
 // A story's printed length, which is its proof count while that applies, and otherwise an estimate.
-import unicode
 import ./format { Format }
 import ./grid { Grid, heading_lines }
 import ./story { ProofCount, ProofPages, Story }
@@ -21,18 +20,6 @@ pub fn pages_in_proofs(story: Story, format: Format) -> ProofPages? {
 
 pub fn is_from_proofs(story: Story, format: Format) -> Bool {
   pages_in_proofs(story, format) is not none
-}
-
-// What a story's field shows. It's empty while the count is out of date, so that the same number
-// can be entered afresh.
-pub fn count_text(story: Story, format: Format) -> Text {
-  if pages_in_proofs(story, format) is some(pages) { "{pages}" } else { "" }
-}
-
-pub fn read_pages(typed: Str) -> ProofPages? { ProofPages.of(try unicode.trim(typed).to_int()) }
-
-pub fn is_refused(typed: Str) -> Bool {
-  read_pages(typed) is none and not unicode.trim(typed).is_empty()
 }
 
 pub fn length_of(story: Story, format: Format) -> Size {

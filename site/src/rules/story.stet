@@ -40,7 +40,7 @@ pub fn Pin.label(self) -> Text {
   }
 }
 
-pub type ProofPages = Int where 1 <= it <= 999, "Enter a whole number of pages, from 1 to 999."
+pub type ProofPages = Int where 1 <= it <= 999
 
 // The pages that a story took in the printer's proofs, and how it stood when they were entered.
 pub data ProofCount { pages: ProofPages, trim: Trim, type_size: TypeSize, words: Words }

@@ -1,22 +1,21 @@
 // Where a story's proof count is typed, and what the page says of it.
 import browser
+import ../count_field
 import ../desk
 import ../rules/format { points }
-import ../rules/length { count_text, is_from_proofs, is_refused }
+import ../rules/length { is_from_proofs }
 import ../rules/story { Story }
 import ../rules/wording { title_suffix }
 
 // Enter goes on to the field of `next`.
 pub view ProofField(story: Story, next: Story? = none) {
-  live text = if desk.typed_count is some(typed) and typed.story.id == story.id {
-    typed.text
-  } else {
-    count_text(story, desk.book.format)
-  }
+  live text = count_field.text_for(story)
 
   fn enter(typed: Str) {
-    desk.finish_count()
-    if next is some(below) and not is_refused(typed) { Window.focus("proof-count-{below.id}") }
+    count_field.finish()
+    if next is some(below) and not count_field.refuses(typed) {
+      Window.focus("proof-count-{below.id}")
+    }
   }
 
   <input
@@ -26,9 +25,9 @@ pub view ProofField(story: Story, next: Story? = none) {
     placeholder="proof"
     aria-label="Proof count for {story.title}{title_suffix(story, desk.current)}"
     value={@text}
-    on.input={desk.type_count(story, value)}
-    on.change={desk.finish_count()}
-    on.blur={desk.finish_count()}
+    on.input={count_field.type_in(story, value)}
+    on.change={count_field.finish()}
+    on.blur={count_field.finish()}
     on.keydown.enter={enter(value)}
     on.focus={select_text(event.handle)}
   />
@@ -50,7 +49,7 @@ pub view ProofNote(story: Story) {
       <button
         class="link"
         aria-label="Clear the proof count for {story.title}{title_suffix(story, desk.current)}"
-        on.click={desk.clear_count(story)}
+        on.click={count_field.clear(story)}
       >
         "Clear"
       </button>
