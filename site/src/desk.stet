@@ -1,16 +1,12 @@
-// The page's state: the anthology that's being edited, and the book that follows from it.
+// The saved anthology, its Undo, and the book that follows from it.
 import storage
 import extra/undo { History }
-import widgets/dialog
-import widgets/toasts
+import ./brought_in
 import ./count_field
 import ./rules/anthology { Anthology }
-import ./rules/by_hand
 import ./rules/names { work_key }
-import ./rules/proposal { another_seed, book_of, settle }
+import ./rules/proposal { book_of }
 import ./rules/settled
-import ./rules/story { Pin, Story }
-import ./rules/wording { has_to_stay }
 import ./sample
 
 pub const save_key = "anthology"
@@ -37,17 +33,6 @@ pub live pages_short = @book.pages_short()
 
 pub live title = if @current.title.is_blank() { "Antología" } else { @current.title }
 
-var to_announce = List<Story>()
-
-// The stories that the rules have put into the settled book, until their notice is dismissed.
-pub live brought_in = if @is_settled {
-  @book.stories().filter(it => @to_announce.has(it))
-} else {
-  List<Story>()
-}
-
-pub fn dismiss_notice(story: Story) { @to_announce.retain(it => it != story) }
-
 // Every change comes through here, so that it's saved and can be undone. It returns what
 // `make_change` does, which is how a rule says that it refused.
 pub fn change<T>(make_change: fn(edit Anthology) -> T) -> T {
@@ -61,75 +46,12 @@ pub fn change_without_entering_count<T>(make_change: fn(edit Anthology) -> T) ->
   var next = newest()
   changed = settled.change(edit next, make_change)
   if next != @current {
-    @to_announce = @brought_in + changed.brought_in
+    brought_in.announce(changed.brought_in)
     @history.record(@current)
     @saved.set(next)
   }
 
   changed.outcome
-}
-
-pub fn pin(id: Int, wanted: Pin, before: Int? = none) {
-  if not may_pin(wanted) { return }
-  pinned = @current.stories.first_where(it => it.id == id) else return
-  if wanted == :left_out and @current.is_only_chance(pinned) {
-    return toasts.show(has_to_stay(pinned), kind: :warning)
-  }
-
-  position = position_of(id)
-  change(it => it.pin(id, wanted, before: before))
-  if @is_settled and wanted == :free and pinned.pin.is_run() and position_of(id) != position {
-    toasts.show("“{pinned.title}” has moved aside, so that the other pins still hold.")
-  }
-}
-
-fn position_of(id: Int) -> Size? { @book.contents.find_where(it => it.story.id == id) }
-
-pub fn open_with(id: Int) {
-  if may_pin(:opening) { change(it => it.open_with(id)) }
-}
-
-pub fn close_with(id: Int) {
-  if may_pin(:closing) { change(it => it.close_with(id)) }
-}
-
-fn may_pin(wanted: Pin) -> Bool {
-  if newest().allows(wanted) { return true }
-  toasts.show("The book is settled. Reopen it to set or reorder pins.", kind: :warning)
-  false
-}
-
-pub fn settle_book() {
-  shown = copy @book
-  if not change(it => settle(edit it, shown)) {
-    toasts.show("Another tab has just changed the book, so it wasn’t settled.", kind: :warning)
-  }
-}
-
-pub action reopen() {
-  skip if running
-
-  if await dialog.confirm(
-    "Reopen the book?",
-    detail: "The page will choose and order the stories again. Your pins and proof counts are kept.",
-    accept: "Reopen it",
-  ) {
-    change(it => it.reopen())
-  }
-}
-
-pub fn put(id: Int, before: Int?) { change_by_hand(it => by_hand.put(edit it, id, before)) }
-
-pub fn take_out(id: Int) { change_by_hand(it => by_hand.take_out(edit it, id)) }
-
-fn change_by_hand(attempt: fn(edit Anthology) -> by_hand.Refusal?) {
-  if change(attempt) is some(refusal) { toasts.show(refusal.reason(), kind: :warning) }
-}
-
-pub fn try_another_order() {
-  seed = another_seed(@current)
-    else return toasts.show("No other order was found that’s as good as this one.")
-  change(it => it.seed = seed)
 }
 
 pub fn step_back() {

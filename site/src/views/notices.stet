@@ -1,8 +1,10 @@
 // What the editor should know about the book before she sends it to the printer.
+import ../brought_in
 import ../desk
 import ../rules/advice { Remedy, remedies }
 import ../rules/names { look_alikes }
 import ../rules/story { Story }
+import ../settled_book
 
 pub view Notices() {
   live spare = desk.book.format.signatures - desk.book.signatures()
@@ -13,7 +15,7 @@ pub view Notices() {
       "This book needs only {desk.book.signatures()} of the {desk.book.format.signatures} signatures in the budget."
     </p>
   }
-  for added in desk.brought_in {
+  for added in brought_in.stories {
     <div class="alert warning brought-in" role="status">
       <p class="notice">
         "“{added.title}” has gone into the settled book, so that {added.author} has a place."
@@ -21,7 +23,7 @@ pub view Notices() {
       <button
         class="ghost small"
         aria-label="Dismiss the notice of {added.title}"
-        on.click={desk.dismiss_notice(added)}
+        on.click={brought_in.dismiss(added)}
       >
         "Dismiss"
       </button>
@@ -80,7 +82,7 @@ view Shortfall() {
 
   // A story goes out as it does by hand, so that a refusal is explained.
   fn accept(remedy: Remedy) {
-    if remedy is :take_out(story) { return desk.take_out(story.id) }
+    if remedy is :take_out(story) { return settled_book.take_out(story.id) }
     desk.change(it => remedy.apply(edit it))
   }
 

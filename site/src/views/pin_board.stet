@@ -4,6 +4,7 @@ import text_search
 import extra/sortable
 import widgets/menus { Menu, MenuItem }
 import ../desk
+import ../pinning
 import ../rules/story { Pin, Story }
 import ../rules/wording { byline, title_suffix }
 
@@ -16,7 +17,7 @@ pub view PinBoard() {
     @runs,
     it => it.id,
     it => it.title + title_suffix(it, desk.current),
-    on.move: desk.pin(value.id, @pins[value.to.list], before: value.before),
+    on.move: pinning.pin(value.id, @pins[value.to.list], before: value.before),
   )
 
   <section aria-label="Pins">
@@ -47,7 +48,7 @@ view PinnedStory(story: Story) {
   <button
     class="ghost icon small"
     aria-label="Unpin {story.title}{title_suffix(story, desk.current)}"
-    on.click={desk.pin(story.id, :free)}
+    on.click={pinning.pin(story.id, :free)}
   >
     <Icon name={icons.x}/>
   </button>
@@ -60,7 +61,7 @@ view Picker(pin: Pin) {
   <Menu aria-label="Add to {pin.label()}" class="ghost small" disabled={@choices.is_empty()}>
     view label() { <Icon name={icons.plus}/>"Add" }
     for choice in @choices {
-      <MenuItem on.click={desk.pin(choice.id, pin)}>
+      <MenuItem on.click={pinning.pin(choice.id, pin)}>
         <span class="choice">"{choice.title} " <Byline story={choice}/></span>
       </MenuItem>
     }

@@ -2,8 +2,10 @@
 import icons { Icon }
 import widgets/menus { Menu, MenuItem, Submenu }
 import ../desk
+import ../pinning
 import ../rules/story { Story }
 import ../rules/wording { pin_name, title_suffix }
+import ../settled_book
 
 pub view PinMenu(story: Story, shows_name: Bool = false) {
   live name = pin_name(story, desk.current)
@@ -23,18 +25,18 @@ pub view PinMenu(story: Story, shows_name: Bool = false) {
       }
     }
     if desk.is_settled { <PlaceItems story={story}/> } else { <PinItems story={story}/> }
-    <MenuItem on.click={desk.pin(story.id, :left_out)}>"Leave it out"</MenuItem>
+    <MenuItem on.click={pinning.pin(story.id, :left_out)}>"Leave it out"</MenuItem>
     if story.pin != :free {
-      <MenuItem on.click={desk.pin(story.id, :free)}>"Unpin it"</MenuItem>
+      <MenuItem on.click={pinning.pin(story.id, :free)}>"Unpin it"</MenuItem>
     }
   </Menu>
 }
 
 view PinItems(story: Story) {
-  <MenuItem on.click={desk.open_with(story.id)}>"Make it the opener"</MenuItem>
-  <MenuItem on.click={desk.close_with(story.id)}>"Make it the closer"</MenuItem>
+  <MenuItem on.click={pinning.open_with(story.id)}>"Make it the opener"</MenuItem>
+  <MenuItem on.click={pinning.close_with(story.id)}>"Make it the closer"</MenuItem>
   for number in desk.current.sequences() if story.pin != :sequence(number) {
-    <MenuItem on.click={desk.pin(story.id, :sequence(number))}>
+    <MenuItem on.click={pinning.pin(story.id, :sequence(number))}>
       if desk.current.run(:sequence(number)).last() is some(last) {
         "Put it after “{last.title}”{title_suffix(last, desk.current)}"
       } else {
@@ -42,7 +44,7 @@ view PinItems(story: Story) {
       }
     </MenuItem>
   }
-  <MenuItem on.click={desk.pin(story.id, :kept)}>"Keep it in, anywhere"</MenuItem>
+  <MenuItem on.click={pinning.pin(story.id, :kept)}>"Keep it in, anywhere"</MenuItem>
 }
 
 // Every place is offered, so that the page can say why one is refused.
@@ -54,16 +56,16 @@ view PlaceItems(story: Story) {
     view label() {
       if @is_in { "Move it" } else { "Put it in the book" }
     }
-    <MenuItem on.click={desk.put(story.id, @others.first()?.id)}>"First"</MenuItem>
+    <MenuItem on.click={settled_book.put(story.id, @others.first()?.id)}>"First"</MenuItem>
     for at in 1..@others.size {
       previous = @others[at - 1]
-      <MenuItem on.click={desk.put(story.id, @others[at].id)}>
+      <MenuItem on.click={settled_book.put(story.id, @others[at].id)}>
         "After “{previous.title}”{title_suffix(previous, desk.current)}"
       </MenuItem>
     }
-    <MenuItem on.click={desk.put(story.id, none)}>"Last"</MenuItem>
+    <MenuItem on.click={settled_book.put(story.id, none)}>"Last"</MenuItem>
   </Submenu>
   if @is_in {
-    <MenuItem on.click={desk.take_out(story.id)}>"Take it out of the book"</MenuItem>
+    <MenuItem on.click={settled_book.take_out(story.id)}>"Take it out of the book"</MenuItem>
   }
 }

@@ -2,21 +2,30 @@
 import icons { Icon }
 import text_search
 import extra/sortable
+import widgets/toasts
 import ../desk
 import ../navigation
 import ../rules/length { length_of }
 import ../rules/order { Echo }
+import ../rules/proposal { another_seed }
 import ../rules/story { Story }
 import ../rules/wording { title_suffix }
+import ../settled_book
 import ./labels { MoodLabel }
 import ./pin_menu { PinMenu }
 import ./proof_count { ProofField, ProofNote }
 
 pub view RunningOrder() {
+  fn try_another_order() {
+    seed = another_seed(desk.current)
+      else return toasts.show("No other order was found that’s as good as this one.")
+    desk.change(it => it.seed = seed)
+  }
+
   <section aria-label="Running order">
     <header>
       <h2>"Running order"</h2>
-      <button disabled={desk.is_settled} on.click={desk.try_another_order()}>
+      <button disabled={desk.is_settled} on.click={try_another_order()}>
         <Icon name={icons.shuffle}/>"Try another order"
       </button>
     </header>
@@ -51,9 +60,9 @@ view SettledOrder() {
 
   fn move(made: sortable.Move<Int>) {
     if made.to.list == 0 {
-      desk.put(made.id, made.before)
+      settled_book.put(made.id, made.before)
     } else if made.from.list == 0 {
-      desk.take_out(made.id)
+      settled_book.take_out(made.id)
     }
   }
 

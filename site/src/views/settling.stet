@@ -2,6 +2,7 @@
 import icons { Icon }
 import ../desk
 import ../rules/proposal { can_settle }
+import ../settled_book
 
 pub view Settling() {
   if not desk.is_settled and not can_settle(desk.book) { return }
@@ -18,7 +19,7 @@ pub view Settling() {
     </p>
     <button
       class="small"
-      on.click={if desk.is_settled { desk.reopen() } else { desk.settle_book() }}
+      on.click={if desk.is_settled { settled_book.reopen() } else { settled_book.settle() }}
     >
       if desk.is_settled { "Reopen" } else { "Settle this book" }
     </button>
