@@ -3,6 +3,7 @@
 must only panic explicitly
 
 import json { Json }
+import unicode
 import ./format { Format }
 import ./names { is_same_name, name_key, signed_name, tidy }
 import ./selection { Aim, Goal }

@@ -65,6 +65,13 @@ pub fn Story.lacks_votes(self, fewest_votes: Votes) -> Bool {
   @pin == :free and @votes < fewest_votes
 }
 
+// Whether its author has a story that's neither left out nor passed over for its votes.
+pub fn Story.has_alternative(self, stories: [Story], fewest_votes: Votes) -> Bool {
+  stories.any(
+    it => it.author == @author and it.pin != :left_out and not it.lacks_votes(fewest_votes)
+  )
+}
+
 // The workshop's members are the people who have submitted something.
 pub fn members(stories: [Story]) -> List<Text> {
   claim result.all_distinct(it => it)

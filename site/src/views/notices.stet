@@ -46,25 +46,18 @@ pub view Notices() {
 
 // A high setting can affect every member, so their stories share a notice.
 view TooFewVotes() {
-  live lacking = desk.book.stories().filter(it => it.lacks_votes(desk.current.fewest_votes))
+  live submitted = desk.current.stories
+  live fewest_votes = desk.current.fewest_votes
+  live lacking = desk.book.stories().filter(it => it.lacks_votes(@fewest_votes))
 
   <LetIn
-    stories={@lacking.filter(it => not has_alternative(it))}
+    stories={@lacking.filter(it => not it.has_alternative(@submitted, @fewest_votes))}
     reason="so that every member has a place"
   />
   <LetIn
-    stories={@lacking.filter(it => has_alternative(it))}
+    stories={@lacking.filter(it => it.has_alternative(@submitted, @fewest_votes))}
     reason="since there’s no room for a longer story by the same member"
   />
-}
-
-// Whether its author has a story with enough votes that isn't left out.
-fn has_alternative(story: Story) -> Bool {
-  desk.current.stories.any(
-    it => it.author == story.author
-      and it.pin != :left_out
-      and it.votes >= desk.current.fewest_votes
-  )
 }
 
 view LetIn(stories: [Story], reason: Str) {

@@ -28,16 +28,7 @@ pub view StoryForm(original: Story?, on.close) {
   // Another tab has changed the story since the form was opened.
   live is_overtaken = original is some(seen) and desk.current.has_changed_since(seen)
 
-  // The present author's other stories, once she has typed a different author.
-  live others = if original is some(seen)
-      and not @is_overtaken
-      and not unicode.trim(@author).is_empty()
-      and not is_same_name(@author, seen.author) {
-    desk.current.stories.count(it => it.id != seen.id and is_same_name(it.author, seen.author))
-  } else {
-    0
-  }
-
+  live others = original.map(seen => desk.current.others_to_rename(seen, @author)) else 0
   live renames = @wants_rename and @others > 0
 
   fn entered() -> Story? {

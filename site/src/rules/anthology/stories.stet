@@ -74,6 +74,14 @@ pub fn Anthology.revise(edit self, original: Story, story: Story) -> Bool {
   true
 }
 
+// How many more stories `revise_and_rename` would take along, if `seen` were given this author. The
+// form offers that just if there are any.
+pub fn Anthology.others_to_rename(self, seen: Story, author: Str) -> Size {
+  is_different = not unicode.trim(author).is_empty() and not is_same_name(author, seen.author)
+  if not is_different or @has_changed_since(seen) { return 0 }
+  @stories.count(it => it.id != seen.id and is_same_name(it.author, seen.author))
+}
+
 // Revises the story, and gives the rest of its author's the name that it then has. If that's
 // another member's, the two become one, with that member's spelling.
 pub fn Anthology.revise_and_rename(edit self, original: Story, story: Story) -> Bool {

@@ -44,3 +44,13 @@ test "a correction keeps a proof count, even one that was entered while its form
   expect made.revise(four_stories().stories[2], story(3, "Beto", 4))
   expect made.stories.map(it => it.proof_count) == [none, none, count, none]
 }
+
+test "there are others to rename just for a different author, and a story that's as it was seen" {
+  var made = four_stories()
+  (anas, betos) = (copy made.stories[0], copy made.stories[2])
+  expect ["Zoe", "Beto", "ana  RUIZ", " "].map(it => made.others_to_rename(anas, it))
+    == [1, 1, 0, 0]
+  expect made.others_to_rename(betos, "Zoe") == 0
+  expect made.revise(anas, Story { ..anas, votes: 9 })
+  expect made.others_to_rename(anas, "Zoe") == 0
+}
