@@ -1,9 +1,11 @@
 // The saved anthology, its Undo, and the book that follows from it.
 import storage
 import extra/undo { History }
+import widgets/toasts
 import ./brought_in
 import ./count_field
 import ./rules/anthology { Anthology }
+import ./rules/by_hand { Refusal }
 import ./rules/names { work_key }
 import ./rules/proposal { book_of }
 import ./rules/settled
@@ -41,7 +43,12 @@ pub fn change<T>(make_change: fn(edit Anthology) -> T) -> T {
   change_without_entering_count(make_change)
 }
 
-// Only the change that enters the count skips that step.
+// Makes a change that may be refused, and then tells the editor why.
+pub fn attempt(make_change: fn(edit Anthology) -> Refusal?) {
+  if change(make_change) is some(refusal) { toasts.show(refusal.reason(), kind: :warning) }
+}
+
+// This is only for entering the count itself.
 pub fn change_without_entering_count<T>(make_change: fn(edit Anthology) -> T) -> T {
   var next = newest()
   changed = settled.change(edit next, make_change)

@@ -2,7 +2,6 @@
 import widgets/dialog
 import widgets/toasts
 import ./desk
-import ./rules/anthology { Anthology }
 import ./rules/by_hand
 import ./rules/proposal
 
@@ -25,10 +24,6 @@ pub action reopen() {
   }
 }
 
-pub fn put(id: Int, before: Int?) { change_by_hand(it => by_hand.put(edit it, id, before)) }
+pub fn put(id: Int, before: Int?) { desk.attempt(it => by_hand.put(edit it, id, before)) }
 
-pub fn take_out(id: Int) { change_by_hand(it => by_hand.take_out(edit it, id)) }
-
-fn change_by_hand(attempt: fn(edit Anthology) -> by_hand.Refusal?) {
-  if desk.change(attempt) is some(refusal) { toasts.show(refusal.reason(), kind: :warning) }
-}
+pub fn take_out(id: Int) { desk.attempt(it => by_hand.take_out(edit it, id)) }

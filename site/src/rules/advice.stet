@@ -1,7 +1,7 @@
 // Works out what would happen if the editor chose differently.
 import ./anthology { Anthology }
 import ./book { Book }
-import ./by_hand { take_out }
+import ./by_hand { Refusal, take_out }
 import ./format { Format, SignatureCount, TypeSize, points, type_sizes }
 import ./length { is_from_proofs }
 import ./selection { select }
@@ -42,7 +42,8 @@ fn warning_of_counts(anthology: Anthology, type_size: TypeSize) -> Text {
   ", which would put {lost.with_noun("proof count", "proof counts")} out of date"
 }
 
-pub fn Remedy.apply(self, edit anthology: Anthology) {
+// Only taking a story out can be refused, as it can by hand.
+pub fn Remedy.apply(self, edit anthology: Anthology) -> Refusal? {
   // A story may have been left out because its author withdrew it.
   claim anthology.run(:left_out) == (old anthology).run(:left_out)
   claim self is :take_out(_) or anthology.settled == (old anthology).settled
@@ -53,8 +54,10 @@ pub fn Remedy.apply(self, edit anthology: Anthology) {
     :drop_foreword => anthology.format.foreword_pages = 0
     :release_pins => anthology.release_pins()
     :more_signatures(count) => anthology.format.signatures = count
-    :take_out(story) => _ = take_out(edit anthology, story.id)
+    :take_out(story) => return take_out(edit anthology, story.id)
   }
+
+  none
 }
 
 const most_to_take_out = 3
@@ -94,7 +97,7 @@ fn removals(anthology: Anthology, present: Book) -> List<Remedy> {
 
 fn cures(remedy: Remedy, anthology: Anthology, present: Book) -> Bool {
   var changed = copy anthology
-  remedy.apply(edit changed)
+  _ = remedy.apply(edit changed)
   cured = trial(changed, changed.format)
   cured.pages_short() == 0 and brought_back(cured) == brought_back(present)
 }

@@ -58,7 +58,7 @@ fn expect_remedies_work(made: Anthology) {
   expect not remedies(made).is_empty()
   for remedy in remedies(made) {
     var changed = copy made
-    remedy.apply(edit changed)
+    expect remedy.apply(edit changed) is none
     expect propose(changed).pages_short() == 0
     for withdrawn in made.run(:left_out) {
       expect propose(changed).stories().has(withdrawn) == propose(made).stories().has(withdrawn)
@@ -115,7 +115,7 @@ test "a settled book is offered just the stories whose going would end its short
   expect not remedies(made).has(:release_pins)
   for remedy in remedies(made) {
     var changed = copy made
-    remedy.apply(edit changed)
+    expect remedy.apply(edit changed) is none
     expect book_of(changed).pages_short() == 0
     expect book_of(changed).stories() == printed.filter(it => remedy != :take_out(it))
   }

@@ -1,10 +1,9 @@
 // What the editor should know about the book before she sends it to the printer.
 import ../brought_in
 import ../desk
-import ../rules/advice { Remedy, remedies }
+import ../rules/advice { remedies }
 import ../rules/names { look_alikes }
 import ../rules/story { Story }
-import ../settled_book
 
 pub view Notices() {
   live spare = desk.book.format.signatures - desk.book.signatures()
@@ -73,12 +72,6 @@ view LetIn(stories: [Story], reason: Str) {
 view Shortfall() {
   live offered = remedies(desk.current)
 
-  // A story goes out as it does by hand, so that a refusal is explained.
-  fn accept(remedy: Remedy) {
-    if remedy is :take_out(story) { return settled_book.take_out(story.id) }
-    desk.change(it => remedy.apply(edit it))
-  }
-
   <div class="shortfall">
     <p class="notice">
       if desk.is_settled {
@@ -91,7 +84,9 @@ view Shortfall() {
     </p>
     <div class="row">
       for remedy in @offered key remedy {
-        <button on.click={accept(remedy)}>{remedy.label(desk.current)}</button>
+        <button on.click={desk.attempt(it => remedy.apply(edit it))}>
+          {remedy.label(desk.current)}
+        </button>
       }
     </div>
   </div>

@@ -1,9 +1,10 @@
 import test_tabs { css, open_tab, role }
 import ../pages {
   enter, enter_count, open_section, open_settled, open_with_saved, paged_order, paste_rows, pin,
-  row_of, sum, verdict,
+  row_of, save_elsewhere, saved, sum, verdict,
 }
-import ../rules/helpers { anthology_of, story }
+import ../rules/format { Format }
+import ../rules/helpers { anthology_of, settled_on, story }
 
 with test_tabs
 
@@ -167,4 +168,14 @@ test "a settled book that runs over keeps every story, and offers some to take o
   expect verdict(tab) == ["Every member has a place", "10 members · 13 of 20 stories · 99 votes"]
   expect paged_order(tab).has("Sudestada 43–53")
   expect sum(tab) == "84 of stories + 4 front matter + 8 blank = 96 pages, 6 × 16"
+}
+
+test "a story that's offered to take out stays, with the reason, if another tab has just pinned it" {
+  stories = [story(1, "Ana", 6, votes: 1), story(2, "Ana", 6)]
+  slim = Format { signatures: 1 }
+  tab = open_with_saved(settled_on([1, 2], stories).with_format(slim))
+  other = settled_on([1, 2], [stories[0], story(2, "Ana", 6, pin: :kept)]).with_format(slim)
+  save_elsewhere(tab, other, is_heard: false)
+  tab.click("Take out “Story 2”")
+  expect tab.is_visible("“Story 2” is pinned (Kept in). Unpin it first.") and saved(tab) == other
 }
