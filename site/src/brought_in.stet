@@ -10,7 +10,8 @@ pub live stories = if desk.is_settled {
   List<Story>()
 }
 
-// This also forgets any earlier one whose notice has gone, since its story changed or left the book.
+// This also forgets any earlier one whose notice has gone, since its story changed or left the
+// book.
 pub fn announce(take added: List<Story>) { @announced = @stories + added }
 
 pub fn dismiss(story: Story) { @announced.retain(it => it != story) }

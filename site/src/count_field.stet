@@ -42,7 +42,9 @@ pub fn finish() {
   set_count(typed.story, read_pages(typed.text).map(it => count_at(typed.story, typed.format, it)))
 }
 
-pub fn refuses(text: Str) -> Bool { read_pages(text) is none and not unicode.trim(text).is_empty() }
+pub fn refuses(text: Str) -> Bool {
+  read_pages(text) is none and not unicode.trim(text).is_empty()
+}
 
 fn read_pages(text: Str) -> ProofPages? { ProofPages.of(try unicode.trim(text).to_int()) }
 

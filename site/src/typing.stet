@@ -1,8 +1,8 @@
 // The unfinished typing in whichever field of the page has the focus. The browser's own undo can't
 // be left to it, since that goes back past what has been entered, and on into other fields.
 //
-// This only serves Ctrl+Z, and never changes the anthology. count_field.stet keeps its own copy of a
-// proof count's text, since the page has to enter that, under the format that it was typed at.
+// This only serves Ctrl+Z, and never changes the anthology. count_field.stet keeps its own copy of
+// a proof count's text, since the page has to enter that, under the format that it was typed at.
 import browser
 
 // `before` is the field's text from before this typing began, and `after` is what she made of it.
