@@ -1,130 +1,204 @@
 # Story Anthology Order
 
-A page for the editor of a writing workshop's yearly anthology. It estimates each submission's printed length, picks and orders stories to fill whole signatures with a place for every member, and shows the book as facing pages. Once the workshop approves a book, she can settle it and enter its real lengths from the printer's proofs. It has no server, and saves your work in the browser.
+This page helps the editor of a writing workshop to fit a year's stories into a printed book. A printer binds pages in folded bundles called signatures, and the workshop can only afford so many. The page estimates each story's length, chooses stories so that every member has a place, orders them to vary the mood, and shows the book as facing pages. Once the workshop approves the book, the editor can settle it and enter its real lengths from the printer's proofs.
 
-It's written in Stet, whose pages are experimental. It has only been tried in Chromium.
+It has no server, and saves your work in the browser. It's written in Stet, whose pages are experimental, and has only been tried in Chromium.
 
-    stet run --watch    # serves the page, and needs Node 22.15 or later
-    stet test           # some of the tests need Chromium
-    stet prove
-    stet release        # writes the site to site/dist
+## Making a book
 
-## Using it
+Run `stet run --watch`, which needs Node 22.15 or later, and open the address that it prints. The page opens on an invented workshop.
 
-It opens on an invented workshop. Play with that, or press **Start your own**.
+1. Press **Start your own**, type 2 in **Signatures**, and press Enter. That's a budget of 32 pages.
+2. Press **Paste rows**, paste these, and press **Add them**. The columns are title, author, words, votes, narrator and mood.
 
-- **Submissions:** enter each story's title, author, words, votes, narrator and mood, or paste rows from a spreadsheet in English or Spanish.
-- **Correcting a name:** when you give a story a different author, and its present one has other stories, the form offers to change the name on all of them, and says how many. Unticked, just that story passes to the other author. Ticked, it's one change and one Undo, and pins and proof counts stay. If the name is another member's, the two become one, with that member's spelling, and the rule on left-out stories still applies.
-- **Paste rows:** a row that's the same in all six columns as an entered story, or as an earlier row, is a repeat, and is skipped and counted. Any other is new if no story entered before the paste has its title and author. The rest differ, and are listed with their old and new values before anything is added. One choice covers them all: skip them, which is the default, update the stories, or add them as new stories. An update takes the row's words, votes, narrator and mood, and keeps the story's spelling, its pin and its place among the pins. If several entered stories have that title and author, or several unlike rows do, none is updated, and the list says so. One Undo takes back a whole paste.
-- **Pasted numbers** are whole. A votes cell can't have a point or a comma. Words may mark thousands with either, as in 2.600 or 2,600, but only after one to three digits that don't begin with 0, and with three digits after the mark. Any other row is refused by its line, and nothing is pasted until it's mended.
-- **Budget and type:** set the signatures, the page size and the type size. The book follows at once. If the budget falls short, the page says by how much, and offers changes that would make it fit. One is **Release every pin**, which releases the opening, the closing, the sequences and the kept stories, and leaves out what's left out.
-- **Fewest votes,** from 0 to 9,999, has the page pass over stories with fewer votes than that, even if pages stay blank. They say “Too few votes” among the submissions, unless they're left out. A pinned story goes in whatever its votes. Otherwise such a story goes in only to give its author a place: if they have no other that may go in, or there's no room for one. It's then their only one, and a notice names it. As few go in as can. Each may be any of its author's that isn't left out, and is chosen by the aim together with the rest of the book. If the budget falls short, the page still shows the slimmest book. The setting is saved, and starts at 0 in the sample, a new anthology and an older save.
-- **Book:** leaf through it with the arrows, or jump from the contents or the plan of the whole book.
-- **Order:** pin the opener, the closer and any sequences, keep a story in or leave it out, or try another order. The trays and their Add menus give each story's author, and its words too where title and author are both shared.
-- **Type sizes:** see which stories each size would gain or lose.
-- **Settle this book** fixes its stories and their order, as shown. It's offered when the book has a story and fits the budget. **Reopen** asks first, and returns to the page's own proposal, with your pins and proof counts.
-- **While it's settled,** edits, pastes, the aim, the fewest votes and the format only renumber the pages. You can move a story, put a submission in or take a story out, by its handle in the running order or from its menu, unless that would break a pin, put in a left-out story or take out a member's only one. You can release a pin or leave a story out, but not set or reorder other pins. A story that's deleted or left out leaves the book. If a member is left with no story in it, their shortest goes in last, before any closing, with a notice. The table of type sizes shows this same book at each size.
-- **If a settled book runs over,** it keeps every story. The usual remedies are offered, except **Release every pin**, and so are up to three stories whose going would alone end the shortfall, fewest votes first.
-- **Proof counts:** enter the pages that a story took in the proofs, from 1 to 999, beside its length among the submissions, and they replace its estimate everywhere. Empty the field to clear it. A settled book's running order has the same fields, and Enter goes on to the next. A count belongs to the page size, type size and word count that were showing when you typed it, however you leave its field. While any of those differs it's shown as out of date, and the estimate is used. A remedy that would put counts out of date says so.
-- **File:** download a page-by-page plan for the printer, which says whether the book is settled and marks the lengths from proofs, or save a copy to open in another browser.
-- **A save that can't be read** is reported, and the page opens on the sample. It offers that save to download, exactly as it was stored, through later changes and reloads, until you discard it and confirm that. If there are several, each has its own offer.
+   ```
+   La siesta,Ana Ruiz,2600,9,first,tender
+   Borrador,Ana Ruiz,1200,1,third,comic
+   El andén,Beto Sosa,1400,7,third,tense
+   Vidrios,Cora Vidal,950,8,second,bleak
+   Gorriones,Cora Vidal,1400,5,first,comic
+   ```
 
-Ctrl+Z undoes a change and Ctrl+Shift+Z redoes it, until the page is closed or another tab makes a change. They do so in a field too, unless it has unfinished typing, which is text that you haven't yet entered or left. Then Ctrl+Z takes back all of that typing, Ctrl+Shift+Z brings it back, and nothing else changes. In a dialog they only edit its text, as the browser does.
+3. Open the **Order** tab, which gives each story's pages.
+
+   | Story | Pages |
+   |-|-|
+   | Gorriones | 7–12 |
+   | El andén | 13–18 |
+   | La siesta | 19–28 |
+   | Vidrios | 29–32 |
+
+The sum at the top reads “26 of stories + 4 front matter + 2 blank = 32 pages, 2 × 16”. All three members have a place, and there's no room for “Borrador”.
+
+From here, change the page size, the type size or any other setting, and the book follows at once. Leaf through the **Book** with the arrows, or jump from its contents or its plan. **Submissions** is where you add and correct stories, and **Type sizes** shows which stories each size would gain or lose. The **File** menu downloads a page-by-page plan for the printer, or a copy to open in another browser.
+
+## The rules
+
+Each subject below ends with what's proved, which holds for every anthology and format, and what's only tested. A rule that isn't said to be proved is at most tested. **Decided** marks the owner's decisions. The other details were chosen where the brief, SPEC.md, was silent.
+
+### Pages
+
+Stories, front matter and blanks add up to whole signatures, and no story is cut to fit. Pages are numbered from the half title, and the book's own pages are in Spanish. **Decided:** the contents give each title one line, and shorten a longer one with “…”.
+
+A story's length is estimated at 6.4 characters to a word and 0.45 em to a character, with lines 1.35 em apart and eight lines for its heading. Those figures are in `grid.stet`, and haven't been compared with a printer's proofs.
+
+**It's proved** that the three counts add up, that the book has its title pages, credits, contents and foreword, and that it has no more blanks than its right-hand starts and last signature need. The contents list every story once, in order, with no more lines to a page than the estimate allows. Each story runs unbroken from the page that they give, starts on the right if that's asked for, and appears nowhere else. It goes in as it was submitted, at most once, and its estimate has room for all its words.
+
+**It's only tested** that each page is counted under the right heading, that the foreword follows the contents and starts on the right, and that a full page of contents fits as it's drawn. So is the number of lines and characters to a page.
+
+### Members and their names
+
+A member is anyone who has submitted a story. Names, like titles, count as the same if they differ only in capitals, invisible marks, the spaces around their words, or which of ' ’ ‘ ´ and \` is the apostrophe. To respell a member's name in those ways, edit any of their stories. Accents do count, including tildes, diaereses and the marks of ç and ø, but a notice names any members who differ only by those.
+
+If you give a story a different author, and its present one has others, the form offers to change the name on all of them, and says how many. Otherwise just that story passes to the other author. If the new name is another member's, the two become one, with that member's spelling.
+
+**It's proved** that no story has a blank author and that each member has one spelling, after any edit and in any save that's opened. Changing a name on all of a member's stories alters nothing else about the others, such as their pins and proof counts, and nobody else's stories. Unless it joins two members, it leaves a settled book's stories and order alone.
+
+**It's only tested** which names and titles count as the same, though the proofs on members, corrections and pastes all rest on that. So are the notice, the offer, and a change of name after another tab has deleted the story in the form.
+
+### Entering and pasting stories
+
+A story's form can't be saved over another tab's change to that story. It says so, and offers to add what was typed as a new story. If the story has only been deleted, saving brings it back.
+
+Pasted rows may be in English or Spanish. Blank lines are ignored, and a row whose third cell begins with “words” or “palabras” is named as headings and skipped. Numbers have to be whole, and votes can't have a point or a comma. Words may mark thousands with either, as in 2.600, with one to three digits before the mark that don't begin with 0, and three after it. A row that can't be read is named by its line, and holds back the whole paste. Each other row is one of three kinds:
+
+- A **repeat** matches an entered story or an earlier row in all six columns. It's counted and skipped.
+- A row is **new** if no story that was entered before the paste has its title and author. It's added.
+- The rest **differ**, and are listed with their old and new values. You make one choice for them all: skip them, which is the default, update the stories, or add them as new stories.
+
+An update takes the row's words, votes, narrator and mood. The story keeps its spelling, its pin and its position among the pins. The page can't tell which story is meant if several entered stories have that title and author, or if unlike rows do, even when one is a repeat. It then updates none, and the list says so. If another tab's save changes the list as you confirm it, nothing is pasted until you confirm again.
+
+**It's proved** that adding, correcting or deleting a story loses no other, and that a story keeps the words, votes, narrator and mood that it was given. A correction is refused if its story has been corrected or replaced since the form was opened, and respells no other member. Pasted rows are sorted into the right kinds, and a new one is never skipped. Each row that's to be added or used as an update ends up in the anthology, and nothing else is added. A paste changes an entered story only if you chose to update and it's clear which is meant, and then only in those four columns.
+
+**It's only tested** that a story keeps its title and author, that the form counts or names every row, and that each choice does what it says.
+
+### Choosing the stories
+
+Every member gets a place first. The rest of the budget goes to the most votes, unless you aim for the most stories or the most pages of them. The budget is a ceiling, so if the stories need fewer signatures, the book is slimmer and the page says so. **Decided:** mood affects only the order, and not the choice.
+
+If the budget falls short, the page says by how much, shows the slimmest book, and offers remedies that would each make it fit.
+
+Several rules use a member's **shortest** story. That's the one that takes the least room, counting the blank after it if stories start on the right, and the most votes settle a tie. A left-out story counts only if all of theirs are left out.
+
+**It's proved** that every book has a story by each member, and falls short exactly when it has more pages than the budget. A book that isn't settled is also compared with every **other book** that's in the same format, has every member and pinned story, and keeps the rule on left-out stories. It falls short only if they all would, and none by less. None that fits does better by your aim, unless it has more stories with too few votes.
+
+**It's only tested** that each remedy ends the shortfall, and that the table of type sizes gives the books that those sizes would.
+
+### Fewest votes
+
+This setting, from 0 to 9,999, has the page pass over stories with fewer votes, even if pages stay blank. They say “Too few votes” among the submissions, unless they're left out. It's 0 in the sample, a new anthology and a save that doesn't give it.
+
+A pinned story goes in whatever its votes. Otherwise such a story goes in only to give its author a place, when they have no other that may go in or there's no room for one, and a notice names it. It may be any of theirs that isn't left out, and is chosen by the aim along with the rest of the book.
+
+**Decided:** the setting never causes a shortfall. A settled book ignores it, and says nothing of too few votes.
+
+**It's proved,** for a book that isn't settled, that such a story is printed only as its author's one story, unless it's pinned or left out. No other book that fits has fewer of them.
+
+**It's only tested** that putting the setting back gives the same book, and which order and choice among equals the page makes at 0.
+
+### Left-out stories
+
+A story that you leave out stays out, but a member's place comes first. So you can't leave out their last story. **Decided:** if deletions leave a member with only left-out stories, the shortest comes back, with a notice.
+
+Which one is shortest depends on the format, so a format that would bring back another isn't offered as a remedy. In a settled book, the one that came back stays in any format, until its author has a story that isn't left out. It then leaves, and their shortest goes in.
+
+**It's proved** that a left-out story is printed only if all of its author's are left out, and is then the only one of theirs. No remedy changes which stories are marked as left out.
+
+**It's only tested** that the one that comes back to a book that isn't settled is the shortest, and that no remedy would bring back another.
+
+### Pins and order
+
+In **Order**, you can pin stories to the opening, the closing or a sequence, keep one in anywhere, or try another order. The trays and their menus give each story's author, and its words too if title and author are both shared. The remedy **Release every pin** releases all of those pins, and leaves out what's left out.
+
+Around the pins, the order avoids putting side by side the same author, the same mood, a similar mood and the same narrator. It weighs those at 16, 12, 2 and 1, and a random search looks for the lowest total, so a long book's order may not be the very best.
+
+**It's proved** that a pinned story is in the book, settled or not. Nothing comes before the opening, after the closing or inside a sequence, and each of those is in your order. Pinning a story puts it where you asked and changes no other, and releasing every pin leaves none.
+
+**It's only tested** that a new opener or closer replaces the old one, that no order of up to six stories is better, and that two books of 18 and 31 repeat no author or mood.
+
+### A settled book
+
+**Settle this book** fixes the stories and their order as they're shown. It's offered when the book has a story and fits the budget. If another tab has just changed the book, the page says so and settles nothing. The book stays settled, even if all its stories are deleted, until you press **Reopen** and confirm. That returns to the page's own proposal, with your pins and proof counts. A new anthology and the sample open unsettled.
+
+Edits, pastes and settings then only renumber the pages, and the table of type sizes shows this same book at each size. The other submissions say “Not in the settled book”. The book changes only in these ways:
+
+- You can move a story, put one in or take one out, by its handle or its menu. You can't break a pin, put in a left-out story, or take out a pinned story or a member's only one. So a story in the opening, the closing or a sequence of two or more has to be released before it moves.
+- You can release a story or leave it out, but not set or reorder other pins. **Decided:** a released story that's in the way of the other pins, as in the middle of a sequence, goes just outside its opening, sequence or closing, and the page says so. No other story changes its order.
+- A story that's deleted or left out leaves the book.
+- **Decided:** a member who has no story in the book gets their shortest, whatever its votes. It goes last, before any closing, and several keep the submissions' order. The tab that made the change shows a notice, until it's dismissed, that story is changed or the page is reloaded.
+
+If the book runs over, it keeps every story. The usual remedies are offered, except **Release every pin**, and so are up to three stories whose going would alone end the shortfall, fewest votes first.
+
+**It's proved** that settling keeps the stories and the order that were shown, in any format, and that **Reopen** does nothing until you confirm. A change by hand is refused just for the reasons above, and otherwise moves, adds or removes that story alone. Pinning can only release a story or leave it out. Other than by hand, a story leaves only if it's deleted or left out. An unpinned one enters only as the shortest of a member who has none in the book, and goes last, before any closing. The rest keep their order unless that would break a pin.
+
+**It's only tested** that the book is carried from each change to the next, so that those rules hold over a run of them. So are the reason that's given for a refusal, the refusal of a new opener or closer, where a released story goes, and which stories are offered to take out.
+
+### Proof counts
+
+A proof count is the number of pages that a story took in the printer's proofs, from 1 to 999, and it replaces the estimate everywhere. Type it among the submissions, or in a settled book's running order, where Enter goes on to the next. Empty the field to clear it. The story's last page is drawn half full. The printer's plan marks these lengths, and says whether the book is settled.
+
+A count belongs to the page size, type size and word count that were showing as you typed it, however you leave its field. While any of those differs, the count is shown as out of date, its field is empty, and the estimate is used. A remedy that would put counts out of date says so.
+
+A count that's being typed is entered before any other change, as an Undo of its own. If another tab has corrected, replaced or deleted its story meanwhile, it isn't entered, and the page says so.
+
+**It's proved** that a story takes exactly its count while that applies, and otherwise its estimate, both in the book and in the choice of stories. Entering a count changes only the story that you saw, and a correction or a paste keeps it. Each of a story's pages is given at least a line of text to draw.
+
+**It's only tested** that a count gets the story and the format that were showing as it was typed.
+
+### Undo
+
+Each change is one Undo, even a whole paste or a change of name. Ctrl+Z undoes and Ctrl+Shift+Z redoes, until the page is closed or another tab makes a change. If a field has typing that you haven't yet entered or left, they take back and restore all of that typing instead. In a dialog they only edit its text. All of this is only tested.
+
+### Saved work
+
+**Decided:** ordinary browser storage is enough, and a reload may lose what's still being typed. The page asks before it replaces anything that you've entered, even a title or a change to the sample. A new anthology keeps the format, but not the aim or the fewest votes.
+
+A save is put right as it opens. Each member gets the spelling on their first story, and a settled order gets every member and every pin. **Decided:** a story with no author opens as a member of its own, such as “Anónimo 3”. A name that has only invisible marks counts as none.
+
+A save can't be read if it has a number out of range or two stories with one id, which is checked each time. If that's the browser's own save, the page says so and opens on the sample. It offers each such save to download, exactly as it was stored, through later changes and reloads, until you discard it.
+
+**It's proved** that every story that's read from a save is kept, and that **Discard it** erases a save only after you confirm.
+
+**It's only tested** that what's saved reads back the same, that the page asks before it replaces your work, and that a save that can't be read is offered and is lost in no other way.
+
+## Where the proofs stop
+
+- What goes in and comes out is only tested. That's reading what's typed or pasted, that a control asks for the right change, and all that's drawn or downloaded.
+- Lengths are estimates or proof counts, so nothing is proved of the pages that the printer will really need.
+- The proofs on too few votes and on your aim take the left-out stories that came back as given. Bringing back another might give a better book.
+- The stories that the search picks are checked each time, and used only if they fit and include every member. That's proved to be so whenever any book fits.
+- That the page never panics or hangs is only tested. Just `anthology.stet`, its parts, `names.stet` and `wording.stet` are proved free of numbers and indexes out of range. That doesn't cover sorting a paste, or working out a book.
 
 ## Limits
 
-- **A paste ignores cells past the sixth,** without a word, so a sheet can have a column of notes.
-- **Titles that differ only by accents are different stories,** with no notice. Pasting a sheet again after its accents were corrected can print a story twice.
-- **A paste doesn't warn that it will put proof counts out of date.** The story's row says so afterward.
-- **The search among the submissions misses some words that the table shows,** such as “First person”, “Too few votes”, “No room” and “Page 7”.
-- **A change in another tab ends Undo,** even for a replaced anthology, though the question before replacing it doesn't say so.
-- **Making a sequence's story the opener takes it out of the sequence,** with no message.
-- **The list of members puts a name that begins with an accent last,** so “Álvaro” comes after “Zoe”.
-- **“Save a copy” may give no file if the book's title is very long,** as with 240 characters.
+- A paste ignores cells past the sixth without a word, so a sheet can have a column of notes.
+- A paste doesn't warn that it will put proof counts out of date. The story's row says so afterward.
+- Titles that differ only by accents are different stories, with no notice. Pasting a sheet again after its accents were corrected can print a story twice.
+- The story's form reads numbers by the browser's language, and not by the rule for pastes. In English, 7,333 typed there is 7333 votes.
+- The search among the submissions misses some words that the table shows, such as “First person”, “Too few votes”, “No room” and “Page 7”.
+- The list of members puts a name that begins with an accent last, so “Álvaro” comes after “Zoe”.
+- Making a sequence's story the opener takes it out of the sequence, with no message.
+- A change in another tab ends Undo even for a replaced anthology, though the question before replacing it doesn't say so.
+- **Save a copy** may give no file if the book's title is very long, as with 240 characters.
+- **Decided:** the speed is enough for a slim book. With 150 submissions and 384 pages, a change took about 0.4 seconds, or 0.3 in a settled book of them all. The table of type sizes repeats most of that work nine times. With 1,584 pages, a test took about 7 seconds to open the page, and nearly a minute more to show that table.
 
-## The rules, and how each is checked
+## Working on the code
 
-The rules are in `site/src/rules/`. Start at `proposal.stet`, whose claims are about the book that the page shows. `settled.stet` and `by_hand.stet` have those of a settled book. What's proved holds for every anthology and format, within the limits that follow the table.
+    stet test       # some of the tests need Chromium
+    stet prove
+    stet release    # writes the site to site/dist
 
-Three rules compare the page's book with **other books**. Those are in the same format, have every member and every pinned story, and keep the rule on left-out stories. A member's **shortest** story is the one that takes the least room. One that's left out counts only if all of theirs are.
+The code is in `site/src`, and its tests are beside it.
 
-| Rule | Proved | Only tested |
-|-|-|-|
-| Every member has a story, or the page reports that the budget falls short. | Every book, settled or not, has a story by each member. It falls short exactly when it has more pages than the budget. Unless it's settled, it falls short only if every other book would, and none by less. | That each remedy that's offered ends the shortfall, and which stories are offered to take out. |
-| A member is one person, however their name is typed. | No story has a blank author, and names that count as the same have one spelling. That holds after any edit, and for whatever is read from a file or the browser. | The notice of names that differ only by accents. |
-| Correcting a member's name on all their stories changes nothing else. | Their other stories take the corrected one's name, and are otherwise as they were. Nobody else's change. Unless it joins two members, no story enters, leaves or moves in a settled book. | When the offer is made, its count, and that it's one Undo. The case where another tab has deleted the story in the form. |
-| Stories, front matter and blanks add up to whole signatures. | The three counts add up to whole signatures. The book has its title pages, credits, contents and foreword. It has no more blanks than its right-hand starts and its last signature need. | That each page is counted under the right one of the three. That the foreword comes after the contents, and starts on the right. |
-| The contents match the page numbers. | The contents list every story once, in the book's order. Each story runs unbroken from the page that they give, and appears nowhere else. If stories are to start on the right, they do. No page of the contents has more lines than the estimate allows. | That a full page of those lines fits as it's drawn, in each page size and type size. |
-| No story is cut to fit. | A story goes in as it was submitted, at most once. The estimate gives it pages enough for all its words. | The estimate's count of lines and characters to a page. |
-| A story takes exactly its proof count while that applies, and otherwise its estimate. | The rule holds in every book, and in the choice of stories. A count applies just while the page size, type size and word count are those that it was entered at. Entering one changes only the story that she saw, and nothing if that has been corrected or replaced since. A correction or a paste keeps it. Each of a story's pages is given at least a line of text to draw. | That a count gets the story and the format that were showing when she typed it. The marks on the page and in the printer's plan. |
-| In a settled book, a story enters, leaves or moves only by hand, or as the rules on members and left-out stories require. | Settling keeps the stories and the order that were shown, in any format. Other than by hand, a story leaves only if it's deleted or left out. An unpinned one enters only as the shortest of a member who has none in the book, and goes last, before any closing. The rest keep their order, unless that would break a pin. **Reopen** does nothing until she confirms. | That the book is carried from each change to the next, so that the rule holds over a run of them. Where a released story goes if it's in the way of a pin. |
-| A change by hand does what was asked, or nothing. | Moving or putting in is refused just if it would break a pin or put in a left-out story. Taking out is refused just if the story is pinned or is its author's only one in the book. Otherwise that story alone moves, enters or leaves. | The reason that's given. |
-| Pins hold. | Settled or not, a pinned story is in the book. Nothing comes before the opening, after the closing or inside a sequence, and each of those is in the editor's order. Pinning a story puts it where she asked, and changes no other. In a settled book, she can only release a story or leave it out. Releasing every pin leaves none pinned in. | Replacing the opener or the closer, and that a settled book refuses that. |
-| A story that's left out stays out. | It's printed only if all of its author's are left out, and then it's the only one of theirs. No remedy changes which stories are marked as left out. | That the one that comes back is the shortest, and that no remedy that's offered would bring back a different one. |
-| A story with too few votes is passed over. | This is proved for a book that isn't settled, and for stories that aren't pinned or left out. Such a story is printed only as its author's one story. No other book that fits has fewer such stories. | That putting the setting back gives the same book. That at 0, the order and the choice among equals are as they were before there was a setting. |
-| The rest of the budget is well spent. | Unless the book is settled, no other book that fits does better by the chosen aim. The rule on too few votes comes first, so a book doesn't count if it has more such stories. | That the table of type sizes gives the books that those sizes would. |
-| Every pasted row is added, used as an update, counted as a repeat or named as skipped. | Rows are rightly sorted into repeats, new stories and rows that differ. Only a repeat or a row that differs can be skipped. Each row that's to be added or used as an update ends up in the anthology, and nothing else is added. | That the form counts or names each row, and that each choice does what it says with the rows that differ. |
-| A paste changes an entered story only if the editor chose to update. | The rule holds, and the story then takes only the row's words, votes, narrator and mood. No other story has the row's title and author, and no row that has them disagrees with it. Every story keeps its pin and its place. | That one Undo takes back a paste. |
-| Changing one story loses no other. | Adding, correcting or deleting a story loses no other. A story keeps the words, votes, narrator and mood that it was given. A correction is refused if its story has been corrected or replaced since the form was opened, and it respells no other member. | That a story keeps its title and its author's name, apart from spaces and the member's spelling. |
-| Saved work isn't lost without a question. | Every story that's read from a saved copy is kept. **Discard it** erases a save that can't be read only after she confirms. | That the page asks before it replaces her work. That a save that can't be read is offered, downloads exactly as it was stored, and is lost in no other way. |
-| The order varies the mood. | Nothing. It comes from a random search, so a long book's may not be the very best. | That no order of up to six stories is better, with any pins and narrators, and that a book of 18 and a harder one of 31 repeat no author or mood. |
+- `rules/` has the rules and their claims. Start at `proposal.stet`, which turns an anthology into the book that the page shows. `settled.stet` and `by_hand.stet` cover a settled book.
+- The files at the top hold the page's state. Every change goes through `desk.stet`, which saves it and can undo it.
+- `views/` draws the page.
+- `pages.tests` and `rules/helpers.tests` have the tests' shared helpers. Spec functions and the tests' models may look like copies of the code that they check, and are kept apart on purpose.
 
-The proofs stop at these points:
+Of Stet's parts, the page uses the starter's look, data_table, sortable, undo, uploads, icons, dialog, toasts, tabs, menus, tooltips, shortcuts and combobox. It leaves these:
 
-- **What goes in and comes out is only tested.** That's reading what's typed or pasted, that a button, menu or drag asks for the right change, and all that's drawn or downloaded, including the notices. So are Undo and its keys, and that what's saved reads back the same.
-- **Which names and titles count as the same is only tested.** The rules on members, corrections and pastes all rest on that.
-- **Lengths are estimates or proof counts,** so nothing is proved of the pages that the printer will really need.
-- **The rules on too few votes and on the budget's best use take the left-out stories that came back as given.** Bringing back a different one might give a better book.
-- **That the page never panics or hangs is only tested.** Just the code in `anthology.stet`, which changes and pins the stories, is proved free of numbers and indexes out of range. That doesn't cover sorting a paste, or working out a book.
-
-Two things are checked as the page runs. A saved copy is refused if it has a number out of range, or two stories with one id. And the stories that the search picks are used only if they fit and include every member, which is proved to be so whenever any book fits.
-
-## The owner's decisions
-
-- **If all of a member's stories are left out, the shortest comes back,** with a notice.
-- **“Fewest votes” never causes a shortfall.** If the budget only fits with a story that has too few votes, that goes in, with a notice.
-- **A settled book ignores “Fewest votes”.** If a member's story has to go into one, it's their shortest, whatever its votes.
-- **Mood affects only the order,** and not which stories are chosen.
-- **The contents give each title one line.** The page shortens a longer one with “…”.
-- **Ordinary browser storage is enough,** and a reload may lose what's still being typed.
-- **A saved story with no author opens as a member of its own,** such as “Anónimo 3”.
-- **In a settled book, a released story that's in the way of the other pins goes just outside its opening, sequence or closing,** and the page says so. That's the first of two stories in the opening, the middle of a sequence, or the last of two in the closing. No other story changes its order.
-- **The speed is enough for a slim book.** With 150 submissions and 384 pages, a change took about 0.4 seconds, and the table of type sizes repeats most of that work nine times. With 150 submissions and 1,584 pages, a test took about 7 seconds to open the page, and nearly a minute more to show that table. A settled book needs no search, and with 150 stories in it a change took about 0.3 seconds.
-
-## Where the brief was silent
-
-- **A member is anyone who has submitted a story.** Names that differ only in capitals, in invisible marks, in the number or kind of spaces around their words, or in which of ' ’ ‘ ´ and \` is the apostrophe, are one member, but accents count. Titles are compared in the same way. To respell a member's name in one of those ways, edit any of their own stories.
-- **Members whose names differ only by accents are named in a notice,** for as long as both are there, since they may be one person or two. Tildes and diaereses count as accents, and so do marks such as those of ç and ø.
-- **A saved copy's names are put right as it opens.** Each member gets the spelling on their first story. A name that has only invisible marks counts as no author.
-- **A form can't be saved over another tab's change to its story.** It says so, and offers to add what was typed as a new story. If the story has only been deleted, saving brings it back.
-- **A pasted row whose third cell begins with “words” or “palabras” is taken for headings,** and is named as skipped. Blank lines are ignored.
-- **A pasted row that repeats an entered story still disputes an unlike row** with its title and author, since the sheet then has two such stories. Neither is an update.
-- **A paste does only what its list showed.** If another tab saves a moment before it's confirmed, and that changes the list, nothing is pasted until she confirms again.
-- **The page asks before it replaces anything that she has entered,** even a title or a change to the sample. A new anthology keeps the format, but not the aim or the fewest votes.
-- **A member's shortest story takes the least room,** counting the blank after it if stories start on the right. Several members' stories that go into a settled book at once keep the submissions' order.
-- **A settled book says nothing of too few votes.** Its stories stay with no notice, and the others still say “Not in the settled book”.
-- **The notice of a story that the rules put in** is shown in the tab that made the change, until it's dismissed, that story is changed or the page is reloaded.
-- **A left-out story that came back into a settled book stays,** in any format, until its author has one that isn't left out. Then it leaves, and their shortest goes in last.
-- **A settled book's pinned stories don't move one by one.** That's any in the opening, the closing or a sequence of two or more, so release them first. A kept story can be moved, but not taken out.
-- **A book stays settled even if all its stories are deleted.** A new anthology and the sample open unsettled.
-- **A settled order that was edited by hand is put right as it opens,** so that it has every member and every pin.
-- **A book is only settled as it was shown.** If another tab has just changed it, the page says so and settles nothing.
-- **The story's form reads numbers by the browser's language,** and not by the rule for pastes. In English, 7,333 typed there is 7333 votes.
-- **A count that's being typed is entered before any other change,** as an Undo of its own. If another tab has corrected, replaced or deleted its story meanwhile, it isn't entered, and the page says so.
-- **A count's last page is drawn half full,** since the count doesn't say where the text ends. The field of a count that's out of date is empty, so that the same number can be entered afresh.
-- **Lengths without a count are estimates,** and haven't been compared with a printer's proofs. They allow 6.4 characters to a Spanish word, 0.45 em to a character, lines 1.35 em apart, and eight lines for a story's heading. The constants are in `grid.stet`.
-- **The budget is a ceiling.** If the stories need fewer signatures, the book is slimmer and the page says so.
-- **Once everyone is in,** the rest goes to the most votes, unless the editor aims for the most stories or the most pages of them.
-- **The order avoids** the same author twice in a row, the same mood, a similar mood and the same narrator. It weighs them at 16, 12, 2 and 1, and looks for the lowest total.
-- **A member's place outranks leaving a story out.** Their last story can't be left out, though deletions can leave them only such stories. The one that then comes back has the fewest pages, and votes settle a tie. So another format can bring back another, and such a format isn't offered as a way out of a shortfall.
-- **Pages are numbered from the half title,** and the book's own pages are in Spanish.
-
-## Stet's parts
-
-It uses the starter's look, data_table, sortable, undo, uploads, icons, dialog, toasts, tabs, menus, tooltips, shortcuts and combobox. It leaves out these:
-
-- **panes,** since the settings have one natural width, and move below the book on a phone.
-- **zoomable,** which is for pictures. The facing pages are text, with buttons in the contents, and the browser's zoom enlarges them.
-- **MultiSelect,** since pinned stories have an order and move between trays, which sortable does.
-- **data_table for the running order,** which is a list that mustn't be sorted, with a line drawn through its rows. A settled one uses sortable.
-- **data_table and diff_view for the pasted rows that differ,** which are a few sentences each, in the order of their lines. diff_view compares files or prose, and not a story's columns.
+- It doesn't use panes, since the settings have one natural width, and move below the book on a phone.
+- It doesn't use zoomable, which is for pictures. The facing pages are text, and the browser's zoom enlarges them.
+- It doesn't use MultiSelect, since pinned stories have an order and move between trays, which sortable does.
+- The running order isn't a data_table, since it mustn't be sorted and has a line drawn through its rows.
+- The pasted rows that differ use neither data_table nor diff_view, since they're a few sentences each, about a story's columns.

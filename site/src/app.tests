@@ -1,9 +1,31 @@
-// The page as a whole: on a phone, at a large size, and under random use.
+// The page as a whole: in README.md's example, on a phone, at a large size, and under random use.
 import test_tabs { css, open_tab, role }
-import ./pages { enter_count, open_section, open_settled, open_with_saved, sum, verdict }
+import ./pages {
+  enter, enter_count, open_section, open_settled, open_with_saved, paged_order, paste_rows, row_of,
+  sum, verdict,
+}
 import ./rules/helpers { anthology_of, story }
 
 with test_tabs
+
+test "README.md's example gives the pages and the sum that it shows" {
+  tab = open_tab("/")
+  tab.click("Start your own")
+  enter(tab, "Signatures", "2")
+  paste_rows(tab, [
+    "La siesta,Ana Ruiz,2600,9,first,tender",
+    "Borrador,Ana Ruiz,1200,1,third,comic",
+    "El andén,Beto Sosa,1400,7,third,tense",
+    "Vidrios,Cora Vidal,950,8,second,bleak",
+    "Gorriones,Cora Vidal,1400,5,first,comic",
+  ])
+  tab.click("Add them")
+  expect paged_order(tab)
+    == ["Gorriones 7–12", "El andén 13–18", "La siesta 19–28", "Vidrios 29–32"]
+  expect sum(tab) == "26 of stories + 4 front matter + 2 blank = 32 pages, 2 × 16"
+  tab.click(role(:tab, "Submissions"))
+  expect row_of(tab, "Borrador").outcome == "No room"
+}
 
 test "every view fits a phone" {
   tab = open_tab("/")
